@@ -1,0 +1,41 @@
+// Parcels, the cages that they come in, and the refunds that wait on them.
+import ./catalog { Sku }
+import ./clock
+import ./shoes { Shoe }
+
+// A refund is paid when its parcel has been opened, and is promised within this long of arriving.
+pub const refund_promise = 3 * clock.day
+
+pub table Source | title: Str {
+  store          | "Store"
+  locker         | "Locker"
+  post           | "Post"
+}
+
+pub type Contents = one(Shoe) | two(Shoe, Shoe)
+
+// The label is what the customer declared, which isn't always what's inside.
+pub data Parcel { label: Sku, contents: Contents }
+
+// `parcels` are those that are still unopened.
+pub data Cage { id: Int, source: Source, arrived: Int, parcels: List<Parcel>, taken: Int = 0 }
+
+// All that can be known of a cage without opening anything. The console ranks these, so it can't
+// cheat by looking inside a parcel.
+pub data Manifest { id: Int, source: Source, arrived: Int, labels: List<Sku>, taken: Int = 0 }
+
+pub fn Cage.manifest(self) -> Manifest {
+  labels = @parcels.map(parcel => parcel.label)
+  Manifest { id: @id, source: @source, arrived: @arrived, labels, taken: @taken }
+}
+
+pub fn is_overdue(arrived: Int, now: Int) -> Bool { now > arrived + refund_promise }
+
+pub fn Manifest.refunds_due(self) -> Int { @arrived + refund_promise }
+
+pub fn Contents.shoes(self) -> List<Shoe> {
+  match self {
+    :one(shoe) => [shoe]
+    :two(one, other) => [one, other]
+  }
+}
