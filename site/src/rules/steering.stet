@@ -1,0 +1,119 @@
+// Decides what a free worker does next.
+import ./cages { Manifest, is_overdue }
+import ./catalog { Sku }
+import ./overrides { Station }
+import ./queue { Line, Outlook }
+import ./shortages { Shortages }
+
+// Once this many pairs are waiting at a bench, it needs a worker even if none of them is short.
+pub const cleaning_room = 10
+pub const pairing_room = 4
+
+// A pair that's waiting at the cleaning or the pairing bench. It's worth 0 if its size isn't short.
+pub data Waiting { sku: Sku, worth: Int }
+
+// All the work on the dock, with the shortages shared out among it.
+pub data Plan { now: Int, cleaning: List<Waiting>, pairing: List<Waiting>, queue: List<Line> }
+
+pub type Task = open(cage: Manifest, label: Sku) | clean(Sku) | pair(Sku)
+
+pub table Reason | title: Str {
+  overdue        | "Refunds overdue"
+  posted         | "Posted by you"
+  picked         | "Your pick"
+  due_soon       | "Refunds due soon"
+  bench_full     | "Bench is full"
+  best_value     | "Best value"
+  oldest         | "Oldest waiting"
+}
+
+pub data Choice { task: Task, reason: Reason }
+
+// Pairs at the benches have been seen, so they take their shortages before any label can.
+pub fn Plan.new(
+  cages: [Manifest],
+  dirty: [Sku],
+  matched: [Sku],
+  take unfilled: Shortages,
+  outlook: Outlook,
+) -> Plan {
+  cleaning = credit_bench(dirty, edit unfilled)
+  pairing = credit_bench(matched, edit unfilled)
+  Plan { now: outlook.now, cleaning, pairing, queue: queue.rank(cages, unfilled, outlook) }
+}
+
+fn credit_bench(pairs: [Sku], edit unfilled: Shortages) -> List<Waiting> {
+  var bench = List<Waiting>()
+  for sku in pairs {
+    bench.push(Waiting { sku, worth: unfilled.fill(sku)?.worth() else 0 })
+  }
+
+  bench
+}
+
+// `post` is where the supervisor has put this worker. Only an overdue refund moves them from there.
+pub fn Plan.choose(self, post: Station?) -> Choice? {
+  first = @queue.first()
+  if first is some(line) and is_overdue(line.cage.arrived, @now) {
+    return @choose_at(:opening, :overdue)
+  }
+
+  if post is some(station) { return @choose_at(station, :posted) }
+  if first?.lane == :picked { return @choose_at(:opening, :picked) }
+  if first?.lane == :due_soon { return @choose_at(:opening, :due_soon) }
+  if @cleaning.size >= cleaning_room { return @choose_at(:cleaning, :bench_full) }
+  if @pairing.size >= pairing_room { return @choose_at(:pairing, :bench_full) }
+
+  // A tie goes to opening, since that also pays a refund.
+  with_work = Station.all.filter(station => @task_at(station) is not none)
+  best = try with_work.min_by(station => -@dollars_an_hour(station))
+  @choose_at(best, if @dollars_an_hour(best) > 0 { :best_value } else { :oldest })
+}
+
+// What the next work at a station should earn.
+pub fn Plan.dollars_an_hour(self, station: Station) -> Int {
+  cents = match station {
+    :opening => @queue.first()?.cents_per_parcel() else 0
+    :cleaning => 100 * (best_of(@cleaning)?.worth else 0)
+    :pairing => 100 * (best_of(@pairing)?.worth else 0)
+  }
+
+  cents * 60 / station.minutes / 100
+}
+
+fn Plan.choose_at(self, station: Station, reason: Reason) -> Choice? {
+  Choice { task: try @task_at(station), reason }
+}
+
+fn Plan.task_at(self, station: Station) -> Task? {
+  match station {
+    :opening => {
+      line = try @queue.first()
+      :open(line.cage, best_label(line))
+    }
+    :cleaning => :clean((try best_of(@cleaning)).sku)
+    :pairing => :pair((try best_of(@pairing)).sku)
+  }
+}
+
+// Within a cage, the parcel that's worth most is opened first.
+fn best_label(line: Line) -> Sku {
+  line.credits.min_by(credit => -credit.worth())?.sku else line.cage.labels[0]
+}
+
+// A tie goes to the pair that has waited longest.
+fn best_of(bench: [Waiting]) -> Waiting? { bench.min_by(waiting => -waiting.worth) }
+
+// The way the dock was run before the console: finish what has been opened, and then take the next
+// parcel from the oldest cage. Overdue refunds come first here too.
+pub fn oldest_first(cages: [Manifest], dirty: [Sku], matched: [Sku], now: Int) -> Choice? {
+  oldest = cages.min_by(cage => cage.arrived)
+  if oldest is some(cage) and is_overdue(cage.arrived, now) {
+    return Choice { task: :open(cage, cage.labels[0]), reason: :overdue }
+  }
+
+  if dirty.first() is some(sku) { return Choice { task: :clean(sku), reason: :oldest } }
+  if matched.first() is some(sku) { return Choice { task: :pair(sku), reason: :oldest } }
+  cage = try oldest
+  Choice { task: :open(cage, cage.labels[0]), reason: :oldest }
+}

@@ -1,0 +1,66 @@
+import ./overrides { Override, Overrides }
+import ./tally { Tally }
+import ./trust { Trust }
+
+const boot = Sku { style: :boot, size: 39 }
+const plentiful = Sku { style: :sneaker, size: 37 }
+
+const rich = Manifest { id: 1, source: :store, arrived: 0, labels: [plentiful, boot] }
+const poor = Manifest { id: 2, source: :store, arrived: -100, labels: [plentiful] }
+const overdue = Manifest { ..poor, arrived: -1445 }
+
+// One pair of boots is short, at $160.
+fn plan(cages: [Manifest], dirty: [Sku] = [], matched: [Sku] = [], given: [Override] = []) -> Plan {
+  var forecast = Tally(), overrides = Overrides()
+  forecast.add(boot, 5)
+  for override in given { overrides.apply(override) }
+
+  outlook = Outlook { now: 0, overrides, trust: Trust() }
+  Plan(cages, dirty, matched, Shortages(0, forecast, _ => 0), outlook)
+}
+
+test "the best parcel of the best cage is opened first" {
+  expect plan([poor, rich]).choose(none) == Choice { task: :open(rich, boot), reason: :best_value }
+  expect plan([poor, rich]).dollars_an_hour(:opening) == 256  // $160 × 80% in half an hour.
+}
+
+test "a pair at a bench takes the shortage from a cage, and gets the worker" {
+  washing = plan([rich], dirty: [plentiful, boot])
+  expect washing.queue[0].value() == 0 and washing.dollars_an_hour(:cleaning) == 480
+  expect washing.choose(none) == Choice { task: :clean(boot), reason: :best_value }
+  expect plan([rich], matched: [boot]).choose(none)?.task == :pair(boot)
+}
+
+test "pairs that aren't short wait until their bench is full, or there's nothing to open" {
+  expect plan([poor], dirty: List.filled(9, plentiful)).choose(none)?.task == :open(poor, plentiful)
+  expect plan([rich], dirty: List.filled(10, plentiful)).choose(none)?.task == :clean(plentiful)
+  expect plan([rich], matched: List.filled(4, plentiful)).choose(none)?.task == :pair(plentiful)
+  expect plan([], dirty: [plentiful]).choose(none)
+    == Choice { task: :clean(plentiful), reason: :oldest }
+  expect plan([]).choose(none) is none
+}
+
+test "her pick, or a refund that's nearly due, beats a bench that pays more" {
+  expect plan([poor], dirty: [boot], given: [:pick(2)]).choose(none)?.reason == :picked
+  expect plan([Manifest { ..poor, arrived: -1300 }], dirty: [boot]).choose(none)?.reason
+    == :due_soon
+}
+
+test "a posted worker stays at their station, even with nothing to do" {
+  expect plan([rich], dirty: [plentiful]).choose(:cleaning)?.task == :clean(plentiful)
+  expect plan([rich]).choose(:pairing) is none
+}
+
+test "an overdue refund takes every worker, wherever they're posted" {
+  pressed = plan([rich, overdue], dirty: List.filled(10, boot), matched: [boot], given: [:pick(1)])
+  for post in [none, some(Station.opening), some(Station.cleaning), some(Station.pairing)] {
+    expect pressed.choose(post) == Choice { task: :open(overdue, plentiful), reason: :overdue }
+  }
+}
+
+test "oldest-first ignores value, and leaves its benches only for an overdue refund" {
+  expect oldest_first([rich, poor], [], [], 0)?.task == :open(poor, plentiful)
+  expect oldest_first([rich], [plentiful, boot], [], 0)?.task == :clean(plentiful)
+  expect oldest_first([rich], [], [boot], 0)?.task == :pair(boot)
+  expect oldest_first([rich, overdue], [boot], [], 0)?.task == :open(overdue, plentiful)
+}
