@@ -15,7 +15,7 @@ pub table Worker | title: Str {
 }
 
 // How long before a cage's refunds fall due it's rushed, whatever it's worth.
-pub type MarginHours = Int where 0 <= it <= 24
+pub type MarginHours = Int where 0 <= it <= 8
 
 pub type Override =
   | pick(cage: Int)
@@ -30,7 +30,7 @@ pub type Overrides {
   pub readonly picked: List<Int> = [],
   pub readonly held: List<Int> = [],
   pub readonly posts: Map<Worker, Station> = Map(),
-  pub readonly margin_hours: MarginHours = 4,
+  pub readonly margin_hours: MarginHours = 3,
 }
 
 pub fn Overrides.new() -> Overrides { Overrides {} }

@@ -64,9 +64,9 @@ test "picks keep her order, and a held cage goes last" {
 
 test "a cage is rushed within the margin, and is overdue only after its promise" {
   lane_at =
-    [-1195, -1200, -1440, -1445].map(arrived => ranked([cage(1, [boot], arrived: arrived)])[0].lane)
+    [-1255, -1260, -1440, -1445].map(arrived => ranked([cage(1, [boot], arrived: arrived)])[0].lane)
   expect lane_at == [:by_value, :due_soon, :due_soon, :overdue]
-  expect ranked([cage(1, [boot], arrived: -1200)], [:margin(3)])[0].lane == :by_value
+  expect ranked([cage(1, [boot], arrived: -1260)], [:margin(2)])[0].lane == :by_value
 }
 
 test "a cage that has been started is finished before a richer one is begun" {

@@ -4,7 +4,7 @@ import random { Rng }
 import ./cages { Cage, Contents, Parcel, Source }
 import ./catalog { ShoeSize, Sku, Style, sizes, skus }
 import ./clock
-import ./shoes { Condition, Shoe }
+import ./shoes { Condition, Shoe, Side }
 import ./tally { Tally }
 
 pub type SeasonNumber = Int where 1 <= it <= 9999, "Choose a season from 1 to 9999."
@@ -12,12 +12,23 @@ pub type SeasonNumber = Int where 1 <= it <= 9999, "Choose a season from 1 to 99
 pub data Order { minute: Int, sku: Sku }
 
 // `forecast` is how many orders each size should get over the whole season. The console knows that,
-// but not the `orders` themselves. Those and the `cages` are in order of time.
-pub data Season { stock: Tally, forecast: Tally, cages: List<Cage>, orders: List<Order> }
+// but not the `orders` themselves. Those and the `cages` are in order of time. The `strays` are
+// left over from before.
+pub data Season {
+  stock: Tally,
+  forecast: Tally,
+  strays: List<Shoe>,
+  cages: List<Cage>,
+  orders: List<Order>,
+}
 
-const truck_times = [1 * clock.hour, 4 * clock.hour, 6 * clock.hour]
+// The weekend's returns all land on this day.
+pub const flood_day = 6
+
+pub const truck_times = [1 * clock.hour, 4 * clock.hour, 6 * clock.hour]
 const backlog_days = 2
 const scarce_sizes = 11
+const leftover_strays = 12
 
 table orders_in_size(size: ShoeSize) -> Int {
   39 or 40 => 30
@@ -43,7 +54,19 @@ pub fn Season.new(number: SeasonNumber) -> Season {
     stock.add(sku, demand * percent_covered / 100)
   }
 
-  Season { stock, forecast, cages: draw_cages(edit rng), orders: draw_orders(edit rng, forecast) }
+  cages = draw_cages(edit rng)
+  orders = draw_orders(edit rng, forecast)
+  Season { stock, forecast, strays: draw_strays(edit rng), cages, orders }
+}
+
+pub fn Season.orders_at(self, minute: Int) -> List<Sku> {
+  from = @orders.partition_point(order => order.minute < minute)
+  to = @orders.partition_point(order => order.minute <= minute)
+  @orders[from..to].map(order => order.sku)
+}
+
+fn draw_strays(edit rng: Rng) -> List<Shoe> {
+  rng.sample(skus, leftover_strays).map(sku => Shoe { sku, side: pick(edit rng, Side.all) })
 }
 
 fn draw_orders(edit rng: Rng, forecast: Tally) -> List<Order> {
@@ -64,7 +87,8 @@ fn draw_cages(edit rng: Rng) -> List<Cage> {
   var cages = List<Cage>()
   for day in (1 - backlog_days)..=clock.season_days {
     for time in truck_times {
-      for _ in 0..rng.between(3, 4) {
+      load = if day == flood_day { rng.between(7, 9) } else { rng.between(3, 4) }
+      for _ in 0..load {
         cages.push(draw_cage(edit rng, cages.size + 1, clock.start_of_day(day) + time))
       }
     }
@@ -79,7 +103,7 @@ fn draw_cage(edit rng: Rng, id: Int, arrived: Int) -> Cage {
   leaning = pick(edit rng, Style.all)
   var parcels = List<Parcel>()
   for _ in 0..rng.between(6, 10) {
-    style = if rng.chance(0.5) { leaning } else { pick(edit rng, Style.all) }
+    style = if rng.chance(0.65) { leaning } else { pick(edit rng, Style.all) }
     label = Sku { style, size: pick(edit rng, sizes) }
     parcels.push(Parcel { label, contents: draw_contents(edit rng, label, source) })
   }

@@ -5,9 +5,10 @@ import ./overrides { Station }
 import ./queue { Line, Outlook }
 import ./shortages { Shortages }
 
-// Once this many pairs are waiting at a bench, it needs a worker even if none of them is short.
-pub const cleaning_room = 10
-pub const pairing_room = 4
+// A bench with this many pairs waiting is backed up, and gets a worker even if none of them is
+// short.
+pub const cleaning_limit = 16
+pub const pairing_limit = 4
 
 // A pair that's waiting at the cleaning or the pairing bench. It's worth 0 if its size isn't short.
 pub data Waiting { sku: Sku, worth: Int }
@@ -22,7 +23,7 @@ pub table Reason | title: Str {
   posted         | "Posted by you"
   picked         | "Your pick"
   due_soon       | "Refunds due soon"
-  bench_full     | "Bench is full"
+  backed_up      | "Bench backed up"
   best_value     | "Best value"
   oldest         | "Oldest waiting"
 }
@@ -61,8 +62,8 @@ pub fn Plan.choose(self, post: Station?) -> Choice? {
   if post is some(station) { return @choose_at(station, :posted) }
   if first?.lane == :picked { return @choose_at(:opening, :picked) }
   if first?.lane == :due_soon { return @choose_at(:opening, :due_soon) }
-  if @cleaning.size >= cleaning_room { return @choose_at(:cleaning, :bench_full) }
-  if @pairing.size >= pairing_room { return @choose_at(:pairing, :bench_full) }
+  if @cleaning.size >= cleaning_limit { return @choose_at(:cleaning, :backed_up) }
+  if @pairing.size >= pairing_limit { return @choose_at(:pairing, :backed_up) }
 
   // A tie goes to opening, since that also pays a refund.
   with_work = Station.all.filter(station => @task_at(station) is not none)

@@ -31,9 +31,10 @@ test "a pair at a bench takes the shortage from a cage, and gets the worker" {
   expect plan([rich], matched: [boot]).choose(none)?.task == :pair(boot)
 }
 
-test "pairs that aren't short wait until their bench is full, or there's nothing to open" {
-  expect plan([poor], dirty: List.filled(9, plentiful)).choose(none)?.task == :open(poor, plentiful)
-  expect plan([rich], dirty: List.filled(10, plentiful)).choose(none)?.task == :clean(plentiful)
+test "pairs that aren't short wait until their bench backs up, or there's nothing to open" {
+  expect plan([poor], dirty: List.filled(15, plentiful)).choose(none)?.task
+    == :open(poor, plentiful)
+  expect plan([rich], dirty: List.filled(16, plentiful)).choose(none)?.task == :clean(plentiful)
   expect plan([rich], matched: List.filled(4, plentiful)).choose(none)?.task == :pair(plentiful)
   expect plan([], dirty: [plentiful]).choose(none)
     == Choice { task: :clean(plentiful), reason: :oldest }
@@ -52,7 +53,7 @@ test "a posted worker stays at their station, even with nothing to do" {
 }
 
 test "an overdue refund takes every worker, wherever they're posted" {
-  pressed = plan([rich, overdue], dirty: List.filled(10, boot), matched: [boot], given: [:pick(1)])
+  pressed = plan([rich, overdue], dirty: List.filled(16, boot), matched: [boot], given: [:pick(1)])
   for post in [none, some(Station.opening), some(Station.cleaning), some(Station.pairing)] {
     expect pressed.choose(post) == Choice { task: :open(overdue, plentiful), reason: :overdue }
   }

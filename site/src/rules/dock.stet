@@ -1,0 +1,176 @@
+// One dock, which works through a season five minutes at a time.
+import ./books { Books }
+import ./cages { Cage, Contents, Manifest, Parcel, Source }
+import ./catalog { Sku }
+import ./clock
+import ./overrides { Override, Overrides, Station, Worker }
+import ./queue { Outlook }
+import ./season { Season }
+import ./shelf { Shelf }
+import ./shoes { Pair, Shoe, inspect }
+import ./shortages { Shortages }
+import ./steering { Choice, Plan, Reason, Task }
+import ./strays { Rack }
+import ./tally { Tally }
+import ./trust { Trust }
+
+pub type Policy = console | oldest_first
+
+pub data Opening { cage: Int, source: Source, arrived: Int, parcel: Parcel }
+
+pub type Work = opening(Opening) | cleaning(Pair) | pairing(left: Shoe, right: Shoe)
+
+pub data Job { worker: Worker, work: Work, reason: Reason, done_at: Int }
+
+// A parcel that didn't hold a sound pair of what its label said.
+pub data Surprise { minute: Int, cage: Int, parcel: Parcel }
+
+pub type Dock {
+  policy: Policy,
+  pub readonly now: Int = 0,
+  pub readonly forecast: Tally,
+  pub readonly overrides: Overrides = Overrides(),
+  pub readonly trust: Trust = Trust(),
+  pub readonly cages: List<Cage>,
+  pub readonly jobs: List<Job> = [],
+  pub readonly dirty: List<Pair> = [],
+  pub readonly rack: Rack,
+  pub readonly shelf: Shelf,
+  pub readonly ruined_shoes: Int = 0,
+  pub readonly surprises: List<Surprise> = [],
+  pub readonly books: Books = Books(),
+}
+
+pub fn Dock.new(season: Season, policy: Policy) -> Dock {
+  var dock = Dock {
+    policy,
+    forecast: season.forecast,
+    cages: season.cages.filter(cage => cage.arrived <= 0),
+    rack: Rack { shoes: season.strays },
+    shelf: Shelf(season.stock),
+  }
+
+  dock.assign_workers()
+  dock
+}
+
+pub fn Dock.is_finished(self) -> Bool { @now >= clock.season_end }
+
+pub fn Dock.apply(edit self, override: Override) { @overrides.apply(override) }
+
+pub fn Dock.step(edit self, season: Season) {
+  if @is_finished() { return }
+  @now += clock.step_minutes
+  for cage in season.cages {
+    if cage.arrived == @now { @cages.push(cage) }
+  }
+
+  @finish_jobs()
+  for sku in season.orders_at(@now) { @books.record_order(sku, @shelf.sell(sku), @now) }
+
+  if not @is_finished() { @assign_workers() }
+}
+
+pub fn Dock.job_of(self, worker: Worker) -> Job? { @jobs.first_where(job => job.worker == worker) }
+
+pub fn Work.station(self) -> Station {
+  match self {
+    :opening(_) => :opening
+    :cleaning(_) => :cleaning
+    :pairing(_, _) => :pairing
+  }
+}
+
+// A parcel that's being opened is still known only by its label.
+pub fn Work.sku(self) -> Sku {
+  match self {
+    :opening(opening) => opening.parcel.label
+    :cleaning(pair) => pair.sku()
+    :pairing(left, _) => left.sku
+  }
+}
+
+// What's in a worker's hands counts as supply, or two workers would chase the same order.
+pub fn Dock.shortages(self) -> Shortages {
+  Shortages(@now, @forecast, sku => @shelf.on_sale(sku) + @jobs.count(job => job.work.sku() == sku))
+}
+
+pub fn Dock.plan(self) -> Plan {
+  outlook = Outlook { now: @now, overrides: @overrides, trust: @trust }
+  Plan(@manifests(), @dirty.map(pair => pair.sku()), @rack.matched(), @shortages(), outlook)
+}
+
+fn Dock.manifests(self) -> List<Manifest> { @cages.map(cage => cage.manifest()) }
+
+// The plan is made afresh for each worker, since the one before may have filled a shortage.
+fn Dock.assign_workers(edit self) {
+  for worker in Worker.all {
+    if @job_of(worker) is not none { continue }
+    choice = @choose_for(worker) else continue
+    work = @take_work(choice.task) else panic("a task is only chosen from work that's waiting")
+    @jobs.push(Job { worker, work, reason: choice.reason, done_at: @now + work.station().minutes })
+  }
+}
+
+fn Dock.choose_for(self, worker: Worker) -> Choice? {
+  match @policy {
+    :console => @plan().choose(@overrides.posts.get(worker))
+    :oldest_first =>
+      steering.oldest_first(@manifests(), @dirty.map(pair => pair.sku()), @rack.matched(), @now)
+  }
+}
+
+fn Dock.take_work(edit self, task: Task) -> Work? {
+  match task {
+    :open(cage, label) => :opening(try @take_parcel(cage.id, label))
+    :clean(sku) => :cleaning(@dirty.remove(try @dirty.find_where(pair => pair.sku() == sku)))
+    :pair(sku) => :pairing(try @rack.take_shoe(sku, :left), try @rack.take_shoe(sku, :right))
+  }
+}
+
+fn Dock.take_parcel(edit self, id: Int, label: Sku) -> Opening? {
+  at = try @cages.find_where(cage => cage.id == id)
+  edit cage = @cages[at]
+  parcel = cage.parcels.remove(try cage.parcels.find_where(parcel => parcel.label == label))
+  cage.taken += 1
+  opening = Opening { cage: id, source: cage.source, arrived: cage.arrived, parcel }
+  if cage.parcels.is_empty() { _ = @cages.remove(at) }
+  opening
+}
+
+fn Dock.finish_jobs(edit self) {
+  done = @jobs.filter(job => job.done_at <= @now)
+  now = @now
+  @jobs.retain(job => job.done_at > now)
+  for job in done {
+    match job.work {
+      :opening(opening) => @finish_opening(opening)
+      :cleaning(pair) => @shelf.put(pair.cleaned())
+      :pairing(left, right) => _ = @sort_out(:two(left, right))
+    }
+  }
+}
+
+// The customer is refunded whatever was inside.
+fn Dock.finish_opening(edit self, opening: Opening) {
+  @books.record_refund(@now - opening.arrived)
+  was_right = @sort_out(opening.parcel.contents) == opening.parcel.label
+  @trust.learn(opening.source, was_right)
+  if not was_right {
+    @surprises.push(Surprise { minute: @now, cage: opening.cage, parcel: opening.parcel })
+  }
+}
+
+// Inspects the shoes and sends them on. If they were a pair, it returns their style and size.
+fn Dock.sort_out(edit self, contents: Contents) -> Sku? {
+  if contents is :two(one, other) and inspect(one, other) is some(pair) {
+    if pair.is_clean() { @shelf.put(pair) } else { @dirty.push(pair) }
+    return pair.sku()
+  }
+
+  for shoe in contents.shoes() {
+    if shoe.condition == :ruined { @ruined_shoes += 1 } else { @rack.shoes.push(shoe) }
+  }
+
+  none
+}

@@ -1,0 +1,177 @@
+import ./catalog { skus }
+import ./overrides { MarginHours }
+import ./season { Order, SeasonNumber }
+import ./shoes { Condition, Side }
+
+const sandal = Sku { style: :sandal, size: 39 }
+const boot = Sku { style: :boot, size: 39 }
+
+fn pair_of(sku: Sku, condition: Condition = :clean) -> Contents {
+  :two(Shoe { sku, side: :left, condition }, Shoe { sku, side: :right, condition })
+}
+
+// The shelf is empty, and the sandals are in demand.
+fn one_cage(parcels: List<Parcel>, orders: List<Order> = []) -> Season {
+  var forecast = Tally()
+  forecast.add(sandal, 50)
+  cage = Cage { id: 1, source: :post, arrived: -100, parcels }
+  Season { stock: Tally(), forecast, strays: [], cages: [cage], orders }
+}
+
+fn run_until(season: Season, minute: Int) -> Dock {
+  var dock = Dock(season, :console)
+  while dock.now < minute { dock.step(season) }
+
+  dock
+}
+
+test "a returned pair rescues one order, at the price of that day" {
+  orders = [10, 960, 965].map(minute => Order { minute, sku: sandal })
+  dock = run_until(one_cage([Parcel { label: sandal, contents: pair_of(sandal) }], orders), 965)
+  expect dock.books.recovered_dollars() == 84
+  expect (dock.books.resold.total(), dock.books.missed.total()) == (1, 2)
+  expect dock.books.refund_waits == [115]
+}
+
+test "a dirty pair goes on sale only once it has been cleaned" {
+  season = one_cage([Parcel { label: sandal, contents: pair_of(sandal, :dirty) }])
+  expect [15, 30, 35].map(minute => run_until(season, minute).shelf.on_sale(sandal)) == [0, 0, 1]
+}
+
+test "what's in a parcel goes on sale, and not what its label says" {
+  dock = run_until(one_cage([Parcel { label: sandal, contents: pair_of(boot) }]), 15)
+  expect (dock.shelf.on_sale(sandal), dock.shelf.on_sale(boot)) == (0, 1)
+  expect dock.surprises.size == 1 and dock.trust.percent(:post) == 72
+}
+
+test "a wrong label opens the shortage again" {
+  season = one_cage([Parcel { label: sandal, contents: pair_of(boot) }])
+  expect [10, 15].map(minute => run_until(season, minute).shortages().of(sandal)) == [9, 10]
+}
+
+test "strays from two parcels go on sale together, after pairing" {
+  (left, right) = (Shoe { sku: sandal, side: :left }, Shoe { sku: sandal, side: :right })
+  ruined = Shoe { ..left, condition: :ruined }
+  season = one_cage([
+    Parcel { label: sandal, contents: :two(left, left) },
+    Parcel { label: sandal, contents: :two(ruined, right) },
+  ])
+  expect [20, 25].map(minute => run_until(season, minute).shelf.on_sale(sandal)) == [0, 1]
+  later = run_until(season, 100)
+  expect later.rack.shoes == [left] and later.ruined_shoes == 1 and later.jobs.is_empty()
+}
+
+test "four workers who are free at once don't chase the same order" {
+  var season = one_cage(List.filled(4, Parcel { label: sandal, contents: pair_of(sandal) }))
+  season.stock.add(sandal, 9)
+  expect Dock(season, :console).jobs.map(job => job.reason)
+    == [:best_value, :oldest, :oldest, :oldest]
+}
+
+test "a finished season stands still" {
+  season = Season(1)
+  var dock = run_until(season, clock.season_end)
+  finished = copy dock
+  dock.step(season)
+  expect dock.is_finished() and dock == finished
+}
+
+test "the console recovers more than oldest-first" {
+  season = Season(each(1, 2, 3, 4, 5))
+  var plain = Dock(season, :oldest_first)
+  while not plain.is_finished() { plain.step(season) }
+
+  expect run_until(season, clock.season_end).books.recovered_dollars()
+    > plain.books.recovered_dollars()
+}
+
+// The tests below play whole seasons for a supervisor who does things at random.
+
+type Place = Int where 0 <= it < 30
+type Whim = pick(Place) | hold(Place) | post(Worker, Station?) | margin(MarginHours)
+
+fn override_for(whim: Whim, dock: Dock) -> Override {
+  match whim {
+    :pick(at) => :pick(dock.cages.get(at)?.id else 0)
+    :hold(at) => :hold(dock.cages.get(at)?.id else 0)
+    :post(worker, station) => :post(worker, station)
+    :margin(hours) => :margin(hours)
+  }
+}
+
+fn shoes_in(work: Work) -> List<Shoe> {
+  match work {
+    :opening(opening) => opening.parcel.contents.shoes()
+    :cleaning(pair) => [pair.left, pair.right]
+    :pairing(left, right) => [left, right]
+  }
+}
+
+fn shoes_caged(cages: [Cage]) -> List<Shoe> {
+  cages.flat_map(cage => cage.parcels.flat_map(parcel => parcel.contents.shoes()))
+}
+
+// Each sound shoe that came in is still on the dock, or is half of a pair that went on sale.
+fn expect_every_shoe_accounted_for(dock: Dock, season: Season) {
+  received = season.strays + shoes_caged(season.cages.filter(cage => cage.arrived <= dock.now))
+  on_dock = shoes_caged(dock.cages)
+    + dock.rack.shoes
+    + dock.jobs.flat_map(job => shoes_in(job.work))
+    + dock.dirty.flat_map(pair => [pair.left, pair.right])
+  for sku in skus {
+    for side in Side.all {
+      shelved = dock.shelf.returned.of(sku) + dock.books.resold.of(sku)
+      expect count_sound(received, sku, side) == count_sound(on_dock, sku, side) + shelved
+    }
+  }
+}
+
+fn count_sound(shoes: [Shoe], sku: Sku, side: Side) -> Int {
+  shoes.count(shoe => shoe.sku == sku and shoe.side == side and shoe.condition != :ruined)
+}
+
+fn expect_overdue_first(dock: Dock) {
+  if dock.cages.all(cage => dock.now - cage.arrived <= 3 * 480) { return }
+  expect dock.is_finished() or dock.jobs.size == Worker.all.size
+  for job in dock.jobs {
+    is_new = job.done_at == dock.now + job.work.station().minutes
+    if is_new {
+      expect job.work is :opening(opening) and dock.now - opening.arrived > 3 * 480
+    }
+  }
+}
+
+fn expect_no_order_promised_twice(dock: Dock) {
+  plan = dock.plan()
+  at_benches = (plan.cleaning + plan.pairing).filter(pair => pair.worth > 0).map(pair => pair.sku)
+  promised = at_benches + plan.queue.flat_map(line => line.credits.map(credit => credit.sku))
+  for sku in skus {
+    in_hand = dock.jobs.count(job => job.work.sku() == sku)
+    expected = shortages.expected_orders(dock.forecast, sku, dock.now)
+    expect promised.count(pair => pair == sku)
+      <= max(0, expected - dock.shelf.on_sale(sku) - in_hand)
+  }
+}
+
+test "the rules hold all season, whatever she overrides" (
+  number: SeasonNumber,
+  policy: Policy,
+  whims: List<Whim>,
+) {
+  set_time_limit(120s)
+  season = Season(number)
+  var dock = Dock(season, policy)
+  while not dock.is_finished() {
+    if dock.now % (2 * clock.hour) == 0 {
+      if whims.get(dock.now / (2 * clock.hour)) is some(whim) {
+        dock.apply(override_for(whim, dock))
+      }
+
+      expect_no_order_promised_twice(dock)
+    }
+
+    dock.step(season)
+    expect_overdue_first(dock)
+    if dock.now % clock.day == 0 { expect_every_shoe_accounted_for(dock, season) }
+  }
+}
