@@ -29,7 +29,11 @@ pub fn Cage.manifest(self) -> Manifest {
   Manifest { id: @id, source: @source, arrived: @arrived, labels, taken: @taken }
 }
 
-pub fn is_overdue(arrived: Int, now: Int) -> Bool { now > arrived + refund_promise }
+pub fn is_overdue(arrived: Int, now: Int) -> Bool {
+  claim result == (now - arrived > 3 * 8 * 60)  // That's three working days.
+
+  now > arrived + refund_promise
+}
 
 pub fn Manifest.refunds_due(self) -> Int { @arrived + refund_promise }
 

@@ -1,6 +1,6 @@
 // One dock, which works through a season five minutes at a time.
 import ./books { Books }
-import ./cages { Cage, Contents, Manifest, Parcel, Source }
+import ./cages { Cage, Contents, Manifest, Parcel, Source, is_overdue }
 import ./catalog { Sku }
 import ./clock
 import ./overrides { Override, Overrides, Station, Worker }
@@ -113,6 +113,11 @@ fn Dock.assign_workers(edit self) {
 }
 
 fn Dock.choose_for(self, worker: Worker) -> Choice? {
+  // While any refund is overdue, a free worker opens an overdue cage, whatever has been overridden.
+  claim if @cages.any(cage => is_overdue(cage.arrived, @now)) {
+    steering.opens_overdue(result, @now)
+  }
+
   match @policy {
     :console => @plan().choose(@overrides.posts.get(worker))
     :oldest_first =>

@@ -29,39 +29,74 @@ pub spec fn credited(line: Line, sku: Sku) -> Int {
 
 pub fn rank(cages: [Manifest], shortages: Shortages, outlook: Outlook) -> List<Line> {
   claim is_permutation(result.map(line => line.cage), cages)
+  claim has_overdue_first(result.map(line => line.cage), outlook.now)
+  claim is_credited_in_turn(result, shortages)
 
-  // No cage is ahead of an overdue one, unless it's overdue too.
-  claim every later in 0..result.size {
+  // The queue never promises more pairs of a size than are short.
+  claim every sku: Sku { result.sum(line => credited(line, sku)) <= shortages.of(sku) }
+
+  credit_in_turn(in_order(cages, shortages, outlook), shortages, outlook)
+}
+
+// No cage is ahead of an overdue one, unless it's overdue too.
+pub spec fn has_overdue_first(cages: [Manifest], now: Int) -> Bool {
+  every later in 0..cages.size {
     every earlier in 0..later {
-      if is_overdue(result[later].cage.arrived, outlook.now) {
-        is_overdue(result[earlier].cage.arrived, outlook.now)
-      }
+      if is_overdue(cages[later].arrived, now) { is_overdue(cages[earlier].arrived, now) }
     }
   }
+}
 
-  // A cage is credited with all that it declares of what the cages ahead of it leave short.
-  claim every at, line in result {
+pub spec fn none_overdue(cages: [Manifest], now: Int) -> Bool {
+  every cage in cages { not is_overdue(cage.arrived, now) }
+}
+
+// Each cage is credited with as much as it declares of what the cages ahead of it leave short.
+pub spec fn is_credited_in_turn(lines: [Line], shortages: Shortages) -> Bool {
+  every at, line in lines {
     every sku: Sku {
-      left_short = max(0, shortages.of(sku) - result[..at].sum(ahead => declared(ahead, sku)))
-      credited(line, sku) == min(declared(line, sku), left_short)
+      credited(line, sku) == min(declared(line, sku), left_short(lines[..at], shortages, sku))
     }
   }
+}
 
-  // So the queue never promises more pairs of a size than are short.
+spec fn left_short(ahead: [Line], shortages: Shortages, sku: Sku) -> Int {
+  max(0, shortages.of(sku) - ahead.sum(line => declared(line, sku)))
+}
+
+fn credit_in_turn(cages: [Manifest], shortages: Shortages, outlook: Outlook) -> List<Line> {
+  claim result.map(line => line.cage) == cages
+  claim is_credited_in_turn(result, shortages)
   claim every sku: Sku { result.sum(line => credited(line, sku)) <= shortages.of(sku) }
 
   var lines = List<Line>(), unfilled = copy shortages
-  for cage in in_order(cages, shortages, outlook) {
+  for at, cage in cages {
+    invariant lines.map(line => line.cage) == cages[..at]
+    invariant is_credited_in_turn(lines, shortages)
+    invariant every sku: Sku { unfilled.of(sku) == left_short(lines, shortages, sku) }
+    invariant every sku: Sku {
+      lines.sum(line => credited(line, sku)) + unfilled.of(sku) == shortages.of(sku)
+    }
+
     lines.push(credit(cage, edit unfilled, outlook))
   }
 
   lines
 }
 
+// A cage's value depends on what's left short by those ahead of it, so they're chosen one by one.
 fn in_order(cages: [Manifest], shortages: Shortages, outlook: Outlook) -> List<Manifest> {
+  claim is_permutation(result, cages)
+  claim has_overdue_first(result, outlook.now)
+
   var ordered = List<Manifest>(), unfilled = copy shortages
   var waiting = cages.sorted_by(cage => (cage.arrived, cage.id))
   while not waiting.is_empty() {
+    invariant is_permutation(ordered + waiting, cages)
+    invariant has_overdue_first(ordered, outlook.now)
+    invariant none_overdue(waiting, outlook.now)
+      or ordered.all(cage => is_overdue(cage.arrived, outlook.now))
+
     cage = waiting.remove(next_position(waiting, unfilled, outlook))
     _ = unfilled.fill_each(cage.labels)
     ordered.push(cage)
@@ -72,8 +107,15 @@ fn in_order(cages: [Manifest], shortages: Shortages, outlook: Outlook) -> List<M
 
 // A tie goes to the cage that's first in `waiting`, which is the oldest.
 fn next_position(waiting: [Manifest], unfilled: Shortages, outlook: Outlook) -> Int {
+  claim 0 <= result < waiting.size
+  claim is_overdue(waiting[result].arrived, outlook.now) or none_overdue(waiting, outlook.now)
+
   var best = 0, best_place = place(waiting[0], unfilled, outlook)
   for at in 1..waiting.size {
+    invariant 0 <= best < at
+    invariant (best_place.0 == 0) == is_overdue(waiting[best].arrived, outlook.now)
+    invariant best_place.0 == 0 or none_overdue(waiting[..at], outlook.now)
+
     candidate = place(waiting[at], unfilled, outlook)
     if candidate < best_place { (best, best_place) = (at, candidate) }
   }
@@ -81,8 +123,11 @@ fn next_position(waiting: [Manifest], unfilled: Shortages, outlook: Outlook) -> 
   best
 }
 
-// A cage's lane, and then where it stands in that lane. Lower comes first.
-fn place(cage: Manifest, unfilled: Shortages, outlook: Outlook) -> (Int, Int) {
+// The number of a cage's lane, which is 0 if it's overdue, and then where it stands in that lane.
+// Lower comes first.
+fn place(cage: Manifest, unfilled: Shortages, outlook: Outlook) -> (Size, Int) {
+  claim (result.0 == 0) == is_overdue(cage.arrived, outlook.now)
+
   lane = lane_of(cage, outlook)
   match lane {
     :picked => (Int(lane), outlook.overrides.picked.find(cage.id) else panic("it was picked"))
@@ -103,6 +148,15 @@ fn lane_of(cage: Manifest, outlook: Outlook) -> Lane {
 }
 
 fn credit(cage: Manifest, edit unfilled: Shortages, outlook: Outlook) -> Line {
+  claim result.cage == cage
+  claim every sku: Sku {
+    credited(result, sku) == min(declared(result, sku), old unfilled.of(sku))
+  }
+
+  claim every sku: Sku {
+    unfilled.of(sku) == old unfilled.of(sku) - credited(result, sku)
+  }
+
   Line {
     cage,
     lane: lane_of(cage, outlook),

@@ -30,20 +30,49 @@ pub table Reason | title: Str {
 
 pub data Choice { task: Task, reason: Reason }
 
+pub spec fn opens_overdue(choice: Choice?, now: Int) -> Bool {
+  choice is some(chosen) and chosen.task is :open(cage, _) and is_overdue(cage.arrived, now)
+}
+
 // Pairs at the benches have been seen, so they take their shortages before any label can.
 pub fn Plan.new(
   cages: [Manifest],
   dirty: [Sku],
   matched: [Sku],
-  take unfilled: Shortages,
+  shortages: Shortages,
   outlook: Outlook,
 ) -> Plan {
+  claim result.now == outlook.now
+  claim if result.queue.first() is some(first)
+      and cages.any(cage => is_overdue(cage.arrived, outlook.now)) {
+    is_overdue(first.cage.arrived, outlook.now)
+  }
+
+  claim result.queue.size == cages.size
+
+  // Between them, the benches and the cages never promise more pairs of a size than are short.
+  claim every sku: Sku {
+    promised(result.cleaning, sku)
+        + promised(result.pairing, sku)
+        + result.queue.sum(line => queue.credited(line, sku))
+      <= shortages.of(sku)
+  }
+
+  var unfilled = copy shortages
   cleaning = credit_bench(dirty, edit unfilled)
   pairing = credit_bench(matched, edit unfilled)
   Plan { now: outlook.now, cleaning, pairing, queue: queue.rank(cages, unfilled, outlook) }
 }
 
+spec fn promised(bench: [Waiting], sku: Sku) -> Int {
+  bench.count(waiting => waiting.sku == sku and waiting.worth != 0)
+}
+
 fn credit_bench(pairs: [Sku], edit unfilled: Shortages) -> List<Waiting> {
+  claim every sku: Sku {
+    promised(result, sku) + unfilled.of(sku) <= old unfilled.of(sku)
+  }
+
   var bench = List<Waiting>()
   for sku in pairs {
     bench.push(Waiting { sku, worth: unfilled.fill(sku)?.worth() else 0 })
@@ -54,7 +83,11 @@ fn credit_bench(pairs: [Sku], edit unfilled: Shortages) -> List<Waiting> {
 
 // `post` is where the supervisor has put this worker. Only an overdue refund moves them from there.
 pub fn Plan.choose(self, post: Station?) -> Choice? {
-  first = @queue.first()
+  claim if @queue.first() is some(line) and is_overdue(line.cage.arrived, @now) {
+    opens_overdue(result, @now)
+  }
+
+  first: read Line? = @queue.first()
   if first is some(line) and is_overdue(line.cage.arrived, @now) {
     return @choose_at(:opening, :overdue)
   }
@@ -108,7 +141,9 @@ fn best_of(bench: [Waiting]) -> Waiting? { bench.min_by(waiting => -waiting.wort
 // The way the dock was run before the console: finish what has been opened, and then take the next
 // parcel from the oldest cage. Overdue refunds come first here too.
 pub fn oldest_first(cages: [Manifest], dirty: [Sku], matched: [Sku], now: Int) -> Choice? {
-  oldest = cages.min_by(cage => cage.arrived)
+  claim if cages.any(cage => is_overdue(cage.arrived, now)) { opens_overdue(result, now) }
+
+  oldest: read Manifest? = cages.min_by(cage => cage.arrived)
   if oldest is some(cage) and is_overdue(cage.arrived, now) {
     return Choice { task: :open(cage, cage.labels[0]), reason: :overdue }
   }
