@@ -1,0 +1,32 @@
+import ./cages { Cage, Parcel }
+import ./catalog { Sku, Style }
+import ./season { Season }
+import ./shoes { Shoe }
+import ./tally { Tally }
+
+fn season_of(cages: List<Cage>) -> Season {
+  Season { stock: Tally(), forecast: Tally(), strays: [], cages, orders: [] }
+}
+
+fn cage(id: Int, arrived: Int, parcels: Int) -> Cage {
+  sku = Sku { style: Style.boot, size: 39 }
+  parcel = Parcel { label: sku, contents: :one(Shoe { sku, side: :left }) }
+  Cage { id, source: :post, arrived, parcels: List.filled(parcels, parcel) }
+}
+
+test "a dock with no refunds has no waits" {
+  score = Score(Dock(season_of([]), :console))
+  expect (score.average_wait, score.longest_wait, score.late_refunds) == (0, 0, 0)
+}
+
+test "refunds count whether they're paid, in hand or still caged" {
+  season = season_of([cage(1, -1430, 3), cage(2, -1425, 2), cage(3, -225, 5)])
+  var dock = Dock(season, :oldest_first)
+  for _ in 0..3 { dock.step(season) }
+
+  // Three waited 1,445 minutes, which is late. Two are at 1,440 and five at 240.
+  score = Score(dock)
+  expect (score.refunds_paid, score.late_refunds) == (4, 3)
+  expect (score.average_wait, score.longest_wait) == (841, 1445)
+  expect wait_bands(dock) == [5, 0, 0, 0, 0, 2, 3]
+}

@@ -1,0 +1,57 @@
+// Three docks that go through the same season side by side, so that they can be compared.
+import ./clock
+import ./dock { Dock }
+import ./overrides { Override }
+import ./season { Season, SeasonNumber }
+
+pub table Contender | title: Str {
+  yours             | "Your dock"
+  untouched         | "Console alone"
+  oldest_first      | "Oldest first"
+}
+
+// `recovered` has each contender's recovered sales, at the start and after each hour.
+pub type Trial {
+  pub readonly number: SeasonNumber,
+  season: Season,
+  docks: List<Dock>,
+  recovered: List<List<Int>>,
+  pub readonly is_overridden: Bool = false,
+}
+
+pub fn Trial.new(number: SeasonNumber) -> Trial {
+  season = Season(number)
+  docks = Contender.all.map(
+    contender => Dock(season, if contender == :oldest_first { :oldest_first } else { :console })
+  )
+  Trial { number, season, docks, recovered: Contender.all.map(_ => [0]) }
+}
+
+pub fn Trial.dock(self, contender: Contender) -> read Dock { @docks[Int(contender)] }
+
+pub fn Trial.now(self) -> Int { @dock(:yours).now }
+
+pub fn Trial.is_finished(self) -> Bool { @dock(:yours).is_finished() }
+
+pub fn Trial.recovered_by_hour(self, contender: Contender) -> [Int] { @recovered[Int(contender)] }
+
+// Until she overrides something, the console alone is no different from her dock.
+pub fn Trial.contenders(self) -> List<Contender> {
+  Contender.all.filter(contender => contender != :untouched or @is_overridden)
+}
+
+pub fn Trial.apply(edit self, override: Override) {
+  if @is_finished() { return }
+  @docks[Int(Contender.yours)].apply(override)
+  @is_overridden = true
+}
+
+pub fn Trial.run_until(edit self, minute: Int) {
+  while @now() < minute and not @is_finished() {
+    for at in 0..@docks.size {
+      edit dock = @docks[at]
+      dock.step(@season)
+      if dock.now % clock.hour == 0 { @recovered[at].push(dock.books.recovered_dollars()) }
+    }
+  }
+}

@@ -1,0 +1,26 @@
+import ./overrides { Worker }
+
+test "an override changes her dock and no other" {
+  var plain = Trial(1), meddled = Trial(1)
+  for worker in Worker.all { meddled.apply(:post(worker, :pairing)) }
+
+  plain.run_until(clock.day)
+  meddled.run_until(clock.day)
+  expect plain.dock(:yours) == plain.dock(:untouched)
+  expect meddled.dock(:untouched) == plain.dock(:untouched)
+  expect meddled.dock(:oldest_first) == plain.dock(:oldest_first)
+  expect meddled.dock(:yours).books.refund_waits.size < plain.dock(:yours).books.refund_waits.size
+  expect plain.contenders() == [:yours, :oldest_first] and meddled.contenders() == Contender.all
+}
+
+test "the docks are offered the same orders, and stop when the season does" {
+  var trial = Trial(3)
+  trial.run_until(2 * clock.season_end)
+  expect trial.now() == clock.season_end
+
+  (yours, oldest) = (trial.dock(:yours).books, trial.dock(:oldest_first).books)
+  expect yours.resold.total() + yours.missed.total()
+    == oldest.resold.total() + oldest.missed.total()
+  expect trial.recovered_by_hour(:oldest_first).size == 81
+  expect trial.recovered_by_hour(:oldest_first).last() == oldest.recovered_dollars()
+}
