@@ -49,7 +49,7 @@ pub fn Season.new(number: SeasonNumber) -> Season {
   for sku in skus {
     is_scarce = scarce.has(sku)
     demand = orders_in_size(sku.size) * (if is_scarce { 200 } else { rng.between(70, 110) }) / 100
-    percent_covered = if is_scarce { rng.between(0, 30) } else { rng.between(80, 150) }
+    percent_covered = if is_scarce { rng.between(0, 15) } else { rng.between(80, 150) }
     forecast.add(sku, demand)
     stock.add(sku, demand * percent_covered / 100)
   }
