@@ -1,0 +1,40 @@
+// The page's state: the season being played, and the clock that moves it on.
+import ./rules/clock
+import ./rules/score { Score }
+import ./rules/trial { Trial }
+
+pub table Speed | title: Str | pause: Duration | steps: Int {
+  slow          | "1×"       | 500ms           | 1
+  brisk         | "4×"       | 125ms           | 1
+  fast          | "16×"      | 125ms           | 4
+}
+
+pub var trial = Trial(1)
+pub var speed = Speed.slow
+var wants_to_play = false
+
+pub live is_playing = @wants_to_play and not @trial.is_finished()
+pub live dock = @trial.dock(:yours)
+pub live now = @trial.now()
+pub live score = Score(@dock)
+pub live oldest_first_score = Score(@trial.dock(:oldest_first))
+
+task run_clock {
+  run while @is_playing
+  restart on @speed
+
+  loop {
+    await sleep(@speed.pause)
+    @trial.run_until(@now + @speed.steps * clock.step_minutes)
+  }
+}
+
+pub fn toggle_playing() { @wants_to_play = not @is_playing }
+
+pub fn set_speed(chosen: Speed) { @speed = chosen }
+
+pub fn skip_to_next_day() {
+  @trial.run_until(clock.start_of_day(clock.day_number(@now) + 1))
+}
+
+pub fn skip_to_end() { @trial.run_until(clock.season_end) }

@@ -1,0 +1,18 @@
+.top-bar {
+  position: sticky;
+  top: 0;
+  z-index: 5;
+  display: flex;
+  flex-wrap: wrap;
+  align-items: center;
+  justify-content: space-between;
+  gap: 0.5rem 1.5rem;
+  padding: 0.625rem max(var(--gutter), (100% - var(--page-width)) / 2 + var(--gutter));
+  background: #1f2a2a;
+  color: var(--foreground);
+}
+
+h1 { display: flex; align-items: center; gap: 0.625rem; margin: 0; font-size: 1.15rem }
+.controls { display: flex; flex-wrap: wrap; align-items: center; gap: 0.5rem }
+time { min-width: 7.5rem; font-size: 1.1rem; font-weight: 650 }
+.play { min-width: 5.75rem }

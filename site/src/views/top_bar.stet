@@ -1,0 +1,46 @@
+// The page's name, the clock and the buttons that move it.
+import icons { Icon }
+import ../session { Speed }
+import ./shoe { ShoePicture }
+import ./words
+
+pub view TopBar() {
+  <header class="top-bar dark">
+    <h1><ShoePicture style={:sandal}/>"Shoes Waiting to Be Unpacked"</h1>
+    <div class="controls">
+      <time>{words.moment(session.now)}</time>
+      <PlayButton/>
+      <div class="segmented" role="group" aria-label="Speed">
+        for speed in Speed.all {
+          <button aria-pressed={speed == session.speed} on.click={session.set_speed(speed)}>
+            {speed.title}
+          </button>
+        }
+      </div>
+      <button
+        class="ghost"
+        disabled={session.trial.is_finished()}
+        on.click={session.skip_to_next_day()}
+      >
+        <Icon name={icons.step_forward}/>"Next day"
+      </button>
+      <button class="ghost" disabled={session.trial.is_finished()} on.click={session.skip_to_end()}>
+        <Icon name={icons.skip_forward}/>"Finish season"
+      </button>
+    </div>
+  </header>
+}
+
+view PlayButton() {
+  <button
+    class="primary play"
+    disabled={session.trial.is_finished()}
+    on.click={session.toggle_playing()}
+  >
+    if session.is_playing {
+      <Icon name={icons.pause}/>"Pause"
+    } else {
+      <Icon name={icons.play}/>"Play"
+    }
+  </button>
+}
