@@ -27,7 +27,7 @@ pub const flood_day = 6
 
 pub const truck_times = [1 * clock.hour, 4 * clock.hour, 6 * clock.hour]
 const backlog_days = 2
-const scarce_sizes = 11
+const scarce_sizes_per_style = 2
 const leftover_strays = 12
 
 table orders_in_size(size: ShoeSize) -> Int {
@@ -45,10 +45,12 @@ table chance_of_wrong_label(source: Source) -> F64 {
 
 pub fn Season.new(number: SeasonNumber) -> Season {
   var rng = random.new(number), stock = Tally(), forecast = Tally()
-  scarce = rng.sample(skus, scarce_sizes)
+  scarce = Style.all.flat_map(style => rng.sample(sizes, scarce_sizes_per_style)
+    .map(size => Sku { style, size }))
   for sku in skus {
     is_scarce = scarce.has(sku)
-    demand = orders_in_size(sku.size) * (if is_scarce { 200 } else { rng.between(70, 110) }) / 100
+    demand = orders_in_size(sku.size)
+      * (if is_scarce { rng.between(110, 200) } else { rng.between(70, 110) }) / 100
     percent_covered = if is_scarce { rng.between(0, 15) } else { rng.between(80, 150) }
     forecast.add(sku, demand)
     stock.add(sku, demand * percent_covered / 100)
