@@ -1,5 +1,6 @@
 import site
 import widgets/tooltips
+import ./views/cage_queue { CageQueue }
 import ./views/figures { Figures }
 import ./views/timeline { Timeline }
 import ./views/top_bar { TopBar }
@@ -12,6 +13,9 @@ view Page() {
     <main>
       <Timeline/>
       <Figures/>
+      <div class="console">
+        <CageQueue/>
+      </div>
     </main>
     <tooltips.Tooltips/>
   </div>

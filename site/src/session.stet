@@ -16,6 +16,7 @@ var wants_to_play = false
 pub live is_playing = @wants_to_play and not @trial.is_finished()
 pub live dock = @trial.dock(:yours)
 pub live now = @trial.now()
+pub live plan = @dock.plan()
 pub live score = Score(@dock)
 pub live oldest_first_score = Score(@trial.dock(:oldest_first))
 

@@ -1,0 +1,10 @@
+.console {
+  display: grid;
+  grid-template-columns: minmax(0, 1.1fr) minmax(0, 1fr);
+  align-items: start;
+  gap: 0.75rem;
+}
+
+@media (width < 70rem) {
+  .console { grid-template-columns: minmax(0, 1fr) }
+}

@@ -1,0 +1,17 @@
+.queue { container-type: inline-size }
+
+ol, ul { margin: 0; padding: 0; list-style: none }
+li { margin: 0 }
+
+.legend { display: flex; flex-wrap: wrap; gap: 0.25rem 1.25rem; color: var(--muted-foreground); font-size: 0.85rem }
+.legend li { display: flex; align-items: center; gap: 0.4rem }
+.legend :global(.parcel) { zoom: 0.8 }
+
+.lane { margin: 0.625rem -0.5rem 0; padding: 0.4rem 0.5rem; border-radius: 8px }
+.lane-overdue { background: var(--destructive-soft); h3 { color: var(--destructive) } }
+.lane-picked { background: var(--selected); h3 { color: var(--primary-text) } }
+.lane-due_soon { background: var(--warning-soft); h3 { color: var(--warning) } }
+.lane-started, .lane-held { background: var(--muted) }
+
+h3 { display: flex; flex-wrap: wrap; align-items: baseline; gap: 0 0.5rem; margin: 0 0 0.125rem; font-size: 0.9rem }
+h3 small { font-size: 0.8rem; font-weight: 400; letter-spacing: 0 }

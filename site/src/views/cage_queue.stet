@@ -1,0 +1,63 @@
+// The cages that are waiting, lane by lane, in the order that they'll be opened.
+import ../rules/catalog { Sku }
+import ../rules/queue { Lane }
+import ../rules/shortages { Credit }
+import ../session
+import ./cage_row { CageRow, Placed }
+import ./parcel { ParcelBox }
+
+table heading(lane: Lane) -> (Str, Str) {
+  :overdue  => ("Refunds overdue", "Every free worker opens these, whatever else would pay.")
+  :picked   => ("Your picks", "Drag to change their order.")
+  :due_soon => ("Refunds due soon", "Rushed, so that their refunds aren't late.")
+  :started  => ("Started", "Finished before another is begun.")
+  :by_value => ("By value", "Most dollars for each parcel first.")
+  :held     => ("Held back", "Opened last, unless their refunds become overdue.")
+}
+
+pub view CageQueue() {
+  live lines = session.plan.queue
+  live placed = List.filled_by(@lines.size, place => Placed {
+    id: @lines[place].cage.id,
+    place,
+    line: @lines[place],
+  })
+
+  live parcels = @lines.sum(line => line.cage.labels.size)
+
+  <section class="panel queue" aria-labelledby="queue-title">
+    <header>
+      <h2 id="queue-title">"Waiting to be unpacked"</h2>
+      <p>"{@parcels.with_noun("parcel", "parcels")} in {@lines.size.with_noun("cage", "cages")}"</p>
+    </header>
+    <Legend/>
+    if @lines.is_empty() { <p class="empty">"Every cage has been opened."</p> }
+    for lane in Lane.all {
+      <LaneOfCages lane={lane} cages={@placed.filter(cage => cage.line.lane == lane)}/>
+    }
+  </section>
+}
+
+view LaneOfCages(lane: Lane, cages: List<Placed>) {
+  if not cages.is_empty() {
+    <div class="lane lane-{lane.name}">
+      <h3>{heading(lane).0}<small>{heading(lane).1}</small></h3>
+      <ol>
+        for cage in cages { <li><CageRow placed={cage}/></li> }
+      </ol>
+    </div>
+  }
+}
+
+view Legend() {
+  sku = Sku { style: :sandal, size: 39 }
+
+  <ul class="legend" aria-hidden="true">
+    <li>
+      <ParcelBox label={sku} verdict={:credited(Credit { sku, sale: 0, markdown: 0 })}/>
+      "Would fill a shortage"
+    </li>
+    <li><ParcelBox label={sku} verdict={:covered(false, [])}/>"Filled by pairs ahead of it"</li>
+    <li><ParcelBox label={sku} verdict={:not_short}/>"Not short"</li>
+  </ul>
+}
