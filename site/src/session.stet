@@ -1,5 +1,6 @@
 // The page's state: the season being played, and the clock that moves it on.
 import ./rules/clock
+import ./rules/overrides { Override }
 import ./rules/score { Score }
 import ./rules/trial { Trial }
 
@@ -29,6 +30,8 @@ task run_clock {
     @trial.run_until(@now + @speed.steps * clock.step_minutes)
   }
 }
+
+pub fn override(change: Override) { @trial.apply(change) }
 
 pub fn toggle_playing() { @wants_to_play = not @is_playing }
 

@@ -3,7 +3,11 @@
 ol, ul { margin: 0; padding: 0; list-style: none }
 li { margin: 0 }
 
-.legend { display: flex; flex-wrap: wrap; gap: 0.25rem 1.25rem; color: var(--muted-foreground); font-size: 0.85rem }
+.tools { display: flex; flex-wrap: wrap; align-items: center; justify-content: space-between; gap: 0.5rem 1rem }
+.margin { gap: 0; width: 12.5rem; color: var(--muted-foreground); font-size: 0.85rem; font-weight: 400 }
+.margin b { color: var(--foreground) }
+
+.legend { display: flex; flex-wrap: wrap; gap: 0.25rem 0.875rem; color: var(--muted-foreground); font-size: 0.85rem }
 .legend li { display: flex; align-items: center; gap: 0.4rem }
 .legend :global(.parcel) { zoom: 0.8 }
 

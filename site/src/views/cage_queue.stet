@@ -1,5 +1,7 @@
 // The cages that are waiting, lane by lane, in the order that they'll be opened.
+import extra/sortable { Sortable }
 import ../rules/catalog { Sku }
+import ../rules/overrides { MarginHours }
 import ../rules/queue { Lane }
 import ../rules/shortages { Credit }
 import ../session
@@ -30,7 +32,7 @@ pub view CageQueue() {
       <h2 id="queue-title">"Waiting to be unpacked"</h2>
       <p>"{@parcels.with_noun("parcel", "parcels")} in {@lines.size.with_noun("cage", "cages")}"</p>
     </header>
-    <Legend/>
+    <div class="tools"><Legend/><Margin/></div>
     if @lines.is_empty() { <p class="empty">"Every cage has been opened."</p> }
     for lane in Lane.all {
       <LaneOfCages lane={lane} cages={@placed.filter(cage => cage.line.lane == lane)}/>
@@ -42,11 +44,43 @@ view LaneOfCages(lane: Lane, cages: List<Placed>) {
   if not cages.is_empty() {
     <div class="lane lane-{lane.name}">
       <h3>{heading(lane).0}<small>{heading(lane).1}</small></h3>
-      <ol>
-        for cage in cages { <li><CageRow placed={cage}/></li> }
-      </ol>
+      if lane == :picked {
+        <Sortable
+          items={cages}
+          id={cage => cage.id}
+          name={cage => "Cage {cage.id}"}
+          label="Your picks"
+          on.move={session.override(:move_pick(value.id, value.before))}
+        >
+          view row(cage) { <CageRow placed={cage}/> }
+        </Sortable>
+      } else {
+        <ol>
+          for cage in cages { <li><CageRow placed={cage}/></li> }
+        </ol>
+      }
     </div>
   }
+}
+
+view Margin() {
+  live hours: MarginHours = session.dock.overrides.margin_hours
+
+  <label
+    class="margin"
+    data-tip="A shorter margin recovers more sales, but more refunds end up late."
+  >
+    <span>"Rush a cage " <b>"{@hours}h"</b> " before it's due"</span>
+    <input
+      type="range"
+      min="0"
+      max="8"
+      aria-label="Refund margin in hours"
+      disabled={session.trial.is_finished()}
+      value={@hours}
+      on.input={session.override(:margin(value))}
+    />
+  </label>
 }
 
 view Legend() {

@@ -1,4 +1,4 @@
-import test_tabs { css, open_tab }
+import test_tabs { css, open_tab, wait }
 
 with test_tabs
 
@@ -24,4 +24,57 @@ test "a cage whose short sizes are all filled ahead of it is worth nothing" {
   tab = open_tab("/")
   expect tab.texts(css("[data-cage='13'] .covered")) == ["41", "39", "38", "40"]
   expect tab.texts(css("[data-cage='13'] .value")) == ["$0"]
+}
+
+test "a picked cage moves to the front and takes its shortages with it, until it's released" {
+  tab = open_tab("/")
+  tab.click("Pick cage 13")
+  expect tab.texts(css(".name b"))[..2] == ["Cage 13", "Cage 2"]
+  expect tab.is_focused("Pick cage 13")
+
+  // A sandal at $156, a runner at $140, an espadrille at $90 and a sneaker at $70, trusted 80%.
+  expect tab.texts(css("[data-cage='13'] .value")) == ["$364"]
+  expect tab.texts(css("[data-cage='12'] .value")) == ["$0"]
+
+  tab.click("Pick cage 13")
+  expect tab.count(css(".lane-picked")) == 0
+  expect tab.texts(css("[data-cage='12'] .value")) == ["$56"]
+}
+
+test "her picks can be dragged into another order" {
+  tab = open_tab("/")
+  tab.click("Pick cage 9")
+  tab.click("Pick cage 10")
+  expect tab.texts(css(".lane-picked .name b")) == ["Cage 9", "Cage 10"]
+  tab.drag(css("[data-cage='10'] .wire-cage"), css(".lane-picked h3"))
+  expect tab.texts(css(".lane-picked .name b")) == ["Cage 10", "Cage 9"]
+}
+
+test "a held cage waits at the back until it's overdue, and then beats her pick" {
+  tab = open_tab("/")
+  tab.click("Hold back cage 1")
+  tab.click("Next day")
+  expect tab.texts(css(".name b")).last() == "Cage 1"
+  tab.click("Play")
+  wait(6100ms)
+  expect tab.texts(css(".lane-held .deadline")) == ["Due now"]
+  tab.click("Pause")
+  tab.click("Pick cage 28")
+  tab.click("Play")
+  wait(600ms)
+  expect tab.texts(css(".lane-overdue .name > *")) == ["Cage 1", "5m overdue"]
+  expect tab.texts(css(".lane-picked .name b")) == ["Cage 28"]
+  expect tab.texts(css(".name b"))[..2] == ["Cage 1", "Cage 28"]
+    and tab.is_disabled("Hold back cage 1")
+}
+
+test "a wider margin rushes cages sooner" {
+  tab = open_tab("/")
+  tab.click("Play")
+  wait(6100ms)
+  tab.click("Pause")
+  expect tab.count(css(".lane-due_soon")) == 0
+  tab.type("Refund margin in hours", "8")
+  expect tab.texts(css(".lane-due_soon .name b")) == ["Cage 1", "Cage 3"]
+  expect tab.has_text(css(".margin"), "Rush a cage 8h before it's due")
 }

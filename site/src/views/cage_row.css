@@ -11,6 +11,8 @@
 .place { grid-area: place; color: var(--muted-foreground); font-size: 0.8rem; text-align: end }
 .name { grid-area: name; display: grid; justify-items: start; line-height: 1.3 }
 .worth { grid-area: worth; display: grid; justify-items: end; line-height: 1.3 }
+.buttons { grid-area: buttons; display: flex; gap: 2px }
+.buttons [aria-pressed=true] { background: var(--primary); color: var(--primary-foreground) }
 .value { font-size: 1.05rem }
 small { font-size: 0.8rem; white-space: nowrap }
 .danger { font-weight: 650 }

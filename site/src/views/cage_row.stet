@@ -1,6 +1,8 @@
 // One cage in the queue.
+import icons { Icon }
 import ../rules/cages { Manifest, is_overdue }
 import ../rules/clock
+import ../rules/overrides { Override }
 import ../rules/queue { Line }
 import ../rules/verdicts
 import ../session
@@ -29,6 +31,44 @@ pub view CageRow(placed: Placed) {
       <b class="value">{words.dollars(@line.value())}</b>
       <small>"{words.dollars(@line.cents_per_parcel() / 100)} a parcel"</small>
     </div>
+    <OverrideButtons cage={placed.id} is_fixed={@line.lane == :overdue or session.trial.is_finished()}/>
+  </div>
+}
+
+// Pressing a button that's on hands the cage back to the console.
+view OverrideButtons(cage: Int, is_fixed: Bool) {
+  live is_picked = session.dock.overrides.picked.has(cage)
+  live is_held = session.dock.overrides.held.has(cage)
+
+  // The row is drawn afresh in its new lane, so the focus has to be sent after it.
+  fn give(change: Override, button: HtmlName) {
+    session.override(change)
+    Window.focus(button)
+  }
+
+  <div class="buttons">
+    <button
+      id="pick-{cage}"
+      class="ghost icon small"
+      aria-label="Pick cage {cage}"
+      aria-pressed={@is_picked}
+      data-tip={if @is_picked { "Let the console place it" } else { "Pick: open it early" }}
+      disabled={is_fixed}
+      on.click={give(if @is_picked { :release(cage) } else { :pick(cage) }, "pick-{cage}")}
+    >
+      <Icon name={icons.arrow_up_to_line}/>
+    </button>
+    <button
+      id="hold-{cage}"
+      class="ghost icon small"
+      aria-label="Hold back cage {cage}"
+      aria-pressed={@is_held}
+      data-tip={if @is_held { "Let the console place it" } else { "Hold back: open it last" }}
+      disabled={is_fixed}
+      on.click={give(if @is_held { :release(cage) } else { :hold(cage) }, "hold-{cage}")}
+    >
+      <Icon name={icons.arrow_down_to_line}/>
+    </button>
   </div>
 }
 
