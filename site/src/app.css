@@ -5,6 +5,8 @@
   gap: 0.75rem;
 }
 
+.beside { display: grid; grid-template-columns: minmax(0, 1fr); gap: 0.75rem }
+
 @media (width < 70rem) {
   .console { grid-template-columns: minmax(0, 1fr) }
 }

@@ -2,6 +2,7 @@ import site
 import widgets/tooltips
 import ./views/cage_queue { CageQueue }
 import ./views/figures { Figures }
+import ./views/floor { Floor }
 import ./views/timeline { Timeline }
 import ./views/top_bar { TopBar }
 
@@ -15,6 +16,9 @@ view Page() {
       <Figures/>
       <div class="console">
         <CageQueue/>
+        <div class="beside">
+          <Floor/>
+        </div>
       </div>
     </main>
     <tooltips.Tooltips/>

@@ -1,0 +1,98 @@
+// The three stations, the workers who move among them, and the work that's waiting at each.
+import avatar { Avatar }
+import ../rules/dock { Job }
+import ../rules/overrides { Station, Worker }
+import ../rules/steering { Waiting }
+import ../session
+import ./shoe { ShoePicture }
+import ./words
+
+pub view Floor() {
+  <section class="panel floor" aria-labelledby="floor-title">
+    <header>
+      <h2 id="floor-title">"Workers"</h2>
+      <p>"Each goes where the next job pays most, unless you post them."</p>
+    </header>
+    <div class="stations">
+      for station in Station.all {
+        <div class="station" data-station={station.name}>
+          <h3>{station.title}</h3>
+          <small data-tip="What the next job here should earn, for each hour of work">
+            "{words.dollars(session.plan.dollars_an_hour(station))} an hour"
+          </small>
+        </div>
+      }
+    </div>
+    for worker in Worker.all { <WorkerLane worker={worker}/> }
+    <div class="benches">
+      <NextCage/>
+      <Bench station={:cleaning} pairs={session.plan.cleaning}/>
+      <Bench station={:pairing} pairs={session.plan.pairing}/>
+    </div>
+  </section>
+}
+
+view WorkerLane(worker: Worker) {
+  live job = session.dock.job_of(worker)
+  live post: Station? = session.dock.overrides.posts.get(worker)
+  live station = @job?.work.station() else @post else Station.opening
+
+  <div class="worker" data-worker={worker.name}>
+    <label>
+      <b>{worker.title}</b>
+      <select
+        aria-label="Post {worker.title}"
+        disabled={session.trial.is_finished()}
+        value={@post}
+        on.change={session.override(:post(worker, value))}
+      >
+        <option value="">"Auto"</option>
+        for choice in Station.all { <option value={choice.name}>{choice.title}</option> }
+      </select>
+    </label>
+    <div class="track">
+      <div class="token" class.idle={@job is none} style.left="{F64(Int(@station)) * 100.0 / 3.0}%">
+        <Avatar name={worker.title} aria-hidden="true"/>
+        if @job is some(job) { <InHand job={job}/> } else { <small>"Nothing to do"</small> }
+      </div>
+    </div>
+  </div>
+}
+
+view InHand(job: Job) {
+  live sku = job.work.sku()
+  live minutes = job.work.station().minutes
+
+  <div class="in-hand">
+    <span class="sr-only">"{job.work.station().title} "</span>
+    <b><ShoePicture style={@sku.style}/>{@sku.title()}</b>
+    <small class.danger={job.reason == :overdue}>{job.reason.title}</small>
+  </div>
+  <div class="progress" style.width="{100 - 100 * (job.done_at - session.now) / @minutes}%"></div>
+}
+
+view NextCage() {
+  <div class="bench" data-bench="opening">
+    <small>
+      if session.plan.queue.first() is some(line) {
+        "Cage {line.cage.id} is next"
+      } else {
+        "No cages waiting"
+      }
+    </small>
+  </div>
+}
+
+// The pairs that would fill a shortage are in color.
+view Bench(station: Station, pairs: List<Waiting>) {
+  <div class="bench" data-bench={station.name}>
+    <small>"{pairs.size.with_noun("pair", "pairs")} waiting"</small>
+    <div class="pairs">
+      for at, pair in pairs key at {
+        <span class.not-short={pair.worth == 0} data-tip={pair.sku.title()}>
+          <ShoePicture style={pair.sku.style}/>
+        </span>
+      }
+    </div>
+  </div>
+}

@@ -1,0 +1,37 @@
+import test_tabs { css, open_tab, wait }
+
+with test_tabs
+
+test "the workers start on the best parcels of the best cage" {
+  tab = open_tab("/")
+  expect tab.texts(css(".in-hand b")) == ["Boot 37", "Sandal 40", "Sandal 41", "Sandal 40"]
+  expect tab.texts(css(".in-hand small")) == List.filled(4, "Best value")
+  expect tab.texts(css(".bench small")) == ["Cage 2 is next", "0 pairs waiting", "0 pairs waiting"]
+
+  // Cage 2 has $486 in six parcels, and a worker opens four in an hour.
+  expect tab.texts(css(".station small")) == ["$324 an hour", "$0 an hour", "$0 an hour"]
+}
+
+test "a posted worker finishes the parcel in hand, and then waits at the station until freed" {
+  tab = open_tab("/")
+  tab.type("Post Ben", "Pairing")
+  expect tab.has_text(css("[data-worker=ben] .token"), "Opening")
+  tab.click("Play")
+  wait(1600ms)
+  expect tab.texts(css("[data-worker=ben] small")) == ["Nothing to do"]
+  expect (tab.attribute(css("[data-worker=ben] .token"), "style") else "").contains("left: 66.6")
+  tab.type("Post Ben", "Auto")
+  wait(500ms)
+  expect tab.count(css(".idle")) == 0
+}
+
+test "overdue refunds take every worker from their post" {
+  tab = open_tab("/")
+  for name in ["Ana", "Ben", "Chi", "Dev"] { tab.type("Post {name}", "Pairing") }
+
+  tab.click("Next day")
+  expect tab.count(css(".idle")) == 4
+  tab.click("Play")
+  wait(6600ms)
+  expect tab.texts(css(".in-hand small")) == List.filled(4, "Refunds overdue")
+}
