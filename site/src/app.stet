@@ -3,6 +3,7 @@ import widgets/tooltips
 import ./views/cage_queue { CageQueue }
 import ./views/figures { Figures }
 import ./views/floor { Floor }
+import ./views/shelf_grid { ShelfGrid }
 import ./views/timeline { Timeline }
 import ./views/top_bar { TopBar }
 
@@ -18,6 +19,7 @@ view Page() {
         <CageQueue/>
         <div class="beside">
           <Floor/>
+          <ShelfGrid/>
         </div>
       </div>
     </main>

@@ -1,4 +1,5 @@
 // The page's state: the season being played, and the clock that moves it on.
+import ./rules/catalog { Sku }
 import ./rules/clock
 import ./rules/overrides { Override }
 import ./rules/score { Score }
@@ -14,9 +15,13 @@ pub var trial = Trial(1)
 pub var speed = Speed.slow
 var wants_to_play = false
 
+// The size that she's looking for in the cages.
+pub var sought: Sku? = none
+
 pub live is_playing = @wants_to_play and not @trial.is_finished()
 pub live dock = @trial.dock(:yours)
 pub live now = @trial.now()
+pub live shortages = @dock.shortages()
 pub live plan = @dock.plan()
 pub live score = Score(@dock)
 pub live oldest_first_score = Score(@trial.dock(:oldest_first))
@@ -32,6 +37,10 @@ task run_clock {
 }
 
 pub fn override(change: Override) { @trial.apply(change) }
+
+pub fn toggle_sought(sku: Sku) {
+  @sought = if @sought == sku { none } else { sku }
+}
 
 pub fn toggle_playing() { @wants_to_play = not @is_playing }
 

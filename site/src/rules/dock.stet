@@ -90,9 +90,11 @@ pub fn Work.sku(self) -> Sku {
   }
 }
 
+pub fn Dock.in_hand(self, sku: Sku) -> Int { @jobs.count(job => job.work.sku() == sku) }
+
 // What's in a worker's hands counts as supply, or two workers would chase the same order.
 pub fn Dock.shortages(self) -> Shortages {
-  Shortages(@now, @forecast, sku => @shelf.on_sale(sku) + @jobs.count(job => job.work.sku() == sku))
+  Shortages(@now, @forecast, sku => @shelf.on_sale(sku) + @in_hand(sku))
 }
 
 pub fn Dock.plan(self) -> Plan {

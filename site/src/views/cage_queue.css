@@ -11,6 +11,8 @@ li { margin: 0 }
 .legend li { display: flex; align-items: center; gap: 0.4rem }
 .legend :global(.parcel) { zoom: 0.8 }
 
+.search { display: flex; align-items: center; gap: 0.75rem; margin: 0.625rem 0 0; font-weight: 600 }
+
 .lane { margin: 0.625rem -0.5rem 0; padding: 0.4rem 0.5rem; border-radius: 8px }
 .lane-overdue { background: var(--destructive-soft); h3 { color: var(--destructive) } }
 .lane-picked { background: var(--selected); h3 { color: var(--primary-text) } }

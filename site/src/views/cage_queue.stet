@@ -33,6 +33,7 @@ pub view CageQueue() {
       <p>"{@parcels.with_noun("parcel", "parcels")} in {@lines.size.with_noun("cage", "cages")}"</p>
     </header>
     <div class="tools"><Legend/><Margin/></div>
+    if session.sought is some(sku) { <Search sku={sku}/> }
     if @lines.is_empty() { <p class="empty">"Every cage has been opened."</p> }
     for lane in Lane.all {
       <LaneOfCages lane={lane} cages={@placed.filter(cage => cage.line.lane == lane)}/>
@@ -61,6 +62,15 @@ view LaneOfCages(lane: Lane, cages: List<Placed>) {
       }
     </div>
   }
+}
+
+view Search(sku: Sku) {
+  live found = session.plan.queue.sum(line => line.cage.labels.count(label => label == sku))
+
+  <p class="search">
+    <span>"{@found.with_noun("parcel", "parcels")} labeled {sku.title()}"</span>
+    <button class="small" on.click={session.toggle_sought(sku)}>"Show all"</button>
+  </p>
 }
 
 view Margin() {

@@ -24,14 +24,21 @@ pub view CageRow(placed: Placed) {
     </div>
     <div class="wire-cage">
       for at, parcel in verdicts.judge_parcels(session.plan, placed.place) key at {
-        <ParcelBox label={parcel.label} verdict={parcel.verdict}/>
+        <ParcelBox
+          label={parcel.label}
+          verdict={parcel.verdict}
+          is_faded={session.sought is some(sku) and sku != parcel.label}
+        />
       }
     </div>
     <div class="worth" class.muted={@line.value() == 0}>
       <b class="value">{words.dollars(@line.value())}</b>
       <small>"{words.dollars(@line.cents_per_parcel() / 100)} a parcel"</small>
     </div>
-    <OverrideButtons cage={placed.id} is_fixed={@line.lane == :overdue or session.trial.is_finished()}/>
+    <OverrideButtons
+      cage={placed.id}
+      is_fixed={@line.lane == :overdue or session.trial.is_finished()}
+    />
   </div>
 }
 

@@ -21,6 +21,7 @@
   color: var(--card);
 }
 
+.faded { opacity: 0.2 }
 .covered { border: 1.5px dashed var(--shoe); background: var(--card) }
 
 .not-short {

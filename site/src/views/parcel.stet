@@ -9,9 +9,10 @@ table look(verdict: Verdict) -> Literal {
 }
 
 // A box with its label on it. It's in full color only if it's credited with a shortage.
-pub view ParcelBox(label: Sku, verdict: Verdict) {
+pub view ParcelBox(label: Sku, verdict: Verdict, is_faded: Bool = false) {
   <span
     class="parcel style-{label.style.name} {look(verdict)}"
+    class.faded={is_faded}
     role="img"
     aria-label={label.title()}
   >
