@@ -1,6 +1,8 @@
 import site
 import widgets/tooltips
+import ./session
 import ./views/cage_queue { CageQueue }
+import ./views/cage_sheet { CageSheet }
 import ./views/figures { Figures }
 import ./views/floor { Floor }
 import ./views/shelf_grid { ShelfGrid }
@@ -23,6 +25,7 @@ view Page() {
         </div>
       </div>
     </main>
+    if session.dialog is some(:cage(id)) { <CageSheet cage={id}/> }
     <tooltips.Tooltips/>
   </div>
 }

@@ -11,8 +11,11 @@ pub table Speed | title: Str | pause: Duration | steps: Int {
   fast          | "16×"      | 125ms           | 4
 }
 
+pub type Dialog = cage(id: Int)
+
 pub var trial = Trial(1)
 pub var speed = Speed.slow
+pub var dialog: Dialog? = none
 var wants_to_play = false
 
 // The size that she's looking for in the cages.
@@ -27,7 +30,7 @@ pub live score = Score(@dock)
 pub live oldest_first_score = Score(@trial.dock(:oldest_first))
 
 task run_clock {
-  run while @is_playing
+  run while @is_playing and @dialog is none
   restart on @speed
 
   loop {
@@ -41,6 +44,10 @@ pub fn override(change: Override) { @trial.apply(change) }
 pub fn toggle_sought(sku: Sku) {
   @sought = if @sought == sku { none } else { sku }
 }
+
+pub fn open_dialog(wanted: Dialog) { @dialog = wanted }
+
+pub fn close_dialog() { @dialog = none }
 
 pub fn toggle_playing() { @wants_to_play = not @is_playing }
 

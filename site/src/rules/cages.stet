@@ -7,9 +7,9 @@ import ./shoes { Shoe }
 pub const refund_promise = 3 * clock.day
 
 pub table Source | title: Str {
-  store          | "Store"
-  locker         | "Locker"
-  post           | "Post"
+  store          | "Stores"
+  locker         | "Lockers"
+  post           | "Mail"
 }
 
 pub type Contents = one(Shoe) | two(Shoe, Shoe)

@@ -13,4 +13,11 @@ pub fn moment(minute: Int) -> Text {
   "Day {clock.day_number(minute)}, {clock.time_of_day(minute)}"
 }
 
+// Joins them as a sentence would, such as "a, b and c".
+pub fn listed(items: [Text]) -> Text {
+  if items.size < 2 { return items.join("") }
+  "{items[..items.size - 1].join(", ")} and {items[items.size - 1]}"
+}
+
+expect listed(["a"]) == "a" and listed(["a", "b", "c"]) == "a, b and c"
 expect [-1250, 0, 1250].map(signed_dollars) == ["−$1,250", "$0", "+$1,250"]
