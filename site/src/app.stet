@@ -5,6 +5,7 @@ import ./views/cage_queue { CageQueue }
 import ./views/cage_sheet { CageSheet }
 import ./views/figures { Figures }
 import ./views/floor { Floor }
+import ./views/inspection { StrayRack, WrongLabels }
 import ./views/shelf_grid { ShelfGrid }
 import ./views/timeline { Timeline }
 import ./views/top_bar { TopBar }
@@ -22,6 +23,8 @@ view Page() {
         <div class="beside">
           <Floor/>
           <ShelfGrid/>
+          <WrongLabels/>
+          <StrayRack/>
         </div>
       </div>
     </main>
