@@ -65,7 +65,7 @@ test "four workers who are free at once don't chase the same order" {
   var season = one_cage(List.filled(4, Parcel { label: sandal, contents: pair_of(sandal) }))
   season.stock.add(sandal, 9)
   expect Dock(season, :console).jobs.map(job => job.reason)
-    == [:best_value, :oldest, :oldest, :oldest]
+    == [:best_value, :next_in_line, :next_in_line, :next_in_line]
 }
 
 test "a finished season stands still" {

@@ -25,7 +25,7 @@ pub table Reason | title: Str {
   due_soon       | "Refunds due soon"
   backed_up      | "Bench backed up"
   best_value     | "Best value"
-  oldest         | "Oldest waiting"
+  next_in_line   | "Next in line"
 }
 
 pub data Choice { task: Task, reason: Reason }
@@ -101,7 +101,7 @@ pub fn Plan.choose(self, post: Station?) -> Choice? {
   // A tie goes to opening, since that also pays a refund.
   with_work = Station.all.filter(station => @task_at(station) is not none)
   best = try with_work.min_by(station => -@dollars_an_hour(station))
-  @choose_at(best, if @dollars_an_hour(best) > 0 { :best_value } else { :oldest })
+  @choose_at(best, if @dollars_an_hour(best) > 0 { :best_value } else { :next_in_line })
 }
 
 // What the next work at a station should earn.
@@ -148,8 +148,8 @@ pub fn oldest_first(cages: [Manifest], dirty: [Sku], matched: [Sku], now: Int) -
     return Choice { task: :open(cage, cage.labels[0]), reason: :overdue }
   }
 
-  if dirty.first() is some(sku) { return Choice { task: :clean(sku), reason: :oldest } }
-  if matched.first() is some(sku) { return Choice { task: :pair(sku), reason: :oldest } }
+  if dirty.first() is some(sku) { return Choice { task: :clean(sku), reason: :next_in_line } }
+  if matched.first() is some(sku) { return Choice { task: :pair(sku), reason: :next_in_line } }
   cage = try oldest
-  Choice { task: :open(cage, cage.labels[0]), reason: :oldest }
+  Choice { task: :open(cage, cage.labels[0]), reason: :next_in_line }
 }

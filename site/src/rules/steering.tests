@@ -37,7 +37,7 @@ test "pairs that aren't short wait until their bench backs up, or there's nothin
   expect plan([rich], dirty: List.filled(16, plentiful)).choose(none)?.task == :clean(plentiful)
   expect plan([rich], matched: List.filled(4, plentiful)).choose(none)?.task == :pair(plentiful)
   expect plan([], dirty: [plentiful]).choose(none)
-    == Choice { task: :clean(plentiful), reason: :oldest }
+    == Choice { task: :clean(plentiful), reason: :next_in_line }
   expect plan([]).choose(none) is none
 }
 

@@ -43,7 +43,7 @@ select { width: 6rem; min-height: 0; height: 1.9rem; padding-block: 0; padding-l
 .in-hand b { display: flex; align-items: center; gap: 0.25rem; font-size: 0.82rem }
 .progress { position: absolute; bottom: 0; left: 0; height: 2px; background: var(--chart-1); transition: width 0.2s }
 
-.pairs { --shoe-width: 1.35rem; display: flex; flex-wrap: wrap; gap: 2px 3px; max-height: 6rem; overflow: hidden; line-height: 0 }
+.pairs { --shoe-width: 1.2rem; display: flex; flex-wrap: wrap; gap: 2px 3px; max-height: 6rem; overflow: hidden; line-height: 0 }
 .not-short { --upper: light-dark(#b8a584, #6f6450); --sole: var(--upper); --stitching: transparent }
 
 @container (width < 38rem) {
