@@ -1,3 +1,6 @@
+.tab-row { display: flex; flex-wrap: wrap; align-items: center; gap: 0.25rem 1rem }
+.screen { margin: 0; padding: 0 }
+
 .console {
   display: grid;
   grid-template-columns: minmax(0, 1.1fr) minmax(0, 1fr);

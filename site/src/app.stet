@@ -1,8 +1,10 @@
 import site
+import widgets/tabs
 import widgets/tooltips
-import ./session
+import ./session { Screen }
 import ./views/cage_queue { CageQueue }
 import ./views/cage_sheet { CageSheet }
+import ./views/comparison { Comparison }
 import ./views/figures { Figures }
 import ./views/floor { Floor }
 import ./views/inspection { StrayRack, WrongLabels }
@@ -18,17 +20,31 @@ view Page() {
     <main>
       <Timeline/>
       <Figures/>
-      <div class="console">
-        <CageQueue/>
-        <div class="beside">
-          <Floor/>
-          <ShelfGrid/>
-          <WrongLabels/>
-          <StrayRack/>
-        </div>
+      <div class="tab-row">
+        <tabs.Tabs id="screens" aria-label="Screens" items={Screen.all} selected={session.screen} on.select={session.show(value)}>
+          view label(screen) { {screen.title} }
+        </tabs.Tabs>
       </div>
+      <tabs.Panel id="screens" class="screen">
+        match session.screen {
+          :dock => <DockScreen/>
+          :compare => <Comparison/>
+        }
+      </tabs.Panel>
     </main>
     if session.dialog is some(:cage(id)) { <CageSheet cage={id}/> }
     <tooltips.Tooltips/>
+  </div>
+}
+
+view DockScreen() {
+  <div class="console">
+    <CageQueue/>
+    <div class="beside">
+      <Floor/>
+      <ShelfGrid/>
+      <WrongLabels/>
+      <StrayRack/>
+    </div>
   </div>
 }

@@ -11,10 +11,16 @@ pub table Speed | title: Str | pause: Duration | steps: Int {
   fast          | "16×"      | 125ms           | 4
 }
 
+pub table Screen | title: Str {
+  dock | "Dock"
+  compare | "Compare"
+}
+
 pub type Dialog = cage(id: Int)
 
 pub var trial = Trial(1)
 pub var speed = Speed.slow
+pub var screen = Screen.dock
 pub var dialog: Dialog? = none
 var wants_to_play = false
 
@@ -35,9 +41,16 @@ task run_clock {
 
   loop {
     await sleep(@speed.pause)
-    @trial.run_until(@now + @speed.steps * clock.step_minutes)
+    run_until(@now + @speed.steps * clock.step_minutes)
   }
 }
+
+fn run_until(minute: Int) {
+  @trial.run_until(minute)
+  if @trial.is_finished() { @screen = :compare }
+}
+
+pub fn show(wanted: Screen) { @screen = wanted }
 
 pub fn override(change: Override) { @trial.apply(change) }
 
@@ -54,7 +67,7 @@ pub fn toggle_playing() { @wants_to_play = not @is_playing }
 pub fn set_speed(chosen: Speed) { @speed = chosen }
 
 pub fn skip_to_next_day() {
-  @trial.run_until(clock.start_of_day(clock.day_number(@now) + 1))
+  run_until(clock.start_of_day(clock.day_number(@now) + 1))
 }
 
-pub fn skip_to_end() { @trial.run_until(clock.season_end) }
+pub fn skip_to_end() { run_until(clock.season_end) }

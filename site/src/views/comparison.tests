@@ -1,0 +1,62 @@
+import test_tabs { css, open_tab, wait }
+import ../rules/trial { Trial }
+
+test "a difference is put into words" {
+  expect [against(1500, 400), against(400, 1500), against(7, 7)]
+    == ["$1,100 more than", "$1,100 less than", "the same as"]
+  expect [percent_change(215, 200), percent_change(150, 200), percent_change(90, 0)]
+    == [" (+7.5%)", " (−25.0%)", ""]
+}
+
+test "before any play, the docks are level" with test_tabs {
+  tab = open_tab("/")
+  tab.click("Compare")
+  expect tab.is_visible("So far")
+    and tab.is_visible("Your dock recovered the same as oldest-first.")
+  expect tab.texts(css("th"))[..3] == ["Measure", "Your dock", "Oldest first"]
+}
+
+test "the end of the season brings up the comparison, however it's reached" with test_tabs {
+  tab = open_tab("/")
+  for _ in 0..9 { tab.click("Next day") }
+
+  tab.click("16×")
+  tab.click("Play")
+  wait(4s)
+  expect tab.is_visible("The season is over")
+
+  // $23,605 and $21,628
+  expect tab.is_visible("Your dock recovered $1,977 more than oldest-first (+9.1%).")
+  tab.click("Dock")
+  expect tab.is_visible("Waiting to be unpacked") and tab.is_disabled("Post Ana")
+}
+
+test "each column of the tables is its own dock's" with test_tabs {
+  tab = open_tab("/")
+  tab.type("Refund margin in hours", "8")
+  tab.click("Finish season")
+  var trial = Trial(1)
+  trial.apply(:margin(8))
+  trial.run_until(clock.season_end)
+
+  for at, contender in Contender.all {
+    dock = trial.dock(contender)
+    score = Score(dock)
+    styles = Style.all.map(style => dock.books.recovered_in(style))
+    expect tab.texts(css("td:nth-child({at + 2})"))
+      == [
+        words.dollars(styles.sum()),
+        "{score.pairs_resold}",
+        "{score.orders_missed}",
+        "{score.refunds_paid}",
+        clock.span(score.average_wait),
+        clock.span(score.longest_wait),
+        "{score.late_refunds}",
+      ] + styles.map(words.dollars)
+  }
+
+  cost = 23_605 - Score(trial.dock(:yours)).recovered_dollars
+  expect tab.texts(css(".verdict p")) == [
+    "With your overrides, that's ${cost} less than the console alone. Late refunds: 0, against its 14.",
+  ]
+}
