@@ -33,7 +33,12 @@ pub fn Trial.now(self) -> Int { @dock(:yours).now }
 
 pub fn Trial.is_finished(self) -> Bool { @dock(:yours).is_finished() }
 
-pub fn Trial.recovered_by_hour(self, contender: Contender) -> [Int] { @recovered[Int(contender)] }
+// How much more this dock had recovered than oldest-first, at the start and after each hour.
+pub fn Trial.lead_by_hour(self, contender: Contender) -> List<Int> {
+  own = @recovered[Int(contender)]
+  oldest = @recovered[Int(Contender.oldest_first)]
+  List.filled_by(own.size, hour => own[hour] - oldest[hour])
+}
 
 // Until she overrides something, the console alone is no different from her dock.
 pub fn Trial.contenders(self) -> List<Contender> {

@@ -21,6 +21,6 @@ test "the docks are offered the same orders, and stop when the season does" {
   (yours, oldest) = (trial.dock(:yours).books, trial.dock(:oldest_first).books)
   expect yours.resold.total() + yours.missed.total()
     == oldest.resold.total() + oldest.missed.total()
-  expect trial.recovered_by_hour(:oldest_first).size == 81
-  expect trial.recovered_by_hour(:oldest_first).last() == oldest.recovered_dollars()
+  expect trial.lead_by_hour(:oldest_first) == List.filled(81, 0)
+  expect trial.lead_by_hour(:yours).last() == yours.recovered_dollars() - oldest.recovered_dollars()
 }

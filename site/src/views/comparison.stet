@@ -7,6 +7,7 @@ import ../rules/dock { Dock }
 import ../rules/score { Score }
 import ../rules/trial { Contender }
 import ../session
+import ./charts { LeadChart, WaitChart }
 import ./words
 
 data Measure { title: Text, yours: Text, untouched: Text, oldest_first: Text }
@@ -15,6 +16,8 @@ Measure is fields.Fields
 pub view Comparison() {
   <div class="comparison">
     <Verdict/>
+    <LeadChart/>
+    <WaitChart/>
     <MeasureTable title="Sales and refunds" heading="Measure" measures={totals()}>
       "An unpaid refund counts for as long as it has waited."
     </MeasureTable>

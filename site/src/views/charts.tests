@@ -1,0 +1,25 @@
+import test_tabs { css, open_tab }
+
+with test_tabs
+
+test "the lead chart ends at the difference in recovered sales" {
+  tab = open_tab("/")
+  tab.click("Finish season")
+  expect tab.texts(css(".lead-chart .grid-line")) == ["$0", "+$1,000", "+$2,000", "+$3,000"]
+
+  // A lead of $1,977 is 65.9% of the way up.
+  line = tab.attribute(css("polyline.yours"), "points") else ""
+  expect line.starts_with("0,100.00 1,") and line.ends_with(" 80,34.10")
+  expect (tab.attribute(css("polyline.oldest_first"), "points") else "").ends_with(" 80,100.00")
+  expect tab.count(css("polyline.untouched")) == 0
+}
+
+test "the bars count every refund, and the last has the late ones" {
+  tab = open_tab("/")
+  tab.click("Compare")
+
+  // The season starts with 149 parcels in cages and four in hand.
+  expect tab.texts(css(".bar.yours")).sum(count => count.to_int() else panic("a count")) == 153
+  tab.click("Finish season")
+  expect tab.texts(css(".late .bar")) == ["14", "3"]
+}
