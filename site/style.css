@@ -22,6 +22,7 @@ main {
 }
 
 .panel {
+  --background: var(--card);
   min-width: 0;
   padding: 1rem;
   border: 1px solid var(--border);

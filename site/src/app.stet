@@ -21,7 +21,13 @@ view Page() {
       <Timeline/>
       <Figures/>
       <div class="tab-row">
-        <tabs.Tabs id="screens" aria-label="Screens" items={Screen.all} selected={session.screen} on.select={session.show(value)}>
+        <tabs.Tabs
+          id="screens"
+          aria-label="Screens"
+          items={Screen.all}
+          selected={session.screen}
+          on.select={session.show(value)}
+        >
           view label(screen) { {screen.title} }
         </tabs.Tabs>
       </div>

@@ -12,8 +12,8 @@ pub table Speed | title: Str | pause: Duration | steps: Int {
 }
 
 pub table Screen | title: Str {
-  dock | "Dock"
-  compare | "Compare"
+  dock           | "Dock"
+  compare        | "Compare"
 }
 
 pub type Dialog = cage(id: Int)
@@ -66,8 +66,6 @@ pub fn toggle_playing() { @wants_to_play = not @is_playing }
 
 pub fn set_speed(chosen: Speed) { @speed = chosen }
 
-pub fn skip_to_next_day() {
-  run_until(clock.start_of_day(clock.day_number(@now) + 1))
-}
+pub fn skip_to_next_day() { run_until(clock.start_of_day(clock.day_number(@now) + 1)) }
 
 pub fn skip_to_end() { run_until(clock.season_end) }

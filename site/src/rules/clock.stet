@@ -18,16 +18,14 @@ pub fn time_of_day(minute: Int) -> Text {
   "{(opening_hour + worked / hour).zero_pad(2)}:{(worked % hour).zero_pad(2)}"
 }
 
-// Gives a length of working time in its two largest units, such as "1d 3h" or "2h 15m".
+// Gives a length of working time, such as "1d 3h 15m".
 pub fn span(minutes: Int) -> Text {
-  (days, hours, rest) = (minutes / day, minutes % day / hour, minutes % hour)
-  if days > 0 {
-    return if hours > 0 { "{days}d {hours}h" } else { "{days}d" }
-  }
+  parts = [(minutes / day, "d"), (minutes % day / hour, "h"), (minutes % hour, "m")]
+  written = parts.filter(part => part.0 > 0).map(((count, unit)) => "{count}{unit}")
+  if written.is_empty() { "0m" } else { written.join(" ") }
+}
 
-  if hours > 0 {
-    return if rest > 0 { "{hours}h {rest}m" } else { "{hours}h" }
-  }
-
-  "{rest}m"
+// Leaves the minutes off anything longer than a day, so that a countdown doesn't flicker.
+pub fn rough_span(minutes: Int) -> Text {
+  span(if minutes > day { minutes - minutes % hour } else { minutes })
 }

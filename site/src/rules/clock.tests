@@ -6,5 +6,6 @@ test "a day runs from eight to four, and the last one closes" {
 }
 
 test "a span counts eight hours to the day" {
-  expect [0, 45, 60, 135, 480, 675].map(span) == ["0m", "45m", "1h", "2h 15m", "1d", "1d 3h"]
+  expect [0, 45, 60, 135, 480, 1445].map(span) == ["0m", "45m", "1h", "2h 15m", "1d", "3d 5m"]
+  expect [135, 675].map(rough_span) == ["2h 15m", "1d 3h"]
 }

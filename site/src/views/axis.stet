@@ -23,7 +23,9 @@ fn round_step(least: Int) -> Int {
   }
 }
 
-pub fn Axis.ticks(self) -> List<Int> { List.filled_by((@high - @low) / @step + 1, at => @low + at * @step) }
+pub fn Axis.ticks(self) -> List<Int> {
+  List.filled_by((@high - @low) / @step + 1, at => @low + at * @step)
+}
 
 pub fn Axis.percent_up(self, value: Int) -> F64 { 100.0 * F64(value - @low) / F64(@high - @low) }
 

@@ -83,6 +83,6 @@ view OverrideButtons(cage: Int, is_fixed: Bool) {
 
 pub fn deadline(cage: Manifest, now: Int) -> Text {
   left = cage.refunds_due() - now
-  if is_overdue(cage.arrived, now) { return "{clock.span(-left)} overdue" }
-  if left == 0 { "Due now" } else { "Due in {clock.span(left)}" }
+  if is_overdue(cage.arrived, now) { return "{clock.rough_span(-left)} overdue" }
+  if left == 0 { "Due now" } else { "Due in {clock.rough_span(left)}" }
 }

@@ -9,7 +9,7 @@ import ./shoe { ShoePicture }
 import ./words
 
 const season_hours = clock.season_end / clock.hour
-const band_titles: List<Text> = ["½ day", "1 day", "1½", "2 days", "2½", "3 days", "Late"]
+const band_titles: List<Text> = ["0–½", "½–1", "1–1½", "1½–2", "2–2½", "2½–3", "Late"]
 
 data Series { key contender: Contender, values: List<Int> }
 
@@ -70,7 +70,7 @@ pub view WaitChart() {
 
   <section class="panel wait-chart">
     <header>
-      <h2>"Refund delays"</h2><p>"How many have waited up to each length of time."</p>
+      <h2>"Refund delays"</h2><p>"Refunds by the working days that they waited."</p>
     </header>
     <Legend/>
     <div class="plot">
