@@ -1,4 +1,5 @@
 .tab-row { display: flex; flex-wrap: wrap; align-items: center; gap: 0.25rem 1rem }
+.end { margin-left: auto }
 .screen { margin: 0; padding: 0 }
 
 .console {

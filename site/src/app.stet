@@ -1,3 +1,4 @@
+import icons { Icon }
 import site
 import widgets/tabs
 import widgets/tooltips
@@ -8,6 +9,7 @@ import ./views/comparison { Comparison }
 import ./views/figures { Figures }
 import ./views/floor { Floor }
 import ./views/inspection { StrayRack, WrongLabels }
+import ./views/season_dialog { SeasonDialog }
 import ./views/shelf_grid { ShelfGrid }
 import ./views/timeline { Timeline }
 import ./views/top_bar { TopBar }
@@ -30,6 +32,9 @@ view Page() {
         >
           view label(screen) { {screen.title} }
         </tabs.Tabs>
+        <button class="ghost small end" on.click={session.open_dialog(:season)}>
+          <Icon name={icons.rotate_ccw}/>"Season {session.trial.number}"
+        </button>
       </div>
       <tabs.Panel id="screens" class="screen">
         match session.screen {
@@ -38,7 +43,11 @@ view Page() {
         }
       </tabs.Panel>
     </main>
-    if session.dialog is some(:cage(id)) { <CageSheet cage={id}/> }
+    match session.dialog {
+      some(:cage(id)) => <CageSheet cage={id}/>
+      some(:season) => <SeasonDialog/>
+      none => {}
+    }
     <tooltips.Tooltips/>
   </div>
 }

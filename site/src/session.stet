@@ -3,6 +3,7 @@ import ./rules/catalog { Sku }
 import ./rules/clock
 import ./rules/overrides { Override }
 import ./rules/score { Score }
+import ./rules/season { SeasonNumber }
 import ./rules/trial { Trial }
 
 pub table Speed | title: Str | pause: Duration | steps: Int {
@@ -16,7 +17,7 @@ pub table Screen | title: Str {
   compare        | "Compare"
 }
 
-pub type Dialog = cage(id: Int)
+pub type Dialog = cage(id: Int) | season
 
 pub var trial = Trial(1)
 pub var speed = Speed.slow
@@ -48,6 +49,14 @@ task run_clock {
 fn run_until(minute: Int) {
   @trial.run_until(minute)
   if @trial.is_finished() { @screen = :compare }
+}
+
+pub fn start_season(number: SeasonNumber) {
+  @trial = Trial(number)
+  @wants_to_play = false
+  @screen = :dock
+  @dialog = none
+  @sought = none
 }
 
 pub fn show(wanted: Screen) { @screen = wanted }

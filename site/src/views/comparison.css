@@ -4,6 +4,7 @@
 .verdict { grid-column: 1 / -1; display: grid; gap: 0.25rem; background: var(--selected); border-color: transparent }
 .verdict small { color: var(--primary-text); font-weight: 650 }
 .verdict h2 { margin: 0; font-size: 1.5rem }
+.verdict .row { margin-top: 0.375rem }
 .verdict p { margin: 0; max-width: none }
 
 @media (width < 60rem) {

@@ -5,6 +5,7 @@ import ../rules/catalog { Style }
 import ../rules/clock
 import ../rules/dock { Dock }
 import ../rules/score { Score }
+import ../rules/season { SeasonNumber }
 import ../rules/trial { Contender }
 import ../session
 import ./charts { LeadChart, WaitChart }
@@ -47,6 +48,12 @@ view Verdict() {
         "Both docks get the same parcels, orders and workers. Override something, and a third shows what the console would have done alone."
       }
     </p>
+    if session.trial.is_finished() {
+      <div class="row">
+        <button on.click={session.start_season(session.trial.number)}>"Play it again"</button>
+        <button class="primary" on.click={session.start_season(SeasonNumber.of(session.trial.number + 1) else 1)}>"Next season"</button>
+      </div>
+    }
   </section>
 }
 
