@@ -1,4 +1,5 @@
 .tab-row { display: flex; flex-wrap: wrap; align-items: center; gap: 0.25rem 1rem }
+.hint { max-width: none; margin: 0; color: var(--muted-foreground) }
 .end { margin-left: auto }
 .screen { margin: 0; padding: 0 }
 
@@ -10,6 +11,10 @@
 }
 
 .beside { display: grid; grid-template-columns: minmax(0, 1fr); gap: 0.75rem }
+
+@media (width < 80rem) {
+  .hint { order: 1; width: 100% }
+}
 
 @media (width < 70rem) {
   .console { grid-template-columns: minmax(0, 1fr) }

@@ -1,5 +1,6 @@
 import icons { Icon }
 import site
+import widgets/shortcuts
 import widgets/tabs
 import widgets/tooltips
 import ./session { Screen }
@@ -8,6 +9,7 @@ import ./views/cage_sheet { CageSheet }
 import ./views/comparison { Comparison }
 import ./views/figures { Figures }
 import ./views/floor { Floor }
+import ./views/help { Help }
 import ./views/inspection { StrayRack, WrongLabels }
 import ./views/season_dialog { SeasonDialog }
 import ./views/shelf_grid { ShelfGrid }
@@ -17,25 +19,14 @@ import ./views/top_bar { TopBar }
 const config = site.Config { base: "./" }
 
 view Page() {
-  <div>
+  var keys = shortcuts.Listener()
+
+  <div on.keydown={if @keys.press(event, help.commands) is some(command) { help.run(command) }}>
     <TopBar/>
     <main>
       <Timeline/>
       <Figures/>
-      <div class="tab-row">
-        <tabs.Tabs
-          id="screens"
-          aria-label="Screens"
-          items={Screen.all}
-          selected={session.screen}
-          on.select={session.show(value)}
-        >
-          view label(screen) { {screen.title} }
-        </tabs.Tabs>
-        <button class="ghost small end" on.click={session.open_dialog(:season)}>
-          <Icon name={icons.rotate_ccw}/>"Season {session.trial.number}"
-        </button>
-      </div>
+      <TabRow/>
       <tabs.Panel id="screens" class="screen">
         match session.screen {
           :dock => <DockScreen/>
@@ -46,9 +37,33 @@ view Page() {
     match session.dialog {
       some(:cage(id)) => <CageSheet cage={id}/>
       some(:season) => <SeasonDialog/>
+      some(:help) => <Help/>
       none => {}
     }
     <tooltips.Tooltips/>
+  </div>
+}
+
+view TabRow() {
+  <div class="tab-row">
+    <tabs.Tabs
+      id="screens"
+      aria-label="Screens"
+      items={Screen.all}
+      selected={session.screen}
+      on.select={session.show(value)}
+    >
+      view label(screen) { {screen.title} }
+    </tabs.Tabs>
+    <p class="hint">
+      "Customers want sizes that sit unopened in these cages. Press Play to watch the console dig them out, then try to beat it."
+    </p>
+    <button class="ghost small end" on.click={session.open_dialog(:help)}>
+      <Icon name={icons.info}/>"How it works"
+    </button>
+    <button class="ghost small" on.click={session.open_dialog(:season)}>
+      <Icon name={icons.rotate_ccw}/>"Season {session.trial.number}"
+    </button>
   </div>
 }
 

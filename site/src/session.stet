@@ -17,7 +17,7 @@ pub table Screen | title: Str {
   compare        | "Compare"
 }
 
-pub type Dialog = cage(id: Int) | season
+pub type Dialog = cage(id: Int) | season | help
 
 pub var trial = Trial(1)
 pub var speed = Speed.slow

@@ -1,0 +1,54 @@
+// How the console thinks, and the keys that work it.
+import widgets/dialog
+import widgets/shortcuts
+import ../session
+
+pub type Command = play | next_day | help
+
+pub const commands = [
+  shortcuts.Command { id: Command.play, label: "Play or pause", keys: "p" },
+  shortcuts.Command { id: Command.next_day, label: "Go to the next day", keys: "n" },
+  shortcuts.Command { id: Command.help, label: "Show this help", keys: "?" },
+]
+
+pub fn run(command: Command) {
+  match command {
+    :play => session.toggle_playing()
+    :next_day => session.skip_to_next_day()
+    :help => session.open_dialog(:help)
+  }
+}
+
+pub view Help() {
+  <dialog.Dialog class="help" aria-label="How it works" on.close={session.close_dialog()}>
+    <header>
+      <h2>"How it works"</h2><button on.click={session.close_dialog()}>"Close"</button>
+    </header>
+    <p>
+      "The supplier sends nothing more this season, so a size that sells out can only come back "
+      "through returns. Four workers open parcels, clean pairs and match up strays, eight hours a day."
+    </p>
+    <h3>"What a cage is worth"</h3>
+    <p>
+      "A size is short if two days of orders would empty its shelf. A parcel labeled with that size "
+      "is worth the sale it would rescue, plus any markdown that it would beat. The total is cut by "
+      "how often labels from that source have been wrong. Press a cage's name to see its sum."
+    </p>
+    <h3>"Three rules that you can't override"</h3>
+    <ol>
+      <li>"A pair goes on sale only after inspection finds a matching left and right."</li>
+      <li>
+        "A refund is paid at opening, and is overdue after three days. Those cages come first."
+      </li>
+      <li>
+        "A shortage is credited once. If a cage ahead would fill it, the next gets nothing for it."
+      </li>
+    </ol>
+    <h3>"What you can override"</h3>
+    <p>
+      "Pick cages or hold them back, post workers to a station, and choose how early a cage is "
+      "rushed for its refunds. The console only looks two days ahead. You can see the whole season."
+    </p>
+    <shortcuts.Sheet commands={commands}/>
+  </dialog.Dialog>
+}

@@ -1,0 +1,24 @@
+import test_tabs { css, open_tab, wait }
+
+with test_tabs
+
+test "the keys that the help lists do what it says" {
+  tab = open_tab("/")
+  tab.press("n")
+  tab.press("p")
+  wait(600ms)
+  tab.press("p")
+  wait(5s)
+  expect tab.texts(css("time")) == ["Day 2, 08:05"]
+  tab.press("?")
+  expect tab.is_visible("Three rules that you can't override")
+  tab.press("n")
+  tab.click("Close")
+  expect tab.count(css("dialog")) == 0 and tab.texts(css("time")) == ["Day 2, 08:05"]
+}
+
+test "a letter typed in a worker's menu isn't a shortcut" {
+  tab = open_tab("/")
+  tab.press_in("Post Ana", "p")
+  expect tab.is_visible("Play")
+}
