@@ -1,6 +1,8 @@
 // The page's state: the season being played, and the clock that moves it on.
+import storage
 import ./rules/catalog { Sku }
 import ./rules/clock
+import ./rules/log { Log }
 import ./rules/overrides { Override }
 import ./rules/score { Score }
 import ./rules/season { SeasonNumber }
@@ -19,9 +21,11 @@ pub table Screen | title: Str {
 
 pub type Dialog = cage(id: Int) | season | help
 
-pub var trial = Trial(1)
+live saved = storage.slot("season", Log {})
+
+pub var trial = Trial.replay(@saved.value)
 pub var speed = Speed.slow
-pub var screen = Screen.dock
+pub var screen = if @trial.is_finished() { Screen.compare } else { Screen.dock }
 pub var dialog: Dialog? = none
 var wants_to_play = false
 
@@ -46,13 +50,17 @@ task run_clock {
   }
 }
 
+fn save() { @saved.set(@trial.log()) }
+
 fn run_until(minute: Int) {
   @trial.run_until(minute)
+  save()
   if @trial.is_finished() { @screen = :compare }
 }
 
 pub fn start_season(number: SeasonNumber) {
   @trial = Trial(number)
+  save()
   @wants_to_play = false
   @screen = :dock
   @dialog = none
@@ -61,7 +69,10 @@ pub fn start_season(number: SeasonNumber) {
 
 pub fn show(wanted: Screen) { @screen = wanted }
 
-pub fn override(change: Override) { @trial.apply(change) }
+pub fn override(change: Override) {
+  @trial.apply(change)
+  save()
+}
 
 pub fn toggle_sought(sku: Sku) {
   @sought = if @sought == sku { none } else { sku }

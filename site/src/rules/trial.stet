@@ -1,6 +1,7 @@
 // Three docks that go through the same season side by side, so that they can be compared.
 import ./clock
 import ./dock { Dock }
+import ./log { Entry, Log }
 import ./overrides { Override }
 import ./season { Season, SeasonNumber }
 
@@ -16,7 +17,7 @@ pub type Trial {
   season: Season,
   docks: List<Dock>,
   recovered: List<List<Int>>,
-  pub readonly is_overridden: Bool = false,
+  entries: List<Entry> = [],
 }
 
 pub fn Trial.new(number: SeasonNumber) -> Trial {
@@ -26,6 +27,21 @@ pub fn Trial.new(number: SeasonNumber) -> Trial {
   )
   Trial { number, season, docks, recovered: Contender.all.map(_ => [0]) }
 }
+
+pub fn Trial.replay(log: Log) -> Trial {
+  var trial = Trial(log.season)
+  for entry in log.entries {
+    trial.run_until(entry.minute)
+    trial.apply(entry.override)
+  }
+
+  trial.run_until(log.minute)
+  trial
+}
+
+pub fn Trial.log(self) -> Log { Log { season: @number, entries: @entries, minute: @now() } }
+
+pub fn Trial.is_overridden(self) -> Bool { not @entries.is_empty() }
 
 pub fn Trial.dock(self, contender: Contender) -> read Dock { @docks[Int(contender)] }
 
@@ -42,13 +58,13 @@ pub fn Trial.lead_by_hour(self, contender: Contender) -> List<Int> {
 
 // Until she overrides something, the console alone is no different from her dock.
 pub fn Trial.contenders(self) -> List<Contender> {
-  Contender.all.filter(contender => contender != :untouched or @is_overridden)
+  Contender.all.filter(contender => contender != :untouched or @is_overridden())
 }
 
 pub fn Trial.apply(edit self, override: Override) {
   if @is_finished() { return }
   @docks[Int(Contender.yours)].apply(override)
-  @is_overridden = true
+  @entries.push(Entry { minute: @now(), override })
 }
 
 pub fn Trial.run_until(edit self, minute: Int) {

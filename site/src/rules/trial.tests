@@ -1,3 +1,4 @@
+import json
 import ./overrides { Worker }
 
 test "an override changes her dock and no other" {
@@ -23,4 +24,17 @@ test "the docks are offered the same orders, and stop when the season does" {
     == oldest.resold.total() + oldest.missed.total()
   expect trial.lead_by_hour(:oldest_first) == List.filled(81, 0)
   expect trial.lead_by_hour(:yours).last() == yours.recovered_dollars() - oldest.recovered_dollars()
+}
+
+type Wait = Int where 0 <= it <= 90
+
+test "a season plays back from its log" (number: SeasonNumber, moves: List<(Wait, Override)>) {
+  var trial = Trial(number)
+  for (wait, override) in moves {
+    trial.run_until(trial.now() + wait)
+    trial.apply(override)
+  }
+
+  trial.run_until(trial.now() + clock.hour)
+  expect Trial.replay(json.decode<Log>(json.encode(trial.log()))) == trial
 }

@@ -41,7 +41,7 @@ view Verdict() {
       "Your dock recovered {against(@yours, @oldest)} oldest-first{percent_change(@yours, @oldest)}."
     </h2>
     <p>
-      if session.trial.is_overridden {
+      if session.trial.is_overridden() {
         "With your overrides, that's {against(@yours, @untouched.recovered_dollars)} the console alone. "
         "Late refunds: {session.score.late_refunds}, against its {@untouched.late_refunds}."
       } else {
@@ -51,7 +51,12 @@ view Verdict() {
     if session.trial.is_finished() {
       <div class="row">
         <button on.click={session.start_season(session.trial.number)}>"Play it again"</button>
-        <button class="primary" on.click={session.start_season(SeasonNumber.of(session.trial.number + 1) else 1)}>"Next season"</button>
+        <button
+          class="primary"
+          on.click={session.start_season(SeasonNumber.of(session.trial.number + 1) else 1)}
+        >
+          "Next season"
+        </button>
       </div>
     }
   </section>

@@ -14,7 +14,7 @@ pub view SeasonDialog() {
         <input inputmode="numeric" autofocus required value={edit @number}/>
         <small>"From 1 to 9999. The same number always brings the same parcels and orders."</small>
       </label>
-      if session.now > 0 or session.trial.is_overridden {
+      if session.now > 0 or session.trial.is_overridden() {
         <p>"This clears your progress and your overrides."</p>
       }
       <footer>

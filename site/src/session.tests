@@ -1,0 +1,42 @@
+import test_tabs { css, open_blank_tab, open_tab, wait }
+
+with test_tabs
+
+test "a reload comes back to the same moment, paused, with her overrides" {
+  tab = open_tab("/")
+  tab.click("Hold back cage 17")
+  tab.click("Next day")
+  tab.click("Play")
+  wait(1100ms)
+  tab.type("Post Dev", "Cleaning")
+  (figures, queue) = (tab.texts(css(".figure")), tab.texts(css(".cage-row")))
+  tab.reload()
+  wait(5s)
+  expect tab.texts(css("time")) == ["Day 2, 08:10"] and tab.value("Post Dev") == "cleaning"
+  expect tab.texts(css(".figure")) == figures and tab.texts(css(".cage-row")) == queue
+}
+
+test "a finished season reloads to its result, and a new one replaces it" {
+  tab = open_tab("/")
+  tab.click("Finish season")
+  tab.reload()
+  tab.click("Next season")
+  tab.reload()
+  expect tab.is_visible("Season 2") and tab.texts(css("time")) == ["Day 1, 08:00"]
+}
+
+test "a saved season that can't be read gives way to the first" {
+  tab = open_tab("/")
+  tab.store(:local, "season", each("nonsense", `{"season": 0, "minute": 60}`))
+  tab.reload()
+  expect tab.is_visible("Season 1") and tab.texts(css("time")) == ["Day 1, 08:00"]
+}
+
+test "two tabs play apart, and a reload takes up the one that moved last" {
+  (first, second) = (open_tab("/"), open_tab("/"))
+  first.click("Pick cage 13")
+  second.click("Next day")
+  expect first.texts(css("time")) == ["Day 1, 08:00"] and first.count(css(".lane-picked")) == 1
+  first.reload()
+  expect first.texts(css(".cage-row")) == second.texts(css(".cage-row"))
+}
