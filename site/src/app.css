@@ -1,5 +1,5 @@
-.tab-row { display: flex; flex-wrap: wrap; align-items: center; gap: 0.25rem 1rem }
-.hint { max-width: none; margin: 0; color: var(--muted-foreground) }
+.tab-row { display: flex; flex-wrap: wrap; align-items: center; gap: 0.25rem }
+.hint { flex: 1; max-width: none; margin: 0; text-align: center }
 .end { margin-left: auto }
 .screen { margin: 0; padding: 0 }
 
@@ -13,7 +13,7 @@
 .beside { display: grid; grid-template-columns: minmax(0, 1fr); gap: 0.75rem }
 
 @media (width < 80rem) {
-  .hint { order: 1; width: 100% }
+  .hint { order: 1; flex-basis: 100%; text-align: start }
 }
 
 @media (width < 70rem) {

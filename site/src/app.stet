@@ -55,9 +55,12 @@ view TabRow() {
     >
       view label(screen) { {screen.title} }
     </tabs.Tabs>
-    <p class="hint">
-      "Customers want sizes that sit unopened in these cages. Press Play to watch the console dig them out, then try to beat it."
-    </p>
+    if session.now == 0 {
+      <p class="hint">
+        "Customers want sizes that sit unopened in these cages. "
+        <b>"Press Play"</b> " to watch the console dig them out, then try to beat it."
+      </p>
+    }
     <button class="ghost small end" on.click={session.open_dialog(:help)}>
       <Icon name={icons.info}/>"How it works"
     </button>

@@ -34,7 +34,7 @@ test "the clock stops at the end of the season" {
 
 test "the timeline shows each markdown on its day" {
   days = open_tab("/").texts(css(".timeline li"))
-  expect days.size == 10 and days[1] == "Day 2"
+  expect days.size == 10 and days[0] == "Day 1"
   expect days[2].contains("Sandals −30%") and days[7].contains("Runners −40%")
 }
 
@@ -58,4 +58,20 @@ test "the figures are her dock's, measured against oldest-first" {
     "{clock.span(oldest.average_wait - yours.average_wait)} shorter",
     "{yours.late_refunds - oldest.late_refunds} more",
   ]
+}
+
+test "both screens fit a phone" {
+  tab = open_tab("/")
+  tab.resize(360, 740)
+  tab.click("Pick cage 14")
+  expect not tab.overflows_horizontally(css("html"))
+  tab.click("Finish season")
+  expect not tab.overflows_horizontally(css("html"))
+  last_column = tab.bounding_box(css(".comparison > :last-child th:last-child"))
+  expect last_column.x + last_column.width <= 360.0
+}
+
+test "no run of clicks breaks the page" {
+  set_time_limit(120s)
+  open_tab("/").run_random_steps(60)
 }

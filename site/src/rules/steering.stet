@@ -22,7 +22,7 @@ pub table Reason | title: Str {
   overdue        | "Refunds overdue"
   posted         | "Posted by you"
   picked         | "Your pick"
-  due_soon       | "Refunds due soon"
+  due_soon       | "Due soon"
   backed_up      | "Bench backed up"
   best_value     | "Best value"
   next_in_line   | "Next in line"

@@ -3,8 +3,8 @@
 ol, ul { margin: 0; padding: 0; list-style: none }
 li { margin: 0 }
 
-.tools { display: flex; flex-wrap: wrap; align-items: center; justify-content: space-between; gap: 0.5rem 1rem }
-.margin { gap: 0; width: 12.5rem; color: var(--muted-foreground); font-size: 0.85rem; font-weight: 400 }
+.queue > header { margin-bottom: 0.25rem }
+.margin { gap: 0; margin-left: auto; width: 11.75rem; color: var(--muted-foreground); font-size: 0.85rem; font-weight: 400 }
 .margin b { color: var(--foreground) }
 
 .legend { display: flex; flex-wrap: wrap; gap: 0.25rem 0.875rem; color: var(--muted-foreground); font-size: 0.85rem }
@@ -13,7 +13,8 @@ li { margin: 0 }
 
 .search { display: flex; align-items: center; gap: 0.75rem; margin: 0.625rem 0 0; font-weight: 600 }
 
-.lane { margin: 0.625rem -0.5rem 0; padding: 0.4rem 0.5rem; border-radius: 8px }
+.lanes { margin-inline: -0.5rem }
+.lane { margin-top: 0.625rem; padding: 0.4rem 0.5rem; border-radius: 8px }
 .lane-overdue { background: var(--destructive-soft); h3 { color: var(--destructive) } }
 .lane-picked { background: var(--selected); h3 { color: var(--primary-text) } }
 .lane-due_soon { background: var(--warning-soft); h3 { color: var(--warning) } }
@@ -21,3 +22,12 @@ li { margin: 0 }
 
 h3 { display: flex; flex-wrap: wrap; align-items: baseline; gap: 0 0.5rem; margin: 0 0 0.125rem; font-size: 0.9rem }
 h3 small { font-size: 0.8rem; font-weight: 400; letter-spacing: 0 }
+
+/* In one column, the whole queue would push the workers and the shelf out of reach. */
+@media (width < 70rem) {
+  .lanes { position: relative; max-height: 65vh; margin-top: 0.5rem; overflow-y: auto; border-block: 1px solid var(--border) }
+}
+
+@container (width < 35.5rem) {
+  .margin { width: 100%; margin-top: 0.25rem }
+}

@@ -31,13 +31,16 @@ pub view CageQueue() {
     <header>
       <h2 id="queue-title">"Waiting to be unpacked"</h2>
       <p>"{@parcels.with_noun("parcel", "parcels")} in {@lines.size.with_noun("cage", "cages")}"</p>
+      <Margin/>
     </header>
-    <div class="tools"><Legend/><Margin/></div>
+    <Legend/>
     if session.sought is some(sku) { <Search sku={sku}/> }
     if @lines.is_empty() { <p class="empty">"Every cage has been opened."</p> }
-    for lane in Lane.all {
-      <LaneOfCages lane={lane} cages={@placed.filter(cage => cage.line.lane == lane)}/>
-    }
+    <div class="lanes">
+      for lane in Lane.all {
+        <LaneOfCages lane={lane} cages={@placed.filter(cage => cage.line.lane == lane)}/>
+      }
+    </div>
   </section>
 }
 

@@ -1,6 +1,6 @@
 .cage-row {
   display: grid;
-  grid-template: "place name cage worth buttons" / 1.25rem 5.75rem minmax(0, 1fr) 5.5rem auto;
+  grid-template: "place name cage worth buttons" / 1.25rem 5.5rem minmax(0, 1fr) 4.75rem auto;
   flex: 1;
   align-items: center;
   gap: 0.25rem 0.5rem;
@@ -23,9 +23,9 @@ small { font-size: 0.8rem; white-space: nowrap }
   position: relative;
   grid-area: cage;
   display: flex;
-  flex-wrap: wrap-reverse;
   gap: 2px;
   justify-self: start;
+  max-width: 100%;
   margin-bottom: 6px;
   padding: 5px 3px 1px;
   border: solid var(--wire);
@@ -49,8 +49,8 @@ small { font-size: 0.8rem; white-space: nowrap }
   &::after { right: 5px }
 }
 
-@container (width < 42rem) {
-  .cage-row { grid-template: "place name worth buttons" ". cage cage cage" / 1.25rem 1fr auto auto }
+@container (width < 35rem) {
+  .cage-row { grid-template: "place name worth buttons" ". cage cage cage" / 1.25rem minmax(0, 1fr) auto auto }
 }
 
 @container (width < 26rem) {

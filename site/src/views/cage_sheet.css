@@ -1,6 +1,7 @@
 .cage-sheet { width: min(34rem, 100vw); max-width: none }
 header { display: flex; align-items: start; justify-content: space-between; gap: 1rem }
 .cage-sheet :global(td) { padding-block: 0.3rem }
+.label :global(.parcel) { flex: none }
 .label { display: flex; align-items: center; gap: 0.5rem; font-weight: 600 }
 
 .sum { display: grid; grid-template-columns: 1fr auto; gap: 0.375rem 0; margin: 0 }

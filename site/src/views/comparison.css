@@ -7,6 +7,11 @@
 .verdict .row { margin-top: 0.375rem }
 .verdict p { margin: 0; max-width: none }
 
+@media (width < 30rem) {
+  .comparison :global(table) { table-layout: fixed; width: 100%; font-size: 0.8rem }
+  .comparison :global(:is(th, td)) { min-width: 0; padding-inline: 0.125rem }
+}
+
 @media (width < 60rem) {
   .comparison { grid-template-columns: minmax(0, 1fr) }
   .verdict h2 { font-size: 1.2rem }

@@ -8,4 +8,6 @@ dd { margin: 0 }
   .figures { grid-template-columns: repeat(2, minmax(0, 1fr)); gap: 0.5rem }
   .panel { padding: 0.5rem 0.75rem }
   .figure { font-size: 1.3rem }
+  .versus { min-height: 2lh; line-height: 1.25 }
+  .versus b { display: block }
 }

@@ -2,8 +2,8 @@
 
 .stations, .benches { display: grid; grid-template-columns: repeat(3, minmax(0, 1fr)); margin-left: var(--names) }
 .station, .bench { margin-inline: 2px; padding: 0.4rem 0.5rem; background: var(--secondary) }
-.station { display: flex; flex-wrap: wrap; align-items: baseline; justify-content: space-between; gap: 0 0.5rem; border-radius: 8px 8px 0 0 }
-.bench { min-height: 4.75rem; border-radius: 0 0 8px 8px }
+.station { display: grid; line-height: 1.3; border-radius: 8px 8px 0 0 }
+.bench { border-radius: 0 0 8px 8px }
 h3 { margin: 0; font-size: 0.9rem }
 small { color: var(--muted-foreground); font-size: 0.78rem }
 small.danger { color: var(--destructive); font-weight: 650 }
@@ -43,7 +43,7 @@ select { width: 6rem; min-height: 0; height: 1.9rem; padding-block: 0; padding-l
 .in-hand b { display: flex; align-items: center; gap: 0.25rem; font-size: 0.82rem }
 .progress { position: absolute; bottom: 0; left: 0; height: 2px; background: var(--chart-1); transition: width 0.2s }
 
-.pairs { --shoe-width: 1.2rem; display: flex; flex-wrap: wrap; gap: 2px 3px; max-height: 6rem; overflow: hidden; line-height: 0 }
+.pairs { --shoe-width: 1.2rem; display: flex; flex-wrap: wrap; align-content: start; gap: 2px; height: calc(3 * 0.725rem + 4px); overflow: hidden; line-height: 0 }
 .not-short { --upper: light-dark(#b8a584, #6f6450); --sole: var(--upper); --stitching: transparent }
 
 @container (width < 38rem) {

@@ -11,7 +11,7 @@ pub view Floor() {
   <section class="panel floor" aria-labelledby="floor-title">
     <header>
       <h2 id="floor-title">"Workers"</h2>
-      <p>"Each goes where the next job pays most, unless you post them."</p>
+      <p>"Urgent refunds first, and then whatever pays most."</p>
     </header>
     <div class="stations">
       for station in Station.all {
@@ -83,12 +83,13 @@ view NextCage() {
   </div>
 }
 
-// The pairs that would fill a shortage are in color.
+// The pairs that would fill a shortage come first, in color. Only three rows show, so that the
+// page doesn't jump about.
 view Bench(station: Station, pairs: List<Waiting>) {
   <div class="bench" data-bench={station.name}>
     <small>"{pairs.size.with_noun("pair", "pairs")} waiting"</small>
     <div class="pairs">
-      for at, pair in pairs key at {
+      for at, pair in pairs.sorted_by(pair => -pair.worth) key at {
         <span class.not-short={pair.worth == 0} data-tip={pair.sku.title()}>
           <ShoePicture style={pair.sku.style}/>
         </span>

@@ -1,9 +1,10 @@
 .parcel {
-  --shoe-width: 1.5rem;
-  display: inline-grid;
-  flex: none;
-  place-content: center;
-  justify-items: center;
+  --shoe-width: min(1.5rem, 88%);
+  display: inline-flex;
+  flex-direction: column;
+  align-items: center;
+  justify-content: center;
+  min-width: 0;
   width: 2.15rem;
   height: 2.3rem;
   border: 1.5px solid transparent;

@@ -17,7 +17,12 @@ b { color: var(--muted-foreground); font-weight: 500 }
 
 .event { --shoe-width: 1.25rem; display: inline-flex; align-items: center; gap: 0.125rem; font-weight: 600 }
 
+@media (width < 90rem) {
+  li + li .word { display: none }
+}
+
 @media (width < 50rem) {
+  .word { display: none }
   li { flex-direction: column; flex-wrap: nowrap; gap: 0.125rem; font-size: 0.68rem }
   .event { flex-direction: column; gap: 0 }
 }

@@ -17,7 +17,7 @@ view Day(day: Int) {
 
   <li class.today={day == clock.day_number(session.now)}>
     <div class="track"><div style.width="{@percent_gone}%"></div></div>
-    <b><span class="wide-only">"Day "</span>"{day}"</b>
+    <b><span class="word">"Day "</span>"{day}"</b>
     for markdown in markdowns if markdown.day == day key markdown.style {
       <span class="event" data-tip="{markdown.style.title}s go to {markdown.percent_off}% off">
         <ShoePicture style={markdown.style}/>

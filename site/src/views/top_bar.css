@@ -16,3 +16,14 @@ h1 { display: flex; align-items: center; gap: 0.625rem; margin: 0; font-size: 1.
 .controls { display: flex; flex-wrap: wrap; align-items: center; gap: 0.5rem }
 time { min-width: 7.5rem; font-size: 1.1rem; font-weight: 650 }
 .play { min-width: 5.75rem }
+
+/* On a phone the title scrolls away, and the buttons' words are left to screen readers. */
+@media (width < 42rem) {
+  .top-bar { top: -2rem }
+  h1 { height: 1.5rem; font-size: 1rem }
+  .controls { width: 100%; gap: 0.125rem }
+  .controls > button { min-width: 0; padding-inline: 0.6rem }
+  .segmented button { min-width: 0; padding-inline: 0.45rem }
+  time { flex: 1; min-width: 0; font-size: 0.95rem; white-space: nowrap }
+  .words { position: absolute; width: 1px; height: 1px; overflow: hidden; clip-path: inset(50%) }
+}

@@ -22,10 +22,10 @@ pub view TopBar() {
         disabled={session.trial.is_finished()}
         on.click={session.skip_to_next_day()}
       >
-        <Icon name={icons.step_forward}/>"Next day"
+        <Icon name={icons.step_forward}/><span class="words">"Next day"</span>
       </button>
       <button class="ghost" disabled={session.trial.is_finished()} on.click={session.skip_to_end()}>
-        <Icon name={icons.skip_forward}/>"Finish season"
+        <Icon name={icons.skip_forward}/><span class="words">"Finish season"</span>
       </button>
     </div>
   </header>
@@ -38,9 +38,9 @@ view PlayButton() {
     on.click={session.toggle_playing()}
   >
     if session.is_playing {
-      <Icon name={icons.pause}/>"Pause"
+      <Icon name={icons.pause}/><span class="words">"Pause"</span>
     } else {
-      <Icon name={icons.play}/>"Play"
+      <Icon name={icons.play}/><span class="words">"Play"</span>
     }
   </button>
 }
