@@ -3,6 +3,7 @@
 @palette { color: #0f766e; gray: warm }
 
 :root {
+  scroll-padding-top: 4.5rem;
   --radius: 8px;
   --font-size: 14px;
   --page-width: 96rem;

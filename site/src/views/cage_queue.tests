@@ -28,7 +28,7 @@ test "a cage whose short sizes are all filled ahead of it is worth nothing" {
 
 test "a picked cage moves to the front and takes its shortages with it, until it's released" {
   tab = open_tab("/")
-  tab.click("Pick cage 13")
+  tab.press_in("Pick cage 13", "enter")
   expect tab.texts(css(".name b"))[..2] == ["Cage 13", "Cage 2"]
   expect tab.is_focused("Pick cage 13")
 
@@ -77,4 +77,13 @@ test "a wider margin rushes cages sooner" {
   tab.type("Refund margin in hours", "8")
   expect tab.texts(css(".lane-due_soon .name b")) == ["Cage 1", "Cage 3"]
   expect tab.has_text(css(".margin"), "Rush a cage 8h before it's due")
+}
+
+test "a double click holds back one cage, and the page stays where it is" {
+  tab = open_tab("/")
+  tab.resize(1400, 900)
+  top = tab.bounding_box(css(".timeline")).y
+  tab.double_click("Hold back cage 17")
+  expect tab.texts(css(".lane-held .name b")) == ["Cage 17"]
+  expect tab.bounding_box(css(".timeline")).y == top
 }

@@ -49,10 +49,14 @@ view OverrideButtons(cage: Int, is_fixed: Bool) {
   live is_picked = session.dock.overrides.picked.has(cage)
   live is_held = session.dock.overrides.held.has(cage)
 
-  // The row is drawn afresh in its new lane, so the focus has to be sent after it.
-  fn give(change: Override, button: HtmlName) {
+  fn give(change: Override, button: HtmlName, click: PointerEvent) {
+    // The first click of two moves this row away, so the second would land on another cage.
+    if click.click_count > 1 { return }
     session.override(change)
-    Window.focus(button)
+
+    // The keyboard's focus follows the row to its new lane. After a click, that would only scroll
+    // the page away from the pointer.
+    if click.click_count == 0 { Window.focus(button) }
   }
 
   <div class="buttons">
@@ -63,7 +67,7 @@ view OverrideButtons(cage: Int, is_fixed: Bool) {
       aria-pressed={@is_picked}
       data-tip={if @is_picked { "Let the console place it" } else { "Pick: open it early" }}
       disabled={is_fixed}
-      on.click={give(if @is_picked { :release(cage) } else { :pick(cage) }, "pick-{cage}")}
+      on.click={give(if @is_picked { :release(cage) } else { :pick(cage) }, "pick-{cage}", event)}
     >
       <Icon name={icons.arrow_up_to_line}/>
     </button>
@@ -74,7 +78,7 @@ view OverrideButtons(cage: Int, is_fixed: Bool) {
       aria-pressed={@is_held}
       data-tip={if @is_held { "Let the console place it" } else { "Hold back: open it last" }}
       disabled={is_fixed}
-      on.click={give(if @is_held { :release(cage) } else { :hold(cage) }, "hold-{cage}")}
+      on.click={give(if @is_held { :release(cage) } else { :hold(cage) }, "hold-{cage}", event)}
     >
       <Icon name={icons.arrow_down_to_line}/>
     </button>
