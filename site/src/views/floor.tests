@@ -1,4 +1,7 @@
 import test_tabs { css, open_tab, wait }
+import ../rules/catalog { skus }
+import ../rules/clock
+import ../rules/trial { Trial }
 
 with test_tabs
 
@@ -34,4 +37,23 @@ test "overdue refunds take every worker from their post" {
   tab.click("Play")
   wait(6600ms)
   expect tab.texts(css(".in-hand small")) == List.filled(4, "Refunds overdue")
+}
+
+test "each bench shows the pairs that are waiting at it, and colors those that are short" {
+  tab = open_tab("/")
+  for name in ["Ana", "Ben", "Chi", "Dev"] { tab.type("Post {name}", "Opening") }
+
+  tab.click("Next day")
+  var trial = Trial(1)
+  for worker in Worker.all { trial.apply(:post(worker, :opening)) }
+
+  trial.run_until(clock.day)
+  dock = trial.dock(:yours)
+  (dirty, matched) = (dock.dirty.size, dock.rack.matched().size)
+  expect dirty > matched > 1
+  expect tab.texts(css(".bench small"))[1..] == ["{dirty} pairs waiting", "{matched} pairs waiting"]
+
+  short =
+    skus.sum(sku => min(dock.dirty.count(pair => pair.sku() == sku), dock.shortages().of(sku)))
+  expect short > 0 and tab.count(css("[data-bench=cleaning] .not-short")) == dirty - short
 }
