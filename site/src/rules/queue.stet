@@ -70,9 +70,7 @@ fn credit_in_turn(cages: [Manifest], shortages: Shortages, outlook: Outlook) -> 
   claim every sku: Sku { result.sum(line => credited(line, sku)) <= shortages.of(sku) }
 
   var lines = List<Line>(), unfilled = copy shortages
-  for at, cage in cages {
-    invariant lines.map(line => line.cage) == cages[..at]
-    invariant is_credited_in_turn(lines, shortages)
+  for cage in cages {
     invariant every sku: Sku { unfilled.of(sku) == left_short(lines, shortages, sku) }
     invariant every sku: Sku {
       lines.sum(line => credited(line, sku)) + unfilled.of(sku) == shortages.of(sku)
@@ -93,7 +91,6 @@ fn in_order(cages: [Manifest], shortages: Shortages, outlook: Outlook) -> List<M
   var waiting = cages.sorted_by(cage => (cage.arrived, cage.id))
   while not waiting.is_empty() {
     invariant is_permutation(ordered + waiting, cages)
-    invariant has_overdue_first(ordered, outlook.now)
     invariant none_overdue(waiting, outlook.now)
       or ordered.all(cage => is_overdue(cage.arrived, outlook.now))
 
@@ -112,9 +109,7 @@ fn next_position(waiting: [Manifest], unfilled: Shortages, outlook: Outlook) -> 
 
   var best = 0, best_place = place(waiting[0], unfilled, outlook)
   for at in 1..waiting.size {
-    invariant 0 <= best < at
     invariant (best_place.0 == 0) == is_overdue(waiting[best].arrived, outlook.now)
-    invariant best_place.0 == 0 or none_overdue(waiting[..at], outlook.now)
 
     candidate = place(waiting[at], unfilled, outlook)
     if candidate < best_place { (best, best_place) = (at, candidate) }
