@@ -50,8 +50,6 @@ view OverrideButtons(cage: Int, is_fixed: Bool) {
   live is_held = session.dock.overrides.held.has(cage)
 
   fn give(change: Override, button: HtmlName, click: PointerEvent) {
-    // The first click of two moves this row away, so the second would land on another cage.
-    if click.click_count > 1 { return }
     session.override(change)
 
     // The keyboard's focus follows the row to its new lane. After a click, that would only scroll
