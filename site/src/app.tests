@@ -38,6 +38,17 @@ test "the timeline shows each markdown on its day" {
   expect days[2].contains("Sandals −30%") and days[7].contains("Runners −40%")
 }
 
+test "the timeline fills as the days go by" {
+  tab = open_tab("/")
+  tab.click("Next day")
+  tab.click("Play")
+  wait(12_100ms)
+  for day, filled in ["100%", "25%", "0%"] {
+    bar = css(".timeline li:nth-child({day + 1}) .track div")
+    expect (tab.attribute(bar, "style") else "").contains("width: {filled}")
+  }
+}
+
 test "the figures are her dock's, measured against oldest-first" {
   tab = open_tab("/")
   expect tab.texts(css(".versus")) == List.filled(4, "Same as oldest-first")

@@ -68,6 +68,12 @@ test "four workers who are free at once don't chase the same order" {
     == [:best_value, :next_in_line, :next_in_line, :next_in_line]
 }
 
+test "a cage is worked on from the minute that it arrives" {
+  var season = one_cage([Parcel { label: sandal, contents: pair_of(sandal) }])
+  season.cages[0].arrived = 60
+  expect [55, 60].map(minute => run_until(season, minute).jobs.size) == [0, 1]
+}
+
 test "a finished season stands still" {
   season = Season(1)
   var dock = run_until(season, clock.season_end)

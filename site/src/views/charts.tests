@@ -22,4 +22,8 @@ test "the bars count every refund, and the last has the late ones" {
   expect tab.texts(css(".bar.yours")).sum(count => count.to_int() else panic("a count")) == 153
   tab.click("Finish season")
   expect tab.texts(css(".late .bar")) == ["14", "3"]
+
+  // The axis runs to 800.
+  expect tab.texts(css(".wait-chart .grid-line")).last() == "800"
+  expect (tab.attribute(css(".late .yours"), "style") else "").contains("height: 1.75%")
 }

@@ -19,6 +19,7 @@ test "a posted worker finishes the parcel in hand, and then waits at the station
   tab = open_tab("/")
   tab.type("Post Ben", "Pairing")
   expect tab.has_text(css("[data-worker=ben] .token"), "Opening")
+  expect (tab.attribute(css("[data-worker=ben] .token"), "style") else "").contains("left: 0%")
   tab.click("Play")
   wait(1600ms)
   expect tab.texts(css("[data-worker=ben] small")) == ["Nothing to do"]
