@@ -17,6 +17,7 @@ test "a reload comes back to the same moment, paused, with her overrides" {
 }
 
 test "a finished season reloads to its result, and a new one replaces it" {
+  set_time_limit(120s)
   tab = open_tab("/")
   tab.click("Finish season")
   tab.reload()

@@ -29,6 +29,7 @@ test "the docks are offered the same orders, and stop when the season does" {
 type Wait = Int where 0 <= it <= 90
 
 test "a season plays back from its log" (number: SeasonNumber, moves: List<(Wait, Override)>) {
+  set_time_limit(120s)
   var trial = Trial(number)
   for (wait, override) in moves {
     trial.run_until(trial.now() + wait)

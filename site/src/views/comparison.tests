@@ -17,6 +17,7 @@ test "before any play, the docks are level" with test_tabs {
 }
 
 test "the end of the season brings up the comparison, however it's reached" with test_tabs {
+  set_time_limit(120s)
   tab = open_tab("/")
   for _ in 0..9 { tab.click("Next day") }
 

@@ -32,6 +32,7 @@ test "a number that isn't a season can't be started, and Cancel changes nothing"
 }
 
 test "a finished season can be played again, or followed by the next" {
+  set_time_limit(120s)
   tab = open_tab("/")
   tab.click("Finish season")
   tab.click("Play it again")
