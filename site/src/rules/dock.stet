@@ -10,6 +10,7 @@ import ./shelf { Shelf }
 import ./shoes { Pair, Shoe, inspect }
 import ./shortages { Shortages }
 import ./steering { Choice, Plan, Reason, Task }
+import ./stocktake
 import ./strays { Rack }
 import ./tally { Tally }
 import ./trust { Trust }
@@ -42,6 +43,13 @@ pub type Dock {
 }
 
 pub fn Dock.new(season: Season, policy: Policy) -> Dock {
+  // It starts with the strays and the cages that are left over, and no other returns.
+  claim every shoe: Shoe {
+    stocktake.on_dock(result, shoe)
+      == stocktake.among(season.strays, shoe)
+        + stocktake.in_cages(season.cages.filter(cage => cage.arrived <= 0), shoe)
+  }
+
   var dock = Dock {
     policy,
     forecast: season.forecast,
@@ -59,16 +67,44 @@ pub fn Dock.is_finished(self) -> Bool { @now >= clock.season_end }
 pub fn Dock.apply(edit self, override: Override) { @overrides.apply(override) }
 
 pub fn Dock.step(edit self, season: Season) {
-  if @is_finished() { return }
-  @now += clock.step_minutes
-  for cage in season.cages {
-    if cage.arrived == @now { @cages.push(cage) }
+  // No shoe is lost or made up, and none becomes clean unless a worker has finished cleaning it.
+  claim if not old @is_finished() {
+    every shoe: Shoe {
+      stocktake.on_dock(self, shoe)
+        == stocktake.in_cages(old @cages, shoe)
+          + stocktake.in_cages(season.cages.filter(cage => cage.arrived == @now), shoe)
+          + stocktake.worked_on(old @jobs, @now, shoe)
+          + stocktake.set_down(old self, shoe)
+    }
   }
 
-  @finish_jobs()
-  for sku in season.orders_at(@now) { @books.record_order(sku, @shelf.sell(sku), @now) }
+  // A pair goes on sale exactly when a job ends with its left and its right, both clean.
+  claim if not old @is_finished() {
+    every sku: Sku {
+      stocktake.gone_on_sale(self, sku)
+        == stocktake.gone_on_sale(old self, sku)
+          + (old @jobs).count(job => job.done_at <= @now and stocktake.readies(job.work, sku))
+    }
+  }
 
+  claim if old @is_finished() { identical(self, old self) } else { @now == old @now + 5 }
+
+  if @is_finished() { return }
+  @now += clock.step_minutes
+  now = @now
+  @cages.append(season.cages.filter(cage => cage.arrived == now))
+  @finish_jobs()
+  @serve_orders(season.orders_at(@now))
   if not @is_finished() { @assign_workers() }
+}
+
+fn Dock.serve_orders(edit self, orders: [Sku]) {
+  claim identical(self, Dock { ..old self, shelf: @shelf, books: @books })
+  claim every sku: Sku {
+    stocktake.gone_on_sale(self, sku) == stocktake.gone_on_sale(old self, sku)
+  }
+
+  for sku in orders { @books.record_order(sku, @shelf.sell(sku), @now) }
 }
 
 pub fn Dock.job_of(self, worker: Worker) -> Job? { @jobs.first_where(job => job.worker == worker) }
@@ -106,6 +142,12 @@ fn Dock.manifests(self) -> List<Manifest> { @cages.map(cage => cage.manifest()) 
 
 // The plan is made afresh for each worker, since the one before may have filled a shortage.
 fn Dock.assign_workers(edit self) {
+  claim every shoe: Shoe {
+    stocktake.on_dock(self, shoe) == stocktake.on_dock(old self, shoe)
+  }
+
+  claim identical(self, Dock { ..old self, cages: @cages, jobs: @jobs, dirty: @dirty, rack: @rack })
+
   for worker in Worker.all {
     if @job_of(worker) is not none { continue }
     choice = @choose_for(worker) else continue
@@ -128,6 +170,15 @@ fn Dock.choose_for(self, worker: Worker) -> Choice? {
 }
 
 fn Dock.take_work(edit self, task: Task) -> Work? {
+  claim if result is some(work) {
+    every shoe: Shoe {
+      stocktake.on_dock(self, shoe) + stocktake.in_work(work, shoe)
+        == stocktake.on_dock(old self, shoe)
+    }
+  }
+
+  claim identical(self, Dock { ..old self, cages: @cages, dirty: @dirty, rack: @rack })
+
   match task {
     :open(cage, label) => :opening(try @take_parcel(cage.id, label))
     :clean(sku) => :cleaning(@dirty.remove(try @dirty.find_where(pair => pair.sku() == sku)))
@@ -136,6 +187,15 @@ fn Dock.take_work(edit self, task: Task) -> Work? {
 }
 
 fn Dock.take_parcel(edit self, id: Int, label: Sku) -> Opening? {
+  claim if result is some(opening) {
+    every shoe: Shoe {
+      stocktake.in_cages(@cages, shoe) + stocktake.in_contents(opening.parcel.contents, shoe)
+        == stocktake.in_cages(old @cages, shoe)
+    }
+  }
+
+  claim identical(self, Dock { ..old self, cages: @cages })
+
   at = try @cages.find_where(cage => cage.id == id)
   edit cage = @cages[at]
   parcel = cage.parcels.remove(try cage.parcels.find_where(parcel => parcel.label == label))
@@ -146,15 +206,55 @@ fn Dock.take_parcel(edit self, id: Int, label: Sku) -> Opening? {
 }
 
 fn Dock.finish_jobs(edit self) {
+  claim @now == old @now and @cages == old @cages
+  claim @jobs == (old @jobs).filter(job => job.done_at > @now)
+  claim every shoe: Shoe {
+    stocktake.in_hands(@jobs, shoe) + stocktake.set_down(self, shoe)
+      == stocktake.worked_on(old @jobs, @now, shoe) + stocktake.set_down(old self, shoe)
+  }
+
+  claim every sku: Sku {
+    stocktake.gone_on_sale(self, sku)
+      == stocktake.gone_on_sale(old self, sku)
+        + (old @jobs).count(job => job.done_at <= @now and stocktake.readies(job.work, sku))
+  }
+
   done = @jobs.filter(job => job.done_at <= @now)
   now = @now
   @jobs.retain(job => job.done_at > now)
-  for job in done {
-    match job.work {
-      :opening(opening) => @finish_opening(opening)
-      :cleaning(pair) => @shelf.put(pair.cleaned())
-      :pairing(left, right) => _ = @sort_out(:two(left, right))
+  for at, job in done {
+    invariant every shoe: Shoe {
+      stocktake.set_down(self, shoe)
+        == stocktake.set_down(old self, shoe)
+          + done[..at].sum(other => stocktake.after_work(other.work, shoe))
     }
+
+    invariant every sku: Sku {
+      stocktake.gone_on_sale(self, sku)
+        == stocktake.gone_on_sale(old self, sku)
+          + done[..at].count(other => stocktake.readies(other.work, sku))
+    }
+
+    @finish(job.work)
+  }
+}
+
+fn Dock.finish(edit self, work: Work) {
+  claim @now == old @now and @cages == old @cages and @jobs == old @jobs
+  claim every shoe: Shoe {
+    stocktake.set_down(self, shoe)
+      == stocktake.set_down(old self, shoe) + stocktake.after_work(work, shoe)
+  }
+
+  claim every sku: Sku {
+    stocktake.gone_on_sale(self, sku)
+      == stocktake.gone_on_sale(old self, sku) + (if stocktake.readies(work, sku) { 1 } else { 0 })
+  }
+
+  match work {
+    :opening(opening) => @finish_opening(opening)
+    :cleaning(pair) => @shelf.put(pair.cleaned())
+    :pairing(left, right) => _ = @sort_out(:two(left, right))
   }
 }
 
@@ -170,6 +270,19 @@ fn Dock.finish_opening(edit self, opening: Opening) {
 
 // Inspects the shoes and sends them on. If they were a pair, it returns their style and size.
 fn Dock.sort_out(edit self, contents: Contents) -> Sku? {
+  claim every shoe: Shoe {
+    stocktake.set_down(self, shoe)
+      == stocktake.set_down(old self, shoe) + stocktake.in_contents(contents, shoe)
+  }
+
+  claim identical(self, Dock {
+    ..old self,
+    shelf: @shelf,
+    dirty: @dirty,
+    rack: @rack,
+    ruined_shoes: @ruined_shoes,
+  })
+
   if contents is :two(one, other) and inspect(one, other) is some(pair) {
     if pair.is_clean() { @shelf.put(pair) } else { @dirty.push(pair) }
     return pair.sku()

@@ -61,6 +61,21 @@ test "strays from two parcels go on sale together, after pairing" {
   expect later.rack.shoes == [left] and later.ruined_shoes == 1 and later.jobs.is_empty()
 }
 
+test "strays are cleaned after pairing if either is dirty, and go on sale only then" {
+  (left, right) = each(
+    (Condition.dirty, Condition.clean),
+    (Condition.clean, Condition.dirty),
+    (Condition.dirty, Condition.dirty),
+  )
+  var season = one_cage([Parcel { label: boot, contents: pair_of(boot) }])
+  season.strays = [
+    Shoe { sku: sandal, side: :left, condition: left },
+    Shoe { sku: sandal, side: :right, condition: right },
+  ]
+  expect [10, 25, 30].map(minute => run_until(season, minute).shelf.on_sale(sandal)) == [0, 0, 1]
+  expect run_until(season, 10).job_of(:ana)?.work.station() == Station.cleaning
+}
+
 test "four workers who are free at once don't chase the same order" {
   var season = one_cage(List.filled(4, Parcel { label: sandal, contents: pair_of(sandal) }))
   season.stock.add(sandal, 9)
