@@ -24,7 +24,14 @@ pub data Cage { id: Int, source: Source, arrived: Int, parcels: List<Parcel>, ta
 // cheat by looking inside a parcel.
 pub data Manifest { id: Int, source: Source, arrived: Int, labels: List<Sku>, taken: Int = 0 }
 
+pub spec fn Manifest.describes(self, cage: Cage) -> Bool {
+  (@id, @source, @arrived, @taken) == (cage.id, cage.source, cage.arrived, cage.taken)
+    and @labels == cage.parcels.map(parcel => parcel.label)
+}
+
 pub fn Cage.manifest(self) -> Manifest {
+  claim result.describes(self)
+
   labels = @parcels.map(parcel => parcel.label)
   Manifest { id: @id, source: @source, arrived: @arrived, labels, taken: @taken }
 }

@@ -8,7 +8,7 @@ import ./queue { Outlook }
 import ./season { Season }
 import ./shelf { Shelf }
 import ./shoes { Pair, Shoe, inspect }
-import ./shortages { Shortages }
+import ./shortages { Shortages, expected_orders }
 import ./steering { Choice, Plan, Reason, Task }
 import ./stocktake
 import ./strays { Rack }
@@ -129,16 +129,57 @@ pub fn Work.sku(self) -> Sku {
 pub fn Dock.in_hand(self, sku: Sku) -> Int { @jobs.count(job => job.work.sku() == sku) }
 
 // What's in a worker's hands counts as supply, or two workers would chase the same order.
+pub spec fn Dock.short_by(self, sku: Sku) -> Int {
+  on_shelf = @shelf.new_stock.of(sku) + @shelf.returned.of(sku)
+  in_hands = @jobs.count(job => match job.work {
+    :opening(opening) => opening.parcel.label == sku
+    :cleaning(pair) => pair.left.sku == sku
+    :pairing(left, _) => left.sku == sku
+  })
+
+  max(0, expected_orders(@forecast, sku, @now) - on_shelf - in_hands)
+}
+
 pub fn Dock.shortages(self) -> Shortages {
+  claim every sku: Sku { result.of(sku) == @short_by(sku) }
+
   Shortages(@now, @forecast, sku => @shelf.on_sale(sku) + @in_hand(sku))
 }
 
 pub fn Dock.plan(self) -> Plan {
+  // The plan has all the work that's waiting on this dock, and nothing else.
+  claim result.now == @now
+  claim is_permutation(result.queue.map(line => line.cage), @manifests())
+  claim result.cleaning.map(pair => pair.sku) == @dirty.map(pair => pair.left.sku)
+  claim every sku: Sku {
+    steering.waiting_at(result.pairing, sku) == @rack.pairs_of(sku)
+  }
+
+  claim queue.has_overdue_first(result.queue.map(line => line.cage), @now)
+  claim every sku: Sku { result.shares_out(sku, @short_by(sku)) }
+  claim every sku: Sku { result.promises(sku) <= @short_by(sku) }
+
+  // If one cage would fill a shortage, no cage behind it is credited with any of that.
+  claim every sku: Sku {
+    every later in 0..result.queue.size {
+      every first in 0..later {
+        if queue.declared(result.queue[first], sku) >= @short_by(sku) {
+          queue.credited(result.queue[later], sku) == 0
+        }
+      }
+    }
+  }
+
   outlook = Outlook { now: @now, overrides: @overrides, trust: @trust }
   Plan(@manifests(), @dirty.map(pair => pair.sku()), @rack.matched(), @shortages(), outlook)
 }
 
-fn Dock.manifests(self) -> List<Manifest> { @cages.map(cage => cage.manifest()) }
+fn Dock.manifests(self) -> List<Manifest> {
+  claim result.size == @cages.size
+  claim every at, cage in @cages { result[at].describes(cage) }
+
+  @cages.map(cage => cage.manifest())
+}
 
 // The plan is made afresh for each worker, since the one before may have filled a shortage.
 fn Dock.assign_workers(edit self) {

@@ -83,6 +83,22 @@ test "four workers who are free at once don't chase the same order" {
     == [:best_value, :next_in_line, :next_in_line, :next_in_line]
 }
 
+test "matched strays of every size take their shortage before a cage does" {
+  for sku in skus {
+    var season = one_cage(List.filled(6, Parcel { label: sku, contents: pair_of(sku) }))
+    season.forecast = Tally()
+    season.forecast.add(sku, 30)
+    var dock = Dock(season, :console)
+    dock.rack.shoes = pair_of(sku).shoes()
+
+    // Of six orders, four are in the workers' hands. That leaves one for the strays and one for the
+    // cage.
+    plan = dock.plan()
+    expect plan.pairing.size == 1 and plan.pairing[0].sku == sku and plan.pairing[0].worth > 0
+    expect (plan.queue[0].cage.labels.size, plan.queue[0].credits.size) == (2, 1)
+  }
+}
+
 test "a cage is worked on from the minute that it arrives" {
   var season = one_cage([Parcel { label: sandal, contents: pair_of(sandal) }])
   season.cages[0].arrived = 60

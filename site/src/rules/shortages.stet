@@ -19,10 +19,18 @@ fn horizon(now: Int) -> Int { min(now + look_ahead, clock.season_end) }
 
 // The orders that should come within the look-ahead, to the nearest one.
 pub fn expected_orders(forecast: Tally, sku: Sku, now: Int) -> Int {
+  // The look-ahead is two days of 480 minutes, and the forecast is for ten. A half is rounded up.
+  spec minutes = min(2 * 480, 10 * 480 - now)
+  claim if minutes >= 0 { -2400 < result * 4800 - forecast.of(sku) * minutes <= 2400 }
+
   (forecast.of(sku) * (horizon(now) - now) + clock.season_end / 2) / clock.season_end
 }
 
 pub fn Shortages.new(now: Int, forecast: Tally, supply: fn(Sku) -> Int) -> Shortages {
+  claim every sku: Sku {
+    result.of(sku) == max(0, expected_orders(forecast, sku, now) - supply(sku))
+  }
+
   var unfilled = Tally()
   for sku in skus {
     unfilled.add(sku, max(0, expected_orders(forecast, sku, now) - supply(sku)))
@@ -36,7 +44,7 @@ pub fn Shortages.of(self, sku: Sku) -> Int { @unfilled.of(sku) }
 // Gives one pair the earliest order that's unfilled, so that no other pair can be credited with it.
 pub fn Shortages.fill(edit self, sku: Sku) -> Credit? {
   claim (result is not none) == (old @of(sku) > 0)
-  claim if result is some(credit) { credit.sku == sku }
+  claim if result is some(credit) { credit.sku == sku and credit.worth() > 0 }
   claim every other: Sku {
     @of(other) == old @of(other) - (if result is not none and other == sku { 1 } else { 0 })
   }

@@ -48,15 +48,15 @@ pub fn Plan.new(
     is_overdue(first.cage.arrived, outlook.now)
   }
 
+  claim is_permutation(result.queue.map(line => line.cage), cages)
+  claim queue.has_overdue_first(result.queue.map(line => line.cage), outlook.now)
+  claim result.cleaning.map(pair => pair.sku) == dirty
+  claim result.pairing.map(pair => pair.sku) == matched
+  claim every sku: Sku { result.shares_out(sku, shortages.of(sku)) }
   claim result.queue.size == cages.size
 
   // Between them, the benches and the cages never promise more pairs of a size than are short.
-  claim every sku: Sku {
-    promised(result.cleaning, sku)
-        + promised(result.pairing, sku)
-        + result.queue.sum(line => queue.credited(line, sku))
-      <= shortages.of(sku)
-  }
+  claim every sku: Sku { result.promises(sku) <= shortages.of(sku) }
 
   var unfilled = copy shortages
   cleaning = credit_bench(dirty, edit unfilled)
@@ -64,14 +64,39 @@ pub fn Plan.new(
   Plan { now: outlook.now, cleaning, pairing, queue: queue.rank(cages, unfilled, outlook) }
 }
 
-spec fn promised(bench: [Waiting], sku: Sku) -> Int {
+// The cleaning bench, the pairing bench and then each cage in turn is credited with as many pairs
+// as it has, of what those before it leave short.
+pub spec fn Plan.shares_out(self, sku: Sku, short: Int) -> Bool {
+  (dirty, matched) = (waiting_at(@cleaning, sku), waiting_at(@pairing, sku))
+  promised(@cleaning, sku) == min(dirty, short)
+    and promised(@pairing, sku) == min(matched, max(0, short - dirty))
+    and every at, line in @queue {
+      queue.credited(line, sku) == min(
+        queue.declared(line, sku),
+        max(0, short - dirty - matched - @queue[..at].sum(ahead => queue.declared(ahead, sku))),
+      )
+    }
+}
+
+pub spec fn Plan.promises(self, sku: Sku) -> Int {
+  promised(@cleaning, sku) + promised(@pairing, sku) + @queue.sum(line => queue.credited(line, sku))
+}
+
+pub spec fn waiting_at(bench: [Waiting], sku: Sku) -> Int {
+  bench.count(waiting => waiting.sku == sku)
+}
+
+pub spec fn promised(bench: [Waiting], sku: Sku) -> Int {
   bench.count(waiting => waiting.sku == sku and waiting.worth != 0)
 }
 
 fn credit_bench(pairs: [Sku], edit unfilled: Shortages) -> List<Waiting> {
   claim every sku: Sku {
-    promised(result, sku) + unfilled.of(sku) <= old unfilled.of(sku)
+    promised(result, sku) == min(waiting_at(result, sku), old unfilled.of(sku))
+      and promised(result, sku) + unfilled.of(sku) == old unfilled.of(sku)
   }
+
+  claim result.map(pair => pair.sku) == pairs
 
   var bench = List<Waiting>()
   for sku in pairs {

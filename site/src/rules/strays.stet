@@ -5,14 +5,30 @@ import ./tally { Tally }
 
 pub data Rack { shoes: List<Shoe> = [] }
 
+pub spec fn Rack.pairs_of(self, sku: Sku) -> Int {
+  min(singles(@shoes, sku, :left), singles(@shoes, sku, :right))
+}
+
+spec fn singles(shoes: [Shoe], sku: Sku, side: Side) -> Int {
+  shoes.count(shoe => shoe.sku == sku and shoe.side == side)
+}
+
 // One entry for each pair that could be made. No shoe is counted in two of them.
 pub fn Rack.matched(self) -> List<Sku> {
+  claim every sku: Sku { result.count(pair => pair == sku) == @pairs_of(sku) }
+
   var rights = Tally(), found = List<Sku>()
   for shoe in @shoes {
     if shoe.side == :right { rights.add(shoe.sku) }
   }
 
-  for shoe in @shoes {
+  for at, shoe in @shoes {
+    invariant every sku: Sku {
+      found.count(pair => pair == sku)
+          == min(singles(@shoes[..at], sku, :left), singles(@shoes, sku, :right))
+        and rights.of(sku) == singles(@shoes, sku, :right) - found.count(pair => pair == sku)
+    }
+
     if shoe.side == :left and rights.take_one(shoe.sku) { found.push(shoe.sku) }
   }
 
