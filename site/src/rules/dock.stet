@@ -19,9 +19,19 @@ pub type Policy = console | oldest_first
 
 pub data Opening { cage: Int, source: Source, arrived: Int, parcel: Parcel }
 
+spec fn Opening.is_from(self, cage: Manifest) -> Bool {
+  (@cage, @source, @arrived) == (cage.id, cage.source, cage.arrived)
+}
+
 pub type Work = opening(Opening) | cleaning(Pair) | pairing(left: Shoe, right: Shoe)
 
 pub data Job { worker: Worker, work: Work, reason: Reason, done_at: Int }
+
+pub spec fn Job.began(self) -> Int { @done_at - @work.station().minutes }
+
+pub spec fn Job.opens_overdue(self, now: Int) -> Bool {
+  @work is :opening(opening) and is_overdue(opening.arrived, now)
+}
 
 // A parcel that didn't hold a sound pair of what its label said.
 pub data Surprise { minute: Int, cage: Int, parcel: Parcel }
@@ -41,8 +51,27 @@ pub type Dock {
   pub readonly surprises: List<Surprise> = [],
   pub readonly books: Books = Books(),
 }
+  // Nobody has two jobs, and no job in hand has more than 20 minutes left.
+  claim every worker: Worker { @jobs.count(job => job.worker == worker) <= 1 }
+  claim every job in @jobs { job.began() <= @now and job.done_at <= @now + 20 }
+
+pub spec fn Dock.has_overdue(self) -> Bool { @cages.any(cage => is_overdue(cage.arrived, @now)) }
+
+pub spec fn Dock.is_busy(self, worker: Worker) -> Bool { @jobs.any(job => job.worker == worker) }
+
+// While an overdue cage is left, nobody is idle, and every job that has just begun is a parcel from
+// such a cage.
+pub spec fn Dock.puts_overdue_first(self) -> Bool {
+  if @has_overdue() and @now < clock.season_end {
+    (every worker: Worker { @is_busy(worker) }) and every job in @jobs {
+      if job.began() == @now { job.opens_overdue(@now) }
+    }
+  }
+}
 
 pub fn Dock.new(season: Season, policy: Policy) -> Dock {
+  claim result.puts_overdue_first()
+
   // It starts with the strays and the cages that are left over, and no other returns.
   claim every shoe: Shoe {
     stocktake.on_dock(result, shoe)
@@ -64,7 +93,11 @@ pub fn Dock.new(season: Season, policy: Policy) -> Dock {
 
 pub fn Dock.is_finished(self) -> Bool { @now >= clock.season_end }
 
-pub fn Dock.apply(edit self, override: Override) { @overrides.apply(override) }
+pub fn Dock.apply(edit self, override: Override) {
+  claim identical(self, Dock { ..old self, overrides: @overrides })
+
+  @overrides.apply(override)
+}
 
 pub fn Dock.step(edit self, season: Season) {
   // No shoe is lost or made up, and none becomes clean unless a worker has finished cleaning it.
@@ -87,6 +120,7 @@ pub fn Dock.step(edit self, season: Season) {
     }
   }
 
+  claim @puts_overdue_first()
   claim if old @is_finished() { identical(self, old self) } else { @now == old @now + 5 }
 
   if @is_finished() { return }
@@ -183,25 +217,50 @@ fn Dock.manifests(self) -> List<Manifest> {
 
 // The plan is made afresh for each worker, since the one before may have filled a shortage.
 fn Dock.assign_workers(edit self) {
+  proved require every job in @jobs { job.began() < @now }
+  claim @puts_overdue_first()
   claim every shoe: Shoe {
     stocktake.on_dock(self, shoe) == stocktake.on_dock(old self, shoe)
   }
 
   claim identical(self, Dock { ..old self, cages: @cages, jobs: @jobs, dirty: @dirty, rack: @rack })
 
-  for worker in Worker.all {
-    if @job_of(worker) is not none { continue }
-    choice = @choose_for(worker) else continue
-    work = @take_work(choice.task) else panic("a task is only chosen from work that's waiting")
-    @jobs.push(Job { worker, work, reason: choice.reason, done_at: @now + work.station().minutes })
+  for at, worker in Worker.all {
+    invariant if @has_overdue() {
+      (every earlier in Worker.all[..at] { @is_busy(earlier) }) and every job in @jobs {
+        if job.began() == @now { job.opens_overdue(@now) }
+      }
+    }
+
+    if @job_of(worker) is none { @assign(worker) }
   }
 }
 
-fn Dock.choose_for(self, worker: Worker) -> Choice? {
-  // While any refund is overdue, a free worker opens an overdue cage, whatever has been overridden.
-  claim if @cages.any(cage => is_overdue(cage.arrived, @now)) {
-    steering.opens_overdue(result, @now)
+fn Dock.assign(edit self, worker: Worker) {
+  proved require not @is_busy(worker)
+  claim every shoe: Shoe {
+    stocktake.on_dock(self, shoe) == stocktake.on_dock(old self, shoe)
   }
+
+  claim identical(self, Dock { ..old self, cages: @cages, jobs: @jobs, dirty: @dirty, rack: @rack })
+  claim if @has_overdue() { old @has_overdue() }
+
+  // While any refund is overdue, a free worker opens an overdue cage, whatever has been overridden.
+  claim if old @has_overdue() {
+    @jobs.last() is some(job)
+      and @jobs == old @jobs + [job]
+      and job.worker == worker
+      and job.began() == @now
+      and job.opens_overdue(@now)
+  }
+
+  choice = @choose_for(worker) else return
+  work = @take_work(choice.task) else panic("a task is only chosen from work that's waiting")
+  @jobs.push(Job { worker, work, reason: choice.reason, done_at: @now + work.station().minutes })
+}
+
+fn Dock.choose_for(self, worker: Worker) -> Choice? {
+  claim if @has_overdue() { steering.opens_overdue(result, @now) }
 
   match @policy {
     :console => @plan().choose(@overrides.posts.get(worker))
@@ -211,6 +270,20 @@ fn Dock.choose_for(self, worker: Worker) -> Choice? {
 }
 
 fn Dock.take_work(edit self, task: Task) -> Work? {
+  // The work is what the task named.
+  claim if result is some(work) {
+    match task {
+      :open(cage, label) =>
+        work is :opening(opening) and opening.is_from(cage) and opening.parcel.label == label
+      :clean(sku) => work is :cleaning(pair) and pair.left.sku == sku
+      :pair(sku) => work is :pairing(left, right)
+        and left.sku == sku
+        and right.sku == sku
+        and left.side != right.side
+    }
+  }
+
+  claim if @has_overdue() { old @has_overdue() }
   claim if result is some(work) {
     every shoe: Shoe {
       stocktake.on_dock(self, shoe) + stocktake.in_work(work, shoe)
@@ -221,13 +294,23 @@ fn Dock.take_work(edit self, task: Task) -> Work? {
   claim identical(self, Dock { ..old self, cages: @cages, dirty: @dirty, rack: @rack })
 
   match task {
-    :open(cage, label) => :opening(try @take_parcel(cage.id, label))
+    :open(cage, label) => :opening(try @take_parcel(cage, label))
     :clean(sku) => :cleaning(@dirty.remove(try @dirty.find_where(pair => pair.sku() == sku)))
     :pair(sku) => :pairing(try @rack.take_shoe(sku, :left), try @rack.take_shoe(sku, :right))
   }
 }
 
-fn Dock.take_parcel(edit self, id: Int, label: Sku) -> Opening? {
+fn Dock.take_parcel(edit self, wanted: Manifest, label: Sku) -> Opening? {
+  claim if result is some(opening) {
+    opening.is_from(wanted)
+      and opening.parcel.label == label
+      and (old @cages).any(cage => wanted.describes(cage) and cage.parcels.has(opening.parcel))
+  }
+
+  claim every cage in @cages {
+    (old @cages).any(was => (was.id, was.arrived) == (cage.id, cage.arrived))
+  }
+
   claim if result is some(opening) {
     every shoe: Shoe {
       stocktake.in_cages(@cages, shoe) + stocktake.in_contents(opening.parcel.contents, shoe)
@@ -237,11 +320,11 @@ fn Dock.take_parcel(edit self, id: Int, label: Sku) -> Opening? {
 
   claim identical(self, Dock { ..old self, cages: @cages })
 
-  at = try @cages.find_where(cage => cage.id == id)
+  at = try @cages.find_where(cage => cage.manifest() == wanted)
   edit cage = @cages[at]
   parcel = cage.parcels.remove(try cage.parcels.find_where(parcel => parcel.label == label))
   cage.taken += 1
-  opening = Opening { cage: id, source: cage.source, arrived: cage.arrived, parcel }
+  opening = Opening { cage: cage.id, source: cage.source, arrived: cage.arrived, parcel }
   if cage.parcels.is_empty() { _ = @cages.remove(at) }
   opening
 }

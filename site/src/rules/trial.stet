@@ -19,6 +19,8 @@ pub type Trial {
   recovered: List<List<Int>>,
   entries: List<Entry> = [],
 }
+  // The page can change a dock only through its Trial, so nothing that it does can break this.
+  claim every dock in @docks { dock.puts_overdue_first() }
 
 pub fn Trial.new(number: SeasonNumber) -> Trial {
   season = Season(number)
