@@ -69,8 +69,27 @@ pub spec fn Dock.puts_overdue_first(self) -> Bool {
   }
 }
 
+pub spec fn Dock.has_work_for(self, worker: Worker) -> Bool {
+  post = if @policy == :console { @overrides.posts.get(worker) } else { none }
+  ((post is none or post == Station.opening) and @cages.size > 0)
+    or ((post is none or post == Station.cleaning) and @dirty.size > 0)
+    or ((post is none or post == Station.pairing) and any sku: Sku { @rack.pairs_of(sku) > 0 })
+}
+
+pub spec fn Dock.keeps_everyone_busy(self) -> Bool {
+  every worker: Worker { @is_busy(worker) or not @has_work_for(worker) }
+}
+
+spec fn Dock.is_waiting(self, task: Task) -> Bool {
+  match task {
+    :open(wanted, label) => @cages.any(cage => wanted.describes(cage)) and wanted.labels.has(label)
+    :clean(sku) => @dirty.any(pair => pair.left.sku == sku)
+    :pair(sku) => @rack.pairs_of(sku) > 0
+  }
+}
+
 pub fn Dock.new(season: Season, policy: Policy) -> Dock {
-  claim result.puts_overdue_first()
+  claim result.puts_overdue_first() and result.keeps_everyone_busy()
 
   // It starts with the strays and the cages that are left over, and no other returns.
   claim every shoe: Shoe {
@@ -121,6 +140,7 @@ pub fn Dock.step(edit self, season: Season) {
   }
 
   claim @puts_overdue_first()
+  claim @is_finished() or @keeps_everyone_busy()
   claim if old @is_finished() { identical(self, old self) } else { @now == old @now + 5 }
 
   if @is_finished() { return }
@@ -218,7 +238,7 @@ fn Dock.manifests(self) -> List<Manifest> {
 // The plan is made afresh for each worker, since the one before may have filled a shortage.
 fn Dock.assign_workers(edit self) {
   proved require every job in @jobs { job.began() < @now }
-  claim @puts_overdue_first()
+  claim @puts_overdue_first() and @keeps_everyone_busy()
   claim every shoe: Shoe {
     stocktake.on_dock(self, shoe) == stocktake.on_dock(old self, shoe)
   }
@@ -226,6 +246,7 @@ fn Dock.assign_workers(edit self) {
   claim identical(self, Dock { ..old self, cages: @cages, jobs: @jobs, dirty: @dirty, rack: @rack })
 
   for at, worker in Worker.all {
+    invariant every earlier in Worker.all[..at] { @is_busy(earlier) or not @has_work_for(earlier) }
     invariant if @has_overdue() {
       (every earlier in Worker.all[..at] { @is_busy(earlier) }) and every job in @jobs {
         if job.began() == @now { job.opens_overdue(@now) }
@@ -244,6 +265,15 @@ fn Dock.assign(edit self, worker: Worker) {
 
   claim identical(self, Dock { ..old self, cages: @cages, jobs: @jobs, dirty: @dirty, rack: @rack })
   claim if @has_overdue() { old @has_overdue() }
+  claim every other: Worker {
+    if @has_work_for(other) { old @has_work_for(other) }
+  }
+
+  claim every other: Worker {
+    if old @is_busy(other) { @is_busy(other) }
+  }
+
+  claim @is_busy(worker) or not @has_work_for(worker)
 
   // While any refund is overdue, a free worker opens an overdue cage, whatever has been overridden.
   claim if old @has_overdue() {
@@ -261,6 +291,7 @@ fn Dock.assign(edit self, worker: Worker) {
 
 fn Dock.choose_for(self, worker: Worker) -> Choice? {
   claim if @has_overdue() { steering.opens_overdue(result, @now) }
+  claim if result is some(choice) { @is_waiting(choice.task) } else { not @has_work_for(worker) }
 
   match @policy {
     :console => @plan().choose(@overrides.posts.get(worker))
@@ -270,6 +301,12 @@ fn Dock.choose_for(self, worker: Worker) -> Choice? {
 }
 
 fn Dock.take_work(edit self, task: Task) -> Work? {
+  proved require @is_waiting(task)
+  claim result is not none
+  claim every worker: Worker {
+    if @has_work_for(worker) { old @has_work_for(worker) }
+  }
+
   // The work is what the task named.
   claim if result is some(work) {
     match task {
@@ -301,6 +338,7 @@ fn Dock.take_work(edit self, task: Task) -> Work? {
 }
 
 fn Dock.take_parcel(edit self, wanted: Manifest, label: Sku) -> Opening? {
+  claim if old @is_waiting(:open(wanted, label)) { result is not none }
   claim if result is some(opening) {
     opening.is_from(wanted)
       and opening.parcel.label == label

@@ -106,8 +106,35 @@ fn credit_bench(pairs: [Sku], edit unfilled: Shortages) -> List<Waiting> {
   bench
 }
 
+pub spec fn Plan.has_work_at(self, station: Station) -> Bool {
+  match station {
+    :opening => @queue.size > 0
+    :cleaning => @cleaning.size > 0
+    :pairing => @pairing.size > 0
+  }
+}
+
+pub spec fn Plan.offers(self, task: Task) -> Bool {
+  match task {
+    :open(cage, label) => @queue.first() is some(line)
+      and line.cage == cage
+      and (queue.declared(line, label) > 0 or queue.credited(line, label) > 0)
+    :clean(sku) => waiting_at(@cleaning, sku) > 0
+    :pair(sku) => waiting_at(@pairing, sku) > 0
+  }
+}
+
 // `post` is where the supervisor has put this worker. Only an overdue refund moves them from there.
 pub fn Plan.choose(self, post: Station?) -> Choice? {
+  claim if result is some(choice) { @offers(choice.task) }
+
+  // A worker is left idle only if there's nothing for them to do.
+  claim if result is none {
+    every station: Station {
+      if post is none or post == station { not @has_work_at(station) }
+    }
+  }
+
   claim if @queue.first() is some(line) and is_overdue(line.cage.arrived, @now) {
     opens_overdue(result, @now)
   }
@@ -167,6 +194,14 @@ fn best_of(bench: [Waiting]) -> Waiting? { bench.min_by(waiting => -waiting.wort
 // parcel from the oldest cage. Overdue refunds come first here too.
 pub fn oldest_first(cages: [Manifest], dirty: [Sku], matched: [Sku], now: Int) -> Choice? {
   claim if cages.any(cage => is_overdue(cage.arrived, now)) { opens_overdue(result, now) }
+  claim (result is none) == (cages.is_empty() and dirty.is_empty() and matched.is_empty())
+  claim if result is some(choice) {
+    match choice.task {
+      :open(cage, label) => cages.has(cage) and cage.labels.has(label)
+      :clean(sku) => dirty.has(sku)
+      :pair(sku) => matched.has(sku)
+    }
+  }
 
   oldest: read Manifest? = cages.min_by(cage => cage.arrived)
   if oldest is some(cage) and is_overdue(cage.arrived, now) {
