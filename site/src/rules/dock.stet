@@ -210,6 +210,9 @@ pub fn Dock.plan(self) -> Plan {
   }
 
   claim queue.has_overdue_first(result.queue.map(line => line.cage), @now)
+  spec told = Outlook { now: @now, overrides: @overrides, trust: @trust }
+  claim queue.is_in_lanes(result.queue.map(line => line.cage), told)
+  claim every line in result.queue { line.lane == queue.lane_for(line.cage, told) }
   claim every sku: Sku { result.shares_out(sku, @short_by(sku)) }
   claim every sku: Sku { result.promises(sku) <= @short_by(sku) }
 
@@ -275,13 +278,15 @@ fn Dock.assign(edit self, worker: Worker) {
 
   claim @is_busy(worker) or not @has_work_for(worker)
 
-  // While any refund is overdue, a free worker opens an overdue cage, whatever has been overridden.
+  // While any refund is overdue, a free worker opens the oldest cage, whatever has been overridden.
   claim if old @has_overdue() {
     @jobs.last() is some(job)
       and @jobs == old @jobs + [job]
       and job.worker == worker
       and job.began() == @now
       and job.opens_overdue(@now)
+      and job.work is :opening(opening)
+      and every cage in old @cages { opening.arrived <= cage.arrived }
   }
 
   choice = @choose_for(worker) else return
@@ -291,6 +296,10 @@ fn Dock.assign(edit self, worker: Worker) {
 
 fn Dock.choose_for(self, worker: Worker) -> Choice? {
   claim if @has_overdue() { steering.opens_overdue(result, @now) }
+  claim if @has_overdue() and result is some(choice) and choice.task is :open(chosen, _) {
+    every cage in @cages { chosen.arrived <= cage.arrived }
+  }
+
   claim if result is some(choice) { @is_waiting(choice.task) } else { not @has_work_for(worker) }
 
   match @policy {

@@ -30,6 +30,8 @@ pub spec fn credited(line: Line, sku: Sku) -> Int {
 pub fn rank(cages: [Manifest], shortages: Shortages, outlook: Outlook) -> List<Line> {
   claim is_permutation(result.map(line => line.cage), cages)
   claim has_overdue_first(result.map(line => line.cage), outlook.now)
+  claim is_in_lanes(result.map(line => line.cage), outlook)
+  claim every line in result { line.lane == lane_for(line.cage, outlook) }
   claim is_credited_in_turn(result, shortages)
 
   // The queue never promises more pairs of a size than are short.
@@ -44,6 +46,40 @@ pub spec fn has_overdue_first(cages: [Manifest], now: Int) -> Bool {
     every earlier in 0..later {
       if is_overdue(cages[later].arrived, now) { is_overdue(cages[earlier].arrived, now) }
     }
+  }
+}
+
+pub spec fn is_in_lanes(cages: [Manifest], outlook: Outlook) -> Bool {
+  every later in 0..cages.size {
+    every earlier in 0..later { may_precede(cages[earlier], cages[later], outlook) }
+  }
+}
+
+// Her picks are in her order, and the other lanes have the oldest first. This says nothing of the
+// order by value.
+pub spec fn may_precede(one: Manifest, other: Manifest, outlook: Outlook) -> Bool {
+  (lane, other_lane) = (lane_for(one, outlook), lane_for(other, outlook))
+  if lane != other_lane { return Int(lane) < Int(other_lane) }
+  picks = outlook.overrides.picked
+  match lane {
+    :picked => (picks.find(one.id) else 0) <= (picks.find(other.id) else 0)
+    :by_value => true
+    else => one.arrived <= other.arrived
+  }
+}
+
+pub spec fn lane_for(cage: Manifest, outlook: Outlook) -> Lane {
+  minutes_left = cage.arrived + 3 * 480 - outlook.now
+  if minutes_left < 0 { return :overdue }
+  if outlook.overrides.picked.has(cage.id) { return :picked }
+  if outlook.overrides.held.has(cage.id) { return :held }
+  if minutes_left <= 60 * outlook.overrides.margin_hours { return :due_soon }
+  if cage.taken > 0 { :started } else { :by_value }
+}
+
+spec fn is_oldest_first(cages: [Manifest]) -> Bool {
+  every later in 0..cages.size {
+    every earlier in 0..later { cages[earlier].arrived <= cages[later].arrived }
   }
 }
 
@@ -66,6 +102,7 @@ spec fn left_short(ahead: [Line], shortages: Shortages, sku: Sku) -> Int {
 
 fn credit_in_turn(cages: [Manifest], shortages: Shortages, outlook: Outlook) -> List<Line> {
   claim result.map(line => line.cage) == cages
+  claim every line in result { line.lane == lane_for(line.cage, outlook) }
   claim is_credited_in_turn(result, shortages)
   claim every sku: Sku { result.sum(line => credited(line, sku)) <= shortages.of(sku) }
 
@@ -86,11 +123,17 @@ fn credit_in_turn(cages: [Manifest], shortages: Shortages, outlook: Outlook) -> 
 fn in_order(cages: [Manifest], shortages: Shortages, outlook: Outlook) -> List<Manifest> {
   claim is_permutation(result, cages)
   claim has_overdue_first(result, outlook.now)
+  claim is_in_lanes(result, outlook)
 
   var ordered = List<Manifest>(), unfilled = copy shortages
   var waiting = cages.sorted_by(cage => (cage.arrived, cage.id))
   while not waiting.is_empty() {
     invariant is_permutation(ordered + waiting, cages)
+    invariant is_oldest_first(waiting) and is_in_lanes(ordered, outlook)
+    invariant every done in ordered {
+      every other in waiting { may_precede(done, other, outlook) }
+    }
+
     invariant none_overdue(waiting, outlook.now)
       or ordered.all(cage => is_overdue(cage.arrived, outlook.now))
 
@@ -104,11 +147,15 @@ fn in_order(cages: [Manifest], shortages: Shortages, outlook: Outlook) -> List<M
 
 // A tie goes to the cage that's first in `waiting`, which is the oldest.
 fn next_position(waiting: [Manifest], unfilled: Shortages, outlook: Outlook) -> Int {
+  proved require is_oldest_first(waiting)
   claim 0 <= result < waiting.size
+  claim every other in waiting { may_precede(waiting[result], other, outlook) }
   claim is_overdue(waiting[result].arrived, outlook.now) or none_overdue(waiting, outlook.now)
 
   var best = 0, best_place = place(waiting[0], unfilled, outlook)
   for at in 1..waiting.size {
+    invariant 0 <= best < at and is_place_of(best_place, waiting[best], outlook)
+    invariant every other in waiting[..at] { may_precede(waiting[best], other, outlook) }
     invariant (best_place.0 == 0) == is_overdue(waiting[best].arrived, outlook.now)
 
     candidate = place(waiting[at], unfilled, outlook)
@@ -122,6 +169,7 @@ fn next_position(waiting: [Manifest], unfilled: Shortages, outlook: Outlook) -> 
 // Lower comes first.
 fn place(cage: Manifest, unfilled: Shortages, outlook: Outlook) -> (Size, Int) {
   claim (result.0 == 0) == is_overdue(cage.arrived, outlook.now)
+  claim is_place_of(result, cage, outlook)
 
   lane = lane_of(cage, outlook)
   match lane {
@@ -134,7 +182,18 @@ fn place(cage: Manifest, unfilled: Shortages, outlook: Outlook) -> (Size, Int) {
   }
 }
 
+spec fn is_place_of(found: (Size, Int), cage: Manifest, outlook: Outlook) -> Bool {
+  lane = lane_for(cage, outlook)
+  found.0 == Int(lane) and match lane {
+    :picked => outlook.overrides.picked.find(cage.id) == found.1
+    :by_value => true
+    else => found.1 == 0
+  }
+}
+
 fn lane_of(cage: Manifest, outlook: Outlook) -> Lane {
+  claim result == lane_for(cage, outlook)
+
   if is_overdue(cage.arrived, outlook.now) { return :overdue }
   if outlook.overrides.picked.has(cage.id) { return :picked }
   if outlook.overrides.held.has(cage.id) { return :held }
@@ -143,7 +202,7 @@ fn lane_of(cage: Manifest, outlook: Outlook) -> Lane {
 }
 
 fn credit(cage: Manifest, edit unfilled: Shortages, outlook: Outlook) -> Line {
-  claim result.cage == cage
+  claim result.cage == cage and result.lane == lane_for(cage, outlook)
   claim every sku: Sku {
     credited(result, sku) == min(declared(result, sku), old unfilled.of(sku))
   }

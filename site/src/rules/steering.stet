@@ -50,6 +50,8 @@ pub fn Plan.new(
 
   claim is_permutation(result.queue.map(line => line.cage), cages)
   claim queue.has_overdue_first(result.queue.map(line => line.cage), outlook.now)
+  claim queue.is_in_lanes(result.queue.map(line => line.cage), outlook)
+  claim every line in result.queue { line.lane == queue.lane_for(line.cage, outlook) }
   claim result.cleaning.map(pair => pair.sku) == dirty
   claim result.pairing.map(pair => pair.sku) == matched
   claim every sku: Sku { result.shares_out(sku, shortages.of(sku)) }
@@ -194,6 +196,10 @@ fn best_of(bench: [Waiting]) -> Waiting? { bench.min_by(waiting => -waiting.wort
 // parcel from the oldest cage. Overdue refunds come first here too.
 pub fn oldest_first(cages: [Manifest], dirty: [Sku], matched: [Sku], now: Int) -> Choice? {
   claim if cages.any(cage => is_overdue(cage.arrived, now)) { opens_overdue(result, now) }
+  claim if result is some(choice) and choice.task is :open(chosen, _) {
+    every cage in cages { chosen.arrived <= cage.arrived }
+  }
+
   claim (result is none) == (cages.is_empty() and dirty.is_empty() and matched.is_empty())
   claim if result is some(choice) {
     match choice.task {
