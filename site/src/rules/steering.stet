@@ -70,7 +70,8 @@ pub fn Plan.new(
 // as it has, of what those before it leave short.
 pub spec fn Plan.shares_out(self, sku: Sku, short: Int) -> Bool {
   (dirty, matched) = (waiting_at(@cleaning, sku), waiting_at(@pairing, sku))
-  promised(@cleaning, sku) == min(dirty, short)
+  (@cleaning + @pairing).all(waiting => waiting.worth >= 0)
+    and promised(@cleaning, sku) == min(dirty, short)
     and promised(@pairing, sku) == min(matched, max(0, short - dirty))
     and every at, line in @queue {
       queue.credited(line, sku) == min(
@@ -99,6 +100,7 @@ fn credit_bench(pairs: [Sku], edit unfilled: Shortages) -> List<Waiting> {
   }
 
   claim result.map(pair => pair.sku) == pairs
+  claim every waiting in result { waiting.worth >= 0 }
 
   var bench = List<Waiting>()
   for sku in pairs {
