@@ -1,5 +1,6 @@
 import ./catalog { skus }
 import ./overrides { MarginHours }
+import ./plain { Errand }
 import ./season { Order, SeasonNumber }
 import ./shoes { Condition, Side }
 
@@ -115,11 +116,11 @@ test "a finished season stands still" {
 
 test "the console recovers more than oldest-first" {
   season = Season(each(1, 2, 3, 4, 5))
-  var plain = Dock(season, :oldest_first)
-  while not plain.is_finished() { plain.step(season) }
+  var oldest = Dock(season, :oldest_first)
+  while not oldest.is_finished() { oldest.step(season) }
 
   expect run_until(season, clock.season_end).books.recovered_dollars()
-    > plain.books.recovered_dollars()
+    > oldest.books.recovered_dollars()
 }
 
 // The tests below play whole seasons for a supervisor who does things at random.
@@ -183,10 +184,34 @@ fn expect_no_order_promised_twice(dock: Dock) {
   at_benches = (plan.cleaning + plan.pairing).filter(pair => pair.worth > 0).map(pair => pair.sku)
   promised = at_benches + plan.queue.flat_map(line => line.credits.map(credit => credit.sku))
   for sku in skus {
-    in_hand = dock.jobs.count(job => job.work.sku() == sku)
-    expected = shortages.expected_orders(dock.forecast, sku, dock.now)
-    expect promised.count(pair => pair == sku)
-      <= max(0, expected - dock.shelf.on_sale(sku) - in_hand)
+    expect dock.shortages().of(sku) == plain.short_by(dock, sku)
+    expect promised.count(pair => pair == sku) <= plain.short_by(dock, sku)
+  }
+}
+
+fn errand_of(choice: Choice) -> Errand {
+  reason = choice.reason
+  match choice.task {
+    :open(cage, sku) => Errand { station: :opening, cage: cage.id, sku, reason }
+    :clean(sku) => Errand { station: :cleaning, cage: none, sku, reason }
+    :pair(sku) => Errand { station: :pairing, cage: none, sku, reason }
+  }
+}
+
+fn expect_plain_answers(dock: Dock) {
+  (plan, sheet) = (dock.plan(), plain.sheet(dock))
+  expect plan.cleaning.map(pair => (pair.sku, pair.worth)) == sheet.cleaning
+  expect plan.pairing.map(pair => (pair.sku, pair.worth)) == sheet.pairing
+  expect plan.queue.map(line => (line.cage.id, line.lane, line.value()))
+    == sheet.queue.map(line => (line.cage.id, line.lane, line.dollars))
+  expect plan.queue.map(line => line.credits.map(credit => credit.worth()))
+    == sheet.queue.map(line => line.worths.filter(worth => worth > 0))
+
+  for worker in Worker.all {
+    expect dock.choose_for(worker).map(errand_of) == match dock.policy {
+      :console => sheet.errand(dock.overrides.posts.get(worker))
+      :oldest_first => plain.oldest_errand(dock)
+    }
   }
 }
 
@@ -205,6 +230,7 @@ test "the rules hold all season, whatever she overrides" (
       }
 
       expect_no_order_promised_twice(dock)
+      expect_plain_answers(dock)
     }
 
     dock.step(season)

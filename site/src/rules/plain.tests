@@ -1,0 +1,178 @@
+// A slow, plain version of the console's thinking, written from README.md. It shares no function
+// or constant with the console on purpose, so that one slip can't change both.
+import ./cages { Cage }
+import ./catalog { Sku, Style }
+import ./dock { Dock }
+import ./overrides { Station, Worker }
+import ./queue { Lane }
+import ./shoes { Shoe, Side }
+import ./steering { Reason }
+
+// `worths` has what each parcel would earn if its label is right.
+pub data Ranked { cage: Cage, lane: Lane, worths: List<Int>, dollars: Int }
+
+// Each bench has its pairs, and what each is worth.
+pub data Sheet { cleaning: List<(Sku, Int)>, pairing: List<(Sku, Int)>, queue: List<Ranked> }
+
+// `cage` is none for work at a bench.
+pub data Errand { station: Station, cage: Int?, sku: Sku, reason: Reason }
+
+pub table price_on(style: Style, day: Int) -> Int {
+  :sandal     | 1..=2 => 120
+  :sandal     | 3..=5 => 84
+  :sandal     | _     => 48
+  :espadrille | 1..=4 => 90
+  :espadrille | _     => 45
+  :sneaker    | 1..=8 => 70
+  :sneaker    | _     => 49
+  :runner     | 1..=7 => 140
+  :runner     | _     => 84
+  :loafer     | _     => 110
+  :boot       | _     => 160
+}
+
+fn look_ahead_ends(dock: Dock) -> Int { min(dock.now + 960, 4800) }
+
+// How many orders are left over once the shelf and the workers' hands have met theirs.
+pub fn short_by(dock: Dock, sku: Sku) -> Int { max(0, orders_coming(dock, sku) - on_hand(dock, sku)) }
+
+fn orders_coming(dock: Dock, sku: Sku) -> Int {
+  exact = dock.forecast.of(sku) * (look_ahead_ends(dock) - dock.now)
+  exact / 4800 + (if exact % 4800 >= 2400 { 1 } else { 0 })
+}
+
+fn on_hand(dock: Dock, sku: Sku) -> Int {
+  in_hands = dock.jobs.count(job => sku == match job.work {
+    :opening(opening) => opening.parcel.label
+    :cleaning(pair) => pair.right.sku
+    :pairing(_, right) => right.sku
+  })
+
+  dock.shelf.new_stock.of(sku) + dock.shelf.returned.of(sku) + in_hands
+}
+
+// Each pair meets the next order after those that are on hand or `ahead` of it, if there is one.
+fn worths_of(pairs: [Sku], ahead: [Sku], dock: Dock) -> List<Int> {
+  List.filled_by(pairs.size, at => {
+    sku = pairs[at]
+    met = on_hand(dock, sku) + ahead.count(pair => pair == sku) + pairs[..at].count(pair => pair == sku)
+    if met >= orders_coming(dock, sku) { 0 } else { worth_of_order(sku, met, dock) }
+  })
+}
+
+fn worth_of_order(sku: Sku, earlier_orders: Int, dock: Dock) -> Int {
+  comes_at = dock.now + (4800 * earlier_orders + 2400) / dock.forecast.of(sku)
+  sale = price_on(sku.style, min(comes_at, look_ahead_ends(dock)) / 480 + 1)
+  markdown = sale - price_on(sku.style, look_ahead_ends(dock) / 480 + 1)
+  sale + markdown
+}
+
+fn singles(shoes: [Shoe], sku: Sku, side: Side) -> Int {
+  shoes.count(shoe => shoe.sku == sku and shoe.side == side)
+}
+
+fn matched(rack: [Shoe]) -> List<Sku> {
+  var pairs = List<Sku>()
+  for at, shoe in rack {
+    has_mate = singles(rack[..at], shoe.sku, :left) < singles(rack, shoe.sku, :right)
+    if shoe.side == :left and has_mate { pairs.push(shoe.sku) }
+  }
+
+  pairs
+}
+
+fn labels(cage: Cage) -> List<Sku> { cage.parcels.map(parcel => parcel.label) }
+
+fn lane(cage: Cage, dock: Dock) -> Lane {
+  waited = dock.now - cage.arrived
+  if waited > 1440 { return :overdue }
+  if dock.overrides.picked.has(cage.id) { return :picked }
+  if dock.overrides.held.has(cage.id) { return :held }
+  if waited + 60 * dock.overrides.margin_hours >= 1440 { return :due_soon }
+  if cage.taken == 0 { :by_value } else { :started }
+}
+
+fn ranked(cage: Cage, ahead: [Sku], dock: Dock) -> Ranked {
+  worths = worths_of(labels(cage), ahead, dock)
+  dollars = worths.sum() * dock.trust.percent(cage.source) / 100
+  Ranked { cage, lane: lane(cage, dock), worths, dollars }
+}
+
+fn cents_a_parcel(line: Ranked) -> Int { 100 * line.dollars / line.worths.size }
+
+fn standing(line: Ranked, dock: Dock) -> (Int, Int, Int, Int) {
+  (lane_number, within) = match line.lane {
+    :overdue => (1, 0)
+    :picked => (2, dock.overrides.picked.find(line.cage.id) else panic("it was picked"))
+    :due_soon => (3, 0)
+    :started => (4, 0)
+    :by_value => (5, -cents_a_parcel(line))
+    :held => (6, 0)
+  }
+
+  (lane_number, within, line.cage.arrived, line.cage.id)
+}
+
+pub fn sheet(dock: Dock) -> Sheet {
+  (dirty, strays) = (dock.dirty.map(pair => pair.right.sku), matched(dock.rack.shoes))
+  var ahead = dirty + strays, waiting = copy dock.cages, lines = List<Ranked>()
+  while waiting.map(cage => ranked(cage, ahead, dock)).min_by(line => standing(line, dock)) is some(next) {
+    waiting.retain(cage => cage.id != next.cage.id)
+    ahead.append(labels(next.cage))
+    lines.push(next)
+  }
+
+  Sheet { cleaning: bench(dirty, [], dock), pairing: bench(strays, dirty, dock), queue: lines }
+}
+
+fn bench(pairs: [Sku], ahead: [Sku], dock: Dock) -> List<(Sku, Int)> {
+  worths = worths_of(pairs, ahead, dock)
+  List.filled_by(pairs.size, at => (pairs[at], worths[at]))
+}
+
+// What the console should give this worker next.
+pub fn Sheet.errand(self, post: Station?) -> Errand? {
+  first = @queue.first()?.lane
+  if first == :overdue { return @errand_at(:opening, :overdue) }
+  if post is some(station) { return @errand_at(station, :posted) }
+  if first == :picked { return @errand_at(:opening, :picked) }
+  if first == :due_soon { return @errand_at(:opening, :due_soon) }
+  if @cleaning.size >= 16 { return @errand_at(:cleaning, :backed_up) }
+  if @pairing.size >= 4 { return @errand_at(:pairing, :backed_up) }
+
+  // In an hour, a worker opens four parcels, cleans three pairs or pairs up six.
+  var rates = List<(Station, Int)>()
+  if @queue.first() is some(line) { rates.push((:opening, 4 * cents_a_parcel(line) / 100)) }
+  if @cleaning.map(pair => pair.1).max() is some(worth) { rates.push((:cleaning, 3 * worth)) }
+  if @pairing.map(pair => pair.1).max() is some(worth) { rates.push((:pairing, 6 * worth)) }
+  (best, rate) = try rates.min_by(candidate => -candidate.1)
+  @errand_at(best, if rate > 0 { :best_value } else { :next_in_line })
+}
+
+fn Sheet.errand_at(self, station: Station, reason: Reason) -> Errand? {
+  if station == :opening {
+    line = try @queue.first()
+    at = try line.worths.find(try line.worths.max())
+    return Errand { station, cage: line.cage.id, sku: line.cage.parcels[at].label, reason }
+  }
+
+  pairs = if station == :cleaning { @cleaning } else { @pairing }
+  Errand { station, cage: none, sku: (try pairs.min_by(pair => -pair.1)).0, reason }
+}
+
+// What oldest-first should give any worker next.
+pub fn oldest_errand(dock: Dock) -> Errand? {
+  oldest = dock.cages.min_by(cage => cage.arrived)
+  is_late = oldest is some(cage) and dock.now - cage.arrived > 1440
+  reason = if is_late { Reason.overdue } else { Reason.next_in_line }
+  if not is_late and dock.dirty.first() is some(pair) {
+    return Errand { station: :cleaning, cage: none, sku: pair.right.sku, reason }
+  }
+
+  if not is_late and matched(dock.rack.shoes).first() is some(sku) {
+    return Errand { station: :pairing, cage: none, sku, reason }
+  }
+
+  next = try oldest
+  Errand { station: :opening, cage: next.id, sku: next.parcels[0].label, reason }
+}
