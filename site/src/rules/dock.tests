@@ -126,15 +126,33 @@ test "the console recovers more than oldest-first" {
 // The tests below play whole seasons for a supervisor who does things at random.
 
 type Place = Int where 0 <= it < 30
-type Whim = pick(Place) | hold(Place) | post(Worker, Station?) | margin(MarginHours)
 
+type Whim =
+  | pick(Place)
+  | hold(Place)
+  | release(Place)
+  | move_pick(Place, before: Place?)
+  | post(Worker, Station?)
+  | margin(MarginHours)
+
+// She releases and moves the cages that she has marked and can still see, as she would on the page.
 fn override_for(whim: Whim, dock: Dock) -> Override {
+  ids = dock.cages.map(cage => cage.id)
+  picked = dock.overrides.picked.filter(id => ids.has(id))
+  held = dock.overrides.held.filter(id => ids.has(id))
   match whim {
-    :pick(at) => :pick(dock.cages.get(at)?.id else 0)
-    :hold(at) => :hold(dock.cages.get(at)?.id else 0)
+    :pick(at) => :pick(cage_at(ids, at))
+    :hold(at) => :hold(cage_at(ids, at))
+    :release(at) => :release(cage_at(picked + held, at))
+    :move_pick(at, before) => :move_pick(cage_at(picked, at), before.map(to => cage_at(picked, to)))
     :post(worker, station) => :post(worker, station)
     :margin(hours) => :margin(hours)
   }
+}
+
+// No cage has the id 0.
+fn cage_at(ids: [Int], place: Place) -> Int {
+  if ids.is_empty() { 0 } else { ids[place % ids.size] }
 }
 
 fn shoes_in(work: Work) -> List<Shoe> {
@@ -215,26 +233,65 @@ fn expect_plain_answers(dock: Dock) {
   }
 }
 
-test "the rules hold all season, whatever she overrides" (
-  number: SeasonNumber,
-  policy: Policy,
-  whims: List<Whim>,
-) {
-  set_time_limit(120s)
-  season = Season(number)
-  var dock = Dock(season, policy)
-  while not dock.is_finished() {
-    if dock.now % (2 * clock.hour) == 0 {
-      if whims.get(dock.now / (2 * clock.hour)) is some(whim) {
-        dock.apply(override_for(whim, dock))
+// A refund is paid for each parcel that's opened, and each sale of a return is at that day's price.
+fn step_and_expect_books(edit dock: Dock, season: Season) {
+  (jobs, books) = (copy dock.jobs, copy dock.books)
+  dock.step(season)
+
+  opened = jobs.filter_map(job => if job.done_at == dock.now and job.work is :opening(opening) {
+    some(opening)
+  } else {
+    none
+  })
+
+  expect dock.books.refund_waits
+    == books.refund_waits + opened.map(opening => dock.now - opening.arrived)
+  earned = skus.sum(
+    sku => (dock.books.resold.of(sku) - books.resold.of(sku))
+      * plain.price_on(sku.style, dock.now / 480 + 1)
+  )
+  expect dock.books.recovered_dollars() == books.recovered_dollars() + earned
+}
+
+// She goes round her whims again and again, so that they last all season.
+fn play(season: Season, policy: Policy, whims: [Whim], until: Int, pause: Int) {
+  var dock = Dock(season, policy), turn = 0
+  expect_overdue_first(dock)
+  while dock.now < until {
+    if dock.now % pause == 0 {
+      for _ in 0..min(3, whims.size) {
+        dock.apply(override_for(whims[turn % whims.size], dock))
+        turn += 1
       }
 
       expect_no_order_promised_twice(dock)
       expect_plain_answers(dock)
     }
 
-    dock.step(season)
+    step_and_expect_books(edit dock, season)
     expect_overdue_first(dock)
-    if dock.now % clock.day == 0 { expect_every_shoe_accounted_for(dock, season) }
+    if dock.now % (4 * pause) == 0 { expect_every_shoe_accounted_for(dock, season) }
   }
+}
+
+test "the rules hold all season, whatever she overrides" (
+  number: SeasonNumber,
+  policy: Policy,
+  whims: List<Whim>,
+) {
+  set_time_limit(120s)
+  play(Season(number), policy, whims, clock.season_end, 2 * clock.hour)
+}
+
+test "the rules hold all season, as she picks, reorders, holds and releases cages" {
+  play(
+    Season(each(1, 9999)),
+    :console,
+    [
+      :pick(3), :pick(8), :pick(12), :move_pick(2, 0), :hold(0), :move_pick(0, none), :release(1),
+      :hold(5), :release(2), :release(0),
+    ],
+    clock.season_end,
+    clock.hour,
+  )
 }

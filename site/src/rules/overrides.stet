@@ -32,12 +32,41 @@ pub type Overrides {
   pub readonly posts: Map<Worker, Station> = Map(),
   pub readonly margin_hours: MarginHours = 3,
 }
+  // A cage is picked or held, and never both or twice.
+  claim every cage: Int {
+    @picked.count(id => id == cage) + @held.count(id => id == cage) <= 1
+  }
 
 pub fn Overrides.new() -> Overrides { Overrides {} }
 
 pub fn Overrides.margin(self) -> Int { @margin_hours * clock.hour }
 
+// Every other cage is picked or held as it was, and the other picks are in the same order.
+pub spec fn Overrides.differ_only_in(self, cage: Int, before: Overrides) -> Bool {
+  @picked.filter(id => id != cage) == before.picked.filter(id => id != cage)
+    and @held.filter(id => id != cage) == before.held.filter(id => id != cage)
+}
+
 pub fn Overrides.apply(edit self, override: Override) {
+  claim match override {
+    :pick(cage) => @picked.last() == cage and @differ_only_in(cage, old self)
+    :move_pick(cage, before) => @picked.has(cage) == (old @picked).has(cage)
+      and @held == old @held
+      and @differ_only_in(cage, old self)
+      and if @picked.find(cage) is some(at) {
+        @picked.get(at + 1)
+          == (if before is some(next) and next != cage and (old @picked).has(next) {
+            before
+          } else {
+            none
+          })
+      }
+    :hold(cage) => @held.has(cage) and @differ_only_in(cage, old self)
+    :release(cage) =>
+      not @picked.has(cage) and not @held.has(cage) and @differ_only_in(cage, old self)
+    else => @picked == old @picked and @held == old @held
+  }
+
   match override {
     :pick(cage) => {
       @release(cage)
@@ -45,8 +74,18 @@ pub fn Overrides.apply(edit self, override: Override) {
     }
     :move_pick(cage, before) => {
       if not @picked.has(cage) { return }
+      prove @picked.count(id => id == cage) > 0
+      prove every id in @held { id != cage }
       @release(cage)
-      @picked.insert(@picked.find_where(other => other == before) else @picked.size, cage)
+      prove @held == old @held
+      spec rest = @picked
+      at = @picked.find_where(other => other == before) else @picked.size
+      @picked.insert(at, cage)
+      prove @picked == rest[..at] + [cage] + rest[at..]
+      prove every id in rest { id != cage }
+      prove rest[..at].filter(id => id != cage) == rest[..at]
+      prove rest[at..].filter(id => id != cage) == rest[at..]
+      prove @picked.filter(id => id != cage) == rest
     }
     :hold(cage) => {
       @release(cage)

@@ -34,7 +34,9 @@ pub table price_on(style: Style, day: Int) -> Int {
 fn look_ahead_ends(dock: Dock) -> Int { min(dock.now + 960, 4800) }
 
 // How many orders are left over once the shelf and the workers' hands have met theirs.
-pub fn short_by(dock: Dock, sku: Sku) -> Int { max(0, orders_coming(dock, sku) - on_hand(dock, sku)) }
+pub fn short_by(dock: Dock, sku: Sku) -> Int {
+  max(0, orders_coming(dock, sku) - on_hand(dock, sku))
+}
 
 fn orders_coming(dock: Dock, sku: Sku) -> Int {
   exact = dock.forecast.of(sku) * (look_ahead_ends(dock) - dock.now)
@@ -42,11 +44,13 @@ fn orders_coming(dock: Dock, sku: Sku) -> Int {
 }
 
 fn on_hand(dock: Dock, sku: Sku) -> Int {
-  in_hands = dock.jobs.count(job => sku == match job.work {
-    :opening(opening) => opening.parcel.label
-    :cleaning(pair) => pair.right.sku
-    :pairing(_, right) => right.sku
-  })
+  in_hands = dock.jobs.count(
+    job => sku == match job.work {
+      :opening(opening) => opening.parcel.label
+      :cleaning(pair) => pair.right.sku
+      :pairing(_, right) => right.sku
+    }
+  )
 
   dock.shelf.new_stock.of(sku) + dock.shelf.returned.of(sku) + in_hands
 }
@@ -55,7 +59,9 @@ fn on_hand(dock: Dock, sku: Sku) -> Int {
 fn worths_of(pairs: [Sku], ahead: [Sku], dock: Dock) -> List<Int> {
   List.filled_by(pairs.size, at => {
     sku = pairs[at]
-    met = on_hand(dock, sku) + ahead.count(pair => pair == sku) + pairs[..at].count(pair => pair == sku)
+    met = on_hand(dock, sku)
+      + ahead.count(pair => pair == sku)
+      + pairs[..at].count(pair => pair == sku)
     if met >= orders_coming(dock, sku) { 0 } else { worth_of_order(sku, met, dock) }
   })
 }
@@ -116,7 +122,8 @@ fn standing(line: Ranked, dock: Dock) -> (Int, Int, Int, Int) {
 pub fn sheet(dock: Dock) -> Sheet {
   (dirty, strays) = (dock.dirty.map(pair => pair.right.sku), matched(dock.rack.shoes))
   var ahead = dirty + strays, waiting = copy dock.cages, lines = List<Ranked>()
-  while waiting.map(cage => ranked(cage, ahead, dock)).min_by(line => standing(line, dock)) is some(next) {
+  while waiting.map(cage => ranked(cage, ahead, dock)).min_by(line => standing(line, dock))
+      is some(next) {
     waiting.retain(cage => cage.id != next.cage.id)
     ahead.append(labels(next.cage))
     lines.push(next)
