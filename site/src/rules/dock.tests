@@ -295,3 +295,61 @@ test "the rules hold all season, as she picks, reorders, holds and releases cage
     clock.hour,
   )
 }
+
+// A made-up season never has these: a pile that starts overdue, any two shoes in one parcel, or
+// every cage competing for the same few orders.
+
+type Kind = Int where 0 <= it < 3
+type Steps = Int where -12 <= it <= 12
+type Few = Int where 0 <= it <= 6
+data Single { kind: Kind, side: Side, condition: Condition }
+type Packing = honest(Condition) | single(Single) | odd(Single, Single)
+
+data Load { source: Source, is_old: Bool, steps: Steps, parcels: List<(Kind, Packing)> }
+  where 1 <= parcels.size <= 8
+
+const kinds = [sandal, Sku { style: :sandal, size: 42 }, Sku { style: :boot, size: 37 }]
+
+fn Single.shoe(self) -> Shoe {
+  Shoe { sku: kinds[@kind], side: @side, condition: @condition }
+}
+
+// It arrives within an hour of the start, or else its refunds fall due within an hour of it.
+fn Load.cage(self, id: Int) -> Cage {
+  parcels = @parcels.map(((kind, packing)) => Parcel {
+    label: kinds[kind],
+    contents: match packing {
+      :honest(condition) => pair_of(kinds[kind], condition)
+      :single(only) => :one(only.shoe())
+      :odd(one, other) => :two(one.shoe(), other.shoe())
+    },
+  })
+
+  Cage { id, source: @source, arrived: 5 * @steps - (if @is_old { 1440 } else { 0 }), parcels }
+}
+
+test "the rules hold at every step on a crowded dock" (
+  loads: List<Load>,
+  strays: List<Single>,
+  wanted: [Few; 3],
+  orders: List<Kind>,
+  policy: Policy,
+  whims: List<Whim>,
+) {
+  set_time_limit(120s)
+  var forecast = Tally()
+  for kind, sku in kinds { forecast.add(sku, 5 * wanted[kind]) }
+
+  season = Season {
+    stock: Tally(),
+    forecast,
+    strays: strays.map(stray => stray.shoe()),
+    cages: List.filled_by(loads.size, at => loads[at].cage(at + 1)),
+    orders: List.filled_by(orders.size, at => Order {
+      minute: 10 * (at + 1),
+      sku: kinds[orders[at]],
+    }),
+  }
+
+  play(season, policy, whims, 3 * clock.hour, clock.step_minutes)
+}
