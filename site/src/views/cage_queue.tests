@@ -1,4 +1,5 @@
 import test_tabs { css, open_tab, wait }
+import ../rules/catalog { skus }
 
 with test_tabs
 
@@ -24,6 +25,18 @@ test "a cage whose short sizes are all filled ahead of it is worth nothing" {
   tab = open_tab("/")
   expect tab.texts(css("[data-cage='13'] .covered")) == ["41", "39", "38", "40"]
   expect tab.texts(css("[data-cage='13'] .value")) == ["$0"]
+}
+
+test "the parcels in the queue agree with the shelf about what's short" {
+  tab = open_tab("/")
+  for sku in skus {
+    notes = tab.texts(css("[data-sku={sku.style.name}-{sku.size}] small"))
+    short = (notes.first() else "0 short").cut(' ').0.to_int() else panic("it's a number")
+    parcels = ".wire-cage [aria-label='{sku.title()}']"
+    labeled = tab.count(css(parcels))
+    expect tab.count(css("{parcels}.credited")) == min(short, labeled)
+    expect tab.count(css("{parcels}.not-short")) == if short == 0 { labeled } else { 0 }
+  }
 }
 
 test "a picked cage moves to the front and takes its shortages with it, until it's released" {

@@ -20,6 +20,18 @@ test "a parcel that gets no credit names the cages that do" {
   expect tab.is_visible("Short, but already filled by cage 17 and cage 9")
 }
 
+test "a cage that's second in the queue and fills a shortage by itself says so" {
+  tab = open_tab("/")
+  tab.click("Season 1")
+  tab.type(css("dialog input"), "2")
+  tab.click("Start")
+  expect tab.count(css("[data-sku=sandal-37].short")) == 1
+  expect tab.count(css("[data-cage='19'] .covered[aria-label='Sandal 37']")) == 1
+  tab.click("Cage 19")
+  expect tab.texts(css("dialog hgroup p"))[0].starts_with("Number 2 in the queue")
+  expect tab.is_visible("Short, but already filled by this cage's other parcels")
+}
+
 test "the clock waits while a sheet is open, so that its cage can't vanish" {
   tab = open_tab("/")
   tab.click("Play")
