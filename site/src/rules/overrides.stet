@@ -1,6 +1,8 @@
 // What the supervisor has told the console to do differently.
 import ./clock
 
+part proofs/overrides
+
 pub table Station | title: Str | minutes: Int {
   opening         | "Opening"  | 15
   cleaning        | "Cleaning" | 20
@@ -78,14 +80,9 @@ pub fn Overrides.apply(edit self, override: Override) {
       prove every id in @held { id != cage }
       @release(cage)
       prove @held == old @held
-      spec rest = @picked
       at = @picked.find_where(other => other == before) else @picked.size
+      proof inserting_keeps_the_rest(@picked, at, cage)
       @picked.insert(at, cage)
-      prove @picked == rest[..at] + [cage] + rest[at..]
-      prove every id in rest { id != cage }
-      prove rest[..at].filter(id => id != cage) == rest[..at]
-      prove rest[at..].filter(id => id != cage) == rest[at..]
-      prove @picked.filter(id => id != cage) == rest
     }
     :hold(cage) => {
       @release(cage)

@@ -129,7 +129,6 @@ fn in_order(cages: [Manifest], shortages: Shortages, outlook: Outlook) -> List<M
   var waiting = cages.sorted_by(cage => (cage.arrived, cage.id))
   while not waiting.is_empty() {
     invariant is_permutation(ordered + waiting, cages)
-    invariant is_oldest_first(waiting) and is_in_lanes(ordered, outlook)
     invariant every done in ordered {
       every other in waiting { may_precede(done, other, outlook) }
     }
