@@ -91,6 +91,8 @@ spec fn Dock.is_waiting(self, task: Task) -> Bool {
 pub fn Dock.new(season: Season, policy: Policy) -> Dock {
   claim result.puts_overdue_first() and result.keeps_everyone_busy()
 
+  claim result.forecast == season.forecast and result.shelf.new_stock == season.stock
+
   // It starts with the strays and the cages that are left over, and no other returns.
   claim every shoe: Shoe {
     stocktake.on_dock(result, shoe)
@@ -137,6 +139,11 @@ pub fn Dock.step(edit self, season: Season) {
         == stocktake.gone_on_sale(old self, sku)
           + (old @jobs).count(job => job.done_at <= @now and stocktake.readies(job.work, sku))
     }
+  }
+
+  // A job stays in hand until it's done, and no longer.
+  claim if not old @is_finished() {
+    every job in old @jobs { @jobs.has(job) == (job.done_at > @now) }
   }
 
   claim @puts_overdue_first()
@@ -242,6 +249,8 @@ fn Dock.manifests(self) -> List<Manifest> {
 fn Dock.assign_workers(edit self) {
   proved require every job in @jobs { job.began() < @now }
   claim @puts_overdue_first() and @keeps_everyone_busy()
+  claim every job in old @jobs { @jobs.has(job) }
+  claim every job in @jobs { (old @jobs).has(job) or job.began() == @now }
   claim every shoe: Shoe {
     stocktake.on_dock(self, shoe) == stocktake.on_dock(old self, shoe)
   }
@@ -272,9 +281,8 @@ fn Dock.assign(edit self, worker: Worker) {
     if @has_work_for(other) { old @has_work_for(other) }
   }
 
-  claim every other: Worker {
-    if old @is_busy(other) { @is_busy(other) }
-  }
+  claim @jobs == old @jobs
+    or (@jobs.last() is some(job) and @jobs == old @jobs + [job] and job.began() == @now)
 
   claim @is_busy(worker) or not @has_work_for(worker)
 
@@ -283,7 +291,6 @@ fn Dock.assign(edit self, worker: Worker) {
     @jobs.last() is some(job)
       and @jobs == old @jobs + [job]
       and job.worker == worker
-      and job.began() == @now
       and job.opens_overdue(@now)
       and job.work is :opening(opening)
       and every cage in old @cages { opening.arrived <= cage.arrived }

@@ -233,24 +233,48 @@ fn expect_plain_answers(dock: Dock) {
   }
 }
 
-// A refund is paid for each parcel that's opened, and each sale of a return is at that day's price.
-fn step_and_expect_books(edit dock: Dock, season: Season) {
-  (jobs, books) = (copy dock.jobs, copy dock.books)
-  dock.step(season)
+// Each order takes a new pair, takes a returned one at that day's price, or is missed.
+fn expect_orders_served(dock: Dock, before: Dock, season: Season) {
+  var earned = 0
+  wanted = season.orders.filter(order => order.minute == dock.now)
+  for sku in skus {
+    new = before.shelf.new_stock.of(sku) - dock.shelf.new_stock.of(sku)
+    resold = dock.books.resold.of(sku) - before.books.resold.of(sku)
+    missed = dock.books.missed.of(sku) - before.books.missed.of(sku)
+    expect new + resold + missed == wanted.count(order => order.sku == sku)
+    expect missed == 0 or dock.shelf.on_sale(sku) == 0
+    earned += resold * plain.price_on(sku.style, dock.now / 480 + 1)
+  }
 
-  opened = jobs.filter_map(job => if job.done_at == dock.now and job.work is :opening(opening) {
-    some(opening)
-  } else {
-    none
-  })
+  expect dock.books.recovered_dollars() == before.books.recovered_dollars() + earned
+}
 
-  expect dock.books.refund_waits
-    == books.refund_waits + opened.map(opening => dock.now - opening.arrived)
-  earned = skus.sum(
-    sku => (dock.books.resold.of(sku) - books.resold.of(sku))
-      * plain.price_on(sku.style, dock.now / 480 + 1)
-  )
-  expect dock.books.recovered_dollars() == books.recovered_dollars() + earned
+// Each parcel that's opened is refunded, and counts for or against its own source's labels.
+fn expect_openings_recorded(dock: Dock, before: Dock, season: Season) {
+  var waits = copy before.books.refund_waits
+  var trust = copy before.trust
+  var wrong = before.surprises.size
+  for job in before.jobs {
+    if job.done_at == dock.now and job.work is :opening(opening) {
+      cage = season.cages.first_where(sent => sent.id == opening.cage) else panic("it was sent")
+      was_right = Side.all.all(
+        side => count_sound(opening.parcel.contents.shoes(), opening.parcel.label, side) == 1
+      )
+      waits.push(dock.now - cage.arrived)
+      trust.learn(cage.source, was_right)
+      if not was_right { wrong += 1 }
+    }
+  }
+
+  expect dock.books.refund_waits == waits and dock.trust == trust and dock.surprises.size == wrong
+}
+
+fn expect_cages_as_sent(dock: Dock, season: Season) {
+  for cage in dock.cages {
+    sent = season.cages.first_where(other => other.id == cage.id) else panic("it was sent")
+    expect (cage.source, cage.arrived) == (sent.source, sent.arrived)
+    expect cage.taken + cage.parcels.size == sent.parcels.size
+  }
 }
 
 // She goes round her whims again and again, so that they last all season.
@@ -264,11 +288,15 @@ fn play(season: Season, policy: Policy, whims: [Whim], until: Int, pause: Int) {
         turn += 1
       }
 
+      expect_cages_as_sent(dock, season)
       expect_no_order_promised_twice(dock)
       expect_plain_answers(dock)
     }
 
-    step_and_expect_books(edit dock, season)
+    before = copy dock
+    dock.step(season)
+    expect_orders_served(dock, before, season)
+    expect_openings_recorded(dock, before, season)
     expect_overdue_first(dock)
     if dock.now % (4 * pause) == 0 { expect_every_shoe_accounted_for(dock, season) }
   }

@@ -8,7 +8,9 @@ pub type Shelf { pub readonly new_stock: Tally, pub readonly returned: Tally }
 pub type Sale = new_pair | returned_pair | missed
 
 pub fn Shelf.new(new_stock: Tally) -> Shelf {
-  claim every sku: Sku { result.returned.of(sku) == 0 }
+  claim every sku: Sku {
+    result.returned.of(sku) == 0 and result.new_stock.of(sku) == new_stock.of(sku)
+  }
 
   Shelf { new_stock, returned: Tally() }
 }
