@@ -374,7 +374,7 @@ fn Dock.take_parcel(edit self, wanted: Manifest, label: Sku) -> Opening? {
 
   claim identical(self, Dock { ..old self, cages: @cages })
 
-  at = try @cages.find_where(cage => cage.manifest() == wanted)
+  at = try @cages.find_where(cage => cage.id == wanted.id and cage.manifest() == wanted)
   edit cage = @cages[at]
   parcel = cage.parcels.remove(try cage.parcels.find_where(parcel => parcel.label == label))
   cage.taken += 1
