@@ -25,6 +25,18 @@ spec fn Opening.is_from(self, cage: Manifest) -> Bool {
 
 pub type Work = opening(Opening) | cleaning(Pair) | pairing(left: Shoe, right: Shoe)
 
+spec fn Work.does(self, task: Task) -> Bool {
+  match task {
+    :open(cage, label) =>
+      self is :opening(opening) and opening.is_from(cage) and opening.parcel.label == label
+    :clean(sku) => self is :cleaning(pair) and pair.left.sku == sku
+    :pair(sku) => self is :pairing(left, right)
+      and left.sku == sku
+      and right.sku == sku
+      and left.side != right.side
+  }
+}
+
 pub data Job { worker: Worker, work: Work, reason: Reason, done_at: Int }
 
 pub spec fn Job.began(self) -> Int { @done_at - @work.station().minutes }
@@ -285,6 +297,12 @@ fn Dock.assign(edit self, worker: Worker) {
     or (@jobs.last() is some(job) and @jobs == old @jobs + [job] and job.began() == @now)
 
   claim @is_busy(worker) or not @has_work_for(worker)
+  claim if (old self).choose_for(worker) returns some(chosen) {
+    @jobs.last() is some(job)
+      and job.worker == worker
+      and job.work.does(chosen.task)
+      and job.reason == chosen.reason
+  }
 
   // While any refund is overdue, a free worker opens the oldest cage, whatever has been overridden.
   claim if old @has_overdue() {
@@ -323,19 +341,7 @@ fn Dock.take_work(edit self, task: Task) -> Work? {
     if @has_work_for(worker) { old @has_work_for(worker) }
   }
 
-  // The work is what the task named.
-  claim if result is some(work) {
-    match task {
-      :open(cage, label) =>
-        work is :opening(opening) and opening.is_from(cage) and opening.parcel.label == label
-      :clean(sku) => work is :cleaning(pair) and pair.left.sku == sku
-      :pair(sku) => work is :pairing(left, right)
-        and left.sku == sku
-        and right.sku == sku
-        and left.side != right.side
-    }
-  }
-
+  claim if result is some(work) { work.does(task) }
   claim if @has_overdue() { old @has_overdue() }
   claim if result is some(work) {
     every shoe: Shoe {
