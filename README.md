@@ -28,30 +28,46 @@ The browser keeps one season. If two tabs are playing, a reload takes up the one
 
 ## The rules that it keeps
 
-The proofs are about the functions in site/src/rules, for calls that return. None is about what the
-page draws.
+The proofs are about the functions in site/src/rules, for calls that return. They hold for any cages
+and shoes, and for all three docks. None is about what the page draws, or about how a season is made
+up. No rule rests on a check at run time.
 
 **A pair goes on sale only after inspection finds a matching left and right.**
 - Proved: inspection makes a pair exactly when it's given a left and a right of one style and size,
-  with neither ruined. Nothing else can make one. The shelf takes only such a pair, once it's clean,
-  and gains just that one.
-- Only tested: the dock never loses a shoe or shelves one twice, and finds the matches among strays.
+  with neither ruined. Nothing else can make one, and the shelf takes only such a pair.
+- Proved: a pair goes on sale exactly when a job ends with both of its shoes clean. No shoe becomes
+  clean except by a cleaning job, and no sound shoe is lost, made up or shelved twice.
+- Proved: the pairing bench is offered every pair that the strays could make.
+- Only tested: how long each job takes, and that each order is either met from the shelf or missed.
 
 **Cages with overdue refunds come before any profitable choice.**
-- Proved: the queue has every cage once, and no cage that isn't overdue is ahead of one that is.
-  While any cage on the dock is overdue, the task chosen for a free worker is to open an overdue
-  one, whatever has been picked, held or posted. That's true of the oldest-first dock too.
-- Only tested: every free worker is given a task and carries it out, the oldest overdue cage goes
-  first, and the rest of the queue is in the right order.
+- Proved: while any cage on the dock is overdue and the season isn't over, each free worker begins a
+  parcel from the oldest cage, whatever has been picked, held or posted. A job in hand ends within
+  20 minutes.
+- Proved: whenever jobs are handed out, nobody is left idle while there's work that their post
+  allows, and the job begun is the task that was chosen.
+- Proved: the queue has each of the dock's cages once, with the overdue ones first and the other
+  lanes in the order given below. Her picks are in her order, and every other lane but the one by
+  value has its oldest first. Picking, holding, releasing or moving a cage leaves the other picks
+  and holds as they were.
+- Only tested: the order by value, which task is chosen when nothing is overdue, that her overrides
+  reach her dock and no other, and the refund waits that are recorded.
 
 **One shortage is never credited to several cages when the first would fill it.**
-- Proved: for each size, a cage is credited with just as many pairs as it declares of what the cages
-  ahead of it leave short. Together, the cages and the two benches are never credited with more
-  pairs than are short.
-- Only tested: working out how many are short, and what each pair is worth in dollars.
+- Proved: a size is short by two days of forecast orders, to the nearest one, less what's on the
+  dock's shelf or in its workers' hands. The look-ahead stops at the end of the season.
+- Proved: the cleaning bench, the pairing bench and then each cage in the queue is credited with as
+  many pairs as it has, of what those before it leave short. So nothing is credited twice, and a
+  cage behind one that would fill a shortage gets none of it.
+- Proved: a parcel is judged "Not short" exactly when the dock isn't short of its size. One that's
+  short but gets no credit names just the benches and cages that took that shortage.
+- Only tested: what a pair or a cage is worth in dollars, the trust in each source, and the takings.
 
-Whole seasons are also tested against all three rules, with overrides made at random. Page tests
-read back the figures, the queue, the shelf, the workers and the charts, and cover saving.
+The tests play whole seasons, and small crowded docks, for a supervisor who picks, reorders, holds
+and releases cages, posts workers and changes the margin at random. They compare the shortages, the
+dollar values, the queue and each worker's next task with a plain version in plain.tests, which has
+to change whenever those rules do. Page tests read back the figures, the queue, the shelf, the
+workers and the charts, and cover saving.
 
 ## Where the brief was silent
 
@@ -76,7 +92,8 @@ read back the figures, the queue, the shelf, the workers and the charts, and cov
 ## The code
 
 - site/src/rules has the simulation and its claims, with no vars or views. Start at shoes.stet,
-  queue.stet and steering.stet, which keep the three rules. dock.stet runs them.
+  queue.stet and steering.stet, which keep the three rules. dock.stet runs them, and the claims on
+  its `step`, `assign` and `plan` state them of a whole dock. stocktake.stet counts shoes for those.
 - site/src/session.stet has the page's state, and site/src/views has a file for each panel.
 
 The page uses Stet's look, data_table, sortable, dialog, tabs, tooltips, shortcuts, icons and
