@@ -1,5 +1,5 @@
-// A slow, plain version of the console's thinking, written from README.md. It shares no function
-// or constant with the console on purpose, so that one slip can't change both.
+// A slow, plain version of the console's thinking, written from README.md. It reads only a
+// dock's state, and repeats the console's sums and numbers so that one slip can't change both.
 import ./cages { Cage }
 import ./catalog { Sku, Style }
 import ./dock { Dock }
