@@ -84,6 +84,13 @@ test "four workers who are free at once don't chase the same order" {
     == [:best_value, :next_in_line, :next_in_line, :next_in_line]
 }
 
+test "a sold-out size in another cage comes before the rest of a cage that's been started" {
+  labels: List<Sku> = [sandal, boot, boot, boot, boot]
+  var season = one_cage(labels.map(label => Parcel { label, contents: pair_of(label) }))
+  season.cages.push(Cage { ..season.cages[0], id: 2 })
+  expect Dock(season, :console).jobs.map(job => job.work.sku()) == [sandal, sandal, boot, boot]
+}
+
 test "matched strays of every size take their shortage before a cage does" {
   for sku in skus {
     var season = one_cage(List.filled(6, Parcel { label: sku, contents: pair_of(sku) }))
