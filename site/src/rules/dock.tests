@@ -214,6 +214,28 @@ fn expect_no_order_promised_twice(dock: Dock) {
   }
 }
 
+// Unless a pick or a refund is pressing, nobody opens a parcel that the shelf can do without while
+// one that it needs is in a cage that she hasn't held back. This goes by labels, and not by lanes.
+fn expect_short_sizes_first(dock: Dock) {
+  is_pressed = dock.cages.any(
+    cage => dock.overrides.picked.has(cage.id)
+      or dock.now - cage.arrived + 60 * dock.overrides.margin_hours >= 3 * 480
+  )
+  if dock.policy != :console or is_pressed { return }
+
+  at_benches = dock.dirty.map(pair => pair.sku()) + dock.rack.matched()
+  needed = skus.filter(sku => plain.short_by(dock, sku) > at_benches.count(pair => pair == sku))
+  is_one_waiting = dock.cages.any(
+    cage => not dock.overrides.held.has(cage.id)
+      and cage.parcels.any(parcel => needed.has(parcel.label))
+  )
+  for worker in Worker.all {
+    if is_one_waiting and dock.choose_for(worker)?.task is some(:open(_, label)) {
+      expect needed.has(label)
+    }
+  }
+}
+
 fn errand_of(choice: Choice) -> Errand {
   reason = choice.reason
   match choice.task {
@@ -297,6 +319,7 @@ fn play(season: Season, policy: Policy, whims: [Whim], until: Int, pause: Int) {
 
       expect_cages_as_sent(dock, season)
       expect_no_order_promised_twice(dock)
+      expect_short_sizes_first(dock)
       expect_plain_answers(dock)
     }
 
