@@ -2,8 +2,8 @@
 
 A returns dock console for a shoe store whose sold-out sizes are sitting in its own returns pile.
 Simulated parcels arrive in mixed cages, under labels that are sometimes wrong. The console opens
-first the cages that are likely to fill a shortage before a markdown, and steers four workers among
-opening, cleaning and pairing strays. A second dock works through the same season oldest-first.
+first the parcels that are likely to fill a shortage before a markdown, and steers four workers
+among opening, cleaning and pairing strays. A second dock works through the same season oldest-first.
 
 It's a web page with no server, written in Stet. Stet's pages are experimental, and this one has
 only been tried in Chromium.
@@ -66,7 +66,9 @@ up. No rule rests on a check at run time.
 The tests play whole seasons, and small crowded docks, for a supervisor who picks, reorders, holds
 and releases cages, posts workers and changes the margin at random. They compare the shortages, the
 dollar values, the queue and each worker's next task with a plain version in plain.tests, which has
-to change whenever those rules do. Page tests read back the figures, the queue, the shelf, the
+to change whenever those rules do. They also check that, unless a pick or a refund is pressing, nobody
+opens a parcel of a size that isn't needed while one that is needed waits in a cage that isn't held.
+Page tests read back the figures, the queue, the shelf, the
 workers and the charts, and cover saving.
 
 ## Where the brief was silent
@@ -75,8 +77,9 @@ workers and the charts, and cover saving.
   working days on the dock. An unpaid refund counts in the figures for as long as it has waited.
 - The supervisor can't override an overdue refund. A worker does finish the job in hand first, which
   takes at most 20 minutes.
-- After overdue cages come her picks, cages that are nearly due, cages that were started, the rest
-  by value for each parcel, and then those that she held back.
+- After overdue cages come her picks, cages that are nearly due, the rest by value for each parcel,
+  and then those that she held back. The queue is ranked afresh for each parcel, so a cage is left
+  half empty once another would pay more. Going from one cage to another takes no time.
 - A size is short by two days of forecast orders, less what's on the shelf or in a worker's hands.
   Pairs at the benches are credited before any cage, since they've been seen.
 - A credited parcel is worth the sale that it would rescue, plus any markdown that it would beat.
@@ -87,7 +90,7 @@ workers and the charts, and cover saving.
 - There's no restocking, and new stock sells first. So a sale counts as recovered only if it would
   otherwise have been missed.
 - The store's numbers are made up, and the console knows the true rate of demand. Over seasons 1 to
-  30 it recovers about 7% more than oldest-first, which says nothing of a real dock.
+  30 it recovers about 13% more than oldest-first, which says nothing of a real dock.
 
 ## The code
 

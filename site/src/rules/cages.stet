@@ -18,14 +18,14 @@ pub type Contents = one(Shoe) | two(Shoe, Shoe)
 pub data Parcel { label: Sku, contents: Contents }
 
 // `parcels` are those that are still unopened.
-pub data Cage { id: Int, source: Source, arrived: Int, parcels: List<Parcel>, taken: Int = 0 }
+pub data Cage { id: Int, source: Source, arrived: Int, parcels: List<Parcel> }
 
 // All that can be known of a cage without opening anything. The console ranks these, so it can't
 // cheat by looking inside a parcel.
-pub data Manifest { id: Int, source: Source, arrived: Int, labels: List<Sku>, taken: Int = 0 }
+pub data Manifest { id: Int, source: Source, arrived: Int, labels: List<Sku> }
 
 pub spec fn Manifest.describes(self, cage: Cage) -> Bool {
-  (@id, @source, @arrived, @taken) == (cage.id, cage.source, cage.arrived, cage.taken)
+  (@id, @source, @arrived) == (cage.id, cage.source, cage.arrived)
     and @labels == cage.parcels.map(parcel => parcel.label)
 }
 
@@ -33,7 +33,7 @@ pub fn Cage.manifest(self) -> Manifest {
   claim result.describes(self)
 
   labels = @parcels.map(parcel => parcel.label)
-  Manifest { id: @id, source: @source, arrived: @arrived, labels, taken: @taken }
+  Manifest { id: @id, source: @source, arrived: @arrived, labels }
 }
 
 pub fn is_overdue(arrived: Int, now: Int) -> Bool {

@@ -383,7 +383,6 @@ fn Dock.take_parcel(edit self, wanted: Manifest, label: Sku) -> Opening? {
   at = try @cages.find_where(cage => cage.id == wanted.id and cage.manifest() == wanted)
   edit cage = @cages[at]
   parcel = cage.parcels.remove(try cage.parcels.find_where(parcel => parcel.label == label))
-  cage.taken += 1
   opening = Opening { cage: cage.id, source: cage.source, arrived: cage.arrived, parcel }
   if cage.parcels.is_empty() { _ = @cages.remove(at) }
   opening

@@ -302,7 +302,7 @@ fn expect_cages_as_sent(dock: Dock, season: Season) {
   for cage in dock.cages {
     sent = season.cages.first_where(other => other.id == cage.id) else panic("it was sent")
     expect (cage.source, cage.arrived) == (sent.source, sent.arrived)
-    expect cage.taken + cage.parcels.size == sent.parcels.size
+    expect cage.parcels.all(parcel => sent.parcels.has(parcel))
   }
 }
 

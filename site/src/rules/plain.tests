@@ -95,7 +95,7 @@ fn lane(cage: Cage, dock: Dock) -> Lane {
   if dock.overrides.picked.has(cage.id) { return :picked }
   if dock.overrides.held.has(cage.id) { return :held }
   if waited + 60 * dock.overrides.margin_hours >= 1440 { return :due_soon }
-  if cage.taken == 0 { :by_value } else { :started }
+  :by_value
 }
 
 fn ranked(cage: Cage, ahead: [Sku], dock: Dock) -> Ranked {
@@ -111,9 +111,8 @@ fn standing(line: Ranked, dock: Dock) -> (Int, Int, Int, Int) {
     :overdue => (1, 0)
     :picked => (2, dock.overrides.picked.find(line.cage.id) else panic("it was picked"))
     :due_soon => (3, 0)
-    :started => (4, 0)
-    :by_value => (5, -cents_a_parcel(line))
-    :held => (6, 0)
+    :by_value => (4, -cents_a_parcel(line))
+    :held => (5, 0)
   }
 
   (lane_number, within, line.cage.arrived, line.cage.id)

@@ -6,7 +6,7 @@ import ./shortages { Credit, Shortages }
 import ./trust { Trust }
 
 // Every cage in one lane comes before every cage in the next.
-pub type Lane = overdue | picked | due_soon | started | by_value | held
+pub type Lane = overdue | picked | due_soon | by_value | held
 
 // What the ranking goes by, apart from the shortages, which it uses up as it goes.
 pub data Outlook { now: Int, overrides: Overrides, trust: Trust }
@@ -74,7 +74,7 @@ pub spec fn lane_for(cage: Manifest, outlook: Outlook) -> Lane {
   if outlook.overrides.picked.has(cage.id) { return :picked }
   if outlook.overrides.held.has(cage.id) { return :held }
   if minutes_left <= 60 * outlook.overrides.margin_hours { return :due_soon }
-  if cage.taken > 0 { :started } else { :by_value }
+  :by_value
 }
 
 spec fn is_oldest_first(cages: [Manifest]) -> Bool {
@@ -197,7 +197,7 @@ fn lane_of(cage: Manifest, outlook: Outlook) -> Lane {
   if outlook.overrides.picked.has(cage.id) { return :picked }
   if outlook.overrides.held.has(cage.id) { return :held }
   if cage.refunds_due() - outlook.now <= outlook.overrides.margin() { return :due_soon }
-  if cage.taken > 0 { :started } else { :by_value }
+  :by_value
 }
 
 fn credit(cage: Manifest, edit unfilled: Shortages, outlook: Outlook) -> Line {

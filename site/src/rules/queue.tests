@@ -68,7 +68,3 @@ test "a cage is rushed within the margin, and is overdue only after its promise"
   expect lane_at == [:by_value, :due_soon, :due_soon, :overdue]
   expect ranked([cage(1, [boot], arrived: -1260)], [:margin(2)])[0].lane == :by_value
 }
-
-test "a cage that has been started is finished before a richer one is begun" {
-  expect ids(ranked([cage(1, [boot]), Manifest { ..cage(2, [plentiful]), taken: 1 }])) == [2, 1]
-}

@@ -18,7 +18,7 @@ li { margin: 0 }
 .lane-overdue { background: var(--destructive-soft); h3 { color: var(--destructive) } }
 .lane-picked { background: var(--selected); h3 { color: var(--primary-text) } }
 .lane-due_soon { background: var(--warning-soft); h3 { color: var(--warning) } }
-.lane-started, .lane-held { background: var(--muted) }
+.lane-held { background: var(--muted) }
 
 h3 { display: flex; flex-wrap: wrap; align-items: baseline; gap: 0 0.5rem; margin: 0 0 0.125rem; font-size: 0.9rem }
 h3 small { font-size: 0.8rem; font-weight: 400; letter-spacing: 0 }

@@ -12,7 +12,6 @@ table heading(lane: Lane) -> (Str, Str) {
   :overdue  => ("Refunds overdue", "Every free worker opens these, whatever else would pay.")
   :picked   => ("Your picks", "Drag to change their order.")
   :due_soon => ("Refunds due soon", "Rushed, so that their refunds aren't late.")
-  :started  => ("Started", "Finished before the next by value.")
   :by_value => ("By value", "Most dollars for each parcel first.")
   :held     => ("Held back", "Opened last, unless their refunds become overdue.")
 }

@@ -3,11 +3,10 @@ import ../rules/catalog { skus }
 
 with test_tabs
 
-test "the queue lists every cage, the started one first and then by value" {
+test "the queue lists every cage, by value" {
   tab = open_tab("/")
   expect tab.is_visible("149 parcels in 18 cages") and tab.count(css(".wire-cage .parcel")) == 149
-  expect tab.texts(css(".lane-started .name b")) == ["Cage 2"]
-  expect tab.texts(css(".lane-by_value .name b"))[..3] == ["Cage 17", "Cage 10", "Cage 9"]
+  expect tab.texts(css(".lane-by_value .name b"))[..4] == ["Cage 2", "Cage 17", "Cage 10", "Cage 9"]
   expect tab.texts(css(".place")) == List.filled_by(18, at => "{at + 1}")
 }
 
@@ -88,7 +87,7 @@ test "a wider margin rushes cages sooner" {
   tab.click("Pause")
   expect tab.count(css(".lane-due_soon")) == 0
   tab.type("Refund margin in hours", "8")
-  expect tab.texts(css(".lane-due_soon .name b")) == ["Cage 1", "Cage 3"]
+  expect tab.texts(css(".lane-due_soon .name b")) == ["Cage 1", "Cage 2", "Cage 3"]
   expect tab.has_text(css(".margin"), "Rush a cage 8h before it's due")
 }
 

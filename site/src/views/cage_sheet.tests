@@ -23,11 +23,11 @@ test "a parcel that gets no credit names the cages that do" {
 test "a cage that's second in the queue and fills a shortage by itself says so" {
   tab = open_tab("/")
   tab.click("Season 1")
-  tab.type(css("dialog input"), "2")
+  tab.type(css("dialog input"), "65")
   tab.click("Start")
-  expect tab.count(css("[data-sku=sandal-37].short")) == 1
-  expect tab.count(css("[data-cage='19'] .covered[aria-label='Sandal 37']")) == 1
-  tab.click("Cage 19")
+  expect tab.count(css("[data-sku=runner-42].short")) == 1
+  expect tab.count(css("[data-cage='13'] .covered[aria-label='Runner 42']")) == 1
+  tab.click("Cage 13")
   expect tab.texts(css("dialog hgroup p"))[0].starts_with("Number 2 in the queue")
   expect tab.is_visible("Short, but already filled by this cage's other parcels")
 }
