@@ -41,3 +41,13 @@ test "two tabs play apart, and a reload takes up the one that moved last" {
   first.reload()
   expect first.texts(css(".cage-row")) == second.texts(css(".cage-row"))
 }
+
+test "a press in a tab that was left open doesn't wipe out what she has done in another" {
+  (playing, left_open) = (open_tab("/"), open_tab("/"))
+  playing.type("Post Dev", "Cleaning")
+  playing.click("Next day")
+  left_open.type("Post Ana", "Pairing")
+  playing.reload()
+  expect playing.texts(css("time")) == ["Day 2, 08:00"]
+  expect playing.value("Post Dev") == "cleaning" and playing.value("Post Ana") == "pairing"
+}
