@@ -1,4 +1,7 @@
-import test_tabs { css, open_blank_tab, open_tab, wait }
+import json
+import test_tabs { BrowserTab, css, open_blank_tab, open_tab, wait }
+import ./rules/overrides { Station, Worker }
+import ./views/words
 
 with test_tabs
 
@@ -50,4 +53,50 @@ test "a press in a tab that was left open doesn't wipe out what she has done in 
   playing.reload()
   expect playing.texts(css("time")) == ["Day 2, 08:00"]
   expect playing.value("Post Dev") == "cleaning" and playing.value("Post Ana") == "pairing"
+}
+
+type Move = next_day | play_ten_minutes | post(Worker, Station) | start(SeasonNumber) | reload
+
+// Makes the same move on the page and in `alone`.
+fn make_move(move: Move, tab: BrowserTab, edit alone: Trial) {
+  match move {
+    :next_day => {
+      tab.click("Next day")
+      alone.run_until((alone.now() / 480 + 1) * 480)
+    }
+    :play_ten_minutes => {
+      tab.click("Play")
+      wait(1100ms)
+      tab.click("Pause")
+      alone.run_until(alone.now() + 10)
+    }
+    :post(worker, station) => {
+      tab.type("Post {worker.title}", station.title)
+      if alone.dock(:yours).overrides.posts.get(worker) != station {
+        alone.apply(:post(worker, station))
+      }
+    }
+    :start(number) => {
+      tab.click("Season {alone.number}")
+      tab.type(css("dialog input"), "{number}")
+      tab.click("Start")
+      alone = Trial(number)
+    }
+    :reload => tab.reload()
+  }
+}
+
+test "moves in either of two tabs add up to one season" (moves: [(Bool, Move); 5]) {
+  set_time_limit(120s)
+  (first, second) = (open_tab("/"), open_tab("/"))
+  var alone = Trial(1)
+  for (is_in_first, move) in moves {
+    make_move(move, if is_in_first { first } else { second }, edit alone)
+    expect json.decode<Log>(first.stored(:local, "season") else "\{}") == alone.log()
+    for tab in [first, second] {
+      expect tab.texts(css("time")) == [words.moment(alone.now())]
+      expect tab.texts(css(".name b"))
+        == alone.dock(:yours).plan().queue.map(line => "Cage {line.cage.id}")
+    }
+  }
 }
