@@ -24,7 +24,8 @@ only been tried in Chromium.
   third dock shows what the console would have done alone.
 
 A season's number decides its parcels and orders, so you can play one again and try to do better.
-The browser keeps one season. If two tabs are playing, a reload takes up the one that moved last.
+The browser keeps one season, and every tab shows it. A tab pauses when another one moves. Browsers
+have no lock on this storage, so if two tabs move within a few milliseconds, one move can be lost.
 
 ## The rules that it keeps
 

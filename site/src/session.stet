@@ -21,11 +21,11 @@ pub table Screen | title: Str {
 
 pub type Dialog = cage(id: Int) | season | help
 
-live saved = storage.slot("season", Log {})
+live saved = storage.slot("season", Log {}, on.outside_change: follow_other_tab())
 
 pub var trial = Trial.replay(@saved.value)
 pub var speed = Speed.slow
-pub var screen = if @trial.is_finished() { Screen.compare } else { Screen.dock }
+pub var screen = first_screen(@trial)
 pub var dialog: Dialog? = none
 var wants_to_play = false
 
@@ -51,6 +51,21 @@ task run_clock {
 }
 
 fn save() { @saved.set(@trial.log()) }
+
+// Every tab shows the one season that's saved, or an older tab would save over a newer one's play.
+// The tab that moved has the clock.
+fn follow_other_tab() {
+  log = @saved.found else return
+  was_finished = @trial.is_finished()
+  @trial.catch_up(log)
+  @wants_to_play = false
+  if @trial.is_finished() != was_finished { @screen = first_screen(@trial) }
+  if @dialog is some(:cage(id)) and not @dock.cages.any(cage => cage.id == id) { @dialog = none }
+}
+
+fn first_screen(shown: Trial) -> Screen {
+  if shown.is_finished() { :compare } else { :dock }
+}
 
 fn run_until(minute: Int) {
   @trial.run_until(minute)

@@ -1,6 +1,6 @@
 import json
 import test_tabs { BrowserTab, css, open_blank_tab, open_tab, wait }
-import ./rules/overrides { Station, Worker }
+import ./rules/overrides { Station }
 import ./views/words
 
 with test_tabs
@@ -36,13 +36,44 @@ test "a saved season that can't be read gives way to the first" {
   expect tab.is_visible("Season 1") and tab.texts(css("time")) == ["Day 1, 08:00"]
 }
 
-test "two tabs play apart, and a reload takes up the one that moved last" {
+test "if two tabs are playing, the one that moves first keeps the clock" {
   (first, second) = (open_tab("/"), open_tab("/"))
-  first.click("Pick cage 13")
-  second.click("Next day")
-  expect first.texts(css("time")) == ["Day 1, 08:00"] and first.count(css(".lane-picked")) == 1
-  first.reload()
-  expect first.texts(css(".cage-row")) == second.texts(css(".cage-row"))
+  first.click("Play")
+  wait(200ms)
+  second.click("Play")
+  wait(1900ms)
+  expect first.is_visible("Pause") and second.is_visible("Play")
+  expect [first, second].all(tab => tab.texts(css("time")) == ["Day 1, 08:20"])
+}
+
+test "a cage's sheet closes if another tab empties that cage, and the clock can run again" {
+  (first, second) = (open_tab("/"), open_tab("/"))
+  first.click("Cage 2")
+  second.click("Hold back cage 17")
+  expect first.count(css("dialog")) == 1
+  for _ in 0..2 { second.click("Next day") }
+
+  first.click("Play")
+  wait(600ms)
+  expect first.texts(css("time")) == ["Day 3, 08:05"]
+}
+
+test "a tab shows the result when another ends the season, and the dock when it starts one" {
+  set_time_limit(120s)
+  (first, second) = (open_tab("/"), open_tab("/"))
+  second.click("Finish season")
+  expect first.is_visible("The season is over")
+  second.click("Next season")
+  expect first.is_visible("Season 2") and first.is_visible("Waiting to be unpacked")
+}
+
+test "a tab keeps its season if what's saved is spoiled, or nothing more can be saved" {
+  tab = open_tab("/")
+  tab.click("Next day")
+  tab.store(:local, "season", "nonsense")
+  tab.set_storage_full(true)
+  tab.click("Next day")
+  expect tab.texts(css("time")) == ["Day 3, 08:00"]
 }
 
 test "a press in a tab that was left open doesn't wipe out what she has done in another" {
@@ -55,7 +86,7 @@ test "a press in a tab that was left open doesn't wipe out what she has done in 
   expect playing.value("Post Dev") == "cleaning" and playing.value("Post Ana") == "pairing"
 }
 
-type Move = next_day | play_ten_minutes | post(Worker, Station) | start(SeasonNumber) | reload
+type Move = next_day | play_ten_minutes | override | start(SeasonNumber) | reload
 
 // Makes the same move on the page and in `alone`.
 fn make_move(move: Move, tab: BrowserTab, edit alone: Trial) {
@@ -70,11 +101,11 @@ fn make_move(move: Move, tab: BrowserTab, edit alone: Trial) {
       tab.click("Pause")
       alone.run_until(alone.now() + 10)
     }
-    :post(worker, station) => {
-      tab.type("Post {worker.title}", station.title)
-      if alone.dock(:yours).overrides.posts.get(worker) != station {
-        alone.apply(:post(worker, station))
-      }
+    :override => {
+      is_cleaning = alone.dock(:yours).overrides.posts.get(:ana) == Station.cleaning
+      station = if is_cleaning { Station.pairing } else { Station.cleaning }
+      tab.type("Post Ana", station.title)
+      alone.apply(:post(:ana, station))
     }
     :start(number) => {
       tab.click("Season {alone.number}")
@@ -86,17 +117,20 @@ fn make_move(move: Move, tab: BrowserTab, edit alone: Trial) {
   }
 }
 
-test "moves in either of two tabs add up to one season" (moves: [(Bool, Move); 5]) {
+test "any move in one tab, and then any in another, add up to one season" {
   set_time_limit(120s)
-  (first, second) = (open_tab("/"), open_tab("/"))
+  moves: List<Move> = [:next_day, :play_ten_minutes, :override, :reload, :start(2)]
+  (opener, tabs) = (each(moves), [open_tab("/"), open_tab("/")])
   var alone = Trial(1)
-  for (is_in_first, move) in moves {
-    make_move(move, if is_in_first { first } else { second }, edit alone)
-    expect json.decode<Log>(first.stored(:local, "season") else "\{}") == alone.log()
-    for tab in [first, second] {
-      expect tab.texts(css("time")) == [words.moment(alone.now())]
-      expect tab.texts(css(".name b"))
-        == alone.dock(:yours).plan().queue.map(line => "Cage {line.cage.id}")
+  for answer in moves {
+    for at, move in [opener, answer] {
+      make_move(move, tabs[at], edit alone)
+      expect json.decode<Log>(tabs[0].stored(:local, "season") else "\{}") == alone.log()
+      cages = alone.dock(:yours).plan().queue.map(line => "Cage {line.cage.id}")
+      for tab in tabs {
+        expect tab.texts(css("time")) == [words.moment(alone.now())]
+        expect tab.texts(css(".name b")) == cages
+      }
     }
   }
 }

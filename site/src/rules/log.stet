@@ -7,3 +7,13 @@ pub data Entry { minute: Int, override: Override }
 
 pub data Log { season: SeasonNumber = 1, entries: List<Entry> = [], minute: Int = 0 }
 pub Log is Json
+
+// Whether this has all that `earlier` has, and nothing else from before that one ends.
+pub fn Log.carries_on_from(self, earlier: Log) -> Bool {
+  shared = earlier.entries.size
+  @season == earlier.season
+    and @minute >= earlier.minute
+    and @entries.size >= shared
+    and @entries[..shared] == earlier.entries
+    and @entries[shared..].all(entry => entry.minute >= earlier.minute)
+}

@@ -32,13 +32,23 @@ pub fn Trial.new(number: SeasonNumber) -> Trial {
 
 pub fn Trial.replay(log: Log) -> Trial {
   var trial = Trial(log.season)
-  for entry in log.entries {
-    trial.run_until(entry.minute)
-    trial.apply(entry.override)
+  trial.play_rest_of(log)
+  trial
+}
+
+// Makes it what `replay` would, but starts over only if the log doesn't carry on from here.
+pub fn Trial.catch_up(edit self, log: Log) {
+  if log.carries_on_from(@log()) { @play_rest_of(log) } else { self = Trial.replay(log) }
+}
+
+fn Trial.play_rest_of(edit self, log: Log) {
+  played = @entries.size
+  for entry in log.entries[played..] {
+    @run_until(entry.minute)
+    @apply(entry.override)
   }
 
-  trial.run_until(log.minute)
-  trial
+  @run_until(log.minute)
 }
 
 pub fn Trial.log(self) -> Log { Log { season: @number, entries: @entries, minute: @now() } }

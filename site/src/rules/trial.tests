@@ -39,3 +39,28 @@ test "a season plays back from its log" (number: SeasonNumber, moves: List<(Wait
   trial.run_until(trial.now() + clock.hour)
   expect Trial.replay(json.decode<Log>(json.encode(trial.log()))) == trial
 }
+
+type Brief = Int where 0 <= it <= 3
+
+fn Trial.make_moves(edit self, moves: [(Brief, Override?)]) {
+  for (steps, override) in moves {
+    @run_until(@now() + steps * clock.step_minutes)
+    if override is some(given) { @apply(given) }
+  }
+}
+
+test "a trial catches up with any other, whether that is ahead, behind or gone another way" (
+  shared: [(Brief, Override?); 2],
+  own: [(Brief, Override?); 1],
+  others: [(Brief, Override?); 2],
+  is_same_season: Bool,
+) {
+  set_time_limit(120s)
+  var trial = Trial(1), other = Trial(if is_same_season { 1 } else { 2 })
+  trial.make_moves(shared)
+  other.make_moves(shared)
+  trial.make_moves(own)
+  other.make_moves(others)
+  trial.catch_up(other.log())
+  expect trial == other
+}
