@@ -22,3 +22,12 @@ test "a letter typed in a worker's menu isn't a shortcut" {
   tab.press_in("Post Ana", "p")
   expect tab.is_visible("Play")
 }
+
+test "holding N down skips one day" {
+  tab = open_tab("/")
+  tab.key_down("n")
+  for _ in 0..2 { tab.key_repeat("n") }
+
+  tab.key_up("n")
+  expect tab.texts(css("time")) == ["Day 2, 08:00"]
+}
