@@ -31,3 +31,11 @@ test "holding N down skips one day" {
   tab.key_up("n")
   expect tab.texts(css("time")) == ["Day 2, 08:00"]
 }
+
+test "holding any shortcut down does just what pressing it does" {
+  (key, tab) = (each(commands).keys, open_tab("/"))
+  tab.key_down(key)
+  pressed = tab.screen()
+  tab.key_repeat(key)
+  expect tab.screen() == pressed
+}
