@@ -21,7 +21,12 @@ const config = site.Config { base: "./" }
 view Page() {
   var keys = shortcuts.Listener()
 
-  <div on.keydown={if @keys.press(event, help.commands) is some(command) { help.run(command) }}>
+  // A key that's held down counts once, since a day that's been skipped can't be taken back.
+  fn run_shortcut(key: KeyEvent) {
+    if @keys.press(key, help.commands) is some(command) and not key.repeat { help.run(command) }
+  }
+
+  <div on.keydown={run_shortcut(event)}>
     <TopBar/>
     <main>
       <Timeline/>
