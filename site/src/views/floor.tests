@@ -1,4 +1,4 @@
-import test_tabs { css, open_tab, wait }
+import test_tabs { css, open_tab, role, wait }
 import ../rules/catalog { skus }
 import ../rules/clock
 import ../rules/trial { Trial }
@@ -57,4 +57,17 @@ test "each bench shows the pairs that are waiting at it, and colors those that a
   short =
     skus.sum(sku => min(dock.dirty.count(pair => pair.sku() == sku), dock.shortages().of(sku)))
   expect short > 0 and tab.count(css("[data-bench=cleaning] .not-short")) == dirty - short
+}
+
+test "the keyboard can find out which pairs are waiting at a bench" {
+  tab = open_tab("/")
+  tab.click("Next day")
+  var trial = Trial(1)
+  trial.run_until(clock.day)
+  dirty = trial.dock(:yours).dirty.map(pair => pair.sku())
+
+  tab.press_in("Post Dev", "tab")
+  wait(1s)
+  tip = tab.texts(role(:tooltip)).join("")
+  expect dirty.size > 1 and skus.all(sku => tip.contains(sku.title()) == dirty.has(sku))
 }
