@@ -71,6 +71,17 @@ test "the figures are her dock's, measured against oldest-first" {
   ]
 }
 
+test "everything that has a tooltip takes the keyboard's focus" {
+  tab = open_tab("/")
+  tab.click("Next day")
+  tab.click("Pick cage 16")
+  expect tab.count(css("[data-tip]")) > 0
+  for screen in ["Dock", "Compare"] {
+    tab.click(screen)
+    expect tab.count(css("[data-tip]:not(button, input, select, [tabindex='0'])")) == 0
+  }
+}
+
 test "both screens fit a phone" {
   tab = open_tab("/")
   tab.resize(360, 740)
