@@ -78,16 +78,14 @@ view Search(sku: Sku) {
 view Margin() {
   live hours: MarginHours = session.dock.overrides.margin_hours
 
-  <label
-    class="margin"
-    data-tip="A shorter margin recovers more sales, but more refunds end up late."
-  >
+  <label class="margin">
     <span>"Rush a cage " <b>"{@hours}h"</b> " before it's due"</span>
     <input
       type="range"
       min="0"
       max="8"
       aria-label="Refund margin in hours"
+      data-tip="A shorter margin recovers more sales, but more refunds end up late."
       disabled={session.trial.is_finished()}
       value={@hours}
       on.input={session.override(:margin(value))}

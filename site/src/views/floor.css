@@ -3,7 +3,7 @@
 .stations, .benches { display: grid; grid-template-columns: repeat(3, minmax(0, 1fr)); margin-left: var(--names) }
 .station, .bench { margin-inline: 2px; padding: 0.4rem 0.5rem; background: var(--secondary) }
 .station { display: grid; line-height: 1.3; border-radius: 8px 8px 0 0 }
-.bench { border-radius: 0 0 8px 8px }
+.bench { position: relative; border-radius: 0 0 8px 8px }
 h3 { margin: 0; font-size: 0.9rem }
 small { color: var(--muted-foreground); font-size: 0.78rem }
 small.danger { color: var(--destructive); font-weight: 650 }

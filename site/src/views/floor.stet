@@ -17,7 +17,7 @@ pub view Floor() {
       for station in Station.all {
         <div class="station" data-station={station.name}>
           <h3>{station.title}</h3>
-          <small data-tip="What the next job here should earn, for each hour of work">
+          <small tabindex="0" data-tip="What the next job here should earn, for each hour of work">
             "{words.dollars(session.plan.dollars_an_hour(station))} an hour"
           </small>
         </div>
@@ -84,16 +84,26 @@ view NextCage() {
 }
 
 // The pairs that would fill a shortage come first, in color. Only three rows show, so that the
-// page doesn't jump about.
+// page doesn't jump about, but the tooltip has them all.
 view Bench(station: Station, pairs: List<Waiting>) {
-  <div class="bench" data-bench={station.name}>
+  live in_order = pairs.sorted_by(pair => -pair.worth)
+
+  <div class="bench" data-bench={station.name} tabindex="0" data-tip={contents(@in_order)}>
     <small>"{pairs.size.with_noun("pair", "pairs")} waiting"</small>
     <div class="pairs">
-      for at, pair in pairs.sorted_by(pair => -pair.worth) key at {
-        <span class.not-short={pair.worth == 0} data-tip={pair.sku.title()}>
+      for at, pair in @in_order key at {
+        <span class.not-short={pair.worth == 0}>
           <ShoePicture style={pair.sku.style}/>
         </span>
       }
     </div>
   </div>
+}
+
+fn contents(pairs: [Waiting]) -> Text {
+  if pairs.is_empty() { return "Nothing is waiting" }
+  var counts = Map<Text, Int>()
+  for pair in pairs { counts.get_or_insert(pair.sku.title(), 0) += 1 }
+
+  words.listed(counts.map((title, count) => if count == 1 { title } else { "{title} ×{count}" }))
 }

@@ -71,3 +71,8 @@ test "the keyboard can find out which pairs are waiting at a bench" {
   tip = tab.texts(role(:tooltip)).join("")
   expect dirty.size > 1 and skus.all(sku => tip.contains(sku.title()) == dirty.has(sku))
 }
+
+test "a bench's tooltip counts each size once" {
+  boot = Waiting { sku: skus[35], worth: 160 }
+  expect contents([boot, Waiting { sku: skus[0], worth: 0 }, boot]) == "Boot 42 ×2 and Sandal 37"
+}

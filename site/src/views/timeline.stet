@@ -19,14 +19,18 @@ view Day(day: Int) {
     <div class="track"><div style.width="{@percent_gone}%"></div></div>
     <b><span class="word">"Day "</span>"{day}"</b>
     for markdown in markdowns if markdown.day == day key markdown.style {
-      <span class="event" data-tip="{markdown.style.title}s go to {markdown.percent_off}% off">
+      <span
+        class="event"
+        tabindex="0"
+        data-tip="{markdown.style.title}s go to {markdown.percent_off}% off"
+      >
         <ShoePicture style={markdown.style}/>
         <span class="sr-only">"{markdown.style.title}s "</span>
         "−{markdown.percent_off}%"
       </span>
     }
     if day == flood_day {
-      <span class="event" data-tip="The weekend's returns: twice as many cages">
+      <span class="event" tabindex="0" data-tip="The weekend's returns: twice as many cages">
         <Icon name={icons.truck}/><span class="sr-only">"Returns "</span>"×2"
       </span>
     }
