@@ -99,3 +99,19 @@ test "a double click holds back one cage, and the page stays where it is" {
   expect tab.texts(css(".lane-held .name b")) == ["Cage 17"]
   expect tab.bounding_box(css(".timeline")).y == top
 }
+
+test "once the season is over, nothing offers to override it" {
+  set_time_limit(120s)
+  tab = open_tab("/")
+  for _ in 0..9 { tab.click("Next day") }
+
+  for name in ["Ana", "Ben", "Chi", "Dev"] { tab.type("Post {name}", "Pairing") }
+
+  tab.click("Pick cage 125")
+  handles = css(".lane-picked li > button")
+  expect tab.count(handles) == 1
+  tab.click("Finish season")
+  tab.click("Dock")
+  expect tab.texts(css(".lane-picked .name b")) == ["Cage 125"]
+  expect tab.count(handles) == 0
+}
