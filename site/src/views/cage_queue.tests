@@ -108,10 +108,12 @@ test "once the season is over, nothing offers to override it" {
   for name in ["Ana", "Ben", "Chi", "Dev"] { tab.type("Post {name}", "Pairing") }
 
   tab.click("Pick cage 125")
-  handles = css(".lane-picked li > button")
-  expect tab.count(handles) == 1
+
+  // A cage's name and a size on the shelf only show things. Any other control overrides.
+  overriders = css(".console :is(button, input, select):enabled:not(.name *, [data-sku])")
+  expect tab.count(overriders) > 0
   tab.click("Finish season")
   tab.click("Dock")
   expect tab.texts(css(".lane-picked .name b")) == ["Cage 125"]
-  expect tab.count(handles) == 0
+  expect tab.count(overriders) == 0
 }
