@@ -44,10 +44,15 @@ pub view CageQueue() {
 }
 
 view LaneOfCages(lane: Lane, cages: List<Placed>) {
+  live is_over = session.trial.is_finished()
+
   if not cages.is_empty() {
     <div class="lane lane-{lane.name}">
-      <h3>{heading(lane).0}<small>{heading(lane).1}</small></h3>
-      if lane == :picked {
+      <h3>
+        {heading(lane).0}
+        if not @is_over { <small>{heading(lane).1}</small> }
+      </h3>
+      if lane == :picked and not @is_over {
         <Sortable
           items={cages}
           id={cage => cage.id}
