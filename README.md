@@ -37,14 +37,15 @@ up. No rule rests on a check at run time.
 - Proved: inspection makes a pair exactly when it's given a left and a right of one style and size,
   with neither ruined. Nothing else can make one, and the shelf takes only such a pair.
 - Proved: a pair goes on sale exactly when a job ends with both of its shoes clean. No shoe becomes
-  clean except by a cleaning job, and no sound shoe is lost, made up or shelved twice.
+  clean except by a cleaning job, and no sound shoe is lost, made up or shelved twice. New stock
+  never grows.
 - Proved: the pairing bench is offered every pair that the strays could make.
 - Only tested: how long each job takes, and that each order is either met from the shelf or missed.
 
 **Cages with overdue refunds come before any profitable choice.**
 - Proved: while any cage on the dock is overdue and the season isn't over, each free worker begins a
   parcel from the oldest cage, whatever has been picked, held or posted. A job in hand ends within
-  20 minutes.
+  20 minutes, and a cage keeps the time at which it came.
 - Proved: whenever jobs are handed out, nobody is left idle while there's work that their post
   allows, and the job begun is the task that was chosen.
 - Proved: the queue has each of the dock's cages once, with the overdue ones first and the other

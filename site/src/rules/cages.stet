@@ -20,6 +20,11 @@ pub data Parcel { label: Sku, contents: Contents }
 // `parcels` are those that are still unopened.
 pub data Cage { id: Int, source: Source, arrived: Int, parcels: List<Parcel> }
 
+// Whether it's one of these cages, and has waited as long as that one.
+pub spec fn Cage.came_with(self, cages: [Cage]) -> Bool {
+  cages.any(cage => (cage.id, cage.arrived) == (@id, @arrived))
+}
+
 // All that can be known of a cage without opening anything. The console ranks these, so it can't
 // cheat by looking inside a parcel.
 pub data Manifest { id: Int, source: Source, arrived: Int, labels: List<Sku> }

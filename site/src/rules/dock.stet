@@ -45,6 +45,10 @@ pub spec fn Job.opens_overdue(self, now: Int) -> Bool {
   @work is :opening(opening) and is_overdue(opening.arrived, now)
 }
 
+pub spec fn Job.opens_oldest(self, cages: [Cage]) -> Bool {
+  @work is :opening(opening) and every cage in cages { opening.arrived <= cage.arrived }
+}
+
 // A parcel that didn't hold a sound pair of what its label said.
 pub data Surprise { minute: Int, cage: Int, parcel: Parcel }
 
@@ -71,12 +75,12 @@ pub spec fn Dock.has_overdue(self) -> Bool { @cages.any(cage => is_overdue(cage.
 
 pub spec fn Dock.is_busy(self, worker: Worker) -> Bool { @jobs.any(job => job.worker == worker) }
 
-// While an overdue cage is left, nobody is idle, and every job that has just begun is a parcel from
-// such a cage.
+// While an overdue cage is left, nobody is idle, and every job that has just begun is an overdue
+// parcel that has waited as long as any in the cages.
 pub spec fn Dock.puts_overdue_first(self) -> Bool {
   if @has_overdue() and @now < clock.season_end {
     (every worker: Worker { @is_busy(worker) }) and every job in @jobs {
-      if job.began() == @now { job.opens_overdue(@now) }
+      if job.began() == @now { job.opens_overdue(@now) and job.opens_oldest(@cages) }
     }
   }
 }
@@ -153,6 +157,12 @@ pub fn Dock.step(edit self, season: Season) {
     }
   }
 
+  // Nor can a shoe get round inspection by being counted as new stock.
+  claim every sku: Sku { @shelf.new_stock.of(sku) <= old @shelf.new_stock.of(sku) }
+
+  // A cage's refunds never get younger: it keeps the time at which it came.
+  claim every cage in @cages { cage.came_with(old @cages) or cage.came_with(season.cages) }
+
   // A job stays in hand until it's done, and no longer.
   claim if not old @is_finished() {
     every job in old @jobs { @jobs.has(job) == (job.done_at > @now) }
@@ -173,6 +183,7 @@ pub fn Dock.step(edit self, season: Season) {
 
 fn Dock.serve_orders(edit self, orders: [Sku]) {
   claim identical(self, Dock { ..old self, shelf: @shelf, books: @books })
+  claim every sku: Sku { @shelf.new_stock.of(sku) <= old @shelf.new_stock.of(sku) }
   claim every sku: Sku {
     stocktake.gone_on_sale(self, sku) == stocktake.gone_on_sale(old self, sku)
   }
@@ -261,6 +272,7 @@ fn Dock.manifests(self) -> List<Manifest> {
 fn Dock.assign_workers(edit self) {
   proved require every job in @jobs { job.began() < @now }
   claim @puts_overdue_first() and @keeps_everyone_busy()
+  claim every cage in @cages { cage.came_with(old @cages) }
   claim every job in old @jobs { @jobs.has(job) }
   claim every job in @jobs { (old @jobs).has(job) or job.began() == @now }
   claim every shoe: Shoe {
@@ -273,7 +285,7 @@ fn Dock.assign_workers(edit self) {
     invariant every earlier in Worker.all[..at] { @is_busy(earlier) or not @has_work_for(earlier) }
     invariant if @has_overdue() {
       (every earlier in Worker.all[..at] { @is_busy(earlier) }) and every job in @jobs {
-        if job.began() == @now { job.opens_overdue(@now) }
+        if job.began() == @now { job.opens_overdue(@now) and job.opens_oldest(@cages) }
       }
     }
 
@@ -283,6 +295,7 @@ fn Dock.assign_workers(edit self) {
 
 fn Dock.assign(edit self, worker: Worker) {
   proved require not @is_busy(worker)
+  claim every cage in @cages { cage.came_with(old @cages) }
   claim every shoe: Shoe {
     stocktake.on_dock(self, shoe) == stocktake.on_dock(old self, shoe)
   }
@@ -310,8 +323,7 @@ fn Dock.assign(edit self, worker: Worker) {
       and @jobs == old @jobs + [job]
       and job.worker == worker
       and job.opens_overdue(@now)
-      and job.work is :opening(opening)
-      and every cage in old @cages { opening.arrived <= cage.arrived }
+      and job.opens_oldest(old @cages)
   }
 
   choice = @choose_for(worker) else return
@@ -337,6 +349,7 @@ fn Dock.choose_for(self, worker: Worker) -> Choice? {
 fn Dock.take_work(edit self, task: Task) -> Work? {
   proved require @is_waiting(task)
   claim result is not none
+  claim every cage in @cages { cage.came_with(old @cages) }
   claim every worker: Worker {
     if @has_work_for(worker) { old @has_work_for(worker) }
   }
@@ -367,10 +380,7 @@ fn Dock.take_parcel(edit self, wanted: Manifest, label: Sku) -> Opening? {
       and (old @cages).any(cage => wanted.describes(cage) and cage.parcels.has(opening.parcel))
   }
 
-  claim every cage in @cages {
-    (old @cages).any(was => (was.id, was.arrived) == (cage.id, cage.arrived))
-  }
-
+  claim every cage in @cages { cage.came_with(old @cages) }
   claim if result is some(opening) {
     every shoe: Shoe {
       stocktake.in_cages(@cages, shoe) + stocktake.in_contents(opening.parcel.contents, shoe)
@@ -389,7 +399,7 @@ fn Dock.take_parcel(edit self, wanted: Manifest, label: Sku) -> Opening? {
 }
 
 fn Dock.finish_jobs(edit self) {
-  claim @now == old @now and @cages == old @cages
+  claim @now == old @now and @cages == old @cages and @shelf.new_stock == old @shelf.new_stock
   claim @jobs == (old @jobs).filter(job => job.done_at > @now)
   claim every shoe: Shoe {
     stocktake.in_hands(@jobs, shoe) + stocktake.set_down(self, shoe)
