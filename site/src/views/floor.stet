@@ -17,7 +17,10 @@ pub view Floor() {
       for station in Station.all {
         <div class="station" data-station={station.name}>
           <h3>{station.title}</h3>
-          <small tabindex="0" data-tip="What the next job here should earn, for each hour of work">
+          <small
+            tabindex="0"
+            data-tip="What an hour here is worth to the console. It's a priority, and can be more than the shoes will sell for."
+          >
             "{words.dollars(session.plan.dollars_an_hour(station))} an hour"
           </small>
         </div>
