@@ -3,7 +3,8 @@
 A returns dock console for a shoe store whose sold-out sizes are sitting in its own returns pile.
 Simulated parcels arrive in mixed cages, under labels that are sometimes wrong. The console opens
 first the parcels that are likely to fill a shortage before a markdown, and steers four workers
-among opening, cleaning and pairing strays. A second dock works through the same season oldest-first.
+among opening, cleaning and pairing strays. A second dock works through the same season
+oldest-first.
 
 It's a web page with no server, written in Stet. Stet's pages are experimental, and this one has
 only been tried in Chromium.
@@ -12,6 +13,23 @@ only been tried in Chromium.
     stet test           # runs the tests
     stet prove          # proves the claims
     stet release        # writes the site to site/dist
+
+## Questions for the owner
+
+The figures are totals for seasons 1 to 30, with no overrides.
+
+- **Should oldest-first put off its bench work, as the console does?** It cleans and pairs as it
+  goes, which slows its refunds: 530 are late, against the console's 279. If it too waited for a
+  bench to back up, it would sell about as much with only 62 late. So the console's lead in sales is
+  real, but its lead in refunds comes from this choice.
+- **Is three hours the right margin to start with?** With it, the console has more late refunds than
+  oldest-first in 8 seasons, season 1 among them. Five hours leaves 8 late refunds in all, and cuts
+  the lead in sales from 13% to 11%.
+- **Should a markdown be added to a sale?** A $120 sandal that beats a $36 markdown is shown as
+  worth $156. Leaving that out would change sales by 0.01%, and no pair would be valued above its
+  price.
+- **Should moving to another cage take time?** It's free here, so the console takes the short sizes
+  from every cage and leaves the rest for later. Emptying each cage first would cut its lead to 7%.
 
 ## Using it
 
@@ -68,10 +86,10 @@ up. No rule rests on a check at run time.
 The tests play whole seasons, and small crowded docks, for a supervisor who picks, reorders, holds
 and releases cages, posts workers and changes the margin at random. They compare the shortages, the
 dollar values, the queue and each worker's next task with a plain version in plain.tests, which has
-to change whenever those rules do. They also check that, unless a pick or a refund is pressing, nobody
-opens a parcel of a size that isn't needed while one that is needed waits in a cage that isn't held.
-Page tests read back the figures, the queue, the shelf, the
-workers and the charts, and cover saving.
+to change whenever those rules do. They also check that, unless a pick or a refund is pressing,
+nobody opens a parcel of a size that isn't needed while one that is needed waits in a cage that
+isn't held. Page tests read back the figures, the queue, the shelf, the workers and the charts, and
+cover saving.
 
 ## Where the brief was silent
 
@@ -79,9 +97,10 @@ workers and the charts, and cover saving.
   working days on the dock. An unpaid refund counts in the figures for as long as it has waited.
 - The supervisor can't override an overdue refund. A worker does finish the job in hand first, which
   takes at most 20 minutes.
+- An override counts from the next five-minute step, even for a worker who's idle.
 - After overdue cages come her picks, cages that are nearly due, the rest by value for each parcel,
   and then those that she held back. The queue is ranked afresh for each parcel, so a cage is left
-  half empty once another would pay more. Going from one cage to another takes no time.
+  half empty once another would pay more.
 - A size is short by two days of forecast orders, less what's on the shelf or in a worker's hands.
   Pairs at the benches are credited before any cage, since they've been seen.
 - A credited parcel is worth the sale that it would rescue, plus any markdown that it would beat.
