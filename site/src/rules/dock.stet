@@ -108,6 +108,7 @@ pub fn Dock.new(season: Season, policy: Policy) -> Dock {
   claim result.puts_overdue_first() and result.keeps_everyone_busy()
 
   claim result.forecast == season.forecast and result.shelf.new_stock == season.stock
+  claim every cage in result.cages { cage.came_with(season.cages) }
 
   // It starts with the strays and the cages that are left over, and no other returns.
   claim every shoe: Shoe {
