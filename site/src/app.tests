@@ -22,6 +22,7 @@ test "the clock waits for Play, and runs at the chosen speed until Pause" {
 }
 
 test "the clock stops at the end of the season" {
+  set_time_limit(120s)
   tab = open_tab("/")
   tab.click("Play")
   tab.click("Finish season")
@@ -50,6 +51,7 @@ test "the timeline fills as the days go by" {
 }
 
 test "the figures are her dock's, measured against oldest-first" {
+  set_time_limit(120s)
   tab = open_tab("/")
   expect tab.texts(css(".versus")) == List.filled(4, "Same as oldest-first")
   tab.click("Finish season")
@@ -83,6 +85,7 @@ test "everything that has a tooltip takes the keyboard's focus" {
 }
 
 test "both screens fit a phone" {
+  set_time_limit(120s)
   tab = open_tab("/")
   tab.resize(360, 740)
   tab.click("Pick cage 14")

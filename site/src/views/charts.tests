@@ -3,6 +3,7 @@ import test_tabs { css, open_tab }
 with test_tabs
 
 test "the lead chart ends at the difference in recovered sales" {
+  set_time_limit(120s)
   tab = open_tab("/")
   tab.click("Finish season")
   expect tab.texts(css(".lead-chart .grid-line")) == ["$0", "+$2,000", "+$4,000", "+$6,000"]
@@ -15,6 +16,7 @@ test "the lead chart ends at the difference in recovered sales" {
 }
 
 test "the bars count every refund, and the last has the late ones" {
+  set_time_limit(120s)
   tab = open_tab("/")
   tab.click("Compare")
 

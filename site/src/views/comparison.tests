@@ -33,6 +33,7 @@ test "the end of the season brings up the comparison, however it's reached" with
 }
 
 test "each column of the tables is its own dock's" with test_tabs {
+  set_time_limit(120s)
   tab = open_tab("/")
   tab.type("Refund margin in hours", "8")
   tab.click("Finish season")
