@@ -14,23 +14,6 @@ only been tried in Chromium.
     stet prove          # proves the claims
     stet release        # writes the site to site/dist
 
-## Questions for the owner
-
-The figures are totals for seasons 1 to 30, with no overrides.
-
-- **Should oldest-first put off its bench work, as the console does?** It cleans and pairs as it
-  goes, which slows its refunds: 530 are late, against the console's 279. If it too waited for a
-  bench to back up, it would sell about as much with only 62 late. So the console's lead in sales is
-  real, but its lead in refunds comes from this choice.
-- **Is three hours the right margin to start with?** With it, the console has more late refunds than
-  oldest-first in 8 seasons, season 1 among them. Five hours leaves 8 late refunds in all, and cuts
-  the lead in sales from 13% to 11%.
-- **Should a markdown be added to a sale?** A $120 sandal that beats a $36 markdown is shown as
-  worth $156. Leaving that out would change sales by 0.01%, and no pair would be valued above its
-  price.
-- **Should moving to another cage take time?** It's free here, so the console takes the short sizes
-  from every cage and leaves the rest for later. Emptying each cage first would cut its lead to 7%.
-
 ## Using it
 
 - **Play**, or skip ahead. A season is ten working days of eight hours.
@@ -44,6 +27,7 @@ The figures are totals for seasons 1 to 30, with no overrides.
 A season's number decides its parcels and orders, so you can play one again and try to do better.
 The browser keeps one season, and every tab shows it. A tab pauses when another one moves. Browsers
 have no lock on this storage, so if two tabs move within a few milliseconds, one move can be lost.
+What's saved is her moves, so a season from an earlier version plays back under today's rules.
 
 ## The rules that it keeps
 
@@ -91,23 +75,55 @@ nobody opens a parcel of a size that isn't needed while one that is needed waits
 isn't held. Page tests read back the figures, the queue, the shelf, the workers and the charts, and
 cover saving.
 
+## How oldest-first is run
+
+It shares out its workers as the console does, so the comparison shows what opening by value itself
+gains and costs. With no size short and nothing overridden, the two choose the same job. A free
+worker takes the first of these that applies:
+
+1. Open a parcel from the oldest cage, if that's overdue or is due in five hours or less.
+2. Clean, if 16 or more pairs wait for cleaning.
+3. Pair, if 4 or more wait for pairing.
+4. Open a parcel from the oldest cage.
+5. Clean.
+6. Pair.
+
+It takes the first parcel or pair at each station, and never looks at shortages or prices. None of
+her overrides reaches it, not even her margin.
+
+## What the queue and the rack show
+
+- The cages of "By value" that are credited with nothing are under "No shortage to fill", before
+  "Held back". It shows its first five until she asks for more, and no other lane folds. Her choice
+  lasts for the season, and isn't saved.
+- A folded list also shows every cage with the size that she's finding, and a cage that she has
+  released by the keyboard, which keeps the focus.
+- Folding changes only what's shown. Each cage keeps its number, and hidden ones are counted.
+- Each cage's row gives its source, and the trust in it.
+- The rack has a named shelf for each style. One left and one right are marked for each pair that
+  can be made now.
+
 ## Where the brief was silent
 
 - A refund is paid when its parcel has been opened, whatever was inside. It's overdue after three
   working days on the dock. An unpaid refund counts in the figures for as long as it has waited.
 - The supervisor can't override an overdue refund. A worker does finish the job in hand first, which
   takes at most 20 minutes.
+- A cage is rushed once its refunds are due within the margin. That starts at five hours, and she
+  can choose 0 to 8.
 - An override counts from the next five-minute step, even for a worker who's idle.
 - After overdue cages come her picks, cages that are nearly due, the rest by value for each parcel,
   and then those that she held back. The queue is ranked afresh for each parcel, so a cage is left
   half empty once another would pay more.
+- Moving between cages is free. **The lead in sales depends on this.**
 - A size is short by two days of forecast orders, less what's on the shelf or in a worker's hands.
   Pairs at the benches are credited before any cage, since they've been seen.
-- A credited parcel is worth the sale that it would rescue, plus any markdown that it would beat.
-  That's cut by how often its source's labels have been wrong, which the console learns as it goes.
-  So a cage's value is a priority, and can be more than its shoes will sell for.
+- A credited parcel is worth the sale that it would rescue, plus any markdown that it would beat,
+  since the markdown is what makes it urgent. That's cut by how often its source's labels have been
+  wrong, which the console learns as it goes. So a cage's value is a priority, and can be more than
+  its shoes will sell for.
 - A bench gets a worker for pairs that aren't short once 16 wait for cleaning or 4 for pairing,
-  unless a pick or a refund is pressing. Oldest-first finishes what it has opened as it goes.
+  unless a pick or a refund is pressing.
 - There's no restocking, and new stock sells first. So a sale counts as recovered only if it would
   otherwise have been missed.
 - The store's numbers are made up, and the console knows the true rate of demand. Over seasons 1 to
