@@ -19,6 +19,9 @@ pub table Worker | title: Str {
 // How long before a cage's refunds fall due it's rushed, whatever it's worth.
 pub type MarginHours = Int where 0 <= it <= 8
 
+// Her margin starts here.
+pub const usual_margin_hours = 5
+
 pub type Override =
   | pick(cage: Int)
   | move_pick(cage: Int, before: Int?)
@@ -32,7 +35,7 @@ pub type Overrides {
   pub readonly picked: List<Int> = [],
   pub readonly held: List<Int> = [],
   pub readonly posts: Map<Worker, Station> = Map(),
-  pub readonly margin_hours: MarginHours = 3,
+  pub readonly margin_hours: MarginHours = usual_margin_hours,
 }
   // A cage is picked or held, and never both or twice.
   claim every cage: Int {

@@ -64,7 +64,7 @@ test "picks keep her order, and a held cage goes last" {
 
 test "a cage is rushed within the margin, and is overdue only after its promise" {
   lane_at =
-    [-1255, -1260, -1440, -1445].map(arrived => ranked([cage(1, [boot], arrived: arrived)])[0].lane)
+    [-1135, -1140, -1440, -1445].map(arrived => ranked([cage(1, [boot], arrived: arrived)])[0].lane)
   expect lane_at == [:by_value, :due_soon, :due_soon, :overdue]
-  expect ranked([cage(1, [boot], arrived: -1260)], [:margin(2)])[0].lane == :by_value
+  expect ranked([cage(1, [boot], arrived: -1140)], [:margin(4)])[0].lane == :by_value
 }

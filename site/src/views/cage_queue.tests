@@ -80,8 +80,9 @@ test "a held cage waits at the back until it's overdue, and then beats her pick"
     and tab.is_disabled("Hold back cage 1")
 }
 
-test "a wider margin rushes cages sooner" {
+test "the margin starts at five hours, and a wider one rushes cages sooner" {
   tab = open_tab("/")
+  expect tab.has_text(css(".margin"), "Rush a cage 5h before it's due")
   tab.click("Play")
   wait(6100ms)
   tab.click("Pause")

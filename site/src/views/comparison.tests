@@ -26,8 +26,8 @@ test "the end of the season brings up the comparison, however it's reached" with
   wait(4s)
   expect tab.is_visible("The season is over")
 
-  // $24,581 and $21,628
-  expect tab.is_visible("Your dock recovered $2,953 more than oldest-first (+13.7%).")
+  // $24,396 and $21,628
+  expect tab.is_visible("Your dock recovered $2,768 more than oldest-first (+12.8%).")
   tab.click("Dock")
   expect tab.is_visible("Waiting to be unpacked") and tab.is_disabled("Post Ana")
 }
@@ -57,8 +57,8 @@ test "each column of the tables is its own dock's" with test_tabs {
       ] + styles.map(words.dollars)
   }
 
-  cost = 24_581 - Score(trial.dock(:yours)).recovered_dollars
+  cost = 24_396 - Score(trial.dock(:yours)).recovered_dollars
   expect tab.texts(css(".verdict p")) == [
-    "With your overrides, that's ${cost.with_commas()} less than the console alone. Late refunds: 0, against its 7.",
+    "With your overrides, that's ${cost.with_commas()} less than the console alone. Late refunds: 0, against its 0.",
   ]
 }
