@@ -72,7 +72,7 @@ test "the figures are her dock's, measured against oldest-first" {
   expect tab.texts(css(".versus b")) == [
     "${(yours.recovered_dollars - oldest.recovered_dollars).with_commas()} more",
     "{oldest.orders_missed - yours.orders_missed} fewer",
-    "{clock.span(oldest.average_wait - yours.average_wait)} shorter",
+    "{clock.span(yours.average_wait - oldest.average_wait)} longer",
     "{yours.late_refunds - oldest.late_refunds} more",
   ]
 }

@@ -29,6 +29,15 @@ test "a finished season reloads to its result, and a new one replaces it" {
   expect tab.is_visible("Season 2") and tab.texts(css("time")) == ["Day 1, 08:00"]
 }
 
+test "a season that was saved when the margin began at three hours plays back by today's rules" {
+  set_time_limit(120s)
+  tab = open_tab("/")
+  tab.store(:local, "season", `{"season":1,"entries":[],"minute":4800}`)
+  tab.reload()
+  expect tab.texts(css(".figure"))[0] == "$24,396"
+  expect tab.texts(css(".versus b"))[0] == "$2,430 more"
+}
+
 test "a saved season that can't be read gives way to the first" {
   tab = open_tab("/")
   tab.store(:local, "season", each("nonsense", `{"season": 0, "minute": 60}`))

@@ -19,7 +19,7 @@ pub table Worker | title: Str {
 // How long before a cage's refunds fall due it's rushed, whatever it's worth.
 pub type MarginHours = Int where 0 <= it <= 8
 
-// Her margin starts here.
+// Her margin starts here, and oldest-first's stays here.
 pub const usual_margin_hours = 5
 
 pub type Override =

@@ -169,16 +169,22 @@ fn Sheet.errand_at(self, station: Station, reason: Reason) -> Errand? {
 // What oldest-first should give any worker next.
 pub fn oldest_errand(dock: Dock) -> Errand? {
   oldest = dock.cages.min_by(cage => cage.arrived)
-  is_late = oldest is some(cage) and dock.now - cage.arrived > 1440
-  reason = if is_late { Reason.overdue } else { Reason.next_in_line }
-  if not is_late and dock.dirty.first() is some(pair) {
-    return Errand { station: :cleaning, cage: none, sku: pair.right.sku, reason }
-  }
+  waited = oldest.map(cage => dock.now - cage.arrived) else 0
+  (dirty, strays) = (dock.dirty.map(pair => pair.right.sku), matched(dock.rack.shoes))
+  rules: List<(Bool, Station, Reason)> = [
+    (waited > 1440, :opening, :overdue),
+    (waited + 300 >= 1440, :opening, :due_soon),
+    (dirty.size >= 16, :cleaning, :backed_up),
+    (strays.size >= 4, :pairing, :backed_up),
+    (oldest is not none, :opening, :next_in_line),
+    (dirty.size > 0, :cleaning, :next_in_line),
+    (strays.size > 0, :pairing, :next_in_line),
+  ]
 
-  if not is_late and matched(dock.rack.shoes).first() is some(sku) {
-    return Errand { station: :pairing, cage: none, sku, reason }
+  (_, station, reason) = try rules.first_where(rule => rule.0)
+  match station {
+    :opening => oldest.map(cage => Errand { station, cage: cage.id, sku: labels(cage)[0], reason })
+    :cleaning => Errand { station, cage: none, sku: dirty[0], reason }
+    :pairing => Errand { station, cage: none, sku: strays[0], reason }
   }
-
-  next = try oldest
-  Errand { station: :opening, cage: next.id, sku: next.parcels[0].label, reason }
 }

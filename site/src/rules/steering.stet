@@ -1,7 +1,8 @@
 // Decides what a free worker does next.
 import ./cages { Manifest, is_overdue }
 import ./catalog { Sku }
-import ./overrides { Station }
+import ./clock
+import ./overrides { Station, usual_margin_hours }
 import ./queue { Line, Outlook }
 import ./shortages { Shortages }
 
@@ -194,8 +195,8 @@ fn best_label(line: Line) -> Sku {
 // A tie goes to the pair that has waited longest.
 fn best_of(bench: [Waiting]) -> Waiting? { bench.min_by(waiting => -waiting.worth) }
 
-// The way the dock was run before the console: finish what has been opened, and then take the next
-// parcel from the oldest cage. Overdue refunds come first here too.
+// Shares out the workers as the console does, but knows nothing of shortages, prices or overrides.
+// So the two docks differ only in going by value.
 pub fn oldest_first(cages: [Manifest], dirty: [Sku], matched: [Sku], now: Int) -> Choice? {
   claim if cages.any(cage => is_overdue(cage.arrived, now)) { opens_overdue(result, now) }
   claim if result is some(choice) and choice.task is :open(chosen, _) {
@@ -205,19 +206,42 @@ pub fn oldest_first(cages: [Manifest], dirty: [Sku], matched: [Sku], now: Int) -
   claim (result is none) == (cages.is_empty() and dirty.is_empty() and matched.is_empty())
   claim if result is some(choice) {
     match choice.task {
-      :open(cage, label) => cages.has(cage) and cage.labels.has(label)
-      :clean(sku) => dirty.has(sku)
-      :pair(sku) => matched.has(sku)
+      :open(cage, label) => cages.has(cage) and cage.labels.first() == label
+      :clean(sku) => dirty.first() == sku
+      :pair(sku) => matched.first() == sku
+    }
+  }
+
+  spec is_pressed = cages.any(cage => cage.arrived + 3 * 480 - now <= 5 * 60)
+  claim if result is some(choice) {
+    if is_pressed {
+      choice.task is :open(_, _)
+    } else if dirty.size >= 16 {
+      choice.task is :clean(_)
+    } else if matched.size >= 4 {
+      choice.task is :pair(_)
+    } else if cages.size > 0 {
+      choice.task is :open(_, _)
+    } else {
+      (choice.task is :clean(_)) == (dirty.size > 0)
     }
   }
 
   oldest: read Manifest? = cages.min_by(cage => cage.arrived)
-  if oldest is some(cage) and is_overdue(cage.arrived, now) {
-    return Choice { task: :open(cage, cage.labels[0]), reason: :overdue }
+  if oldest is some(cage) and cage.refunds_due() - now <= usual_margin_hours * clock.hour {
+    return open_first(cage, if is_overdue(cage.arrived, now) { :overdue } else { :due_soon })
   }
 
+  if dirty.size >= cleaning_limit { return Choice { task: :clean(dirty[0]), reason: :backed_up } }
+  if matched.size >= pairing_limit {
+    return Choice { task: :pair(matched[0]), reason: :backed_up }
+  }
+
+  if oldest is some(cage) { return open_first(cage, :next_in_line) }
   if dirty.first() is some(sku) { return Choice { task: :clean(sku), reason: :next_in_line } }
-  if matched.first() is some(sku) { return Choice { task: :pair(sku), reason: :next_in_line } }
-  cage = try oldest
-  Choice { task: :open(cage, cage.labels[0]), reason: :next_in_line }
+  Choice { task: :pair(try matched.first()), reason: :next_in_line }
+}
+
+fn open_first(cage: Manifest, reason: Reason) -> Choice {
+  Choice { task: :open(cage, cage.labels[0]), reason }
 }

@@ -59,9 +59,28 @@ test "an overdue refund takes every worker, wherever they're posted" {
   }
 }
 
-test "oldest-first ignores value, and leaves its benches only for an overdue refund" {
-  expect oldest_first([rich, poor], [], [], 0)?.task == :open(poor, plentiful)
-  expect oldest_first([rich], [plentiful, boot], [], 0)?.task == :clean(plentiful)
-  expect oldest_first([rich], [], [boot], 0)?.task == :pair(boot)
-  expect oldest_first([rich, overdue], [boot], [], 0)?.task == :open(overdue, plentiful)
+// A bench with this many pairs, of which only the first isn't short.
+fn bench(pairs: Size) -> List<Sku> {
+  List.filled_by(pairs, at => if at == 0 { plentiful } else { boot })
+}
+
+test "oldest-first ignores value, and opens until a bench backs up or there's nothing to open" {
+  expect oldest_first([rich, poor], bench(15), bench(3), 0)?.task == :open(poor, plentiful)
+  expect oldest_first([rich], [], [], 0)?.task == :open(rich, plentiful)
+  expect oldest_first([rich], bench(16), bench(4), 0)?.task == :clean(plentiful)
+  expect oldest_first([rich], bench(15), bench(4), 0)?.task == :pair(plentiful)
+  expect oldest_first([], bench(15), bench(4), 0)?.task == :pair(plentiful)
+  expect oldest_first([], bench(2), bench(3), 0)?.task == :clean(plentiful)
+  expect oldest_first([], [], bench(3), 0)?.task == :pair(plentiful)
+  expect oldest_first([], [], [], 0) is none
+}
+
+test "oldest-first leaves a backed-up bench for a cage that's overdue, or due within five hours" {
+  choices = [1035, 1040, 1340, 1345].map(now => oldest_first([rich, poor], bench(16), [], now))
+  expect choices == [
+    Choice { task: :clean(plentiful), reason: :backed_up },
+    Choice { task: :open(poor, plentiful), reason: :due_soon },
+    Choice { task: :open(poor, plentiful), reason: :due_soon },
+    Choice { task: :open(poor, plentiful), reason: :overdue },
+  ]
 }

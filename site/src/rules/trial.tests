@@ -1,10 +1,12 @@
 import json
 import ./overrides { Worker }
+import ./score { Score }
 
 test "an override changes her dock and no other" {
   var plain = Trial(1), meddled = Trial(1)
   for worker in Worker.all { meddled.apply(:post(worker, :pairing)) }
 
+  meddled.apply(:margin(each(0, 8)))
   plain.run_until(clock.day)
   meddled.run_until(clock.day)
   expect plain.dock(:yours) == plain.dock(:untouched)
@@ -24,6 +26,22 @@ test "the docks are offered the same orders, and stop when the season does" {
     == oldest.resold.total() + oldest.missed.total()
   expect trial.lead_by_hour(:oldest_first) == List.filled(81, 0)
   expect trial.lead_by_hour(:yours).last() == yours.recovered_dollars() - oldest.recovered_dollars()
+}
+
+test "seasons 1 to 30 add up to the README's figures" {
+  set_time_limit(120s)
+  var console = List<Score>(), oldest = List<Score>()
+  for number in 1..=30 {
+    var trial = Trial(number)
+    trial.run_until(clock.season_end)
+    console.push(Score(trial.dock(:untouched)))
+    oldest.push(Score(trial.dock(:oldest_first)))
+  }
+
+  expect console.sum(score => score.recovered_dollars) == 888_563
+  expect oldest.sum(score => score.recovered_dollars) == 798_028
+  expect console.sum(score => score.late_refunds) == 8
+  expect oldest.sum(score => score.late_refunds) == 0
 }
 
 type Wait = Int where 0 <= it <= 90

@@ -1,4 +1,4 @@
-import test_tabs { css, open_tab, wait }
+import test_tabs { BrowserTab, css, open_tab, wait }
 import ../rules/trial { Trial }
 
 test "a difference is put into words" {
@@ -26,8 +26,8 @@ test "the end of the season brings up the comparison, however it's reached" with
   wait(4s)
   expect tab.is_visible("The season is over")
 
-  // $24,396 and $21,628
-  expect tab.is_visible("Your dock recovered $2,768 more than oldest-first (+12.8%).")
+  // $24,396 and $21,966
+  expect tab.is_visible("Your dock recovered $2,430 more than oldest-first (+11.1%).")
   tab.click("Dock")
   expect tab.is_visible("Waiting to be unpacked") and tab.is_disabled("Post Ana")
 }
@@ -61,4 +61,31 @@ test "each column of the tables is its own dock's" with test_tabs {
   expect tab.texts(css(".verdict p")) == [
     "With your overrides, that's ${cost.with_commas()} less than the console alone. Late refunds: 0, against its 0.",
   ]
+}
+
+// A dock's sales, pairs sold, orders missed, refunds paid, average wait and late refunds.
+fn column_of(tab: BrowserTab, dock: Int) -> List<Text> {
+  cells = tab.texts(css("td:nth-child({dock + 1})"))
+  cells[..5] + cells[6..7]
+}
+
+const console_alone: List<Text> = ["$24,396", "269", "173", "900", "1d 5h 53m", "0"]
+const oldest_first: List<Text> = ["$21,966", "250", "192", "891", "1d 5h 56m", "0"]
+
+test "in season 1, going by value sells more, and neither dock has a late refund" with test_tabs {
+  set_time_limit(120s)
+  tab = open_tab("/")
+  tab.click("Finish season")
+  expect column_of(tab, 1) == console_alone and column_of(tab, 2) == oldest_first
+  expect tab.texts(css(".versus b")) == ["$2,430 more", "19 fewer", "3m shorter"]
+}
+
+test "a shorter margin trades late refunds for sales, on her dock alone" with test_tabs {
+  set_time_limit(120s)
+  tab = open_tab("/")
+  tab.type("Refund margin in hours", "3")
+  tab.click("Finish season")
+  yours = column_of(tab, 1)
+  expect yours.first() == "$24,581" and yours.last() == "7"
+  expect column_of(tab, 2) == console_alone and column_of(tab, 3) == oldest_first
 }

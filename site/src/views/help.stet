@@ -1,6 +1,8 @@
 // How the console thinks, and the keys that work it.
 import widgets/dialog
 import widgets/shortcuts
+import ../rules/overrides { usual_margin_hours }
+import ../rules/steering { cleaning_limit, pairing_limit }
 import ../session
 
 pub type Command = play | next_day | help
@@ -49,6 +51,21 @@ pub view Help() {
       "Pick cages or hold them back, post workers to a station, and choose how early a cage is "
       "rushed for its refunds. The console only looks two days ahead. You can see the whole season."
     </p>
+    <h3>"How oldest-first is run"</h3>
+    <p>
+      "It shares out its workers as the console does, but never looks at shortages or prices. Your "
+      "overrides don't reach it, not even your margin. A free worker takes the first that applies:"
+    </p>
+    <ol class="oldest-first">
+      <li>
+        "Open a parcel from the oldest cage, if it's overdue or due within {usual_margin_hours} hours."
+      </li>
+      <li>"Clean, if {cleaning_limit} or more pairs wait for cleaning."</li>
+      <li>"Pair, if {pairing_limit} or more wait for pairing."</li>
+      <li>"Open a parcel from the oldest cage."</li>
+      <li>"Clean."</li>
+      <li>"Pair."</li>
+    </ol>
     <shortcuts.Sheet commands={commands}/>
   </dialog.Dialog>
 }

@@ -17,6 +17,19 @@ test "the keys that the help lists do what it says" {
   expect tab.count(css("dialog")) == 0 and tab.texts(css("time")) == ["Day 2, 08:05"]
 }
 
+test "the help says how oldest-first is run" {
+  tab = open_tab("/")
+  tab.click("How it works")
+  expect tab.texts(css(".oldest-first li")) == [
+    "Open a parcel from the oldest cage, if it's overdue or due within 5 hours.",
+    "Clean, if 16 or more pairs wait for cleaning.",
+    "Pair, if 4 or more wait for pairing.",
+    "Open a parcel from the oldest cage.",
+    "Clean.",
+    "Pair.",
+  ]
+}
+
 test "a letter typed in a worker's menu isn't a shortcut" {
   tab = open_tab("/")
   tab.press_in("Post Ana", "p")
