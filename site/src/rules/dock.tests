@@ -130,6 +130,18 @@ test "the console recovers more than oldest-first" {
     > oldest.books.recovered_dollars()
 }
 
+test "in a season with no shortages, the console and oldest-first do just the same work" {
+  season = Season { ..Season(each(1, 2, 3)), forecast: Tally() }
+  var console = Dock(season, :console), oldest = Dock(season, :oldest_first)
+  while not console.is_finished() {
+    expect console.jobs == oldest.jobs
+    console.step(season)
+    oldest.step(season)
+  }
+
+  expect console.books == oldest.books
+}
+
 // The tests below play whole seasons for a supervisor who does things at random.
 
 type Place = Int where 0 <= it < 30
@@ -236,6 +248,15 @@ fn expect_short_sizes_first(dock: Dock) {
   }
 }
 
+// Take away its shortages and her overrides, and the console would choose as oldest-first does.
+fn expect_same_job_unless_short(dock: Dock) {
+  console = Dock { ..dock, policy: :console, overrides: Overrides(), forecast: Tally() }
+  oldest = Dock { ..dock, policy: :oldest_first }
+  for worker in Worker.all {
+    expect console.choose_for(worker) == oldest.choose_for(worker)
+  }
+}
+
 fn errand_of(choice: Choice) -> Errand {
   reason = choice.reason
   match choice.task {
@@ -320,6 +341,7 @@ fn play(season: Season, policy: Policy, whims: [Whim], until: Int, pause: Int) {
       expect_cages_as_sent(dock, season)
       expect_no_order_promised_twice(dock)
       expect_short_sizes_first(dock)
+      expect_same_job_unless_short(dock)
       expect_plain_answers(dock)
     }
 

@@ -33,11 +33,21 @@ pub fn rank(cages: [Manifest], shortages: Shortages, outlook: Outlook) -> List<L
   claim is_in_lanes(result.map(line => line.cage), outlook)
   claim every line in result { line.lane == lane_for(line.cage, outlook) }
   claim is_credited_in_turn(result, shortages)
+  claim if goes_by_age(shortages, outlook) {
+    result.first()?.cage == cages.min_by(cage => (cage.arrived, cage.id))
+  }
 
   // The queue never promises more pairs of a size than are short.
   claim every sku: Sku { result.sum(line => credited(line, sku)) <= shortages.of(sku) }
 
   credit_in_turn(in_order(cages, shortages, outlook), shortages, outlook)
+}
+
+// Nothing is short, picked or held, so there's only the cages' age to go by.
+pub spec fn goes_by_age(shortages: Shortages, outlook: Outlook) -> Bool {
+  (every sku: Sku { shortages.of(sku) == 0 })
+    and outlook.overrides.picked.is_empty()
+    and outlook.overrides.held.is_empty()
 }
 
 // No cage is ahead of an overdue one, unless it's overdue too.
@@ -124,6 +134,9 @@ fn in_order(cages: [Manifest], shortages: Shortages, outlook: Outlook) -> List<M
   claim is_permutation(result, cages)
   claim has_overdue_first(result, outlook.now)
   claim is_in_lanes(result, outlook)
+  claim if goes_by_age(shortages, outlook) {
+    result.first() == cages.min_by(cage => (cage.arrived, cage.id))
+  }
 
   var ordered = List<Manifest>(), unfilled = copy shortages
   var waiting = cages.sorted_by(cage => (cage.arrived, cage.id))
@@ -135,6 +148,11 @@ fn in_order(cages: [Manifest], shortages: Shortages, outlook: Outlook) -> List<M
 
     invariant none_overdue(waiting, outlook.now)
       or ordered.all(cage => is_overdue(cage.arrived, outlook.now))
+
+    invariant if goes_by_age(shortages, outlook) {
+      goes_by_age(unfilled, outlook)
+        and (ordered + waiting).first() == cages.min_by(cage => (cage.arrived, cage.id))
+    }
 
     cage = waiting.remove(next_position(waiting, unfilled, outlook))
     _ = unfilled.fill_each(cage.labels)
@@ -150,12 +168,14 @@ fn next_position(waiting: [Manifest], unfilled: Shortages, outlook: Outlook) -> 
   claim 0 <= result < waiting.size
   claim every other in waiting { may_precede(waiting[result], other, outlook) }
   claim is_overdue(waiting[result].arrived, outlook.now) or none_overdue(waiting, outlook.now)
+  claim if goes_by_age(unfilled, outlook) { result == 0 }
 
   var best = 0, best_place = place(waiting[0], unfilled, outlook)
   for at in 1..waiting.size {
     invariant 0 <= best < at and is_place_of(best_place, waiting[best], outlook)
     invariant every other in waiting[..at] { may_precede(waiting[best], other, outlook) }
     invariant (best_place.0 == 0) == is_overdue(waiting[best].arrived, outlook.now)
+    invariant if goes_by_age(unfilled, outlook) { best == 0 and best_place.1 == 0 }
 
     candidate = place(waiting[at], unfilled, outlook)
     if candidate < best_place { (best, best_place) = (at, candidate) }
@@ -169,6 +189,7 @@ fn next_position(waiting: [Manifest], unfilled: Shortages, outlook: Outlook) -> 
 fn place(cage: Manifest, unfilled: Shortages, outlook: Outlook) -> (Size, Int) {
   claim (result.0 == 0) == is_overdue(cage.arrived, outlook.now)
   claim is_place_of(result, cage, outlook)
+  claim if goes_by_age(unfilled, outlook) { result.1 == 0 }
 
   lane = lane_of(cage, outlook)
   match lane {

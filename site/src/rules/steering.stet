@@ -6,6 +6,8 @@ import ./overrides { Station, usual_margin_hours }
 import ./queue { Line, Outlook }
 import ./shortages { Shortages }
 
+part proofs/steering
+
 // A bench with this many pairs waiting is backed up, and gets a worker even if none of them is
 // short.
 pub const cleaning_limit = 16
@@ -227,7 +229,7 @@ pub fn oldest_first(cages: [Manifest], dirty: [Sku], matched: [Sku], now: Int) -
     }
   }
 
-  oldest: read Manifest? = cages.min_by(cage => cage.arrived)
+  oldest: read Manifest? = cages.min_by(cage => (cage.arrived, cage.id))
   if oldest is some(cage) and cage.refunds_due() - now <= usual_margin_hours * clock.hour {
     return open_first(cage, if is_overdue(cage.arrived, now) { :overdue } else { :due_soon })
   }
