@@ -2,28 +2,23 @@
 import extra/sortable { Sortable }
 import ../rules/catalog { Sku }
 import ../rules/overrides { MarginHours }
-import ../rules/queue { Lane }
+import ../rules/sections { Placed, Section }
 import ../rules/shortages { Credit }
 import ../session
-import ./cage_row { CageRow, Placed }
+import ./cage_row { CageRow }
 import ./parcel { ParcelBox }
 
-table heading(lane: Lane) -> (Str, Str) {
-  :overdue  => ("Refunds overdue", "Every free worker opens these, whatever else would pay.")
-  :picked   => ("Your picks", "Drag to change their order.")
-  :due_soon => ("Refunds due soon", "Rushed, so that their refunds aren't late.")
-  :by_value => ("By value", "Most dollars for each parcel first.")
-  :held     => ("Held back", "Opened last, unless their refunds become overdue.")
+table heading(section: Section) -> (Str, Str) {
+  :overdue     => ("Refunds overdue", "Every free worker opens these, whatever else would pay.")
+  :picked      => ("Your picks", "Drag to change their order.")
+  :due_soon    => ("Refunds due soon", "Rushed, so that their refunds aren't late.")
+  :by_value    => ("By value", "Most dollars for each parcel first.")
+  :no_shortage => ("No shortage to fill", "Opened oldest first, for their refunds.")
+  :held        => ("Held back", "Opened last, unless their refunds become overdue.")
 }
 
 pub view CageQueue() {
   live lines = session.plan.queue
-  live placed = List.filled_by(@lines.size, place => Placed {
-    id: @lines[place].cage.id,
-    place,
-    line: @lines[place],
-  })
-
   live parcels = @lines.sum(line => line.cage.labels.size)
 
   <section class="panel queue" aria-labelledby="queue-title">
@@ -36,23 +31,23 @@ pub view CageQueue() {
     if session.sought is some(sku) { <Search sku={sku}/> }
     if @lines.is_empty() { <p class="empty">"Every cage has been opened."</p> }
     <div class="lanes">
-      for lane in Lane.all {
-        <LaneOfCages lane={lane} cages={@placed.filter(cage => cage.line.lane == lane)}/>
+      for section in Section.all {
+        <LaneOfCages section={section} cages={sections.cages_in(section, @lines)}/>
       }
     </div>
   </section>
 }
 
-view LaneOfCages(lane: Lane, cages: List<Placed>) {
+view LaneOfCages(section: Section, cages: List<Placed>) {
   live is_over = session.trial.is_finished()
 
   if not cages.is_empty() {
-    <div class="lane lane-{lane.name}">
+    <div class="lane lane-{section.name}">
       <h3>
-        {heading(lane).0}
-        if not @is_over { <small>{heading(lane).1}</small> }
+        {heading(section).0}
+        if not @is_over { <small>{heading(section).1}</small> }
       </h3>
-      if lane == :picked and not @is_over {
+      if section == :picked and not @is_over {
         <Sortable
           items={cages}
           id={cage => cage.id}

@@ -1,4 +1,4 @@
-import test_tabs { css, open_tab, wait }
+import test_tabs { BrowserTab, css, open_tab, wait }
 import ../rules/catalog { skus }
 
 with test_tabs
@@ -8,6 +8,48 @@ test "the queue lists every cage, by value" {
   expect tab.is_visible("149 parcels in 18 cages") and tab.count(css(".wire-cage .parcel")) == 149
   expect tab.texts(css(".lane-by_value .name b"))[..4] == ["Cage 2", "Cage 17", "Cage 10", "Cage 9"]
   expect tab.texts(css(".place")) == List.filled_by(18, at => "{at + 1}")
+}
+
+fn open_on_day_7() -> BrowserTab {
+  tab = open_tab("/")
+  for _ in 1..7 { tab.click("Next day") }
+
+  tab
+}
+
+fn cages_under(tab: BrowserTab, section: Section) -> List<Int> {
+  names = tab.texts(css(".lane-{section.name} .name b"))
+  names.map(name => name.replace("Cage ", "").to_int() else panic("it's a number"))
+}
+
+test "cages with no shortage to fill come after those by value, and before those held back" {
+  tab = open_tab("/")
+  expect cages_under(tab, :by_value).size == 12
+  expect cages_under(tab, :no_shortage) == [1, 3, 8, 13, 15, 16]
+  tab.click("Hold back cage 3")
+  expect tab.texts(css(".lane h3 small")) == [
+    "Most dollars for each parcel first.",
+    "Opened oldest first, for their refunds.",
+    "Opened last, unless their refunds become overdue.",
+  ]
+
+  for cage in [1, 8, 13, 15, 16] {
+    expect tab.has_text(css(".lanes"), "No shortage to fill")
+    tab.press_in("Hold back cage {cage}", "enter")
+  }
+
+  expect not tab.has_text(css(".lanes"), "No shortage to fill")
+}
+
+test "on day 7, four cages are left by value, and one that's due soon stays there at $0" {
+  set_time_limit(120s)
+  tab = open_on_day_7()
+  expect tab.texts(css(".queue > header p"))[0].ends_with(" in 37 cages")
+  expect cages_under(tab, :due_soon) == [59]
+  expect tab.texts(css(".lane-due_soon .value")) == ["$0"]
+  expect cages_under(tab, :by_value) == [93, 94, 92, 95]
+  expect tab.texts(css(".lane-by_value .value")) == ["$70", "$70", "$56", "$37"]
+  expect cages_under(tab, :no_shortage)[..5] == [60, 61, 62, 63, 64]
 }
 
 test "a cage shows what its credited parcels add up to, and when its refunds are due" {

@@ -3,13 +3,11 @@ import icons { Icon }
 import ../rules/cages { Manifest, is_overdue }
 import ../rules/clock
 import ../rules/overrides { Override }
-import ../rules/queue { Line }
+import ../rules/sections { Placed }
 import ../rules/verdicts
 import ../session
 import ./parcel { ParcelBox }
 import ./words
-
-pub data Placed { key id: Int, place: Int, line: Line }
 
 pub view CageRow(placed: Placed) {
   live line = placed.line

@@ -1,0 +1,35 @@
+// The headings that the queue is shown under. Nothing here changes what the dock does.
+import ./queue { Line }
+
+// These are the queue's lanes, with the one by value split in two.
+pub type Section = overdue | picked | due_soon | by_value | no_shortage | held
+
+// `place` is the cage's position in the whole queue, from 0.
+pub data Placed { key id: Int, place: Int, line: Line }
+
+pub fn section_of(line: Line) -> Section {
+  claim (result == :no_shortage) == (line.lane == :by_value and line.credits.size == 0)
+
+  match line.lane {
+    :overdue => :overdue
+    :picked => :picked
+    :due_soon => :due_soon
+    :by_value => if line.credits.is_empty() { :no_shortage } else { :by_value }
+    :held => :held
+  }
+}
+
+pub fn cages_in(section: Section, lines: [Line]) -> List<Placed> {
+  // It has just that section's cages, in the queue's order and with their places in it.
+  claim result.map(cage => cage.line) == lines.filter(line => section_of(line) == section)
+  claim every cage in result {
+    lines.get(cage.place) == cage.line and cage.id == cage.line.cage.id
+  }
+
+  var cages = List<Placed>()
+  for place, line in lines {
+    if section_of(line) == section { cages.push(Placed { id: line.cage.id, place, line }) }
+  }
+
+  cages
+}
