@@ -80,6 +80,7 @@ test "the figures are her dock's, measured against oldest-first" {
 test "everything that has a tooltip takes the keyboard's focus" {
   tab = open_tab("/")
   tab.click("Next day")
+  tab.click(css(".fold"))
   tab.click("Pick cage 16")
   expect tab.count(css("[data-tip]")) > 0
   for screen in ["Dock", "Compare"] {

@@ -32,6 +32,11 @@ var wants_to_play = false
 // The size that she's looking for in the cages.
 pub var sought: Sku? = none
 
+// Whether she has asked for all the cages with no shortage to fill. If she hasn't, the `followed`
+// cage is shown anyway, since the keyboard's focus has gone with it.
+pub var is_unfolded = false
+pub var followed: Int? = none
+
 pub live is_playing = @wants_to_play and not @trial.is_finished()
 pub live dock = @trial.dock(:yours)
 pub live now = @trial.now()
@@ -57,6 +62,7 @@ fn save() { @saved.set(@trial.log()) }
 fn follow_other_tab() {
   log = @saved.found else return
   was_finished = @trial.is_finished()
+  if not log.carries_on_from(@trial.log()) { fold_queue() }
   @trial.catch_up(log)
   @wants_to_play = false
   if @trial.is_finished() != was_finished { @screen = first_screen(@trial) }
@@ -80,6 +86,12 @@ pub fn start_season(number: SeasonNumber) {
   @screen = :dock
   @dialog = none
   @sought = none
+  fold_queue()
+}
+
+fn fold_queue() {
+  @is_unfolded = false
+  @followed = none
 }
 
 pub fn show(wanted: Screen) { @screen = wanted }
@@ -91,6 +103,15 @@ pub fn override(change: Override) {
 
 pub fn toggle_sought(sku: Sku) {
   @sought = if @sought == sku { none } else { sku }
+}
+
+pub fn toggle_fold() {
+  @is_unfolded = not @is_unfolded
+  @followed = none
+}
+
+pub fn follow_cage(id: Int?) {
+  @followed = if @is_unfolded { none } else { id }
 }
 
 pub fn open_dialog(wanted: Dialog) { @dialog = wanted }

@@ -76,6 +76,16 @@ test "a tab shows the result when another ends the season, and the dock when it 
   expect first.is_visible("Season 2") and first.is_visible("Waiting to be unpacked")
 }
 
+test "the fold is each tab's own, and closes when another tab starts a season" {
+  (first, second) = (open_tab("/"), open_tab("/"))
+  first.click("Show 1 more")
+  second.click("Next day")
+  expect first.is_visible("Show fewer") and second.is_visible("Show 14 more")
+  second.click("Season 1")
+  second.click("Start")
+  expect first.is_visible("Show 1 more")
+}
+
 test "a tab keeps its season if what's saved is spoiled, or nothing more can be saved" {
   tab = open_tab("/")
   tab.click("Next day")
@@ -137,6 +147,7 @@ test "any move in one tab, and then any in another, add up to one season" {
       expect json.decode<Log>(tabs[0].stored(:local, "season") else "\{}") == alone.log()
       cages = alone.dock(:yours).plan().queue.map(line => "Cage {line.cage.id}")
       for tab in tabs {
+        if tab.count(css(".fold[aria-expanded=false]")) > 0 { tab.press_in(css(".fold"), "enter") }
         expect tab.texts(css("time")) == [words.moment(alone.now())]
         expect tab.texts(css(".name b")) == cages
       }

@@ -1,5 +1,8 @@
 // The headings that the queue is shown under. Nothing here changes what the dock does.
+import ./catalog { Sku }
 import ./queue { Line }
+
+const shown_when_folded = 5
 
 // These are the queue's lanes, with the one by value split in two.
 pub type Section = overdue | picked | due_soon | by_value | no_shortage | held
@@ -32,4 +35,26 @@ pub fn cages_in(section: Section, lines: [Line]) -> List<Placed> {
   }
 
   cages
+}
+
+// What's left of a section once it's folded. `sought` is the size that she's finding, and
+// `followed` is the cage that the keyboard's focus has gone with.
+pub fn fold(section: Section, cages: [Placed], sought: Sku?, followed: Int?) -> List<Placed> {
+  claim if section != :no_shortage { result == cages }
+  claim every cage in result { cages.has(cage) }
+
+  // She never loses sight of the first five, or of a cage that she wants, and sees no others.
+  claim every at, cage in cages {
+    if at < 5 { result.get(at) == cage }
+  }
+
+  spec wanted = cages[min(5, cages.size)..].filter(
+    cage => followed == cage.id or cage.line.cage.labels.any(label => sought == label)
+  )
+  claim if section == :no_shortage { result[min(5, cages.size)..] == wanted }
+
+  if section != :no_shortage or cages.size <= shown_when_folded { return cages }
+  cages[..shown_when_folded] + cages[shown_when_folded..].filter(
+    cage => cage.id == followed or (sought is some(sku) and cage.line.cage.labels.has(sku))
+  )
 }

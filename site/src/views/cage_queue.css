@@ -19,6 +19,7 @@ li { margin: 0 }
 .lane-picked { background: var(--selected); h3 { color: var(--primary-text) } }
 .lane-due_soon { background: var(--warning-soft); h3 { color: var(--warning) } }
 .lane-held { background: var(--muted) }
+.fold { width: 100%; margin-top: 0.375rem }
 
 h3 { display: flex; flex-wrap: wrap; align-items: baseline; gap: 0 0.5rem; margin: 0 0 0.125rem; font-size: 0.9rem }
 h3 small { font-size: 0.8rem; font-weight: 400; letter-spacing: 0 }

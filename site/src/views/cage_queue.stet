@@ -40,6 +40,9 @@ pub view CageQueue() {
 
 view LaneOfCages(section: Section, cages: List<Placed>) {
   live is_over = session.trial.is_finished()
+  live folded = sections.fold(section, cages, session.sought, session.followed)
+  live shown = if session.is_unfolded { cages } else { @folded }
+  live more = cages.size - @folded.size
 
   if not cages.is_empty() {
     <div class="lane lane-{section.name}">
@@ -59,8 +62,17 @@ view LaneOfCages(section: Section, cages: List<Placed>) {
         </Sortable>
       } else {
         <ol>
-          for cage in cages { <li><CageRow placed={cage}/></li> }
+          for cage in @shown { <li><CageRow placed={cage}/></li> }
         </ol>
+      }
+      if @more > 0 {
+        <button
+          class="small fold"
+          aria-expanded={session.is_unfolded}
+          on.click={session.toggle_fold()}
+        >
+          if session.is_unfolded { "Show fewer" } else { "Show {@more} more" }
+        </button>
       }
     </div>
   }

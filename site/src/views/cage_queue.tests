@@ -1,10 +1,13 @@
 import test_tabs { BrowserTab, css, open_tab, wait }
 import ../rules/catalog { skus }
+import ../rules/clock
+import ../rules/trial { Trial }
 
 with test_tabs
 
 test "the queue lists every cage, by value" {
   tab = open_tab("/")
+  tab.click("Show 1 more")
   expect tab.is_visible("149 parcels in 18 cages") and tab.count(css(".wire-cage .parcel")) == 149
   expect tab.texts(css(".lane-by_value .name b"))[..4] == ["Cage 2", "Cage 17", "Cage 10", "Cage 9"]
   expect tab.texts(css(".place")) == List.filled_by(18, at => "{at + 1}")
@@ -25,7 +28,7 @@ fn cages_under(tab: BrowserTab, section: Section) -> List<Int> {
 test "cages with no shortage to fill come after those by value, and before those held back" {
   tab = open_tab("/")
   expect cages_under(tab, :by_value).size == 12
-  expect cages_under(tab, :no_shortage) == [1, 3, 8, 13, 15, 16]
+  expect cages_under(tab, :no_shortage) == [1, 3, 8, 13, 15]
   tab.click("Hold back cage 3")
   expect tab.texts(css(".lane h3 small")) == [
     "Most dollars for each parcel first.",
@@ -49,7 +52,99 @@ test "on day 7, four cages are left by value, and one that's due soon stays ther
   expect tab.texts(css(".lane-due_soon .value")) == ["$0"]
   expect cages_under(tab, :by_value) == [93, 94, 92, 95]
   expect tab.texts(css(".lane-by_value .value")) == ["$70", "$70", "$56", "$37"]
-  expect cages_under(tab, :no_shortage)[..5] == [60, 61, 62, 63, 64]
+  expect cages_under(tab, :no_shortage) == [60, 61, 62, 63, 64] and tab.is_visible("Show 27 more")
+}
+
+test "folding hides all but five cages, and changes no number and nothing that's saved" {
+  tab = open_tab("/")
+  saved = tab.stored(:local, "season")
+  expect tab.is_visible("149 parcels in 18 cages") and not tab.is_visible("Cage 16")
+  tab.press_in("Show 1 more", "enter")
+  expect cages_under(tab, :no_shortage) == [1, 3, 8, 13, 15, 16] and tab.is_focused("Show fewer")
+  expect tab.texts(css("[data-cage='16'] .place")) == ["18"]
+  tab.press("enter")
+  expect cages_under(tab, :no_shortage) == [1, 3, 8, 13, 15] and tab.is_focused("Show 1 more")
+  expect tab.stored(:local, "season") == saved
+}
+
+test "a cage that comes after the fold keeps its number" {
+  tab = open_tab("/")
+  tab.click("Next day")
+  tab.click("Hold back cage 8")
+  expect tab.texts(css(".place"))[9..] == ["10", "11", "25"]
+}
+
+test "five cages with no shortage to fill need no button" {
+  tab = open_tab("/")
+  tab.press_in("Hold back cage 3", "enter")
+  expect cages_under(tab, :no_shortage) == [1, 8, 13, 15, 16] and tab.count(css(".fold")) == 0
+}
+
+test "the list stays unfolded while the season plays, and until another starts" {
+  tab = open_tab("/")
+  tab.click("Show 1 more")
+  tab.press_in("Hold back cage 3", "enter")
+  expect tab.count(css(".fold")) == 0
+  tab.click("Compare")
+  tab.click("Next day")
+  tab.click("Dock")
+  expect tab.is_visible("Show fewer") and cages_under(tab, :no_shortage).size > 5
+  tab.click("Season 1")
+  tab.click("Start")
+  expect tab.is_visible("Show 1 more")
+}
+
+test "a folded cage can be found by its size, and keeps the focus when the keyboard releases it" {
+  set_time_limit(120s)
+  (button, tab) = (each("Hold back cage 90", "Pick cage 90"), open_on_day_7())
+  place = css("[data-cage='90'] .place")
+  expect tab.count(place) == 0
+  tab.click(css("[data-sku=loafer-42]"))
+  expect tab.texts(place) == ["36"]
+  tab.click(button)
+  tab.click("Show all")
+  tab.press_in(button, "enter")
+  expect tab.texts(place) == ["36"] and tab.is_focused(button)
+  expect cages_under(tab, :no_shortage) == [60, 61, 62, 63, 64, 90]
+
+  // It stays as the clock runs and while she reads its sheet, until she folds the list again.
+  tab.press("p")
+  wait(600ms)
+  tab.press("p")
+  expect tab.is_focused(button)
+  tab.press_in("Cage 90", "enter")
+  tab.press("escape")
+  expect tab.is_focused("Cage 90")
+  for _ in 0..2 { tab.press_in(css(".fold"), "enter") }
+
+  expect tab.count(place) == 0
+}
+
+test "a cage that the keyboard releases is scrolled into view on a phone" {
+  set_time_limit(120s)
+  tab = open_on_day_7()
+  tab.resize(360, 740)
+  tab.click("Show 27 more")
+  tab.press_in("Pick cage 90", "enter")
+  tab.click("Show fewer")
+  tab.press_in("Pick cage 90", "enter")
+  (button, lanes) = (tab.bounding_box("Pick cage 90"), tab.bounding_box(css(".lanes")))
+  expect max(0.0, lanes.y) <= button.y
+  expect button.y + button.height <= min(740.0, lanes.y + lanes.height)
+}
+
+test "finding a size shows every parcel with that label, however the list is folded" {
+  set_time_limit(120s)
+  tab = open_on_day_7()
+  var trial = Trial(1)
+  trial.run_until(clock.start_of_day(7))
+  lines = trial.dock(:yours).plan().queue
+  for sku in skus.filter(sku => sku.size == 42) {
+    tab.click(css("[data-sku={sku.style.name}-{sku.size}]"))
+    labeled = lines.sum(line => line.cage.labels.count(label => label == sku))
+    expect tab.count(css(".wire-cage .parcel:not(.faded)")) == labeled
+    expect tab.texts(css(".fold")) == ["Show {lines.size - tab.count(css(".cage-row"))} more"]
+  }
 }
 
 test "a cage shows what its credited parcels add up to, and when its refunds are due" {
@@ -70,6 +165,7 @@ test "a cage whose short sizes are all filled ahead of it is worth nothing" {
 
 test "the parcels in the queue agree with the shelf about what's short" {
   tab = open_tab("/")
+  tab.click("Show 1 more")
   for sku in skus {
     notes = tab.texts(css("[data-sku={sku.style.name}-{sku.size}] small"))
     short = (notes.first() else "0 short").cut(' ').0.to_int() else panic("it's a number")
@@ -113,6 +209,7 @@ test "a held cage waits at the back until it's overdue, and then beats her pick"
   wait(6100ms)
   expect tab.texts(css(".lane-held .deadline")) == ["Due now"]
   tab.click("Pause")
+  tab.click(css(".fold"))
   tab.click("Pick cage 28")
   tab.click("Play")
   wait(600ms)
@@ -152,11 +249,15 @@ test "once the season is over, nothing offers to override it" {
 
   tab.click("Pick cage 125")
 
-  // A cage's name and a size on the shelf only show things. Any other control overrides.
-  overriders = css(".console :is(button, input, select):enabled:not(.name *, [data-sku])")
+  // A cage's name, a size on the shelf and the fold only show things. Any other control overrides.
+  overriders = css(".console :is(button, input, select):enabled:not(.name *, [data-sku], .fold)")
   expect tab.count(overriders) > 0
   tab.click("Finish season")
   tab.click("Dock")
   expect tab.texts(css(".lane-picked .name b")) == ["Cage 125"]
   expect tab.count(overriders) == 0
+
+  // She can still read every cage that's left.
+  tab.click(css(".fold"))
+  expect tab.has_text(css(".queue > header p"), " in {tab.count(css(".cage-row"))} cages")
 }

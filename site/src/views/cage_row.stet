@@ -52,7 +52,9 @@ view OverrideButtons(cage: Int, is_fixed: Bool) {
 
     // The keyboard's focus follows the row to its new lane. After a click, that would only scroll
     // the page away from the pointer.
-    if click.click_count == 0 { Window.focus(button) }
+    is_by_keyboard = click.click_count == 0
+    session.follow_cage(if is_by_keyboard { cage } else { none })
+    if is_by_keyboard { Window.focus(button) }
   }
 
   <div class="buttons">
