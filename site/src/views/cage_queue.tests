@@ -55,6 +55,14 @@ test "on day 7, four cages are left by value, and one that's due soon stays ther
   expect cages_under(tab, :no_shortage) == [60, 61, 62, 63, 64] and tab.is_visible("Show 27 more")
 }
 
+test "each cage gives its source, and the trust that her dock has learned for it" {
+  set_time_limit(120s)
+  tab = open_on_day_7()
+  expect tab.texts(css("[data-cage='93'] .source")) == ["Lockers, 78% trusted"]
+  expect tab.texts(css("[data-cage='92'] .source")) == ["Mail, 62% trusted"]
+  expect tab.count(css(".source")) == tab.count(css(".cage-row"))
+}
+
 test "folding hides all but five cages, and changes no number and nothing that's saved" {
   tab = open_tab("/")
   saved = tab.stored(:local, "season")
@@ -213,7 +221,7 @@ test "a held cage waits at the back until it's overdue, and then beats her pick"
   tab.click("Pick cage 28")
   tab.click("Play")
   wait(600ms)
-  expect tab.texts(css(".lane-overdue .name > *")) == ["Cage 1", "5m overdue"]
+  expect tab.texts(css(".lane-overdue .name > :not(.source)")) == ["Cage 1", "5m overdue"]
   expect tab.texts(css(".lane-picked .name b")) == ["Cage 28"]
   expect tab.texts(css(".name b"))[..2] == ["Cage 1", "Cage 28"]
     and tab.is_disabled("Hold back cage 1")

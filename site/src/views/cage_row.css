@@ -1,6 +1,6 @@
 .cage-row {
   display: grid;
-  grid-template: "place name cage worth buttons" / 1.25rem 5.5rem minmax(0, 1fr) 4.75rem auto;
+  grid-template: "place name cage worth buttons" / 1.25rem 7.75rem minmax(0, 1fr) 4.75rem auto;
   flex: 1;
   align-items: center;
   gap: 0.25rem 0.5rem;
@@ -15,6 +15,7 @@
 .buttons [aria-pressed=true] { background: var(--primary); color: var(--primary-foreground) }
 .value { font-size: 1.05rem }
 small { font-size: 0.8rem; white-space: nowrap }
+.source { color: var(--muted-foreground); white-space: normal }
 .danger { font-weight: 650 }
 
 /* A roll cage has wire sides, a heavy base and two wheels. */

@@ -21,6 +21,7 @@ pub view CageRow(placed: Placed) {
       <small class="deadline" class.danger={@line.lane == :overdue}>
         {deadline(@line.cage, session.now)}
       </small>
+      <small class="source">"{@line.cage.source.title}, {@line.trust_percent}% trusted"</small>
     </div>
     <div class="wire-cage">
       for at, parcel in verdicts.judge_parcels(session.plan, placed.place) key at {
