@@ -14,12 +14,18 @@ dt { color: var(--foreground); font-weight: 600 }
 
 .rack-shelf {
   --shoe-width: 1.6rem;
-  display: flex;
-  flex-wrap: wrap;
-  gap: 0 0.25rem;
-  min-height: 2.3rem;
-  padding-top: 0.25rem;
+  display: grid;
+  grid-template-columns: 4.5rem minmax(0, 1fr);
+  align-items: center;
+  min-height: 2.9rem;
+  padding-block: 0.2rem;
   border-bottom: 3px solid light-dark(#d9c9a6, #4d4435);
+
+  h3, p { margin: 0; font-size: 0.85rem }
+  ul { display: flex; flex-wrap: wrap; gap: 2px }
 }
 
-.rack-shelf li { display: grid; justify-items: center; color: var(--muted-foreground); font-size: 0.68rem; line-height: 1.3 }
+.stray { display: grid; justify-items: center; padding: 2px 1px 0; color: var(--muted-foreground); font-size: 0.68rem; line-height: 1.3 }
+
+/* An outline takes no room, and is still drawn when the device forces its own colors. */
+.marked { outline: 1.5px solid; outline-offset: -1px; border-radius: 4px; color: var(--foreground); font-weight: 700 }

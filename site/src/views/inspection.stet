@@ -2,7 +2,8 @@
 import ../rules/cages { Contents, Source }
 import ../rules/catalog { Style }
 import ../rules/dock { Surprise }
-import ../rules/shoes { Shoe, inspect }
+import ../rules/shoes { inspect }
+import ../rules/strays { Stray }
 import ../session
 import ./shoe { ShoePicture }
 import ./words
@@ -66,32 +67,51 @@ fn describe(contents: Contents) -> Text {
 }
 
 pub view StrayRack() {
-  live strays = session.dock.rack.shoes
+  live strays = session.dock.rack.marked()
 
   <section class="panel rack" aria-labelledby="rack-title">
     <header>
       <h2 id="rack-title">"Stray rack"</h2>
       <p>
-        "{@strays.size.with_noun("single shoe", "single shoes")}. None goes on sale without its mate."
+        "{@strays.size.with_noun("single shoe", "single shoes")}. None goes on sale without its mate. "
+        "Those in a box can be paired now."
       </p>
     </header>
     for style in Style.all {
       <RackShelf
+        style={style}
         strays={@strays
-          .filter(shoe => shoe.sku.style == style)
-          .sorted_by(shoe => (shoe.sku.size, Int(shoe.side)))}
+          .filter(stray => stray.shoe.sku.style == style)
+          .sorted_by(stray => (stray.shoe.sku.size, Int(stray.shoe.side)))}
       />
     }
   </section>
 }
 
-view RackShelf(strays: List<Shoe>) {
-  <ul class="rack-shelf">
-    for at, shoe in strays key at {
-      <li aria-label="{shoe.sku.title()}, {shoe.side.name}">
-        <ShoePicture style={shoe.sku.style} side={shoe.side}/>
-        "{shoe.sku.size}{if shoe.side == :left { "L" } else { "R" }}"
-      </li>
+view RackShelf(style: Style, strays: List<Stray>) {
+  <div class="rack-shelf" data-rack={style.name}>
+    <h3>{style.title}</h3>
+    if strays.is_empty() {
+      <p class="muted">"None"</p>
+    } else {
+      <ul>
+        for at, stray in strays key at { <li><StrayShoe stray={stray}/></li> }
+      </ul>
     }
-  </ul>
+  </div>
+}
+
+view StrayShoe(stray: Stray) {
+  live shoe = stray.shoe
+  live note = if stray.can_be_paired { ", can be paired now" } else { "" }
+
+  <span
+    class="stray"
+    class.marked={stray.can_be_paired}
+    role="img"
+    aria-label="{@shoe.sku.title()}, {@shoe.side.name}{@note}"
+  >
+    <ShoePicture style={@shoe.sku.style} side={@shoe.side}/>
+    "{@shoe.sku.size}{if @shoe.side == :left { "L" } else { "R" }}"
+  </span>
 }

@@ -1,6 +1,7 @@
-import test_tabs { css, open_tab }
+import test_tabs { css, open_tab, role }
 import ../rules/catalog { Sku }
 import ../rules/clock
+import ../rules/shoes { Shoe }
 import ../rules/trial { Trial }
 
 test "each kind of wrong parcel is put into words" {
@@ -36,4 +37,31 @@ test "the newest surprises come first, and the rack holds every stray" with test
   lefts = dock.rack.shoes.count(shoe => shoe.side == :left)
   expect tab.count(css(".rack-shelf li")) == dock.rack.shoes.size
   expect tab.texts(css(".rack-shelf li")).count(text => text.ends_with("L")) == lefts
+}
+
+test "each shelf of the rack is named, and an empty one says so" with test_tabs {
+  tab = open_tab("/")
+  expect tab.texts(css(".rack-shelf h3"))
+    == ["Sandal", "Espadrille", "Sneaker", "Runner", "Loafer", "Boot"]
+  expect tab.texts(css("[data-rack=loafer] > *")) == ["Loafer", "None"]
+  expect tab.count(css(".rack-shelf p")) == 1 and tab.count(css(".marked")) == 0
+}
+
+test "a left and a right are marked for each pair that waits for pairing" with test_tabs {
+  set_time_limit(120s)
+  tab = open_tab("/")
+  for _ in 1..7 { tab.click("Next day") }
+
+  expect tab.count(css(".stray")) == 67 and tab.count(css(".stray.marked")) == 16
+  expect tab.texts(css("[data-bench=pairing] small")) == ["8 pairs waiting"]
+  expect tab.count(css("[data-rack=boot] .stray")) == 12
+  expect tab.texts(css("[data-rack=boot] .marked")) == ["38L", "38R", "39L", "39R", "41L", "41R"]
+
+  // A screen reader is told of the same shoes.
+  expect tab.count(css(".stray[aria-label$=', can be paired now']")) == 16
+  expect tab.count(role(:img, "Boot 41, left, can be paired now")) == 1
+  expect tab.count(role(:img, "Boot 41, left")) == 1
+
+  tab.resize(360, 740)
+  expect not tab.overflows_horizontally(css(".rack"))
 }
