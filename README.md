@@ -14,6 +14,19 @@ only been tried in Chromium.
     stet prove          # proves the claims
     stet release        # writes the site to site/dist
 
+## How it compares
+
+These are totals for seasons 1 to 30, with no overrides.
+
+| | Console | Oldest-first |
+|-|-|-|
+| Sales recovered | $888,563 | $798,028 |
+| Late refunds | 8 | 0 |
+
+**That lead of 11% depends on moving between cages being free.** The console takes the short sizes
+from every cage, and leaves the rest for later. If it had to empty each cage that it started, the
+lead would be 6.5%. The store's numbers are made up, so this says nothing of a real dock.
+
 ## Using it
 
 - **Play**, or skip ahead. A season is ten working days of eight hours.
@@ -54,8 +67,9 @@ up. No rule rests on a check at run time.
   lanes in the order given below. Her picks are in her order, and every other lane but the one by
   value has its oldest first. Picking, holding, releasing or moving a cage leaves the other picks
   and holds as they were.
-- Only tested: the order by value, which task is chosen when nothing is overdue, that her overrides
-  reach her dock and no other, and the refund waits that are recorded.
+- Only tested: the order by value, which task the console chooses when nothing is overdue but a size
+  is short or she has overridden it, that her overrides reach her dock and no other, and the refund
+  waits that are recorded.
 
 **One shortage is never credited to several cages when the first would fill it.**
 - Proved: a size is short by two days of forecast orders, to the nearest one, less what's on the
@@ -67,13 +81,29 @@ up. No rule rests on a check at run time.
   short but gets no credit names just the benches and cages that took that shortage.
 - Only tested: what a pair or a cage is worth in dollars, the trust in each source, and the takings.
 
+**With no size short and nothing overridden, the console and oldest-first choose the same job.**
+- Proved: given the same cages and benches, they then choose the same task for the same reason.
+- Proved: oldest-first follows its list below, and takes the first parcel or pair at each station.
+  It's given no shortages, prices or overrides.
+- Only tested: that the margin starts at five hours, and that a dock gives both the same work.
+
+**Folding the queue changes only what's shown.**
+- Proved: a cage has "No shortage to fill" exactly when it's in the lane by value and has no credit.
+  Each heading has just its own cages, in the queue's order and with their numbers.
+- Proved: folding leaves that heading its first five cages, those with the size that she's finding
+  and the one that she released, and no others. It leaves every other heading whole.
+- Only tested: the button, the focus, that nothing is saved, and that those cages are oldest first.
+
+It's also proved that the rack's shoes are listed with exactly one left and one right marked for
+each pair that they could make.
+
 The tests play whole seasons, and small crowded docks, for a supervisor who picks, reorders, holds
 and releases cages, posts workers and changes the margin at random. They compare the shortages, the
 dollar values, the queue and each worker's next task with a plain version in plain.tests, which has
 to change whenever those rules do. They also check that, unless a pick or a refund is pressing,
 nobody opens a parcel of a size that isn't needed while one that is needed waits in a cage that
-isn't held. Page tests read back the figures, the queue, the shelf, the workers and the charts, and
-cover saving.
+isn't held. Page tests read back the figures, the queue, the shelf, the workers, the rack and the
+charts, and cover saving.
 
 ## How oldest-first is run
 
@@ -97,7 +127,9 @@ her overrides reaches it, not even her margin.
   "Held back". It shows its first five until she asks for more, and no other lane folds. Her choice
   lasts for the season, and isn't saved.
 - A folded list also shows every cage with the size that she's finding, and a cage that she has
-  released by the keyboard, which keeps the focus.
+  released by the keyboard, which keeps the focus. That cage stays until she next picks, holds or
+  releases one, or presses the list's button. The button counts only the cages that are hidden, and
+  is absent if folding would hide none.
 - Folding changes only what's shown. Each cage keeps its number, and hidden ones are counted.
 - Each cage's row gives its source, and the trust in it.
 - The rack has a named shelf for each style. One left and one right are marked for each pair that
@@ -115,7 +147,7 @@ her overrides reaches it, not even her margin.
 - After overdue cages come her picks, cages that are nearly due, the rest by value for each parcel,
   and then those that she held back. The queue is ranked afresh for each parcel, so a cage is left
   half empty once another would pay more.
-- Moving between cages is free. **The lead in sales depends on this.**
+- Moving between cages is free. The lead in sales depends on this, as above.
 - A size is short by two days of forecast orders, less what's on the shelf or in a worker's hands.
   Pairs at the benches are credited before any cage, since they've been seen.
 - A credited parcel is worth the sale that it would rescue, plus any markdown that it would beat,
@@ -126,14 +158,14 @@ her overrides reaches it, not even her margin.
   unless a pick or a refund is pressing.
 - There's no restocking, and new stock sells first. So a sale counts as recovered only if it would
   otherwise have been missed.
-- The store's numbers are made up, and the console knows the true rate of demand. Over seasons 1 to
-  30 it recovers about 13% more than oldest-first, which says nothing of a real dock.
+- The store's numbers are made up, and the console knows the true rate of demand.
 
 ## The code
 
 - site/src/rules has the simulation and its claims, with no vars or views. Start at shoes.stet,
   queue.stet and steering.stet, which keep the three rules. dock.stet runs them, and the claims on
   its `step`, `assign` and `plan` state them of a whole dock. stocktake.stet counts shoes for those.
+  sections.stet puts the queue under its headings, and folds it.
 - site/src/session.stet has the page's state, and site/src/views has a file for each panel.
 
 The page uses Stet's look, data_table, sortable, dialog, tabs, tooltips, shortcuts, icons and
