@@ -12,6 +12,7 @@ pub data Placed { key id: Int, place: Int, line: Line }
 
 pub fn section_of(line: Line) -> Section {
   claim (result == :no_shortage) == (line.lane == :by_value and line.credits.size == 0)
+  claim result == :no_shortage or result.name == line.lane.name
 
   match line.lane {
     :overdue => :overdue
