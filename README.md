@@ -33,14 +33,16 @@ lead would be 6.5%. The store's numbers are made up, so this says nothing of a r
 - **Read a cage** by its colors, or press its name to see how its value was worked out. Press a size
   on the shelf to find it in the cages.
 - **Override** the console: pick cages and drag them into order, hold cages back, post workers to a
-  station, or change how early a cage is rushed for its refunds.
+  station, choose how much time to keep spare for refunds, or stop protecting them.
+- **Watch the refund outlook** for the time that each deadline has to spare.
 - **Compare** recovered sales and refund delays with oldest-first. Once you override anything, a
   third dock shows what the console would have done alone.
 
 A season's number decides its parcels and orders, so you can play one again and try to do better.
 The browser keeps one season, and every tab shows it. A tab pauses when another one moves. Browsers
 have no lock on this storage, so if two tabs move within a few milliseconds, one move can be lost.
-What's saved is her moves, so a season from an earlier version plays back under today's rules.
+What's saved is her moves, so a season from an earlier version plays back under today's rules. It
+opens with "Protect refunds" on, and its margins count as hours to keep spare.
 
 ## The rules that it keeps
 
@@ -105,13 +107,36 @@ nobody opens a parcel of a size that isn't needed while one that is needed waits
 isn't held. Page tests read back the figures, the queue, the shelf, the workers, the rack and the
 charts, and cover saving.
 
+## How refunds are rushed
+
+- Cages from one truck share a deadline. Suppose that every worker finished the job in hand, and
+  then only opened parcels, oldest cage first, whatever she has overridden. A deadline's **spare
+  time** is how long before it the last of its waiting parcels would be finished. A parcel that
+  would be finished after it is **at risk**.
+- A worker with no job starts now while jobs are being handed out, and otherwise at the next step.
+  So the page, which is drawn between steps, counts an idle worker from the next one.
+- **Only cages on the dock count, so a flood can arrive already at risk.** In season 16, with every
+  worker posted to cleaning, one does, and 12 refunds are late though they're protected.
+- A deadline is **tight** if its spare time is less than her margin plus 20 minutes, the longest job.
+  The margin is 0 to 8 hours, and starts at 0. This is worked out afresh for each free worker.
+- Every cage due at or before a tight deadline is rushed, oldest first, unless it's already overdue.
+- **"Protect refunds"** starts on, and changing it is an override. While it's on, rushed cages come
+  straight after overdue ones, even if picked or held, and posted workers leave their posts for
+  them. Her picks, holds and posts are kept. While it's off, they beat the rush.
+- "Refund outlook" has a row for each deadline with parcels waiting, until the season is over.
+  Deadlines after the season count too, as Day 11 and so on.
+- While the switch is off, a notice on both screens names the last tight deadline. Play and Next day
+  pause after a step that leaves a deadline tight when none was before it, and Finish season never
+  does. An overdue deadline is tight too. "Protect them" turns the switch on, and leaves the clock
+  as it is.
+
 ## How oldest-first is run
 
 It shares out its workers as the console does, so the comparison shows what opening by value itself
 gains and costs. With no size short and nothing overridden, the two choose the same job. A free
 worker takes the first of these that applies:
 
-1. Open a parcel from the oldest cage, if that's overdue or is due in five hours or less.
+1. Open a parcel from the oldest cage, if any of its own deadlines is tight at a margin of 0.
 2. Clean, if 16 or more pairs wait for cleaning.
 3. Pair, if 4 or more wait for pairing.
 4. Open a parcel from the oldest cage.
@@ -124,12 +149,13 @@ her overrides reaches it, not even her margin.
 ## What the queue and the rack show
 
 - The cages of "By value" that are credited with nothing are under "No shortage to fill", before
-  "Held back". It shows its first five until she asks for more, and no other lane folds. Her choice
-  lasts for the season, and isn't saved.
+  "Held back". It shows its first five until she asks for more. "Rushed for refunds" folds in the
+  same way, but separately, and no other lane folds. Her choices last for the season, and aren't
+  saved.
 - A folded list also shows every cage with the size that she's finding, and a cage that she has
-  released by the keyboard, which keeps the focus. That cage stays until she next picks, holds or
-  releases one, or presses the list's button. The button counts only the cages that are hidden, and
-  is absent if folding would hide none.
+  picked, held or released by the keyboard, which keeps the focus. That cage stays until she next
+  picks, holds or releases one, or presses that list's button. The button counts only the cages that
+  are hidden, and is absent if folding would hide none.
 - Folding changes only what's shown. Each cage keeps its number, and hidden ones are counted.
 - Each cage's row gives its source, and the trust in it.
 - The rack has a named shelf for each style. One left and one right are marked for each pair that
@@ -141,12 +167,10 @@ her overrides reaches it, not even her margin.
   working days on the dock. An unpaid refund counts in the figures for as long as it has waited.
 - The supervisor can't override an overdue refund. A worker does finish the job in hand first, which
   takes at most 20 minutes.
-- A cage is rushed once its refunds are due within the margin. That starts at five hours, and she
-  can choose 0 to 8.
 - An override counts from the next five-minute step, even for a worker who's idle.
-- After overdue cages come her picks, cages that are nearly due, the rest by value for each parcel,
-  and then those that she held back. The queue is ranked afresh for each parcel, so a cage is left
-  half empty once another would pay more.
+- After overdue cages come rushed ones, her picks, the rest by value for each parcel, and then those
+  that she held back. With the switch off, her picks come before the rushed ones. The queue is
+  ranked afresh for each parcel, so a cage is left half empty once another would pay more.
 - Moving between cages is free. The lead in sales depends on this, as above.
 - A size is short by two days of forecast orders, less what's on the shelf or in a worker's hands.
   Pairs at the benches are credited before any cage, since they've been seen.
