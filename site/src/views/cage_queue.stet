@@ -83,7 +83,7 @@ view Search(sku: Sku) {
 
   <p class="search">
     <span>"{@found.with_noun("parcel", "parcels")} labeled {sku.title()}"</span>
-    <button class="small" on.click={session.toggle_sought(sku)}>"Show all"</button>
+    <button class="small" on.click={session.toggle_sought(sku)}>"Stop finding"</button>
   </p>
 }
 

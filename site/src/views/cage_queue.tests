@@ -110,7 +110,7 @@ test "a folded cage can be found by its size, and keeps the focus when the keybo
   tab.click(css("[data-sku=loafer-42]"))
   expect tab.texts(place) == ["36"]
   tab.click(button)
-  tab.click("Show all")
+  tab.click("Stop finding")
   tab.press_in(button, "enter")
   expect tab.texts(place) == ["36"] and tab.is_focused(button)
   expect cages_under(tab, :no_shortage) == [60, 61, 62, 63, 64, 90]

@@ -30,6 +30,6 @@ test "pressing a size picks it out in the cages" {
   tab.click(css("[data-sku=espadrille-40]"))
   expect tab.is_visible("7 parcels labeled Espadrille 40")
   expect tab.texts(css(".wire-cage .parcel:not(.faded)")) == List.filled(7, "40")
-  tab.click("Show all")
+  tab.click("Stop finding")
   expect tab.count(css(".faded")) == 0
 }
