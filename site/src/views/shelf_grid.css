@@ -29,9 +29,14 @@ small { font-size: 0.75rem }
 .size:hover { box-shadow: inset 0 0 0 1px var(--input) }
 .size[aria-pressed=true] { box-shadow: inset 0 0 0 2px var(--foreground) }
 
+/* Each style's name goes above its sizes, which leaves them room for "10 short". */
 @container (width < 30rem) {
-  .shelf :global(:is(td, th):first-child) { width: 6.25rem }
-  .style { font-size: 0.8rem }
+  .shelf :global(tr) { display: grid; grid-template-columns: repeat(6, minmax(0, 1fr)) }
+  .shelf :global(:is(td, th)) { min-width: 0 }
+  .shelf :global(:is(td, th):first-child) { grid-column: 1 / -1; width: auto }
+  .shelf :global(thead th:first-child) { height: 0; padding: 0; overflow: hidden }
+  .style { margin-top: 0.25rem; font-size: 0.8rem }
+  .style div { display: flex; align-items: baseline; gap: 0.5rem }
   .style :global(.shoe) { display: none }
   small { font-size: 0.65rem }
 }

@@ -33,3 +33,12 @@ test "pressing a size picks it out in the cages" {
   tab.click("Stop finding")
   expect tab.count(css(".faded")) == 0
 }
+
+test "a shortage of two digits stays inside its cell on a phone" {
+  tab = open_tab("/")
+  tab.resize(360, 740)
+  for _ in 0..3 { tab.click("Next day") }
+
+  expect tab.texts(css(".size small")).any(note => note.size == "10 short".size)
+  expect not tab.overflows_horizontally(css(".size"))
+}
