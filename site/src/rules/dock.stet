@@ -3,6 +3,7 @@ import ./books { Books }
 import ./cages { Cage, Contents, Manifest, Parcel, Source, is_overdue }
 import ./catalog { Sku }
 import ./clock
+import ./deadlines { Deadline, FreeTimes }
 import ./overrides { Override, Overrides, Station, Worker }
 import ./queue { Outlook }
 import ./season { Season }
@@ -229,6 +230,28 @@ pub fn Dock.shortages(self) -> Shortages {
   claim every sku: Sku { result.of(sku) == @short_by(sku) }
 
   Shortages(@now, @forecast, sku => @shelf.on_sale(sku) + @in_hand(sku))
+}
+
+// When each worker will be free, if one with no job begins at `start`.
+pub spec fn Dock.free_from(self, start: Int) -> [Int] {
+  Worker.all.map(worker => @jobs.first_where(job => job.worker == worker)?.done_at else start)
+}
+
+// A worker with no job starts now if jobs are being handed out, and otherwise at the next step.
+pub fn Dock.deadlines(self, is_handing_out: Bool = false) -> List<Deadline> {
+  claim deadlines.are_true_of(
+    result,
+    @cages,
+    @free_from(if is_handing_out { @now } else { @now + 5 }),
+  )
+
+  start = if is_handing_out { @now } else { @now + clock.step_minutes }
+  var free_at: FreeTimes = [start; 4]
+  for at, worker in Worker.all {
+    if @job_of(worker) is some(job) { free_at[at] = job.done_at }
+  }
+
+  deadlines.project(@cages, free_at)
 }
 
 pub fn Dock.plan(self) -> Plan {

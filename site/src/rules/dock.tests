@@ -113,6 +113,16 @@ test "a cage is worked on from the minute that it arrives" {
   expect [55, 60].map(minute => run_until(season, minute).jobs.size) == [0, 1]
 }
 
+test "an idle worker counts from now while jobs are handed out, and otherwise from the next step" {
+  season = one_cage(List.filled(2, Parcel { label: sandal, contents: pair_of(sandal) }))
+  var dock = Dock(season, :console)
+  dock.cages = season.cages
+
+  // The cage is due at 1,340, and two workers are idle.
+  expect dock.deadlines(is_handing_out: true).map(deadline => deadline.spare) == [1325]
+  expect dock.deadlines().map(deadline => deadline.spare) == [1320]
+}
+
 test "a finished season stands still" {
   season = Season(1)
   var dock = run_until(season, clock.season_end)
@@ -267,6 +277,10 @@ fn errand_of(choice: Choice) -> Errand {
 }
 
 fn expect_plain_answers(dock: Dock) {
+  for is_handing_out in [false, true] {
+    expect dock.deadlines(is_handing_out: is_handing_out) == plain.deadlines(dock, is_handing_out)
+  }
+
   (plan, sheet) = (dock.plan(), plain.sheet(dock))
   expect plan.cleaning.map(pair => (pair.sku, pair.worth)) == sheet.cleaning
   expect plan.pairing.map(pair => (pair.sku, pair.worth)) == sheet.pairing

@@ -2,6 +2,7 @@
 // dock's state, and repeats the console's sums and numbers so that one slip can't change both.
 import ./cages { Cage }
 import ./catalog { Sku, Style }
+import ./deadlines { Deadline }
 import ./dock { Dock }
 import ./overrides { Station, Worker }
 import ./queue { Lane }
@@ -88,6 +89,29 @@ fn matched(rack: [Shoe]) -> List<Sku> {
 }
 
 fn labels(cage: Cage) -> List<Sku> { cage.parcels.map(parcel => parcel.label) }
+
+// Gives each parcel, oldest cage first, to the worker who's free soonest.
+pub fn open_in_turn(cages: [Cage], free_at: [Int]) -> List<Deadline> {
+  var free: List<Int> = copy free_at, rows = Map<Int, Deadline>()
+  for cage in cages.sorted_by(cage => cage.arrived) {
+    due = cage.arrived + 1440
+    for _ in cage.parcels {
+      free.sort()
+      free[0] += 15
+      edit row = rows.get_or_insert(due, Deadline { due, parcels: 0, spare: 0, at_risk: 0 })
+      row.parcels += 1
+      row.spare = due - free[0]
+      if free[0] > due { row.at_risk += 1 }
+    }
+  }
+
+  rows.values()
+}
+
+pub fn deadlines(dock: Dock, is_handing_out: Bool) -> List<Deadline> {
+  idle = List.filled(4 - dock.jobs.size, if is_handing_out { dock.now } else { dock.now + 5 })
+  open_in_turn(dock.cages, dock.jobs.map(job => job.done_at) + idle)
+}
 
 fn lane(cage: Cage, dock: Dock) -> Lane {
   waited = dock.now - cage.arrived
