@@ -34,8 +34,8 @@ test "a season that was saved when the margin began at three hours plays back by
   tab = open_tab("/")
   tab.store(:local, "season", `{"season":1,"entries":[],"minute":4800}`)
   tab.reload()
-  expect tab.texts(css(".figure"))[0] == "$24,396"
-  expect tab.texts(css(".versus b"))[0] == "$2,430 more"
+  expect tab.texts(css(".figure"))[0] == "$25,174"
+  expect tab.texts(css(".versus b"))[0] == "$3,315 more"
 }
 
 test "a saved season that can't be read gives way to the first" {
@@ -80,7 +80,7 @@ test "the fold is each tab's own, and closes when another tab starts a season" {
   (first, second) = (open_tab("/"), open_tab("/"))
   first.click("Show 1 more")
   second.click("Next day")
-  expect first.is_visible("Show fewer") and second.is_visible("Show 14 more")
+  expect first.is_visible("Show fewer") and second.is_visible("Show 21 more")
   second.click("Season 1")
   second.click("Start")
   expect first.is_visible("Show 1 more")

@@ -1,7 +1,10 @@
 // How much time each refund deadline has to spare, if every worker only opened parcels, oldest cage
 // first. Nothing here knows of her picks, holds or posts.
 import ./cages { Cage, refund_promise }
-import ./overrides { Station }
+import ./clock
+import ./overrides { MarginHours, Station }
+
+const longest_job = Station.cleaning.minutes
 
 // The minute at which each worker could begin a parcel.
 pub type FreeTimes = [Int; 4]
@@ -9,6 +12,18 @@ pub type FreeTimes = [Int; 4]
 // `parcels` are waiting in the cages that are due at this minute. The last of them would be
 // finished `spare` minutes before it, and `at_risk` of them after it.
 pub data Deadline { key due: Int, parcels: Int, spare: Int, at_risk: Int }
+
+// With less than the longest job to spare, a worker who began anything else could make it late.
+pub fn Deadline.is_tight(self, margin_hours: MarginHours) -> Bool {
+  claim result == (@spare < 60 * margin_hours + 20)
+
+  @spare < margin_hours * clock.hour + longest_job
+}
+
+// Every cage that's due by this minute is rushed.
+pub fn last_tight(found: [Deadline], margin_hours: MarginHours) -> Int? {
+  found.last_where(deadline => deadline.is_tight(margin_hours))?.due
+}
 
 pub spec fn due_of(arrived: Int) -> Int { arrived + 3 * 480 }
 

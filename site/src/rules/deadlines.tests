@@ -33,6 +33,16 @@ test "overdue parcels can put a later deadline's at risk, which counts only its 
   expect found.map(deadline => deadline.at_risk) == [10, 3, 2]
 }
 
+test "a deadline is tight with less than her margin and the longest job to spare" {
+  expect Station.all.all(station => station.minutes <= longest_job)
+  found = [(100, 15), (200, 140), (300, 20), (400, 135), (500, 500)].map(
+    ((due, spare)) => Deadline { due, parcels: 1, spare, at_risk: 0 }
+  )
+  expect [last_tight(found, 0), last_tight(found, 1), last_tight(found, 2), last_tight(found, 8)]
+    == [100, 300, 400, 400]
+  expect last_tight(found[1..], 0) is none
+}
+
 type Truck = Int where -3 <= it <= 12
 type Parcels = Int where 0 <= it <= 12
 type Delay = Int where 0 <= it <= 20

@@ -254,7 +254,13 @@ pub fn Dock.deadlines(self, is_handing_out: Bool = false) -> List<Deadline> {
   deadlines.project(@cages, free_at)
 }
 
-pub fn Dock.plan(self) -> Plan {
+fn Dock.outlook(self, is_handing_out: Bool) -> Outlook {
+  found = @deadlines(is_handing_out: is_handing_out)
+  last_tight = deadlines.last_tight(found, @overrides.margin_hours)
+  Outlook { now: @now, overrides: @overrides, trust: @trust, last_tight }
+}
+
+pub fn Dock.plan(self, is_handing_out: Bool = false) -> Plan {
   // The plan has all the work that's waiting on this dock, and nothing else.
   claim result.now == @now
   claim is_permutation(result.queue.map(line => line.cage), @manifests())
@@ -264,7 +270,7 @@ pub fn Dock.plan(self) -> Plan {
   }
 
   claim queue.has_overdue_first(result.queue.map(line => line.cage), @now)
-  spec told = Outlook { now: @now, overrides: @overrides, trust: @trust }
+  spec told = @outlook(is_handing_out)
   claim queue.is_in_lanes(result.queue.map(line => line.cage), told)
   claim every line in result.queue { line.lane == queue.lane_for(line.cage, told) }
   claim every sku: Sku { result.shares_out(sku, @short_by(sku)) }
@@ -281,7 +287,7 @@ pub fn Dock.plan(self) -> Plan {
     }
   }
 
-  outlook = Outlook { now: @now, overrides: @overrides, trust: @trust }
+  outlook = @outlook(is_handing_out)
   Plan(@manifests(), @dirty.map(pair => pair.sku()), @rack.matched(), @shortages(), outlook)
 }
 
@@ -292,7 +298,8 @@ fn Dock.manifests(self) -> List<Manifest> {
   @cages.map(cage => cage.manifest())
 }
 
-// The plan is made afresh for each worker, since the one before may have filled a shortage.
+// The plan is made afresh for each worker, since the one before may have filled a shortage, or
+// used up a deadline's spare time.
 fn Dock.assign_workers(edit self) {
   proved require every job in @jobs { job.began() < @now }
   claim @puts_overdue_first() and @keeps_everyone_busy()
@@ -364,9 +371,14 @@ fn Dock.choose_for(self, worker: Worker) -> Choice? {
   claim if result is some(choice) { @is_waiting(choice.task) } else { not @has_work_for(worker) }
 
   match @policy {
-    :console => @plan().choose(@overrides.posts.get(worker))
-    :oldest_first =>
-      steering.oldest_first(@manifests(), @dirty.map(pair => pair.sku()), @rack.matched(), @now)
+    :console => @plan(is_handing_out: true).choose(@overrides.posts.get(worker))
+    :oldest_first => steering.oldest_first(
+      @manifests(),
+      @dirty.map(pair => pair.sku()),
+      @rack.matched(),
+      @deadlines(is_handing_out: true),
+      @now,
+    )
   }
 }
 

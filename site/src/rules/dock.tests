@@ -239,10 +239,8 @@ fn expect_no_order_promised_twice(dock: Dock) {
 // Unless a pick or a refund is pressing, nobody opens a parcel that the shelf can do without while
 // one that it needs is in a cage that she hasn't held back. This goes by labels, and not by lanes.
 fn expect_short_sizes_first(dock: Dock) {
-  is_pressed = dock.cages.any(
-    cage => dock.overrides.picked.has(cage.id)
-      or dock.now - cage.arrived + 60 * dock.overrides.margin_hours >= 3 * 480
-  )
+  is_pressed = dock.cages.any(cage => dock.overrides.picked.has(cage.id))
+    or plain.deadlines(dock, true).any(row => row.spare < 60 * dock.overrides.margin_hours + 20)
   if dock.policy != :console or is_pressed { return }
 
   at_benches = dock.dirty.map(pair => pair.sku()) + dock.rack.matched()
@@ -281,7 +279,7 @@ fn expect_plain_answers(dock: Dock) {
     expect dock.deadlines(is_handing_out: is_handing_out) == plain.deadlines(dock, is_handing_out)
   }
 
-  (plan, sheet) = (dock.plan(), plain.sheet(dock))
+  (plan, sheet) = (dock.plan(), plain.sheet(dock, false))
   expect plan.cleaning.map(pair => (pair.sku, pair.worth)) == sheet.cleaning
   expect plan.pairing.map(pair => (pair.sku, pair.worth)) == sheet.pairing
   expect plan.queue.map(line => (line.cage.id, line.lane, line.value()))
@@ -289,9 +287,10 @@ fn expect_plain_answers(dock: Dock) {
   expect plan.queue.map(line => line.credits.map(credit => credit.worth()))
     == sheet.queue.map(line => line.worths.filter(worth => worth > 0))
 
+  handed_out = plain.sheet(dock, true)
   for worker in Worker.all {
     expect dock.choose_for(worker).map(errand_of) == match dock.policy {
-      :console => sheet.errand(dock.overrides.posts.get(worker))
+      :console => handed_out.errand(dock.overrides.posts.get(worker))
       :oldest_first => plain.oldest_errand(dock)
     }
   }

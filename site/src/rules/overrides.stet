@@ -1,5 +1,4 @@
 // What the supervisor has told the console to do differently.
-import ./clock
 
 part proofs/overrides
 
@@ -16,11 +15,8 @@ pub table Worker | title: Str {
   dev            | "Dev"
 }
 
-// How long before a cage's refunds fall due it's rushed, whatever it's worth.
+// How much time she wants each refund deadline to keep spare.
 pub type MarginHours = Int where 0 <= it <= 8
-
-// Her margin starts here, and oldest-first's stays here.
-pub const usual_margin_hours = 5
 
 pub type Override =
   | pick(cage: Int)
@@ -35,7 +31,7 @@ pub type Overrides {
   pub readonly picked: List<Int> = [],
   pub readonly held: List<Int> = [],
   pub readonly posts: Map<Worker, Station> = Map(),
-  pub readonly margin_hours: MarginHours = usual_margin_hours,
+  pub readonly margin_hours: MarginHours = 0,
 }
   // A cage is picked or held, and never both or twice.
   claim every cage: Int {
@@ -43,8 +39,6 @@ pub type Overrides {
   }
 
 pub fn Overrides.new() -> Overrides { Overrides {} }
-
-pub fn Overrides.margin(self) -> Int { @margin_hours * clock.hour }
 
 // Every other cage is picked or held as it was, and the other picks are in the same order.
 pub spec fn Overrides.differ_only_in(self, cage: Int, before: Overrides) -> Bool {

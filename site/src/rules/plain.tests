@@ -113,19 +113,19 @@ pub fn deadlines(dock: Dock, is_handing_out: Bool) -> List<Deadline> {
   open_in_turn(dock.cages, dock.jobs.map(job => job.done_at) + idle)
 }
 
-fn lane(cage: Cage, dock: Dock) -> Lane {
-  waited = dock.now - cage.arrived
-  if waited > 1440 { return :overdue }
+// `tight` has the minute of each deadline that's tight.
+fn lane(cage: Cage, tight: [Int], dock: Dock) -> Lane {
+  if dock.now - cage.arrived > 1440 { return :overdue }
   if dock.overrides.picked.has(cage.id) { return :picked }
   if dock.overrides.held.has(cage.id) { return :held }
-  if waited + 60 * dock.overrides.margin_hours >= 1440 { return :due_soon }
+  if tight.any(due => cage.arrived + 1440 <= due) { return :rushed }
   :by_value
 }
 
-fn ranked(cage: Cage, ahead: [Sku], dock: Dock) -> Ranked {
+fn ranked(cage: Cage, ahead: [Sku], tight: [Int], dock: Dock) -> Ranked {
   worths = worths_of(labels(cage), ahead, dock)
   dollars = worths.sum() * dock.trust.percent(cage.source) / 100
-  Ranked { cage, lane: lane(cage, dock), worths, dollars }
+  Ranked { cage, lane: lane(cage, tight, dock), worths, dollars }
 }
 
 fn cents_a_parcel(line: Ranked) -> Int { 100 * line.dollars / line.worths.size }
@@ -134,7 +134,7 @@ fn standing(line: Ranked, dock: Dock) -> (Int, Int, Int, Int) {
   (lane_number, within) = match line.lane {
     :overdue => (1, 0)
     :picked => (2, dock.overrides.picked.find(line.cage.id) else panic("it was picked"))
-    :due_soon => (3, 0)
+    :rushed => (3, 0)
     :by_value => (4, -cents_a_parcel(line))
     :held => (5, 0)
   }
@@ -142,10 +142,12 @@ fn standing(line: Ranked, dock: Dock) -> (Int, Int, Int, Int) {
   (lane_number, within, line.cage.arrived, line.cage.id)
 }
 
-pub fn sheet(dock: Dock) -> Sheet {
+pub fn sheet(dock: Dock, is_handing_out: Bool) -> Sheet {
+  needed = 60 * dock.overrides.margin_hours + 20
+  tight = deadlines(dock, is_handing_out).filter(row => row.spare < needed).map(row => row.due)
   (dirty, strays) = (dock.dirty.map(pair => pair.right.sku), matched(dock.rack.shoes))
   var ahead = dirty + strays, waiting = copy dock.cages, lines = List<Ranked>()
-  while waiting.map(cage => ranked(cage, ahead, dock)).min_by(line => standing(line, dock))
+  while waiting.map(cage => ranked(cage, ahead, tight, dock)).min_by(line => standing(line, dock))
       is some(next) {
     waiting.retain(cage => cage.id != next.cage.id)
     ahead.append(labels(next.cage))
@@ -166,7 +168,7 @@ pub fn Sheet.errand(self, post: Station?) -> Errand? {
   if first == :overdue { return @errand_at(:opening, :overdue) }
   if post is some(station) { return @errand_at(station, :posted) }
   if first == :picked { return @errand_at(:opening, :picked) }
-  if first == :due_soon { return @errand_at(:opening, :due_soon) }
+  if first == :rushed { return @errand_at(:opening, :rushed) }
   if @cleaning.size >= 16 { return @errand_at(:cleaning, :backed_up) }
   if @pairing.size >= 4 { return @errand_at(:pairing, :backed_up) }
 
@@ -197,7 +199,7 @@ pub fn oldest_errand(dock: Dock) -> Errand? {
   (dirty, strays) = (dock.dirty.map(pair => pair.right.sku), matched(dock.rack.shoes))
   rules: List<(Bool, Station, Reason)> = [
     (waited > 1440, :opening, :overdue),
-    (waited + 300 >= 1440, :opening, :due_soon),
+    (deadlines(dock, true).any(row => row.spare < 20), :opening, :rushed),
     (dirty.size >= 16, :cleaning, :backed_up),
     (strays.size >= 4, :pairing, :backed_up),
     (oldest is not none, :opening, :next_in_line),

@@ -6,10 +6,11 @@ import ./shortages { Credit, Shortages }
 import ./trust { Trust }
 
 // Every cage in one lane comes before every cage in the next.
-pub type Lane = overdue | picked | due_soon | by_value | held
+pub type Lane = overdue | picked | rushed | by_value | held
 
-// What the ranking goes by, apart from the shortages, which it uses up as it goes.
-pub data Outlook { now: Int, overrides: Overrides, trust: Trust }
+// What the ranking goes by, apart from the shortages, which it uses up as it goes. `last_tight` is
+// the last refund deadline that's tight, if any is.
+pub data Outlook { now: Int, overrides: Overrides, trust: Trust, last_tight: Int? = none }
 
 pub data Line { cage: Manifest, lane: Lane, credits: List<Credit>, trust_percent: Int }
 
@@ -79,11 +80,11 @@ pub spec fn may_precede(one: Manifest, other: Manifest, outlook: Outlook) -> Boo
 }
 
 pub spec fn lane_for(cage: Manifest, outlook: Outlook) -> Lane {
-  minutes_left = cage.arrived + 3 * 480 - outlook.now
-  if minutes_left < 0 { return :overdue }
+  due = cage.arrived + 3 * 480
+  if due < outlook.now { return :overdue }
   if outlook.overrides.picked.has(cage.id) { return :picked }
   if outlook.overrides.held.has(cage.id) { return :held }
-  if minutes_left <= 60 * outlook.overrides.margin_hours { return :due_soon }
+  if outlook.last_tight is some(tight) and due <= tight { return :rushed }
   :by_value
 }
 
@@ -217,7 +218,7 @@ fn lane_of(cage: Manifest, outlook: Outlook) -> Lane {
   if is_overdue(cage.arrived, outlook.now) { return :overdue }
   if outlook.overrides.picked.has(cage.id) { return :picked }
   if outlook.overrides.held.has(cage.id) { return :held }
-  if cage.refunds_due() - outlook.now <= outlook.overrides.margin() { return :due_soon }
+  if outlook.last_tight is some(tight) and cage.refunds_due() <= tight { return :rushed }
   :by_value
 }
 

@@ -10,13 +10,18 @@ fn cage(id: Int, labels: List<Sku>, arrived: Int = 0) -> Manifest {
 }
 
 // Two pairs of boots at $160 are short, and two of loafers at $110. Labels are trusted 80%.
-fn ranked(cages: [Manifest], given: [Override] = [], trust: Trust = Trust()) -> List<Line> {
+fn ranked(
+  cages: [Manifest],
+  given: [Override] = [],
+  trust: Trust = Trust(),
+  last_tight: Int? = none,
+) -> List<Line> {
   var forecast = Tally(), overrides = Overrides()
   forecast.add(boot, 10)
   forecast.add(loafer, 10)
   for override in given { overrides.apply(override) }
 
-  rank(cages, Shortages(0, forecast, _ => 0), Outlook { now: 0, overrides, trust })
+  rank(cages, Shortages(0, forecast, _ => 0), Outlook { now: 0, overrides, trust, last_tight })
 }
 
 fn ids(lines: [Line]) -> List<Int> { lines.map(line => line.cage.id) }
@@ -62,9 +67,8 @@ test "picks keep her order, and a held cage goes last" {
   expect ids(ranked(cages, [:pick(4), :pick(3), :hold(1)])) == [4, 3, 2, 1]
 }
 
-test "a cage is rushed within the margin, and is overdue only after its promise" {
-  lane_at =
-    [-1135, -1140, -1440, -1445].map(arrived => ranked([cage(1, [boot], arrived: arrived)])[0].lane)
-  expect lane_at == [:by_value, :due_soon, :due_soon, :overdue]
-  expect ranked([cage(1, [boot], arrived: -1140)], [:margin(4)])[0].lane == :by_value
+test "a cage that's due by the last tight deadline is rushed, and is overdue only after its promise" {
+  cages = [-1135, -1140, -1440, -1445].map(arrived => cage(-arrived, [boot], arrived: arrived))
+  expect ranked(cages, last_tight: 300).map(line => (line.cage.id, line.lane))
+    == [(1445, :overdue), (1440, :rushed), (1140, :rushed), (1135, :by_value)]
 }

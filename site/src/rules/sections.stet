@@ -5,7 +5,7 @@ import ./queue { Line }
 const shown_when_folded = 5
 
 // These are the queue's lanes, with the one by value split in two.
-pub type Section = overdue | picked | due_soon | by_value | no_shortage | held
+pub type Section = overdue | picked | rushed | by_value | no_shortage | held
 
 // `place` is the cage's position in the whole queue, from 0.
 pub data Placed { key id: Int, place: Int, line: Line }
@@ -17,7 +17,7 @@ pub fn section_of(line: Line) -> Section {
   match line.lane {
     :overdue => :overdue
     :picked => :picked
-    :due_soon => :due_soon
+    :rushed => :rushed
     :by_value => if line.credits.is_empty() { :no_shortage } else { :by_value }
     :held => :held
   }

@@ -15,7 +15,7 @@ test "a cage has no shortage to fill if it's in the lane by value, and is credit
   lines = [
     uncredited(11, lane: :overdue),
     uncredited(12, lane: :picked),
-    uncredited(13, lane: :due_soon),
+    uncredited(13, lane: :rushed),
     Line { ..uncredited(14), credits },
     Line { ..uncredited(15), credits, trust_percent: 0 },
     uncredited(16),

@@ -1,8 +1,8 @@
 // Decides what a free worker does next.
 import ./cages { Manifest, is_overdue }
 import ./catalog { Sku }
-import ./clock
-import ./overrides { Station, usual_margin_hours }
+import ./deadlines { Deadline }
+import ./overrides { Station }
 import ./queue { Line, Outlook }
 import ./shortages { Shortages }
 
@@ -25,7 +25,7 @@ pub table Reason | title: Str {
   overdue        | "Refunds overdue"
   posted         | "Posted by you"
   picked         | "Your pick"
-  due_soon       | "Due soon"
+  rushed         | "Rushed"
   backed_up      | "Bench backed up"
   best_value     | "Best value"
   next_in_line   | "Next in line"
@@ -153,7 +153,7 @@ pub fn Plan.choose(self, post: Station?) -> Choice? {
 
   if post is some(station) { return @choose_at(station, :posted) }
   if first?.lane == :picked { return @choose_at(:opening, :picked) }
-  if first?.lane == :due_soon { return @choose_at(:opening, :due_soon) }
+  if first?.lane == :rushed { return @choose_at(:opening, :rushed) }
   if @cleaning.size >= cleaning_limit { return @choose_at(:cleaning, :backed_up) }
   if @pairing.size >= pairing_limit { return @choose_at(:pairing, :backed_up) }
 
@@ -199,7 +199,13 @@ fn best_of(bench: [Waiting]) -> Waiting? { bench.min_by(waiting => -waiting.wort
 
 // Shares out the workers as the console does, but knows nothing of shortages, prices or overrides.
 // So the two docks differ only in going by value.
-pub fn oldest_first(cages: [Manifest], dirty: [Sku], matched: [Sku], now: Int) -> Choice? {
+pub fn oldest_first(
+  cages: [Manifest],
+  dirty: [Sku],
+  matched: [Sku],
+  refunds: [Deadline],
+  now: Int,
+) -> Choice? {
   claim if cages.any(cage => is_overdue(cage.arrived, now)) { opens_overdue(result, now) }
   claim if result is some(choice) and choice.task is :open(chosen, _) {
     every cage in cages { chosen.arrived <= cage.arrived }
@@ -214,7 +220,8 @@ pub fn oldest_first(cages: [Manifest], dirty: [Sku], matched: [Sku], now: Int) -
     }
   }
 
-  spec is_pressed = cages.any(cage => cage.arrived + 3 * 480 - now <= 5 * 60)
+  spec is_pressed = cages.any(cage => is_overdue(cage.arrived, now))
+    or (cages.size > 0 and refunds.any(deadline => deadline.spare < 20))
   claim if result is some(choice) {
     if is_pressed {
       choice.task is :open(_, _)
@@ -230,8 +237,9 @@ pub fn oldest_first(cages: [Manifest], dirty: [Sku], matched: [Sku], now: Int) -
   }
 
   oldest: read Manifest? = cages.min_by(cage => (cage.arrived, cage.id))
-  if oldest is some(cage) and cage.refunds_due() - now <= usual_margin_hours * clock.hour {
-    return open_first(cage, if is_overdue(cage.arrived, now) { :overdue } else { :due_soon })
+  if oldest is some(cage) {
+    if is_overdue(cage.arrived, now) { return open_first(cage, :overdue) }
+    if refunds.any(deadline => deadline.is_tight(0)) { return open_first(cage, :rushed) }
   }
 
   if dirty.size >= cleaning_limit { return Choice { task: :clean(dirty[0]), reason: :backed_up } }

@@ -10,12 +10,18 @@ const poor = Manifest { id: 2, source: :store, arrived: -100, labels: [plentiful
 const overdue = Manifest { ..poor, arrived: -1445 }
 
 // One pair of boots is short, at $160.
-fn plan(cages: [Manifest], dirty: [Sku] = [], matched: [Sku] = [], given: [Override] = []) -> Plan {
+fn plan(
+  cages: [Manifest],
+  dirty: [Sku] = [],
+  matched: [Sku] = [],
+  given: [Override] = [],
+  last_tight: Int? = none,
+) -> Plan {
   var forecast = Tally(), overrides = Overrides()
   forecast.add(boot, 5)
   for override in given { overrides.apply(override) }
 
-  outlook = Outlook { now: 0, overrides, trust: Trust() }
+  outlook = Outlook { now: 0, overrides, trust: Trust(), last_tight }
   Plan(cages, dirty, matched, Shortages(0, forecast, _ => 0), outlook)
 }
 
@@ -41,10 +47,9 @@ test "pairs that aren't short wait until their bench backs up, or there's nothin
   expect plan([]).choose(none) is none
 }
 
-test "her pick, or a refund that's nearly due, beats a bench that pays more" {
+test "her pick, or a cage that's rushed, beats a bench that pays more" {
   expect plan([poor], dirty: [boot], given: [:pick(2)]).choose(none)?.reason == :picked
-  expect plan([Manifest { ..poor, arrived: -1300 }], dirty: [boot]).choose(none)?.reason
-    == :due_soon
+  expect plan([poor], dirty: [boot], last_tight: 1340).choose(none)?.reason == :rushed
 }
 
 test "a posted worker stays at their station, even with nothing to do" {
@@ -65,22 +70,26 @@ fn bench(pairs: Size) -> List<Sku> {
 }
 
 test "oldest-first ignores value, and opens until a bench backs up or there's nothing to open" {
-  expect oldest_first([rich, poor], bench(15), bench(3), 0)?.task == :open(poor, plentiful)
-  expect oldest_first([rich], [], [], 0)?.task == :open(rich, plentiful)
-  expect oldest_first([rich], bench(16), bench(4), 0)?.task == :clean(plentiful)
-  expect oldest_first([rich], bench(15), bench(4), 0)?.task == :pair(plentiful)
-  expect oldest_first([], bench(15), bench(4), 0)?.task == :pair(plentiful)
-  expect oldest_first([], bench(2), bench(3), 0)?.task == :clean(plentiful)
-  expect oldest_first([], [], bench(3), 0)?.task == :pair(plentiful)
-  expect oldest_first([], [], [], 0) is none
+  expect oldest_first([rich, poor], bench(15), bench(3), [], 0)?.task == :open(poor, plentiful)
+  expect oldest_first([rich], [], [], [], 0)?.task == :open(rich, plentiful)
+  expect oldest_first([rich], bench(16), bench(4), [], 0)?.task == :clean(plentiful)
+  expect oldest_first([rich], bench(15), bench(4), [], 0)?.task == :pair(plentiful)
+  expect oldest_first([], bench(15), bench(4), [], 0)?.task == :pair(plentiful)
+  expect oldest_first([], bench(2), bench(3), [], 0)?.task == :clean(plentiful)
+  expect oldest_first([], [], bench(3), [], 0)?.task == :pair(plentiful)
+  expect oldest_first([], [], [], [], 0) is none
 }
 
-test "oldest-first leaves a backed-up bench for a cage that's overdue, or due within five hours" {
-  choices = [1035, 1040, 1340, 1345].map(now => oldest_first([rich, poor], bench(16), [], now))
+test "oldest-first leaves a backed-up bench if a cage is overdue, or any deadline is tight" {
+  choices = [(1000, 20), (1000, 15), (1340, -15), (1345, -20)].map(((now, spare)) => {
+    refunds = [Deadline { due: 1440, parcels: 2, spare, at_risk: 0 }]
+    oldest_first([rich, poor], bench(16), [], refunds, now)
+  })
+
   expect choices == [
     Choice { task: :clean(plentiful), reason: :backed_up },
-    Choice { task: :open(poor, plentiful), reason: :due_soon },
-    Choice { task: :open(poor, plentiful), reason: :due_soon },
+    Choice { task: :open(poor, plentiful), reason: :rushed },
+    Choice { task: :open(poor, plentiful), reason: :rushed },
     Choice { task: :open(poor, plentiful), reason: :overdue },
   ]
 }

@@ -38,9 +38,9 @@ test "seasons 1 to 30 add up to the README's figures" {
     oldest.push(Score(trial.dock(:oldest_first)))
   }
 
-  expect console.sum(score => score.recovered_dollars) == 888_563
-  expect oldest.sum(score => score.recovered_dollars) == 798_028
-  expect console.sum(score => score.late_refunds) == 8
+  expect console.sum(score => score.recovered_dollars) == 911_304
+  expect oldest.sum(score => score.recovered_dollars) == 798_990
+  expect console.sum(score => score.late_refunds) == 0
   expect oldest.sum(score => score.late_refunds) == 0
 }
 

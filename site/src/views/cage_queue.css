@@ -17,7 +17,7 @@ li { margin: 0 }
 .lane { margin-top: 0.625rem; padding: 0.4rem 0.5rem; border-radius: 8px }
 .lane-overdue { background: var(--destructive-soft); h3 { color: var(--destructive) } }
 .lane-picked { background: var(--selected); h3 { color: var(--primary-text) } }
-.lane-due_soon { background: var(--warning-soft); h3 { color: var(--warning) } }
+.lane-rushed { background: var(--warning-soft); h3 { color: var(--warning) } }
 .lane-held { background: var(--muted) }
 .fold { width: 100%; margin-top: 0.375rem }
 

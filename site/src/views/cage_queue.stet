@@ -11,7 +11,7 @@ import ./parcel { ParcelBox }
 table heading(section: Section) -> (Str, Str) {
   :overdue     => ("Refunds overdue", "Every free worker opens these, whatever else would pay.")
   :picked      => ("Your picks", "Drag to change their order.")
-  :due_soon    => ("Refunds due soon", "Rushed, so that their refunds aren't late.")
+  :rushed      => ("Rushed for refunds", "Opened oldest first, until there's time to spare.")
   :by_value    => ("By value", "Most dollars for each parcel first.")
   :no_shortage => ("No shortage to fill", "Opened oldest first, for their refunds.")
   :held        => ("Held back", "Opened last, unless their refunds become overdue.")
@@ -91,13 +91,13 @@ view Margin() {
   live hours: MarginHours = session.dock.overrides.margin_hours
 
   <label class="margin">
-    <span>"Rush a cage " <b>"{@hours}h"</b> " before it's due"</span>
+    <span>"Keep " <b>"{@hours}h"</b> " to spare"</span>
     <input
       type="range"
       min="0"
       max="8"
       aria-label="Refund margin in hours"
-      data-tip="A shorter margin recovers more sales, but more refunds end up late."
+      data-tip="A wider margin rushes cages sooner, which can cost sales."
       disabled={session.trial.is_finished()}
       value={@hours}
       on.input={session.override(:margin(value))}

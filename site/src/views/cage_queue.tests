@@ -44,22 +44,26 @@ test "cages with no shortage to fill come after those by value, and before those
   expect not tab.has_text(css(".lanes"), "No shortage to fill")
 }
 
-test "on day 7, four cages are left by value, and one that's due soon stays there at $0" {
+test "on day 7, nothing is short, and a wider margin rushes more cages" {
   set_time_limit(120s)
   tab = open_on_day_7()
-  expect tab.texts(css(".queue > header p"))[0].ends_with(" in 37 cages")
-  expect cages_under(tab, :due_soon) == [59]
-  expect tab.texts(css(".lane-due_soon .value")) == ["$0"]
-  expect cages_under(tab, :by_value) == [93, 94, 92, 95]
-  expect tab.texts(css(".lane-by_value .value")) == ["$70", "$70", "$56", "$37"]
-  expect cages_under(tab, :no_shortage) == [60, 61, 62, 63, 64] and tab.is_visible("Show 27 more")
+  expect tab.is_visible("228 parcels in 38 cages")
+  expect cages_under(tab, :rushed).is_empty() and cages_under(tab, :by_value).is_empty()
+  expect cages_under(tab, :no_shortage) == [58, 59, 60, 61, 62] and tab.is_visible("Show 33 more")
+  tab.type("Refund margin in hours", "2")
+  expect cages_under(tab, :rushed).is_empty()
+  tab.type("Refund margin in hours", "3")
+  expect cages_under(tab, :rushed) == [58, 59] and tab.has_text(css(".lanes"), "Rushed for refunds")
+  expect tab.texts(css(".lane-rushed .value")) == ["$0", "$0"]
+  tab.type("Refund margin in hours", "8")
+  expect cages_under(tab, :rushed) == List.filled_by(38, at => 58 + at)
 }
 
 test "each cage gives its source, and the trust that her dock has learned for it" {
   set_time_limit(120s)
   tab = open_on_day_7()
-  expect tab.texts(css("[data-cage='93'] .source")) == ["Lockers, 78% trusted"]
-  expect tab.texts(css("[data-cage='92'] .source")) == ["Mail, 62% trusted"]
+  expect tab.texts(css("[data-cage='58'] .source")) == ["Mail, 61% trusted"]
+  expect tab.texts(css("[data-cage='59'] .source")) == ["Stores, 92% trusted"]
   expect tab.count(css(".source")) == tab.count(css(".cage-row"))
 }
 
@@ -79,7 +83,7 @@ test "a cage that comes after the fold keeps its number" {
   tab = open_tab("/")
   tab.click("Next day")
   tab.click("Hold back cage 8")
-  expect tab.texts(css(".place"))[9..] == ["10", "11", "25"]
+  expect tab.texts(css(".place"))[3..] == ["4", "5", "26"]
 }
 
 test "five cages with no shortage to fill need no button" {
@@ -108,12 +112,12 @@ test "a folded cage can be found by its size, and keeps the focus when the keybo
   place = css("[data-cage='90'] .place")
   expect tab.count(place) == 0
   tab.click(css("[data-sku=loafer-42]"))
-  expect tab.texts(place) == ["36"]
+  expect tab.texts(place) == ["33"]
   tab.click(button)
   tab.click("Stop finding")
   tab.press_in(button, "enter")
-  expect tab.texts(place) == ["36"] and tab.is_focused(button)
-  expect cages_under(tab, :no_shortage) == [60, 61, 62, 63, 64, 90]
+  expect tab.texts(place) == ["33"] and tab.is_focused(button)
+  expect cages_under(tab, :no_shortage) == [58, 59, 60, 61, 62, 90]
 
   // It stays as the clock runs and while she reads its sheet, until she folds the list again.
   tab.press("p")
@@ -132,7 +136,7 @@ test "a cage that the keyboard releases is scrolled into view on a phone" {
   set_time_limit(120s)
   tab = open_on_day_7()
   tab.resize(360, 740)
-  tab.click("Show 27 more")
+  tab.click("Show 33 more")
   tab.press_in("Pick cage 90", "enter")
   tab.click("Show fewer")
   tab.press_in("Pick cage 90", "enter")
@@ -227,16 +231,15 @@ test "a held cage waits at the back until it's overdue, and then beats her pick"
     and tab.is_disabled("Hold back cage 1")
 }
 
-test "the margin starts at five hours, and a wider one rushes cages sooner" {
+test "the margin starts at nothing, and a wider one takes the workers off their best parcels" {
   tab = open_tab("/")
-  expect tab.has_text(css(".margin"), "Rush a cage 5h before it's due")
-  tab.click("Play")
-  wait(6100ms)
-  tab.click("Pause")
-  expect tab.count(css(".lane-due_soon")) == 0
+  expect tab.has_text(css(".margin"), "Keep 0h to spare") and tab.count(css(".lane-rushed")) == 0
   tab.type("Refund margin in hours", "8")
-  expect tab.texts(css(".lane-due_soon .name b")) == ["Cage 1", "Cage 2", "Cage 3"]
-  expect tab.has_text(css(".margin"), "Rush a cage 8h before it's due")
+  expect tab.has_text(css(".margin"), "Keep 8h to spare")
+  expect cages_under(tab, :rushed)[..3] == [1, 2, 3]
+  tab.click("Play")
+  wait(1600ms)
+  expect tab.texts(css(".in-hand small")) == List.filled(4, "Rushed")
 }
 
 test "a double click holds back one cage, and the page stays where it is" {

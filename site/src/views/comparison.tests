@@ -26,8 +26,8 @@ test "the end of the season brings up the comparison, however it's reached" with
   wait(4s)
   expect tab.is_visible("The season is over")
 
-  // $24,396 and $21,966
-  expect tab.is_visible("Your dock recovered $2,430 more than oldest-first (+11.1%).")
+  // $25,174 and $21,859
+  expect tab.is_visible("Your dock recovered $3,315 more than oldest-first (+15.2%).")
   tab.click("Dock")
   expect tab.is_visible("Waiting to be unpacked") and tab.is_disabled("Post Ana")
 }
@@ -57,7 +57,7 @@ test "each column of the tables is its own dock's" with test_tabs {
       ] + styles.map(words.dollars)
   }
 
-  cost = 24_396 - Score(trial.dock(:yours)).recovered_dollars
+  cost = 25_174 - Score(trial.dock(:yours)).recovered_dollars
   expect tab.texts(css(".verdict p")) == [
     "With your overrides, that's ${cost.with_commas()} less than the console alone. Late refunds: 0, against its 0.",
   ]
@@ -69,23 +69,24 @@ fn column_of(tab: BrowserTab, dock: Int) -> List<Text> {
   cells[..5] + cells[6..7]
 }
 
-const console_alone: List<Text> = ["$24,396", "269", "173", "900", "1d 5h 53m", "0"]
-const oldest_first: List<Text> = ["$21,966", "250", "192", "891", "1d 5h 56m", "0"]
+const console_alone: List<Text> = ["$25,174", "277", "165", "888", "1d 6h 5m", "0"]
+const oldest_first: List<Text> = ["$21,859", "249", "193", "885", "1d 6h 1m", "0"]
 
 test "in season 1, going by value sells more, and neither dock has a late refund" with test_tabs {
   set_time_limit(120s)
   tab = open_tab("/")
   tab.click("Finish season")
   expect column_of(tab, 1) == console_alone and column_of(tab, 2) == oldest_first
-  expect tab.texts(css(".versus b")) == ["$2,430 more", "19 fewer", "3m shorter"]
+  expect tab.texts(css(".versus b")) == ["$3,315 more", "28 fewer", "4m longer"]
 }
 
-test "a shorter margin trades late refunds for sales, on her dock alone" with test_tabs {
+test "a hold and a post can make refunds late, on her dock alone" with test_tabs {
   set_time_limit(120s)
   tab = open_tab("/")
-  tab.type("Refund margin in hours", "3")
+  tab.click("Hold back cage 1")
+  tab.type("Post Dev", "Cleaning")
   tab.click("Finish season")
   yours = column_of(tab, 1)
-  expect yours.first() == "$24,581" and yours.last() == "7"
+  expect yours.first() == "$21,949" and yours.last() == "114"
   expect column_of(tab, 2) == console_alone and column_of(tab, 3) == oldest_first
 }

@@ -1,7 +1,6 @@
 // How the console thinks, and the keys that work it.
 import widgets/dialog
 import widgets/shortcuts
-import ../rules/overrides { usual_margin_hours }
 import ../rules/steering { cleaning_limit, pairing_limit }
 import ../session
 
@@ -58,7 +57,7 @@ pub view Help() {
     </p>
     <ol class="oldest-first">
       <li>
-        "Open a parcel from the oldest cage, if it's overdue or due within {usual_margin_hours} hours."
+        "Open a parcel from the oldest cage, if any of its own deadlines is tight at a margin of 0."
       </li>
       <li>"Clean, if {cleaning_limit} or more pairs wait for cleaning."</li>
       <li>"Pair, if {pairing_limit} or more wait for pairing."</li>

@@ -21,7 +21,7 @@ test "the help says how oldest-first is run" {
   tab = open_tab("/")
   tab.click("How it works")
   expect tab.texts(css(".oldest-first li")) == [
-    "Open a parcel from the oldest cage, if it's overdue or due within 5 hours.",
+    "Open a parcel from the oldest cage, if any of its own deadlines is tight at a margin of 0.",
     "Clean, if 16 or more pairs wait for cleaning.",
     "Pair, if 4 or more wait for pairing.",
     "Open a parcel from the oldest cage.",

@@ -52,15 +52,15 @@ test "a left and a right are marked for each pair that waits for pairing" with t
   tab = open_tab("/")
   for _ in 1..7 { tab.click("Next day") }
 
-  expect tab.count(css(".stray")) == 67 and tab.count(css(".stray.marked")) == 16
-  expect tab.texts(css("[data-bench=pairing] small")) == ["8 pairs waiting"]
-  expect tab.count(css("[data-rack=boot] .stray")) == 12
-  expect tab.texts(css("[data-rack=boot] .marked")) == ["38L", "38R", "39L", "39R", "41L", "41R"]
+  expect tab.count(css(".stray")) == 57 and tab.count(css(".stray.marked")) == 6
+  expect tab.texts(css("[data-bench=pairing] small")) == ["3 pairs waiting"]
+  expect tab.count(css("[data-rack=boot] .stray")) == 8
+  expect tab.texts(css("[data-rack=boot] .marked")) == ["39L", "39R"]
 
   // A screen reader is told of the same shoes.
-  expect tab.count(css(".stray[aria-label$=', can be paired now']")) == 16
-  expect tab.count(role(:img, "Boot 41, left, can be paired now")) == 1
-  expect tab.count(role(:img, "Boot 41, left")) == 1
+  expect tab.count(css(".stray[aria-label$=', can be paired now']")) == 6
+  expect tab.count(role(:img, "Boot 39, right, can be paired now")) == 1
+  expect tab.count(role(:img, "Boot 39, right")) == 1
 
   tab.resize(360, 740)
   expect not tab.overflows_horizontally(css(".rack"))

@@ -5,13 +5,19 @@ pub proof fn agrees_with_oldest_first(
   cages: [Manifest],
   dirty: [Sku],
   matched: [Sku],
+  refunds: [Deadline],
   shortages: Shortages,
   outlook: Outlook,
 ) {
-  require queue.goes_by_age(shortages, outlook) and outlook.overrides.margin_hours == 5
+  require queue.goes_by_age(shortages, outlook)
+  require outlook.last_tight == deadlines.last_tight(refunds, 0)
+  require every deadline in refunds {
+    cages.any(cage => deadlines.due_of(cage.arrived) == deadline.due)
+  }
+
   claim if Plan(cages, dirty, matched, shortages, outlook) returns plan
       and plan.choose(none) returns console
-      and oldest_first(cages, dirty, matched, outlook.now) returns oldest {
+      and oldest_first(cages, dirty, matched, refunds, outlook.now) returns oldest {
     console == oldest
   }
 
