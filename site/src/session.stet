@@ -6,6 +6,7 @@ import ./rules/log { Log }
 import ./rules/overrides { Override }
 import ./rules/score { Score }
 import ./rules/season { SeasonNumber }
+import ./rules/sections { Section }
 import ./rules/trial { Trial }
 
 pub table Speed | title: Str | pause: Duration | steps: Int {
@@ -32,10 +33,10 @@ var wants_to_play = false
 // The size that she's looking for in the cages.
 pub var sought: Sku? = none
 
-// Whether she has asked for all the cages with no shortage to fill. If she hasn't, the `followed`
-// cage is shown anyway, since the keyboard's focus has gone with it.
-pub var is_unfolded = false
-pub var followed: Int? = none
+// The sections whose cages she has asked to see all of. A folded one shows its `followed` cage
+// anyway, since the keyboard's focus has gone with that.
+pub var unfolded = Set<Section>()
+pub var followed = Map<Section, Int>()
 
 pub live is_playing = @wants_to_play and not @trial.is_finished()
 pub live dock = @trial.dock(:yours)
@@ -90,8 +91,8 @@ pub fn start_season(number: SeasonNumber) {
 }
 
 fn fold_queue() {
-  @is_unfolded = false
-  @followed = none
+  @unfolded = Set()
+  @followed = Map()
 }
 
 pub fn show(wanted: Screen) { @screen = wanted }
@@ -105,13 +106,22 @@ pub fn toggle_sought(sku: Sku) {
   @sought = if @sought == sku { none } else { sku }
 }
 
-pub fn toggle_fold() {
-  @is_unfolded = not @is_unfolded
-  @followed = none
+pub fn toggle_fold(section: Section) {
+  if @unfolded.has(section) {
+    _ = @unfolded.swap_remove(section)
+  } else {
+    _ = @unfolded.add(section)
+  }
+
+  _ = @followed.swap_remove(section)
 }
 
 pub fn follow_cage(id: Int?) {
-  @followed = if @is_unfolded { none } else { id }
+  @followed = Map()
+  cage = id else return
+  for section in sections.folding {
+    if not @unfolded.has(section) { @followed[section] = cage }
+  }
 }
 
 pub fn open_dialog(wanted: Dialog) { @dialog = wanted }

@@ -38,10 +38,13 @@ pub fn cages_in(section: Section, lines: [Line]) -> List<Placed> {
   cages
 }
 
+pub const folding: List<Section> = [:rushed, :no_shortage]
+
 // What's left of a section once it's folded. `sought` is the size that she's finding, and
 // `followed` is the cage that the keyboard's focus has gone with.
 pub fn fold(section: Section, cages: [Placed], sought: Sku?, followed: Int?) -> List<Placed> {
-  claim if section != :no_shortage { result == cages }
+  spec folds = section == :rushed or section == :no_shortage
+  claim if not folds { result == cages }
   claim every cage in result { cages.has(cage) }
 
   // She never loses sight of the first five, or of a cage that she wants, and sees no others.
@@ -52,9 +55,9 @@ pub fn fold(section: Section, cages: [Placed], sought: Sku?, followed: Int?) -> 
   spec wanted = cages[min(5, cages.size)..].filter(
     cage => followed == cage.id or cage.line.cage.labels.any(label => sought == label)
   )
-  claim if section == :no_shortage { result[min(5, cages.size)..] == wanted }
+  claim if folds { result[min(5, cages.size)..] == wanted }
 
-  if section != :no_shortage or cages.size <= shown_when_folded { return cages }
+  if not folding.has(section) or cages.size <= shown_when_folded { return cages }
   cages[..shown_when_folded] + cages[shown_when_folded..].filter(
     cage => cage.id == followed or (sought is some(sku) and cage.line.cage.labels.has(sku))
   )

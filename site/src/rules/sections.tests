@@ -30,9 +30,9 @@ fn folded(section: Section, size: Size, sought: Sku? = none, followed: Int? = no
   fold(section, cages_in(:no_shortage, lines), sought, followed).map(cage => cage.id)
 }
 
-test "only the cages with no shortage to fill are folded, to their first five" {
+test "only rushed cages and those with no shortage to fill are folded, to their first five" {
   expect [0, 5, 6].map(size => folded(:no_shortage, size).size) == [0, 5, 5]
-  expect Section.all.map(section => folded(section, 7).size) == [7, 7, 7, 7, 5, 7]
+  expect Section.all.map(section => folded(section, 7).size) == [7, 7, 5, 7, 5, 7]
 }
 
 test "a cage that she wants is shown once, and as well as the first five" {

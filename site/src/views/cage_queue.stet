@@ -40,8 +40,9 @@ pub view CageQueue() {
 
 view LaneOfCages(section: Section, cages: List<Placed>) {
   live is_over = session.trial.is_finished()
-  live folded = sections.fold(section, cages, session.sought, session.followed)
-  live shown = if session.is_unfolded { cages } else { @folded }
+  live folded = sections.fold(section, cages, session.sought, session.followed.get(section))
+  live is_unfolded = session.unfolded.has(section)
+  live shown = if @is_unfolded { cages } else { @folded }
   live more = cages.size - @folded.size
 
   if not cages.is_empty() {
@@ -68,10 +69,10 @@ view LaneOfCages(section: Section, cages: List<Placed>) {
       if @more > 0 {
         <button
           class="small fold"
-          aria-expanded={session.is_unfolded}
-          on.click={session.toggle_fold()}
+          aria-expanded={@is_unfolded}
+          on.click={session.toggle_fold(section)}
         >
-          if session.is_unfolded { "Show fewer" } else { "Show {@more} more" }
+          if @is_unfolded { "Show fewer" } else { "Show {@more} more" }
         </button>
       }
     </div>

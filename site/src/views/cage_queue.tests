@@ -56,7 +56,37 @@ test "on day 7, nothing is short, and a wider margin rushes more cages" {
   expect cages_under(tab, :rushed) == [58, 59] and tab.has_text(css(".lanes"), "Rushed for refunds")
   expect tab.texts(css(".lane-rushed .value")) == ["$0", "$0"]
   tab.type("Refund margin in hours", "8")
+  expect cages_under(tab, :rushed) == [58, 59, 60, 61, 62]
+  expect cages_under(tab, :no_shortage).is_empty()
+  tab.click("Show 33 more")
   expect cages_under(tab, :rushed) == List.filled_by(38, at => 58 + at)
+}
+
+// Cages 81 to 95 are rushed, and the 21 after them have no shortage to fill.
+fn open_on_day_9() -> BrowserTab {
+  tab = open_tab("/")
+  tab.store(:local, "season", `{"season":1,"entries":[],"minute":3840}`)
+  tab.reload()
+  tab
+}
+
+test "the rushed cages fold separately from those with no shortage to fill" {
+  set_time_limit(120s)
+  tab = open_on_day_9()
+  expect tab.texts(css(".fold")) == ["Show 10 more", "Show 16 more"]
+  tab.press_in("Show 10 more", "enter")
+  expect cages_under(tab, :rushed) == List.filled_by(15, at => 81 + at)
+  expect tab.texts(css(".fold")) == ["Show fewer", "Show 16 more"]
+  tab.press_in("Show 16 more", "enter")
+  tab.press_in(css(".lane-rushed .fold"), "enter")
+  expect tab.texts(css(".fold")) == ["Show 10 more", "Show fewer"]
+
+  // The cage that has the keyboard's focus stays, until its own list's button is pressed.
+  tab.press_in("Hold back cage 110", "enter")
+  tab.press_in("Show fewer", "enter")
+  tab.press_in("Hold back cage 110", "enter")
+  tab.press_in("Show 10 more", "enter")
+  expect cages_under(tab, :no_shortage) == [96, 97, 98, 99, 100, 110]
 }
 
 test "each cage gives its source, and the trust that her dock has learned for it" {
