@@ -11,6 +11,7 @@ import ./views/figures { Figures }
 import ./views/floor { Floor }
 import ./views/help { Help }
 import ./views/inspection { StrayRack, WrongLabels }
+import ./views/refund_outlook { RefundOutlook }
 import ./views/season_dialog { SeasonDialog }
 import ./views/shelf_grid { ShelfGrid }
 import ./views/timeline { Timeline }
@@ -80,6 +81,7 @@ view DockScreen() {
     <CageQueue/>
     <div class="beside">
       <Floor/>
+      <RefundOutlook/>
       <ShelfGrid/>
       <WrongLabels/>
       <StrayRack/>

@@ -10,8 +10,11 @@ const opening_hour = 8
 
 pub fn start_of_day(number: Int) -> Int { (number - 1) * day }
 
-// The season's last moment is the close of its last day, and not the start of another.
-pub fn day_number(minute: Int) -> Int { min(minute.floor_div(day) + 1, season_days) }
+// The season's last moment is the close of its last day, and not the start of another. A refund
+// can fall due on a day after that.
+pub fn day_number(minute: Int) -> Int {
+  if minute == season_end { season_days } else { minute.floor_div(day) + 1 }
+}
 
 pub fn time_of_day(minute: Int) -> Text {
   worked = minute - start_of_day(day_number(minute))

@@ -3,10 +3,6 @@
 ol, ul { margin: 0; padding: 0; list-style: none }
 li { margin: 0 }
 
-.queue > header { margin-bottom: 0.25rem }
-.margin { gap: 0; margin-left: auto; width: 11.75rem; color: var(--muted-foreground); font-size: 0.85rem; font-weight: 400 }
-.margin b { color: var(--foreground) }
-
 .legend { display: flex; flex-wrap: wrap; gap: 0.25rem 0.875rem; color: var(--muted-foreground); font-size: 0.85rem }
 .legend li { display: flex; align-items: center; gap: 0.4rem }
 .legend :global(.parcel) { zoom: 0.8 }
@@ -27,8 +23,4 @@ h3 small { font-size: 0.8rem; font-weight: 400; letter-spacing: 0 }
 /* In one column, the whole queue would push the workers and the shelf out of reach. */
 @media (width < 70rem) {
   .lanes { position: relative; max-height: 65vh; margin-top: 0.5rem; overflow-y: auto; border-block: 1px solid var(--border) }
-}
-
-@container (width < 35.5rem) {
-  .margin { width: 100%; margin-top: 0.25rem }
 }

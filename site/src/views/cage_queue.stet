@@ -1,7 +1,6 @@
 // The cages that are waiting, lane by lane, in the order that they'll be opened.
 import extra/sortable { Sortable }
 import ../rules/catalog { Sku }
-import ../rules/overrides { MarginHours }
 import ../rules/sections { Placed, Section }
 import ../rules/shortages { Credit }
 import ../session
@@ -11,7 +10,7 @@ import ./parcel { ParcelBox }
 table heading(section: Section) -> (Str, Str) {
   :overdue     => ("Refunds overdue", "Every free worker opens these, whatever else would pay.")
   :picked      => ("Your picks", "Drag to change their order.")
-  :rushed      => ("Rushed for refunds", "Opened oldest first, until there's time to spare.")
+  :rushed      => ("Rushed for refunds", "Opened oldest first, while a deadline is tight.")
   :by_value    => ("By value", "Most dollars for each parcel first.")
   :no_shortage => ("No shortage to fill", "Opened oldest first, for their refunds.")
   :held        => ("Held back", "Opened last, unless their refunds become overdue.")
@@ -25,7 +24,6 @@ pub view CageQueue() {
     <header>
       <h2 id="queue-title">"Waiting to be unpacked"</h2>
       <p>"{@parcels.with_noun("parcel", "parcels")} in {@lines.size.with_noun("cage", "cages")}"</p>
-      <Margin/>
     </header>
     <Legend/>
     if session.sought is some(sku) { <Search sku={sku}/> }
@@ -86,24 +84,6 @@ view Search(sku: Sku) {
     <span>"{@found.with_noun("parcel", "parcels")} labeled {sku.title()}"</span>
     <button class="small" on.click={session.toggle_sought(sku)}>"Stop finding"</button>
   </p>
-}
-
-view Margin() {
-  live hours: MarginHours = session.dock.overrides.margin_hours
-
-  <label class="margin">
-    <span>"Keep " <b>"{@hours}h"</b> " to spare"</span>
-    <input
-      type="range"
-      min="0"
-      max="8"
-      aria-label="Refund margin in hours"
-      data-tip="A wider margin rushes cages sooner, which can cost sales."
-      disabled={session.trial.is_finished()}
-      value={@hours}
-      on.input={session.override(:margin(value))}
-    />
-  </label>
 }
 
 view Legend() {

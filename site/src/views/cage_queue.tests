@@ -2,6 +2,7 @@ import test_tabs { BrowserTab, css, open_tab, wait }
 import ../rules/catalog { skus }
 import ../rules/clock
 import ../rules/trial { Trial }
+import ./pages { open_on_day }
 
 with test_tabs
 
@@ -11,13 +12,6 @@ test "the queue lists every cage, by value" {
   expect tab.is_visible("149 parcels in 18 cages") and tab.count(css(".wire-cage .parcel")) == 149
   expect tab.texts(css(".lane-by_value .name b"))[..4] == ["Cage 2", "Cage 17", "Cage 10", "Cage 9"]
   expect tab.texts(css(".place")) == List.filled_by(18, at => "{at + 1}")
-}
-
-fn open_on_day_7() -> BrowserTab {
-  tab = open_tab("/")
-  for _ in 1..7 { tab.click("Next day") }
-
-  tab
 }
 
 fn cages_under(tab: BrowserTab, section: Section) -> List<Int> {
@@ -46,7 +40,7 @@ test "cages with no shortage to fill come after those by value, and before those
 
 test "on day 7, nothing is short, and a wider margin rushes more cages" {
   set_time_limit(120s)
-  tab = open_on_day_7()
+  tab = open_on_day(7)
   expect tab.is_visible("228 parcels in 38 cages")
   expect cages_under(tab, :rushed).is_empty() and cages_under(tab, :by_value).is_empty()
   expect cages_under(tab, :no_shortage) == [58, 59, 60, 61, 62] and tab.is_visible("Show 33 more")
@@ -62,17 +56,9 @@ test "on day 7, nothing is short, and a wider margin rushes more cages" {
   expect cages_under(tab, :rushed) == List.filled_by(38, at => 58 + at)
 }
 
-// Cages 81 to 95 are rushed, and the 21 after them have no shortage to fill.
-fn open_on_day_9() -> BrowserTab {
-  tab = open_tab("/")
-  tab.store(:local, "season", `{"season":1,"entries":[],"minute":3840}`)
-  tab.reload()
-  tab
-}
-
 test "the rushed cages fold separately from those with no shortage to fill" {
   set_time_limit(120s)
-  tab = open_on_day_9()
+  tab = open_on_day(9)
   expect tab.texts(css(".fold")) == ["Show 10 more", "Show 16 more"]
   tab.press_in("Show 10 more", "enter")
   expect cages_under(tab, :rushed) == List.filled_by(15, at => 81 + at)
@@ -91,7 +77,7 @@ test "the rushed cages fold separately from those with no shortage to fill" {
 
 test "each cage gives its source, and the trust that her dock has learned for it" {
   set_time_limit(120s)
-  tab = open_on_day_7()
+  tab = open_on_day(7)
   expect tab.texts(css("[data-cage='58'] .source")) == ["Mail, 61% trusted"]
   expect tab.texts(css("[data-cage='59'] .source")) == ["Stores, 92% trusted"]
   expect tab.count(css(".source")) == tab.count(css(".cage-row"))
@@ -138,7 +124,7 @@ test "the list stays unfolded while the season plays, and until another starts" 
 
 test "a folded cage can be found by its size, and keeps the focus when the keyboard releases it" {
   set_time_limit(120s)
-  (button, tab) = (each("Hold back cage 90", "Pick cage 90"), open_on_day_7())
+  (button, tab) = (each("Hold back cage 90", "Pick cage 90"), open_on_day(7))
   place = css("[data-cage='90'] .place")
   expect tab.count(place) == 0
   tab.click(css("[data-sku=loafer-42]"))
@@ -164,7 +150,7 @@ test "a folded cage can be found by its size, and keeps the focus when the keybo
 
 test "a cage that the keyboard releases is scrolled into view on a phone" {
   set_time_limit(120s)
-  tab = open_on_day_7()
+  tab = open_on_day(7)
   tab.resize(360, 740)
   tab.click("Show 33 more")
   tab.press_in("Pick cage 90", "enter")
@@ -177,7 +163,7 @@ test "a cage that the keyboard releases is scrolled into view on a phone" {
 
 test "finding a size shows every parcel with that label, however the list is folded" {
   set_time_limit(120s)
-  tab = open_on_day_7()
+  tab = open_on_day(7)
   var trial = Trial(1)
   trial.run_until(clock.start_of_day(7))
   lines = trial.dock(:yours).plan().queue
