@@ -56,10 +56,12 @@ test "the figures are her dock's, measured against oldest-first" {
   expect tab.texts(css(".versus")) == List.filled(4, "Same as oldest-first")
 
   // With a cage held back until it's overdue, the docks differ in every figure.
+  tab.click("Protect refunds")
   tab.click("Hold back cage 1")
   tab.click("Finish season")
 
   var trial = Trial(1)
+  trial.apply(:protect(false))
   trial.apply(:hold(1))
   trial.run_until(clock.season_end)
   (yours, oldest) = (Score(trial.dock(:yours)), Score(trial.dock(:oldest_first)))

@@ -38,6 +38,19 @@ test "a season that was saved when the margin began at three hours plays back by
   expect tab.texts(css(".versus b"))[0] == "$3,315 more"
 }
 
+test "a season that was saved before the switch opens with it on, and keeps its margin spare" {
+  set_time_limit(120s)
+  tab = open_tab("/")
+  tab.store(
+    :local,
+    "season",
+    `{"season":1,"entries":[{"minute":2880,"override":{"margin":3}}],"minute":2880}`,
+  )
+  tab.reload()
+  expect tab.is_checked("Protect refunds") and tab.has_text(css(".margin"), "Keep 3h to spare")
+  expect tab.texts(css(".lane-rushed .name b")) == ["Cage 58", "Cage 59"]
+}
+
 test "a saved season that can't be read gives way to the first" {
   tab = open_tab("/")
   tab.store(:local, "season", each("nonsense", `{"season": 0, "minute": 60}`))

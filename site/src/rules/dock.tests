@@ -163,6 +163,7 @@ type Whim =
   | move_pick(Place, before: Place?)
   | post(Worker, Station?)
   | margin(MarginHours)
+  | protect(Bool)
 
 // She releases and moves the cages that she has marked and can still see, as she would on the page.
 fn override_for(whim: Whim, dock: Dock) -> Override {
@@ -176,6 +177,7 @@ fn override_for(whim: Whim, dock: Dock) -> Override {
     :move_pick(at, before) => :move_pick(cage_at(picked, at), before.map(to => cage_at(picked, to)))
     :post(worker, station) => :post(worker, station)
     :margin(hours) => :margin(hours)
+    :protect(is_on) => :protect(is_on)
   }
 }
 
@@ -290,7 +292,8 @@ fn expect_plain_answers(dock: Dock) {
   handed_out = plain.sheet(dock, true)
   for worker in Worker.all {
     expect dock.choose_for(worker).map(errand_of) == match dock.policy {
-      :console => handed_out.errand(dock.overrides.posts.get(worker))
+      :console =>
+        handed_out.errand(dock.overrides.posts.get(worker), dock.overrides.protects_refunds)
       :oldest_first => plain.oldest_errand(dock)
     }
   }
@@ -340,9 +343,32 @@ fn expect_cages_as_sent(dock: Dock, season: Season) {
   }
 }
 
+// `promised` has each deadline that has shown time to spare since the switch was last off. None of
+// their parcels is ever left waiting past it, or begun too late.
+fn expect_promises_kept(dock: Dock, edit promised: Set<Int>) {
+  if dock.policy == :console and not dock.overrides.protects_refunds {
+    promised = Set()
+    return
+  }
+
+  for deadline in dock.deadlines() {
+    if deadline.at_risk == 0 { _ = promised.add(deadline.due) }
+  }
+
+  for cage in dock.cages {
+    if promised.has(cage.arrived + 1440) { expect dock.now - cage.arrived <= 1440 }
+  }
+
+  for job in dock.jobs {
+    if job.work is :opening(opening) and promised.has(opening.arrived + 1440) {
+      expect job.done_at - opening.arrived <= 1440
+    }
+  }
+}
+
 // She goes round her whims again and again, so that they last all season.
 fn play(season: Season, policy: Policy, whims: [Whim], until: Int, pause: Int) {
-  var dock = Dock(season, policy), turn = 0
+  var dock = Dock(season, policy), turn = 0, promised = Set<Int>()
   expect_overdue_first(dock)
   while dock.now < until {
     if dock.now % pause == 0 {
@@ -358,8 +384,10 @@ fn play(season: Season, policy: Policy, whims: [Whim], until: Int, pause: Int) {
       expect_plain_answers(dock)
     }
 
+    expect_promises_kept(dock, edit promised)
     before = copy dock
     dock.step(season)
+    expect_promises_kept(dock, edit promised)
     expect_orders_served(dock, before, season)
     expect_openings_recorded(dock, before, season)
     expect_overdue_first(dock)
@@ -377,12 +405,13 @@ test "the rules hold all season, whatever she overrides" (
 }
 
 test "the rules hold all season, as she picks, reorders, holds and releases cages" {
+  set_time_limit(120s)
   play(
     Season(each(1, 9999)),
     :console,
     [
       :pick(3), :pick(8), :pick(12), :move_pick(2, 0), :hold(0), :move_pick(0, none), :release(1),
-      :hold(5), :release(2), :release(0),
+      :hold(5), :release(2), :release(0), :protect(each(true, false)),
     ],
     clock.season_end,
     clock.hour,

@@ -25,13 +25,16 @@ pub type Override =
   | release(cage: Int)
   | post(worker: Worker, station: Station?)
   | margin(hours: MarginHours)
+  | protect(is_on: Bool)
 
-// `picked` is in the order that she wants those cages opened.
+// `picked` is in the order that she wants those cages opened. While `protects_refunds` is on, the
+// rush beats her picks, holds and posts.
 pub type Overrides {
   pub readonly picked: List<Int> = [],
   pub readonly held: List<Int> = [],
   pub readonly posts: Map<Worker, Station> = Map(),
   pub readonly margin_hours: MarginHours = 0,
+  pub readonly protects_refunds: Bool = true,
 }
   // A cage is picked or held, and never both or twice.
   claim every cage: Int {
@@ -66,6 +69,13 @@ pub fn Overrides.apply(edit self, override: Override) {
     else => @picked == old @picked and @held == old @held
   }
 
+  // Only she moves the switch, and it leaves her posts and her margin as they were.
+  claim if override is :protect(is_on) {
+    identical(self, Overrides { ..old self, protects_refunds: is_on })
+  } else {
+    @protects_refunds == old @protects_refunds
+  }
+
   match override {
     :pick(cage) => {
       @release(cage)
@@ -89,6 +99,7 @@ pub fn Overrides.apply(edit self, override: Override) {
     :post(worker, some(station)) => @posts[worker] = station
     :post(worker, none) => _ = @posts.swap_remove(worker)
     :margin(hours) => @margin_hours = hours
+    :protect(is_on) => @protects_refunds = is_on
   }
 }
 

@@ -116,9 +116,11 @@ pub fn deadlines(dock: Dock, is_handing_out: Bool) -> List<Deadline> {
 // `tight` has the minute of each deadline that's tight.
 fn lane(cage: Cage, tight: [Int], dock: Dock) -> Lane {
   if dock.now - cage.arrived > 1440 { return :overdue }
-  if dock.overrides.picked.has(cage.id) { return :picked }
-  if dock.overrides.held.has(cage.id) { return :held }
-  if tight.any(due => cage.arrived + 1440 <= due) { return :rushed }
+  (is_picked, is_held) = (dock.overrides.picked.has(cage.id), dock.overrides.held.has(cage.id))
+  is_exempt = (is_picked or is_held) and not dock.overrides.protects_refunds
+  if tight.any(due => cage.arrived + 1440 <= due) and not is_exempt { return :rushed }
+  if is_picked { return :picked }
+  if is_held { return :held }
   :by_value
 }
 
@@ -132,9 +134,9 @@ fn cents_a_parcel(line: Ranked) -> Int { 100 * line.dollars / line.worths.size }
 
 fn standing(line: Ranked, dock: Dock) -> (Int, Int, Int, Int) {
   (lane_number, within) = match line.lane {
-    :overdue => (1, 0)
+    :overdue => (0, 0)
     :picked => (2, dock.overrides.picked.find(line.cage.id) else panic("it was picked"))
-    :rushed => (3, 0)
+    :rushed => (if dock.overrides.protects_refunds { 1 } else { 3 }, 0)
     :by_value => (4, -cents_a_parcel(line))
     :held => (5, 0)
   }
@@ -163,9 +165,10 @@ fn bench(pairs: [Sku], ahead: [Sku], dock: Dock) -> List<(Sku, Int)> {
 }
 
 // What the console should give this worker next.
-pub fn Sheet.errand(self, post: Station?) -> Errand? {
+pub fn Sheet.errand(self, post: Station?, protects_refunds: Bool) -> Errand? {
   first = @queue.first()?.lane
   if first == :overdue { return @errand_at(:opening, :overdue) }
+  if first == :rushed and protects_refunds { return @errand_at(:opening, :rushed) }
   if post is some(station) { return @errand_at(station, :posted) }
   if first == :picked { return @errand_at(:opening, :picked) }
   if first == :rushed { return @errand_at(:opening, :rushed) }

@@ -5,8 +5,23 @@ import ./overrides { Overrides }
 import ./shortages { Credit, Shortages }
 import ./trust { Trust }
 
-// Every cage in one lane comes before every cage in the next.
-pub type Lane = overdue | picked | rushed | by_value | held
+pub type Lane = overdue | rushed | picked | by_value | held
+
+// Every cage in one lane comes before every cage in a lane with a higher number.
+table lane_number(lane: Lane, protects_refunds: Bool) -> Size {
+  :overdue  | _     => 0
+  :rushed   | true  => 1
+  :picked   | _     => 2
+  :rushed   | false => 3
+  :by_value | _     => 4
+  :held     | _     => 5
+}
+
+pub spec fn comes_before(lane: Lane, other: Lane, protects_refunds: Bool) -> Bool {
+  if (lane, other) == (:rushed, :picked) { return protects_refunds }
+  if (lane, other) == (:picked, :rushed) { return not protects_refunds }
+  Int(lane) < Int(other)
+}
 
 // What the ranking goes by, apart from the shortages, which it uses up as it goes. `last_tight` is
 // the last refund deadline that's tight, if any is.
@@ -70,7 +85,10 @@ pub spec fn is_in_lanes(cages: [Manifest], outlook: Outlook) -> Bool {
 // order by value.
 pub spec fn may_precede(one: Manifest, other: Manifest, outlook: Outlook) -> Bool {
   (lane, other_lane) = (lane_for(one, outlook), lane_for(other, outlook))
-  if lane != other_lane { return Int(lane) < Int(other_lane) }
+  if lane != other_lane {
+    return comes_before(lane, other_lane, outlook.overrides.protects_refunds)
+  }
+
   picks = outlook.overrides.picked
   match lane {
     :picked => (picks.find(one.id) else 0) <= (picks.find(other.id) else 0)
@@ -81,11 +99,12 @@ pub spec fn may_precede(one: Manifest, other: Manifest, outlook: Outlook) -> Boo
 
 pub spec fn lane_for(cage: Manifest, outlook: Outlook) -> Lane {
   due = cage.arrived + 3 * 480
+  is_rushed = outlook.last_tight is some(tight) and due <= tight
   if due < outlook.now { return :overdue }
+  if is_rushed and outlook.overrides.protects_refunds { return :rushed }
   if outlook.overrides.picked.has(cage.id) { return :picked }
   if outlook.overrides.held.has(cage.id) { return :held }
-  if outlook.last_tight is some(tight) and due <= tight { return :rushed }
-  :by_value
+  if is_rushed { :rushed } else { :by_value }
 }
 
 spec fn is_oldest_first(cages: [Manifest]) -> Bool {
@@ -193,19 +212,20 @@ fn place(cage: Manifest, unfilled: Shortages, outlook: Outlook) -> (Size, Int) {
   claim if goes_by_age(unfilled, outlook) { result.1 == 0 }
 
   lane = lane_of(cage, outlook)
+  number = lane_number(lane, outlook.overrides.protects_refunds)
   match lane {
-    :picked => (Int(lane), outlook.overrides.picked.find(cage.id) else panic("it was picked"))
+    :picked => (number, outlook.overrides.picked.find(cage.id) else panic("it was picked"))
     :by_value => {
       var trial = copy unfilled
-      (Int(lane), -credit(cage, edit trial, outlook).cents_per_parcel())
+      (number, -credit(cage, edit trial, outlook).cents_per_parcel())
     }
-    else => (Int(lane), 0)
+    else => (number, 0)
   }
 }
 
 spec fn is_place_of(found: (Size, Int), cage: Manifest, outlook: Outlook) -> Bool {
   lane = lane_for(cage, outlook)
-  found.0 == Int(lane) and match lane {
+  found.0 == lane_number(lane, outlook.overrides.protects_refunds) and match lane {
     :picked => outlook.overrides.picked.find(cage.id) == found.1
     :by_value => true
     else => found.1 == 0
@@ -215,11 +235,12 @@ spec fn is_place_of(found: (Size, Int), cage: Manifest, outlook: Outlook) -> Boo
 fn lane_of(cage: Manifest, outlook: Outlook) -> Lane {
   claim result == lane_for(cage, outlook)
 
+  is_rushed = outlook.last_tight is some(tight) and cage.refunds_due() <= tight
   if is_overdue(cage.arrived, outlook.now) { return :overdue }
+  if is_rushed and outlook.overrides.protects_refunds { return :rushed }
   if outlook.overrides.picked.has(cage.id) { return :picked }
   if outlook.overrides.held.has(cage.id) { return :held }
-  if outlook.last_tight is some(tight) and cage.refunds_due() <= tight { return :rushed }
-  :by_value
+  if is_rushed { :rushed } else { :by_value }
 }
 
 fn credit(cage: Manifest, edit unfilled: Shortages, outlook: Outlook) -> Line {

@@ -67,6 +67,14 @@ test "picks keep her order, and a held cage goes last" {
   expect ids(ranked(cages, [:pick(4), :pick(3), :hold(1)])) == [4, 3, 2, 1]
 }
 
+test "the rush beats her picks and holds, unless she has stopped protecting refunds" {
+  arrivals = [-1445, -1400, -1300, -1200, 0, 0]
+  numbered = List.filled_by(arrivals.size, at => cage(at + 1, [boot], arrived: arrivals[at]))
+  given: List<Override> = [:hold(1), :hold(2), :pick(6), :pick(4)]
+  expect ids(ranked(numbered, given, last_tight: 300)) == [1, 2, 3, 4, 6, 5]
+  expect ids(ranked(numbered, given + [:protect(false)], last_tight: 300)) == [1, 6, 4, 3, 5, 2]
+}
+
 test "a cage that's due by the last tight deadline is rushed, and is overdue only after its promise" {
   cages = [-1135, -1140, -1440, -1445].map(arrived => cage(-arrived, [boot], arrived: arrived))
   expect ranked(cages, last_tight: 300).map(line => (line.cage.id, line.lane))

@@ -5,7 +5,14 @@ import ./queue { Line }
 const shown_when_folded = 5
 
 // These are the queue's lanes, with the one by value split in two.
-pub type Section = overdue | picked | rushed | by_value | no_shortage | held
+pub type Section = overdue | rushed | picked | by_value | no_shortage | held
+
+pub fn in_order(protects_refunds: Bool) -> List<Section> {
+  claim is_permutation(result, Section.all)
+
+  if protects_refunds { return Section.all }
+  [:overdue, :picked, :rushed, :by_value, :no_shortage, :held]
+}
 
 // `place` is the cage's position in the whole queue, from 0.
 pub data Placed { key id: Int, place: Int, line: Line }

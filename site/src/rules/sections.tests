@@ -21,7 +21,7 @@ test "a cage has no shortage to fill if it's in the lane by value, and is credit
     uncredited(16),
     uncredited(17, lane: :held),
   ]
-  expect Section.all.map(section => cages_in(section, lines).map(cage => (cage.place, cage.id)))
+  expect in_order(false).map(section => cages_in(section, lines).map(cage => (cage.place, cage.id)))
     == [[(0, 11)], [(1, 12)], [(2, 13)], [(3, 14), (4, 15)], [(5, 16)], [(6, 17)]]
 }
 
@@ -32,7 +32,7 @@ fn folded(section: Section, size: Size, sought: Sku? = none, followed: Int? = no
 
 test "only rushed cages and those with no shortage to fill are folded, to their first five" {
   expect [0, 5, 6].map(size => folded(:no_shortage, size).size) == [0, 5, 5]
-  expect Section.all.map(section => folded(section, 7).size) == [7, 7, 5, 7, 5, 7]
+  expect Section.all.map(section => folded(section, 7).size) == [7, 5, 7, 7, 5, 7]
 }
 
 test "a cage that she wants is shown once, and as well as the first five" {

@@ -17,7 +17,13 @@ pub const pairing_limit = 4
 pub data Waiting { sku: Sku, worth: Int }
 
 // All the work on the dock, with the shortages shared out among it.
-pub data Plan { now: Int, cleaning: List<Waiting>, pairing: List<Waiting>, queue: List<Line> }
+pub data Plan {
+  now: Int,
+  protects_refunds: Bool,
+  cleaning: List<Waiting>,
+  pairing: List<Waiting>,
+  queue: List<Line>,
+}
 
 pub type Task = open(cage: Manifest, label: Sku) | clean(Sku) | pair(Sku)
 
@@ -45,7 +51,7 @@ pub fn Plan.new(
   shortages: Shortages,
   outlook: Outlook,
 ) -> Plan {
-  claim result.now == outlook.now
+  claim result.now == outlook.now and result.protects_refunds == outlook.overrides.protects_refunds
   claim if result.queue.first() is some(first)
       and cages.any(cage => is_overdue(cage.arrived, outlook.now)) {
     is_overdue(first.cage.arrived, outlook.now)
@@ -66,7 +72,13 @@ pub fn Plan.new(
   var unfilled = copy shortages
   cleaning = credit_bench(dirty, edit unfilled)
   pairing = credit_bench(matched, edit unfilled)
-  Plan { now: outlook.now, cleaning, pairing, queue: queue.rank(cages, unfilled, outlook) }
+  Plan {
+    now: outlook.now,
+    protects_refunds: outlook.overrides.protects_refunds,
+    cleaning,
+    pairing,
+    queue: queue.rank(cages, unfilled, outlook),
+  }
 }
 
 // The cleaning bench, the pairing bench and then each cage in turn is credited with as many pairs
@@ -131,7 +143,8 @@ pub spec fn Plan.offers(self, task: Task) -> Bool {
   }
 }
 
-// `post` is where the supervisor has put this worker. Only an overdue refund moves them from there.
+// `post` is where the supervisor has put this worker. Only an overdue refund moves them from there,
+// or a rush while refunds are protected.
 pub fn Plan.choose(self, post: Station?) -> Choice? {
   claim if result is some(choice) { @offers(choice.task) }
 
@@ -151,6 +164,7 @@ pub fn Plan.choose(self, post: Station?) -> Choice? {
     return @choose_at(:opening, :overdue)
   }
 
+  if first?.lane == :rushed and @protects_refunds { return @choose_at(:opening, :rushed) }
   if post is some(station) { return @choose_at(station, :posted) }
   if first?.lane == :picked { return @choose_at(:opening, :picked) }
   if first?.lane == :rushed { return @choose_at(:opening, :rushed) }

@@ -57,8 +57,18 @@ test "a posted worker stays at their station, even with nothing to do" {
   expect plan([rich]).choose(:pairing) is none
 }
 
+test "a rush takes a worker from their post only while refunds are protected" {
+  reasons = [true, false].map(
+    is_on => plan([poor], dirty: [boot], given: [:protect(is_on)], last_tight: 1340)
+      .choose(:cleaning)?.reason
+  )
+  expect reasons == [Reason.rushed, Reason.posted]
+}
+
 test "an overdue refund takes every worker, wherever they're posted" {
-  pressed = plan([rich, overdue], dirty: List.filled(16, boot), matched: [boot], given: [:pick(1)])
+  pressed = plan([rich, overdue], dirty: List.filled(16, boot), matched: [boot], given: [
+    :pick(1), :protect(each(true, false)),
+  ])
   for post in [none, some(Station.opening), some(Station.cleaning), some(Station.pairing)] {
     expect pressed.choose(post) == Choice { task: :open(overdue, plentiful), reason: :overdue }
   }

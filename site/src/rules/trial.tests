@@ -7,6 +7,7 @@ test "an override changes her dock and no other" {
   for worker in Worker.all { meddled.apply(:post(worker, :pairing)) }
 
   meddled.apply(:margin(each(0, 8)))
+  meddled.apply(:protect(false))
   plain.run_until(clock.day)
   meddled.run_until(clock.day)
   expect plain.dock(:yours) == plain.dock(:untouched)

@@ -7,13 +7,14 @@ import ../session
 import ./cage_row { CageRow }
 import ./parcel { ParcelBox }
 
-table heading(section: Section) -> (Str, Str) {
-  :overdue     => ("Refunds overdue", "Every free worker opens these, whatever else would pay.")
-  :picked      => ("Your picks", "Drag to change their order.")
-  :rushed      => ("Rushed for refunds", "Opened oldest first, while a deadline is tight.")
-  :by_value    => ("By value", "Most dollars for each parcel first.")
-  :no_shortage => ("No shortage to fill", "Opened oldest first, for their refunds.")
-  :held        => ("Held back", "Opened last, unless their refunds become overdue.")
+table heading(section: Section, protects_refunds: Bool) -> (Str, Str) {
+  :overdue     | _     => ("Refunds overdue", "Every free worker opens these, whatever else would pay.")
+  :picked      | _     => ("Your picks", "Drag to change their order.")
+  :rushed      | _     => ("Rushed for refunds", "Opened oldest first, while a deadline is tight.")
+  :by_value    | _     => ("By value", "Most dollars for each parcel first.")
+  :no_shortage | _     => ("No shortage to fill", "Opened oldest first, for their refunds.")
+  :held        | true  => ("Held back", "Opened last, unless they're rushed for their refunds.")
+  :held        | false => ("Held back", "Opened last, unless their refunds become overdue.")
 }
 
 pub view CageQueue() {
@@ -29,7 +30,7 @@ pub view CageQueue() {
     if session.sought is some(sku) { <Search sku={sku}/> }
     if @lines.is_empty() { <p class="empty">"Every cage has been opened."</p> }
     <div class="lanes">
-      for section in Section.all {
+      for section in sections.in_order(session.plan.protects_refunds) {
         <LaneOfCages section={section} cages={sections.cages_in(section, @lines)}/>
       }
     </div>
@@ -38,6 +39,7 @@ pub view CageQueue() {
 
 view LaneOfCages(section: Section, cages: List<Placed>) {
   live is_over = session.trial.is_finished()
+  live words = heading(section, session.plan.protects_refunds)
   live folded = sections.fold(section, cages, session.sought, session.followed.get(section))
   live is_unfolded = session.unfolded.has(section)
   live shown = if @is_unfolded { cages } else { @folded }
@@ -46,8 +48,8 @@ view LaneOfCages(section: Section, cages: List<Placed>) {
   if not cages.is_empty() {
     <div class="lane lane-{section.name}">
       <h3>
-        {heading(section).0}
-        if not @is_over { <small>{heading(section).1}</small> }
+        {@words.0}
+        if not @is_over { <small>{@words.1}</small> }
       </h3>
       if section == :picked and not @is_over {
         <Sortable

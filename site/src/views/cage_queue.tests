@@ -27,7 +27,7 @@ test "cages with no shortage to fill come after those by value, and before those
   expect tab.texts(css(".lane h3 small")) == [
     "Most dollars for each parcel first.",
     "Opened oldest first, for their refunds.",
-    "Opened last, unless their refunds become overdue.",
+    "Opened last, unless they're rushed for their refunds.",
   ]
 
   for cage in [1, 8, 13, 15, 16] {
@@ -228,8 +228,9 @@ test "her picks can be dragged into another order" {
   expect tab.texts(css(".lane-picked .name b")) == ["Cage 10", "Cage 9"]
 }
 
-test "a held cage waits at the back until it's overdue, and then beats her pick" {
+test "unprotected, a held cage waits at the back until it's overdue, and then beats her pick" {
   tab = open_tab("/")
+  tab.click("Protect refunds")
   tab.click("Hold back cage 1")
   tab.click("Next day")
   expect tab.texts(css(".name b")).last() == "Cage 1"
@@ -256,6 +257,55 @@ test "the margin starts at nothing, and a wider one takes the workers off their 
   tab.click("Play")
   wait(1600ms)
   expect tab.texts(css(".in-hand small")) == List.filled(4, "Rushed")
+}
+
+fn pick_116_and_hold_81() -> BrowserTab {
+  tab = open_on_day(9)
+  tab.click("Show 16 more")
+  tab.press_in("Pick cage 116", "enter")
+  tab.press_in("Hold back cage 81", "enter")
+  tab
+}
+
+fn sales_and_late_refunds(tab: BrowserTab) -> List<Text> {
+  tab.texts(css(".figures > :is(:first-child, :last-child) .figure"))
+}
+
+test "while refunds are protected, rushed cages come before her pick, even one that she holds" {
+  set_time_limit(120s)
+  tab = pick_116_and_hold_81()
+  expect tab.texts(css(".name b"))[..6] == [81, 82, 83, 84, 85, 116].map(id => "Cage {id}")
+  expect tab.texts(css(".place"))[..6] == ["1", "2", "3", "4", "5", "16"]
+  expect tab.attribute("Hold back cage 81", "aria-pressed") == "true"
+  expect tab.is_focused("Hold back cage 81")
+  tab.click("Finish season")
+  expect sales_and_late_refunds(tab) == ["$24,626", "0"]
+}
+
+test "with the switch off, her pick and her hold beat the rush, and that's saved" {
+  set_time_limit(120s)
+  tab = pick_116_and_hold_81()
+  tab.click("Protect refunds")
+  tab.reload()
+  expect not tab.is_checked("Protect refunds")
+  names = tab.texts(css(".name b"))
+  expect names[..2] == ["Cage 116", "Cage 82"] and names.last() == "Cage 81"
+  expect tab.texts(css(".place"))[..2] == ["1", "2"] and tab.texts(css(".place")).last() == "36"
+  expect tab.is_visible("Opened last, unless their refunds become overdue.")
+  tab.click("Finish season")
+  expect sales_and_late_refunds(tab) == ["$24,626", "3"]
+}
+
+test "a rushed cage that the keyboard releases keeps the focus, though its list is folded" {
+  set_time_limit(120s)
+  tab = open_on_day(9)
+  tab.click("Protect refunds")
+  for button in ["Show 10 more", "Hold back cage 90", "Show fewer", "Hold back cage 90"] {
+    tab.press_in(button, "enter")
+  }
+
+  expect cages_under(tab, :rushed) == [81, 82, 83, 84, 85, 90]
+  expect tab.is_focused("Hold back cage 90")
 }
 
 test "a double click holds back one cage, and the page stays where it is" {

@@ -18,6 +18,7 @@ test "the lead chart ends at the difference in recovered sales" {
 test "the bars count every refund, and the last has the late ones" {
   set_time_limit(120s)
   tab = open_tab("/")
+  tab.click("Protect refunds")
   tab.click("Hold back cage 1")
   tab.type("Post Dev", "Cleaning")
   tab.click("Compare")

@@ -80,13 +80,16 @@ test "in season 1, going by value sells more, and neither dock has a late refund
   expect tab.texts(css(".versus b")) == ["$3,315 more", "28 fewer", "4m longer"]
 }
 
-test "a hold and a post can make refunds late, on her dock alone" with test_tabs {
+test "a hold and a post make refunds late only if unprotected, and on her dock alone"
+    with test_tabs {
   set_time_limit(120s)
   tab = open_tab("/")
+  is_protected = each(true, false)
+  if not is_protected { tab.click("Protect refunds") }
   tab.click("Hold back cage 1")
   tab.type("Post Dev", "Cleaning")
   tab.click("Finish season")
   yours = column_of(tab, 1)
-  expect yours.first() == "$21,949" and yours.last() == "114"
+  expect [yours[0], yours[5]] == if is_protected { ["$22,899", "0"] } else { ["$21,949", "114"] }
   expect column_of(tab, 2) == console_alone and column_of(tab, 3) == oldest_first
 }

@@ -29,8 +29,9 @@ test "a posted worker finishes the parcel in hand, and then waits at the station
   expect tab.count(css(".idle")) == 0
 }
 
-test "overdue refunds take every worker from their post" {
+test "overdue refunds take every worker from their post, even with refunds unprotected" {
   tab = open_tab("/")
+  tab.click("Protect refunds")
   for name in ["Ana", "Ben", "Chi", "Dev"] { tab.type("Post {name}", "Pairing") }
 
   tab.click("Next day")

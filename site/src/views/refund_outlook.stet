@@ -1,4 +1,4 @@
-// The time that each refund deadline has to spare, and how much she wants kept.
+// The time that each refund deadline has to spare, and her say in how that's kept.
 import fields
 import extra/data_table
 import ../rules/clock
@@ -23,13 +23,27 @@ pub view RefundOutlook() {
       <h2 id="outlook-title">"Refund outlook"</h2>
       <p>"If every worker only opened parcels, oldest cage first."</p>
     </header>
-    <div class="settings"><Margin/></div>
+    <div class="settings"><Protection/><Margin/></div>
     if session.trial.is_finished() {
       <p class="muted">"There's nothing more to plan for this season."</p>
     } else {
       <Deadlines found={session.dock.deadlines()}/>
     }
   </section>
+}
+
+view Protection() {
+  <label>
+    <input
+      type="checkbox"
+      role="switch"
+      data-tip="While it's on, rushed cages beat your picks, holds and posts."
+      disabled={session.trial.is_finished()}
+      checked={session.dock.overrides.protects_refunds}
+      on.change={session.override(:protect(checked))}
+    />
+    "Protect refunds"
+  </label>
 }
 
 view Margin() {
