@@ -3,7 +3,7 @@
 @palette { color: #0f766e; gray: warm }
 
 :root {
-  scroll-padding-top: 4.5rem;
+  scroll-padding-block: 4.5rem 6rem;
   --radius: 8px;
   --font-size: 14px;
   --page-width: 96rem;
@@ -19,7 +19,7 @@ main {
   gap: 1rem;
   max-width: var(--page-width);
   margin-inline: auto;
-  padding: 1rem var(--gutter) 3rem;
+  padding: 1rem var(--gutter) 6rem;
 }
 
 .panel {

@@ -11,6 +11,7 @@ import ./views/figures { Figures }
 import ./views/floor { Floor }
 import ./views/help { Help }
 import ./views/inspection { StrayRack, WrongLabels }
+import ./views/refund_notice { RefundNotice }
 import ./views/refund_outlook { RefundOutlook }
 import ./views/season_dialog { SeasonDialog }
 import ./views/shelf_grid { ShelfGrid }
@@ -29,6 +30,7 @@ view Page() {
 
   <div on.keydown={run_shortcut(event)}>
     <TopBar/>
+    <RefundNotice/>
     <main>
       <Timeline/>
       <Figures/>

@@ -52,7 +52,7 @@ task run_clock {
 
   loop {
     await sleep(@speed.pause)
-    run_until(@now + @speed.steps * clock.step_minutes)
+    play_until(@now + @speed.steps * clock.step_minutes)
   }
 }
 
@@ -74,8 +74,12 @@ fn first_screen(shown: Trial) -> Screen {
   if shown.is_finished() { :compare } else { :dock }
 }
 
-fn run_until(minute: Int) {
-  @trial.run_until(minute)
+fn play_until(minute: Int) {
+  if @trial.run_until_warned(minute) { @wants_to_play = false }
+  save_progress()
+}
+
+fn save_progress() {
   save()
   if @trial.is_finished() { @screen = :compare }
 }
@@ -132,6 +136,9 @@ pub fn toggle_playing() { @wants_to_play = not @is_playing }
 
 pub fn set_speed(chosen: Speed) { @speed = chosen }
 
-pub fn skip_to_next_day() { run_until(clock.start_of_day(clock.day_number(@now) + 1)) }
+pub fn skip_to_next_day() { play_until(clock.start_of_day(clock.day_number(@now) + 1)) }
 
-pub fn skip_to_end() { run_until(clock.season_end) }
+pub fn skip_to_end() {
+  @trial.run_until(clock.season_end)
+  save_progress()
+}

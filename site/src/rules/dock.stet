@@ -260,6 +260,12 @@ fn Dock.outlook(self, is_handing_out: Bool) -> Outlook {
   Outlook { now: @now, overrides: @overrides, trust: @trust, last_tight }
 }
 
+// The last tight deadline, if she has to be told of it because nothing is protecting its refunds.
+pub fn Dock.warning(self) -> Int? {
+  if @overrides.protects_refunds or @is_finished() { return none }
+  deadlines.last_tight(@deadlines(), @overrides.margin_hours)
+}
+
 pub fn Dock.plan(self, is_handing_out: Bool = false) -> Plan {
   // The plan has all the work that's waiting on this dock, and nothing else.
   claim result.now == @now

@@ -88,3 +88,14 @@ pub fn Trial.run_until(edit self, minute: Int) {
     }
   }
 }
+
+// Stops early, and returns true, after a step that brings a warning where there was none.
+pub fn Trial.run_until_warned(edit self, minute: Int) -> Bool {
+  while @now() < minute and not @is_finished() {
+    was_warned = @dock(:yours).warning() is not none
+    @run_until(@now() + clock.step_minutes)
+    if not was_warned and @dock(:yours).warning() is not none { return true }
+  }
+
+  false
+}

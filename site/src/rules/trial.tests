@@ -45,6 +45,23 @@ test "seasons 1 to 30 add up to the README's figures" {
   expect oldest.sum(score => score.late_refunds) == 0
 }
 
+test "a flood can arrive already at risk, and only its refunds are late" {
+  set_time_limit(120s)
+  var trial = Trial(16)
+  for worker in Worker.all { trial.apply(:post(worker, :cleaning)) }
+
+  while trial.now() < clock.start_of_day(6) + 6 * clock.hour {
+    expect trial.dock(:yours).deadlines().all(deadline => deadline.at_risk == 0)
+    expect not trial.run_until_warned(trial.now() + clock.step_minutes)
+  }
+
+  at_risk = trial.dock(:yours).deadlines().filter(deadline => deadline.at_risk > 0)
+  expect at_risk.map(deadline => (deadline.due, deadline.parcels, deadline.at_risk))
+    == [(clock.start_of_day(9) + 6 * clock.hour, 75, 12)]
+  trial.run_until(clock.season_end)
+  expect Score(trial.dock(:yours)).late_refunds == 12
+}
+
 type Wait = Int where 0 <= it <= 90
 
 test "a season plays back from its log" (number: SeasonNumber, moves: List<(Wait, Override)>) {

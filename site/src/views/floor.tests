@@ -34,7 +34,9 @@ test "overdue refunds take every worker from their post, even with refunds unpro
   tab.click("Protect refunds")
   for name in ["Ana", "Ben", "Chi", "Dev"] { tab.type("Post {name}", "Pairing") }
 
-  tab.click("Next day")
+  // The first press stops at the warning.
+  for _ in 0..2 { tab.click("Next day") }
+
   expect tab.count(css(".idle")) == 4
   tab.click("Play")
   wait(6600ms)

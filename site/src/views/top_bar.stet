@@ -33,6 +33,7 @@ pub view TopBar() {
 
 view PlayButton() {
   <button
+    id="play"
     class="primary play"
     disabled={session.trial.is_finished()}
     on.click={session.toggle_playing()}
