@@ -4,7 +4,7 @@ import ./cages { Cage, refund_promise }
 import ./clock
 import ./overrides { MarginHours, Station }
 
-const longest_job = Station.cleaning.minutes
+pub const longest_job = Station.cleaning.minutes
 
 // The minute at which each worker could begin a parcel.
 pub type FreeTimes = [Int; 4]

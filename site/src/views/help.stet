@@ -1,6 +1,7 @@
 // How the console thinks, and the keys that work it.
 import widgets/dialog
 import widgets/shortcuts
+import ../rules/deadlines { longest_job }
 import ../rules/steering { cleaning_limit, pairing_limit }
 import ../session
 
@@ -45,10 +46,26 @@ pub view Help() {
         "A shortage is credited once. If a cage ahead would fill it, the next gets nothing for it."
       </li>
     </ol>
+    <h3>"When cages are rushed"</h3>
+    <p>
+      "Cages from one truck share a deadline. Its spare time is how early its last parcel would be "
+      "finished, if every worker ended the job in hand and then only opened parcels, oldest cage "
+      "first. A parcel that would be finished late is at risk. Only cages on the dock count, so a "
+      "flood can arrive already at risk."
+    </p>
+    <p>
+      "A deadline is tight if it has less to spare than your margin plus {longest_job} minutes, the "
+      "longest job. Every cage that's due by then is rushed, oldest first."
+    </p>
     <h3>"What you can override"</h3>
     <p>
-      "Pick cages or hold them back, post workers to a station, and choose how early a cage is "
-      "rushed for its refunds. The console only looks two days ahead. You can see the whole season."
+      "Pick cages or hold them back, post workers to a station, and choose how much time to keep "
+      "spare. The console only looks two days ahead for shortages. You can see the whole season."
+    </p>
+    <p>
+      "While “Protect refunds” is on, the rush beats your picks, holds and posts, so a deadline with "
+      "time to spare is always met. While it's off, they beat the rush. You're then warned when a "
+      "deadline turns tight, and Play and Next day pause."
     </p>
     <h3>"How oldest-first is run"</h3>
     <p>

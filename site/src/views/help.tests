@@ -30,6 +30,18 @@ test "the help says how oldest-first is run" {
   ]
 }
 
+test "the help says when cages are rushed, and what the switch does" {
+  tab = open_tab("/")
+  tab.click("How it works")
+  for words in [
+    "your margin plus 20 minutes",
+    "arrive already at risk",
+    "“Protect refunds” is on",
+  ] {
+    expect tab.has_text(css("dialog"), words)
+  }
+}
+
 test "a letter typed in a worker's menu isn't a shortcut" {
   tab = open_tab("/")
   tab.press_in("Post Ana", "p")
