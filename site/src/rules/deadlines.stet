@@ -22,7 +22,24 @@ pub fn Deadline.is_tight(self, margin_hours: MarginHours) -> Bool {
 
 // Every cage that's due by this minute is rushed.
 pub fn last_tight(found: [Deadline], margin_hours: MarginHours) -> Int? {
+  claim if are_in_order(found) {
+    every due: Int {
+      (result is some(last) and due <= last) == is_rushed(due, found, margin_hours)
+    }
+  }
+
   found.last_where(deadline => deadline.is_tight(margin_hours))?.due
+}
+
+// Whether this is at or before a tight deadline.
+pub spec fn is_rushed(due: Int, found: [Deadline], margin_hours: Int) -> Bool {
+  found.any(deadline => due <= deadline.due and deadline.spare < 60 * margin_hours + 20)
+}
+
+spec fn are_in_order(found: [Deadline]) -> Bool {
+  every later in 0..found.size {
+    every earlier in 0..later { found[earlier].due < found[later].due }
+  }
 }
 
 pub spec fn due_of(arrived: Int) -> Int { arrived + 3 * 480 }
@@ -44,6 +61,7 @@ pub spec fn Deadline.is_true_of(self, cages: [Cage], free_at: [Int]) -> Bool {
   work = waiting_by(cages, @due)
   @parcels == waiting_at(cages, @due)
     and @parcels > 0
+    and cages.any(cage => due_of(cage.arrived) == @due)
     and room(free_at, @due - @spare - 1) < work <= room(free_at, @due - @spare)
     and @at_risk == min(@parcels, max(0, work - room(free_at, @due)))
 }
@@ -51,7 +69,7 @@ pub spec fn Deadline.is_true_of(self, cages: [Cage], free_at: [Int]) -> Bool {
 // These are all the deadlines with parcels waiting, earliest first, and each has the right figures.
 pub spec fn are_true_of(found: [Deadline], cages: [Cage], free_at: [Int]) -> Bool {
   (every deadline in found { deadline.is_true_of(cages, free_at) })
-    and (every at in 1..found.size { found[at - 1].due < found[at].due })
+    and are_in_order(found)
     and every cage in cages {
       cage.parcels.is_empty() or found.any(deadline => deadline.due == due_of(cage.arrived))
     }
@@ -63,8 +81,8 @@ pub fn project(cages: [Cage], free_at: FreeTimes) -> List<Deadline> {
   var found = List<Deadline>()
   arrivals = cages.map(cage => cage.arrived).sorted()
   for at, arrived in arrivals {
-    invariant every earlier in 1..found.size { found[earlier - 1].due < found[earlier].due }
-    invariant if found.last() is some(last) { at > 0 and last.due <= due_of(arrivals[at - 1]) }
+    invariant are_in_order(found)
+    invariant every deadline in found { at > 0 and deadline.due <= due_of(arrivals[at - 1]) }
     invariant every done in arrivals[..at] {
       waiting_at(cages, due_of(done)) == 0 or found.any(deadline => deadline.due == due_of(done))
     }

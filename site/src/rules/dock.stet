@@ -97,6 +97,11 @@ pub spec fn Dock.keeps_everyone_busy(self) -> Bool {
   every worker: Worker { @is_busy(worker) or not @has_work_for(worker) }
 }
 
+// Oldest-first has no switch, and nothing stops its rush.
+pub spec fn Dock.is_protected(self) -> Bool {
+  @policy == :oldest_first or @overrides.protects_refunds
+}
+
 spec fn Dock.is_waiting(self, task: Task) -> Bool {
   match task {
     :open(wanted, label) => @cages.any(cage => wanted.describes(cage)) and wanted.labels.has(label)
@@ -255,6 +260,15 @@ pub fn Dock.deadlines(self, is_handing_out: Bool = false) -> List<Deadline> {
 }
 
 fn Dock.outlook(self, is_handing_out: Bool) -> Outlook {
+  claim (result.now, result.overrides) == (@now, @overrides)
+  claim every due: Int {
+    (result.last_tight is some(last) and due <= last) == deadlines.is_rushed(
+      due,
+      @deadlines(is_handing_out: is_handing_out),
+      @overrides.margin_hours,
+    )
+  }
+
   found = @deadlines(is_handing_out: is_handing_out)
   last_tight = deadlines.last_tight(found, @overrides.margin_hours)
   Outlook { now: @now, overrides: @overrides, trust: @trust, last_tight }
@@ -262,13 +276,19 @@ fn Dock.outlook(self, is_handing_out: Bool) -> Outlook {
 
 // The last tight deadline, if she has to be told of it because nothing is protecting its refunds.
 pub fn Dock.warning(self) -> Int? {
+  spec is_exposed = not @overrides.protects_refunds and @now < clock.season_end
+  claim every due: Int {
+    (result is some(last) and due <= last)
+      == (is_exposed and deadlines.is_rushed(due, @deadlines(), @overrides.margin_hours))
+  }
+
   if @overrides.protects_refunds or @is_finished() { return none }
   deadlines.last_tight(@deadlines(), @overrides.margin_hours)
 }
 
 pub fn Dock.plan(self, is_handing_out: Bool = false) -> Plan {
   // The plan has all the work that's waiting on this dock, and nothing else.
-  claim result.now == @now
+  claim result.now == @now and result.protects_refunds == @overrides.protects_refunds
   claim is_permutation(result.queue.map(line => line.cage), @manifests())
   claim result.cleaning.map(pair => pair.sku) == @dirty.map(pair => pair.left.sku)
   claim every sku: Sku {
@@ -372,6 +392,15 @@ fn Dock.choose_for(self, worker: Worker) -> Choice? {
   claim if @has_overdue() { steering.opens_overdue(result, @now) }
   claim if @has_overdue() and result is some(choice) and choice.task is :open(chosen, _) {
     every cage in @cages { chosen.arrived <= cage.arrived }
+  }
+
+  // While refunds are protected, any tight deadline sends every free worker to the oldest cage.
+  spec margin = if @policy == :console { @overrides.margin_hours } else { 0 }
+  claim if @is_protected()
+      and @deadlines(is_handing_out: true).any(deadline => deadline.spare < 60 * margin + 20) {
+    result is some(choice)
+      and choice.task is :open(chosen, _)
+      and every cage in @cages { chosen.arrived <= cage.arrived }
   }
 
   claim if result is some(choice) { @is_waiting(choice.task) } else { not @has_work_for(worker) }

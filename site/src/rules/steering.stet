@@ -159,6 +159,13 @@ pub fn Plan.choose(self, post: Station?) -> Choice? {
     opens_overdue(result, @now)
   }
 
+  claim if @queue.first() is some(line)
+      and line.lane == :rushed
+      and not is_overdue(line.cage.arrived, @now)
+      and (@protects_refunds or post is none) {
+    result is some(choice) and choice.task is :open(_, _) and choice.reason == :rushed
+  }
+
   first: read Line? = @queue.first()
   if first is some(line) and is_overdue(line.cage.arrived, @now) {
     return @choose_at(:opening, :overdue)
