@@ -52,6 +52,15 @@ pub spec fn waiting_by(cages: [Cage], due: Int) -> Int {
   cages.sum(cage => if due_of(cage.arrived) <= due { cage.parcels.size } else { 0 })
 }
 
+// Whether `after` has one parcel fewer than `before`, from the truck that came at `arrived`.
+pub spec fn lack_one_parcel(after: [Cage], before: [Cage], arrived: Int) -> Bool {
+  every due: Int {
+    waiting_at(after, due) == waiting_at(before, due) - (if due_of(arrived) == due { 1 } else { 0 })
+      and waiting_by(after, due)
+        == waiting_by(before, due) - (if due_of(arrived) <= due { 1 } else { 0 })
+  }
+}
+
 // How many parcels these workers could finish by that minute.
 pub spec fn room(free_at: [Int], minute: Int) -> Int {
   free_at.sum(free => max(0, minute - free) / 15)

@@ -5,6 +5,7 @@ import ./catalog { Sku }
 import ./clock
 import ./deadlines { Deadline, FreeTimes }
 import ./overrides { Override, Overrides, Station, Worker }
+import ./punctuality
 import ./queue { Outlook }
 import ./season { Season }
 import ./shelf { Shelf }
@@ -71,6 +72,9 @@ pub type Dock {
   // Nobody has two jobs, and no job in hand has more than 20 minutes left.
   claim every worker: Worker { @jobs.count(job => job.worker == worker) <= 1 }
   claim every job in @jobs { job.began() <= @now and job.done_at <= @now + 20 }
+  // Every job ends at a step that's still to come, and every cage has arrived.
+  claim every job in @jobs { job.done_at > @now and (job.done_at - @now) % 5 == 0 }
+  claim every cage in @cages { cage.arrived <= @now }
 
 pub spec fn Dock.has_overdue(self) -> Bool { @cages.any(cage => is_overdue(cage.arrived, @now)) }
 
@@ -175,17 +179,46 @@ pub fn Dock.step(edit self, season: Season) {
     every job in old @jobs { @jobs.has(job) == (job.done_at > @now) }
   }
 
+  // While refunds are protected, a deadline that's on course stays so, whatever else is overridden.
+  claim every due: Int {
+    if old @is_protected()
+        and not old @is_finished()
+        and due <= deadlines.due_of(old @now)
+        and punctuality.is_on_course(old self, due, old @now + 5) {
+      punctuality.none_late(self, due)
+        and (@is_finished() or punctuality.is_on_course(self, due, @now + 5))
+    }
+  }
+
   claim @puts_overdue_first()
   claim @is_finished() or @keeps_everyone_busy()
   claim if old @is_finished() { identical(self, old self) } else { @now == old @now + 5 }
 
   if @is_finished() { return }
-  @now += clock.step_minutes
+  @work_one_step()
   now = @now
   @cages.append(season.cages.filter(cage => cage.arrived == now))
-  @finish_jobs()
   @serve_orders(season.orders_at(@now))
+  prove every due: Int {
+    if due <= deadlines.due_of(old @now) and punctuality.is_on_course(old self, due, @now) {
+      punctuality.is_on_course(self, due, @now)
+    }
+  } by {
+    punctuality.survives_the_clock(
+      old self,
+      self,
+      season.cages.filter(cage => cage.arrived == now),
+      due,
+    )
+  }
+
   if not @is_finished() { @assign_workers() }
+  spec start = if @is_finished() { @now } else { @now + 5 }
+  prove every due: Int {
+    if punctuality.is_on_course(self, due, start) { punctuality.none_late(self, due) }
+  } by {
+    punctuality.on_course_is_not_late(self, due, start)
+  }
 }
 
 fn Dock.serve_orders(edit self, orders: [Sku]) {
@@ -237,9 +270,13 @@ pub fn Dock.shortages(self) -> Shortages {
   Shortages(@now, @forecast, sku => @shelf.on_sale(sku) + @in_hand(sku))
 }
 
-// When each worker will be free, if one with no job begins at `start`.
+// When this worker will be free, if one with no job begins at `start`.
+pub spec fn Dock.free_at(self, worker: Worker, start: Int) -> Int {
+  @jobs.first_where(job => job.worker == worker)?.done_at else start
+}
+
 pub spec fn Dock.free_from(self, start: Int) -> [Int] {
-  Worker.all.map(worker => @jobs.first_where(job => job.worker == worker)?.done_at else start)
+  Worker.all.map(worker => @free_at(worker, start))
 }
 
 // A worker with no job starts now if jobs are being handed out, and otherwise at the next step.
@@ -328,6 +365,12 @@ fn Dock.manifests(self) -> List<Manifest> {
 // used up a deadline's spare time.
 fn Dock.assign_workers(edit self) {
   proved require every job in @jobs { job.began() < @now }
+  claim every due: Int {
+    if @is_protected() and punctuality.is_on_course(old self, due, @now) {
+      punctuality.is_on_course(self, due, @now + 5)
+    }
+  }
+
   claim @puts_overdue_first() and @keeps_everyone_busy()
   claim every cage in @cages { cage.came_with(old @cages) }
   claim every job in old @jobs { @jobs.has(job) }
@@ -346,7 +389,24 @@ fn Dock.assign_workers(edit self) {
       }
     }
 
+    // Once there's slack, it no longer matters what the rest of them do.
+    invariant every due: Int {
+      if @is_protected() and punctuality.is_on_course(old self, due, @now) {
+        punctuality.is_on_course(self, due, @now)
+          and (punctuality.has_slack(self, due)
+            or every earlier in Worker.all[..at] { @is_busy(earlier) })
+      }
+    }
+
     if @job_of(worker) is none { @assign(worker) }
+  }
+
+  prove every due: Int {
+    if @is_protected() and punctuality.is_on_course(old self, due, @now) {
+      punctuality.is_on_course(self, due, @now + 5)
+    }
+  } by {
+    punctuality.survives_the_wait(self, due)
   }
 }
 
@@ -383,9 +443,28 @@ fn Dock.assign(edit self, worker: Worker) {
       and job.opens_oldest(old @cages)
   }
 
+  claim every due: Int {
+    if punctuality.has_slack(old self, due) { punctuality.has_slack(self, due) }
+  }
+
+  claim every due: Int {
+    if @is_protected() and punctuality.is_on_course(old self, due, @now) {
+      punctuality.is_on_course(self, due, @now)
+        and (punctuality.has_slack(self, due) or @is_busy(worker))
+    }
+  }
+
   choice = @choose_for(worker) else return
   work = @take_work(choice.task) else panic("a task is only chosen from work that's waiting")
-  @jobs.push(Job { worker, work, reason: choice.reason, done_at: @now + work.station().minutes })
+  job = Job { worker, work, reason: choice.reason, done_at: @now + work.station().minutes }
+  @jobs.push(job)
+  prove every due: Int {
+    if @is_protected() and punctuality.is_on_course(old self, due, @now) {
+      punctuality.is_on_course(self, due, @now)
+    }
+  } by {
+    punctuality.survives_a_job(old self, self, job, due)
+  }
 }
 
 fn Dock.choose_for(self, worker: Worker) -> Choice? {
@@ -404,6 +483,25 @@ fn Dock.choose_for(self, worker: Worker) -> Choice? {
   }
 
   claim if result is some(choice) { @is_waiting(choice.task) } else { not @has_work_for(worker) }
+
+  claim every due: Int {
+    if @is_protected() and not punctuality.has_slack(self, due) {
+      result is some(choice)
+        and choice.task is :open(chosen, _)
+        and deadlines.due_of(chosen.arrived) <= due
+    }
+  }
+
+  prove every due: Int {
+    if not punctuality.has_slack(self, due) {
+      @cages.any(cage => deadlines.due_of(cage.arrived) == due)
+        and if @deadlines(is_handing_out: true) returns found {
+          found.any(deadline => deadline.spare < 20)
+        }
+    }
+  } by {
+    punctuality.is_tight_without_slack(self, due)
+  }
 
   match @policy {
     :console => @plan(is_handing_out: true).choose(@overrides.posts.get(worker))
@@ -426,6 +524,12 @@ fn Dock.take_work(edit self, task: Task) -> Work? {
   }
 
   claim if result is some(work) { work.does(task) }
+  claim if task is :open(cage, _) {
+    deadlines.lack_one_parcel(@cages, old @cages, cage.arrived)
+  } else {
+    @cages == old @cages
+  }
+
   claim if @has_overdue() { old @has_overdue() }
   claim if result is some(work) {
     every shoe: Shoe {
@@ -445,6 +549,10 @@ fn Dock.take_work(edit self, task: Task) -> Work? {
 
 fn Dock.take_parcel(edit self, wanted: Manifest, label: Sku) -> Opening? {
   claim if old @is_waiting(:open(wanted, label)) { result is not none }
+  claim if result is not none {
+    deadlines.lack_one_parcel(@cages, old @cages, wanted.arrived)
+  }
+
   claim if result is some(opening) {
     opening.is_from(wanted)
       and opening.parcel.label == label
@@ -469,8 +577,10 @@ fn Dock.take_parcel(edit self, wanted: Manifest, label: Sku) -> Opening? {
   opening
 }
 
-fn Dock.finish_jobs(edit self) {
-  claim @now == old @now and @cages == old @cages and @shelf.new_stock == old @shelf.new_stock
+// Moves the clock on, and finishes the jobs that are done by then.
+fn Dock.work_one_step(edit self) {
+  claim @policy == old @policy and identical(@overrides, old @overrides)
+  claim @now == old @now + 5 and @cages == old @cages and @shelf.new_stock == old @shelf.new_stock
   claim @jobs == (old @jobs).filter(job => job.done_at > @now)
   claim every shoe: Shoe {
     stocktake.in_hands(@jobs, shoe) + stocktake.set_down(self, shoe)
@@ -483,6 +593,7 @@ fn Dock.finish_jobs(edit self) {
         + (old @jobs).count(job => job.done_at <= @now and stocktake.readies(job.work, sku))
   }
 
+  @now += clock.step_minutes
   done = @jobs.filter(job => job.done_at <= @now)
   now = @now
   @jobs.retain(job => job.done_at > now)
