@@ -290,9 +290,14 @@ pub fn Dock.deadlines(self, is_handing_out: Bool = false) -> List<Deadline> {
   start = if is_handing_out { @now } else { @now + clock.step_minutes }
   var free_at: FreeTimes = [start; 4]
   for at, worker in Worker.all {
+    invariant every other in 0..4 {
+      free_at[other] == if other < at { @free_at(Worker.all[other], start) } else { start }
+    }
+
     if @job_of(worker) is some(job) { free_at[at] = job.done_at }
   }
 
+  prove free_at[..] == @free_from(start)
   deadlines.project(@cages, free_at)
 }
 
