@@ -297,7 +297,6 @@ pub fn Dock.deadlines(self, is_handing_out: Bool = false) -> List<Deadline> {
     if @job_of(worker) is some(job) { free_at[at] = job.done_at }
   }
 
-  prove free_at[..] == @free_from(start)
   deadlines.project(@cages, free_at)
 }
 

@@ -37,8 +37,6 @@ pub proof fn is_tight_without_slack(dock: Dock, due: Int) {
 pub proof fn slack_is_room(dock: Dock, due: Int, start: Int) {
   require has_slack(dock, due) and begun_in_time(dock, due) and start <= dock.now + 20
   claim is_on_course(dock, due, start)
-
-  room_is_shared(dock, start, due)
 }
 
 // A worker who's left idle starts a step later, which only slack can make up for.
@@ -48,8 +46,6 @@ pub proof fn survives_the_wait(dock: Dock, due: Int) {
   claim is_on_course(dock, due, dock.now + 5)
 
   if has_slack(dock, due) { slack_is_room(dock, due, dock.now + 5) }
-  room_is_shared(dock, dock.now, due)
-  room_is_shared(dock, dock.now + 5, due)
 }
 
 // Either there was slack for any job, or this one opens a parcel that the deadline was waiting for.
@@ -71,7 +67,6 @@ pub proof fn survives_a_job(before: Dock, after: Dock, job: Job, due: Int) {
 
   room_is_shared(before, before.now, due)
   prove if waiting_at(before.cages, due) > 0 { due >= before.now + 15 }
-  prove begun_in_time(after, due)
   if has_slack(before, due) {
     slack_is_room(after, due, after.now)
   } else {
@@ -98,14 +93,9 @@ pub proof fn survives_the_clock(before: Dock, after: Dock, arrivals: [Cage], due
   }
 
   room_is_shared(before, after.now, due)
-  room_is_shared(after, after.now, due)
 }
 
 pub proof fn on_course_is_not_late(dock: Dock, due: Int, start: Int) {
   require is_on_course(dock, due, start) and start >= dock.now
   claim none_late(dock, due)
-
-  prove 0 <= waiting_at(dock.cages, due) <= waiting_by(dock.cages, due)
-
-  room_is_shared(dock, start, due)
 }
