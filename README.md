@@ -20,12 +20,12 @@ These are totals for seasons 1 to 30, with no overrides.
 
 | | Console | Oldest-first |
 |-|-|-|
-| Sales recovered | $888,563 | $798,028 |
-| Late refunds | 8 | 0 |
+| Sales recovered | $911,304 | $798,990 |
+| Late refunds | 0 | 0 |
 
-**That lead of 11% depends on moving between cages being free.** The console takes the short sizes
+**That lead of 14% depends on moving between cages being free.** The console takes the short sizes
 from every cage, and leaves the rest for later. If it had to empty each cage that it started, the
-lead would be 6.5%. The store's numbers are made up, so this says nothing of a real dock.
+lead would be 7.6%. The store's numbers are made up, so this says nothing of a real dock.
 
 ## Using it
 
@@ -61,17 +61,31 @@ up. No rule rests on a check at run time.
 
 **Cages with overdue refunds come before any profitable choice.**
 - Proved: while any cage on the dock is overdue and the season isn't over, each free worker begins a
-  parcel from the oldest cage, whatever has been picked, held or posted. A job in hand ends within
-  20 minutes, and a cage keeps the time at which it came.
+  parcel from the oldest cage, whatever has been picked, held or posted, and with the switch on or
+  off. A job in hand ends within 20 minutes, and a cage keeps the time at which it came.
 - Proved: whenever jobs are handed out, nobody is left idle while there's work that their post
   allows, and the job begun is the task that was chosen.
 - Proved: the queue has each of the dock's cages once, with the overdue ones first and the other
-  lanes in the order given below. Her picks are in her order, and every other lane but the one by
-  value has its oldest first. Picking, holding, releasing or moving a cage leaves the other picks
-  and holds as they were.
-- Only tested: the order by value, which task the console chooses when nothing is overdue but a size
-  is short or she has overridden it, that her overrides reach her dock and no other, and the refund
-  waits that are recorded.
+  lanes in the order given below, with the switch on or off. Her picks are in her order, and every
+  other lane but the one by value has its oldest first. Picking, holding, releasing or moving a cage
+  leaves the other picks and holds as they were.
+- Only tested: the order by value, which task the console chooses when nothing is overdue or rushed
+  but a size is short or she has overridden it, that her overrides reach her dock and no other, and
+  the refund waits that are recorded.
+
+**A deadline that shows time to spare is met, so long as the switch stays on.**
+- Proved: from then on, none of its parcels is left waiting past it, or is in a job that will end
+  after it, whatever she picks, holds or posts, and at any margin. That holds for oldest-first too.
+  No other override moves the switch.
+- Proved: each deadline with parcels waiting is listed once, earliest first, with its parcels. Its
+  spare time and its parcels at risk go by how many the four workers could finish by each minute.
+- Proved: a cage is rushed exactly when it's due at or before a tight deadline, unless it's overdue,
+  or the switch is off and she has picked or held it. While the switch is on and a deadline is
+  tight, each free worker opens the oldest cage, wherever they're posted.
+- Proved: there's a warning exactly when the switch is off, the season isn't over and a deadline is
+  tight, and it's of the last one.
+- Only tested: that those figures match handing out the parcels one by one, the words and the bars
+  that show them, the late refunds that are counted, and when the clock pauses.
 
 **One shortage is never credited to several cages when the first would fill it.**
 - Proved: a size is short by two days of forecast orders, to the nearest one, less what's on the
@@ -84,28 +98,32 @@ up. No rule rests on a check at run time.
 - Only tested: what a pair or a cage is worth in dollars, the trust in each source, and the takings.
 
 **With no size short and nothing overridden, the console and oldest-first choose the same job.**
-- Proved: given the same cages and benches, they then choose the same task for the same reason.
+- Proved: given the same cages, benches and deadlines, they then choose the same task for the same
+  reason.
 - Proved: oldest-first follows its list below, and takes the first parcel or pair at each station.
   It's given no shortages, prices or overrides.
-- Only tested: that the margin starts at five hours, and that a dock gives both the same work.
+- Only tested: that the margin starts at 0 and the switch on, and that a dock gives both the same
+  work.
 
 **Folding the queue changes only what's shown.**
 - Proved: a cage has "No shortage to fill" exactly when it's in the lane by value and has no credit.
   Each heading has just its own cages, in the queue's order and with their numbers.
-- Proved: folding leaves that heading its first five cages, those with the size that she's finding
-  and the one that she released, and no others. It leaves every other heading whole.
-- Only tested: the button, the focus, that nothing is saved, and that those cages are oldest first.
+- Proved: folding leaves that heading, or "Rushed for refunds", its first five cages, those with the
+  size that she's finding and the one that the keyboard moved, and no others. It leaves every other
+  heading whole.
+- Only tested: the order of the headings, the buttons, the focus, that nothing is saved, and that
+  the cages with no shortage to fill are oldest first.
 
 It's also proved that the rack's shoes are listed with exactly one left and one right marked for
 each pair that they could make.
 
 The tests play whole seasons, and small crowded docks, for a supervisor who picks, reorders, holds
-and releases cages, posts workers and changes the margin at random. They compare the shortages, the
-dollar values, the queue and each worker's next task with a plain version in plain.tests, which has
-to change whenever those rules do. They also check that, unless a pick or a refund is pressing,
-nobody opens a parcel of a size that isn't needed while one that is needed waits in a cage that
-isn't held. Page tests read back the figures, the queue, the shelf, the workers, the rack and the
-charts, and cover saving.
+and releases cages, posts workers and changes the margin and the switch at random. They compare the
+deadlines, the shortages, the dollar values, the queue and each worker's next task with a plain
+version in plain.tests, which has to change whenever those rules do. They also check that, unless a
+pick or a refund is pressing, nobody opens a parcel of a size that isn't needed while one that is
+needed waits in a cage that isn't held. Page tests read back the figures, the queue, the outlook,
+the notice, the shelf, the workers, the rack and the charts, and cover saving.
 
 ## How refunds are rushed
 
@@ -117,14 +135,16 @@ charts, and cover saving.
   So the page, which is drawn between steps, counts an idle worker from the next one.
 - **Only cages on the dock count, so a flood can arrive already at risk.** In season 16, with every
   worker posted to cleaning, one does, and 12 refunds are late though they're protected.
-- A deadline is **tight** if its spare time is less than her margin plus 20 minutes, the longest job.
-  The margin is 0 to 8 hours, and starts at 0. This is worked out afresh for each free worker.
+- A deadline is **tight** if its spare time is less than her margin plus 20 minutes, the longest
+  job. The margin is 0 to 8 hours, and starts at 0. This is worked out afresh for each free worker.
 - Every cage due at or before a tight deadline is rushed, oldest first, unless it's already overdue.
 - **"Protect refunds"** starts on, and changing it is an override. While it's on, rushed cages come
   straight after overdue ones, even if picked or held, and posted workers leave their posts for
-  them. Her picks, holds and posts are kept. While it's off, they beat the rush.
+  them. Her picks, holds and posts are kept, and a rushed pick returns to its place among the others
+  once the rush ends. While it's off, they beat the rush.
 - "Refund outlook" has a row for each deadline with parcels waiting, until the season is over.
-  Deadlines after the season count too, as Day 11 and so on.
+  Deadlines after the season count too, as Day 11 and so on. A tight row says "Tight". A full bar is
+  a day, or the longest spare time if that's more.
 - While the switch is off, a notice on both screens names the last tight deadline. Play and Next day
   pause after a step that leaves a deadline tight when none was before it, and Finish season never
   does. An overdue deadline is tight too. "Protect them" turns the switch on, and leaves the clock
@@ -189,11 +209,13 @@ her overrides reaches it, not even her margin.
 - site/src/rules has the simulation and its claims, with no vars or views. Start at shoes.stet,
   queue.stet and steering.stet, which keep the three rules. dock.stet runs them, and the claims on
   its `step`, `assign` and `plan` state them of a whole dock. stocktake.stet counts shoes for those.
+  deadlines.stet works out the spare time, and punctuality.stet says when a deadline will be met.
   sections.stet puts the queue under its headings, and folds it.
 - site/src/session.stet has the page's state, and site/src/views has a file for each panel.
 
 The page uses Stet's look, data_table, sortable, dialog, tabs, tooltips, shortcuts, icons and
 avatar. The queue is a list and not a data_table, since its order is the console's answer and
 mustn't be re-sorted, and its picks are dragged. It leaves out panes, since the columns stack on a
-narrow screen, and toasts, since at speed they would come several times a second. Stet has no part
+narrow screen, and toasts, since at speed they would come several times a second. The refund notice
+isn't a toast either, since it has to stay for just as long as a deadline is tight. Stet has no part
 for charts, so those are drawn by hand.
