@@ -55,4 +55,7 @@ select { width: 6rem; min-height: 0; height: 1.9rem; padding-block: 0; padding-l
   .worker { grid-template-columns: minmax(0, 1fr) }
   label { justify-content: start; gap: 0.5rem; padding: 0.25rem 0 }
   .token { width: calc(100% / 3 - 4px); margin-left: 2px; padding-inline: 0.25rem }
+  .in-hand :global(.shoe) { display: none }
+  .in-hand b { font-size: 0.78rem }
+  .in-hand small { font-size: 0.65rem }
 }

@@ -79,3 +79,13 @@ test "a bench's tooltip counts each size once" {
   boot = Waiting { sku: skus[35], worth: 160 }
   expect contents([boot, Waiting { sku: skus[0], worth: 0 }, boot]) == "Boot 42 ×2 and Sandal 37"
 }
+
+test "a worker's job and reason aren't cut off on a phone" {
+  set_time_limit(120s)
+  tab = open_tab("/")
+  tab.resize(360, 740)
+  for _ in 0..2 { tab.click("Next day") }
+
+  expect tab.texts(css(".in-hand small")).has("Bench backed up")
+  expect not tab.overflows_horizontally(css(".token"))
+}
