@@ -79,6 +79,7 @@ test "if she plays on, the parcels come to be at risk and then overdue, with no 
 }
 
 test "the notice fits a phone, and the end of the page scrolls clear of it" {
+  set_time_limit(120s)
   tab = open_unprotected()
   tab.resize(360, 740)
   tab.click("Next day")

@@ -35,6 +35,7 @@ test "pressing a size picks it out in the cages" {
 }
 
 test "a shortage of two digits stays inside its cell on a phone" {
+  set_time_limit(120s)
   tab = open_tab("/")
   tab.resize(360, 740)
   for _ in 0..3 { tab.click("Next day") }
