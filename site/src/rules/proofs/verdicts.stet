@@ -24,6 +24,14 @@ pub proof fn agrees_with_the_shelf(dock: Dock, place: Int) {
     }
 
     prove every sku: Sku {
+      if dock.short_by(sku) == 0 {
+        every verdict: Verdict {
+          if is_true_of(verdict, plan, place, sku) { verdict == :not_short }
+        }
+      }
+    }
+
+    prove every sku: Sku {
       if is_true_of(:not_short, plan, place, sku) and dock.short_by(sku) > 0 {
         queue.declared(plan.queue[place], sku) == 0
       }
