@@ -34,6 +34,7 @@ lead would be 7.6%. The store's numbers are made up, so this says nothing of a r
   on the shelf to find it in the cages.
 - **Override** the console: pick cages and drag them into order, hold cages back, post workers to a
   station, choose how much time to keep spare for refunds, or stop protecting them.
+- **Lend** a worker to packing for an hour, and see on Compare what it cost.
 - **Watch the refund outlook** for the time that each deadline has to spare.
 - **Compare** recovered sales and refund delays with oldest-first. Once you override anything, a
   third dock shows what the console would have done alone.
@@ -132,7 +133,8 @@ the notice, the shelf, the workers, the rack and the charts, and cover saving.
   time** is how long before it the last of its waiting parcels would be finished. A parcel that
   would be finished after it is **at risk**.
 - A worker with no job starts now while jobs are being handed out, and otherwise at the next step.
-  So the page, which is drawn between steps, counts an idle worker from the next one.
+  So the page, which is drawn between steps, counts an idle worker from the next one. A worker who's
+  at packing starts when they're due back. A loan that hasn't begun doesn't count.
 - **Only cages on the dock count, so a flood can arrive already at risk.** In season 16, with every
   worker posted to cleaning, one does, and 12 refunds are late though they're protected.
 - A deadline is **tight** if its spare time is less than her margin plus 20 minutes, the longest
@@ -149,6 +151,30 @@ the notice, the shelf, the workers, the rack and the charts, and cover saving.
   pause after a step that leaves a deadline tight when none was before it, and Finish season never
   does. An overdue deadline is tight too. "Protect them" turns the switch on, and leaves the clock
   as it is.
+
+## How workers are lent
+
+- **"Lend 1h"** is an override. The worker finishes the job in hand, reading "Packing next", and then
+  leaves instead of taking another, whatever their post or her picks. An idle worker goes at the
+  next step. Any number can be lent at once.
+- The hour counts from when they leave, in working time. They're free again in the step that it
+  ends, with their post as she last set it.
+- **"Call back"** cancels a loan that hasn't begun. Otherwise they're back at the next step, and the
+  rest of the hour is dropped. They can be lent again once they're back, for a fresh hour.
+- "Time lent", on Compare, adds up the minutes that her workers have been away so far. Like every
+  other length of time here, eight hours of it reads "1d". The other docks lend nobody.
+
+**Refunds come before a loan.** The ticket for lending doesn't say so, but a loan could otherwise
+break two of the rules above: that overdue cages come first, and that time to spare is kept.
+- While a cage is overdue, nobody leaves and anyone who's away comes back, with the switch on or off.
+- While the switch is on, a worker doesn't leave if a deadline is tight, or if their hour away would
+  put a parcel at risk. They work on as usual, and leave when they're next free and can be spared. A
+  line under the workers says who's being kept.
+- While the switch is on, a parcel at risk brings workers back, but only as many as it needs. That
+  can happen only when she turns the switch on or a flood arrives. A deadline that's merely tight
+  brings nobody back.
+- Workers are taken in the order of their lanes, before any job is handed out. One who's brought
+  back is free in that same step, and the rest of the hour is dropped.
 
 ## How oldest-first is run
 
