@@ -45,7 +45,7 @@ test "a deadline is tight with less than her margin and the longest job to spare
 
 type Truck = Int where -3 <= it <= 12
 type Parcels = Int where 0 <= it <= 12
-type Delay = Int where 0 <= it <= 20
+type Delay = Int where 0 <= it <= 60
 
 test "the deadlines are what handing out each parcel in turn would give" (
   loads: List<(Truck, Parcels)>,

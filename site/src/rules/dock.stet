@@ -4,6 +4,7 @@ import ./cages { Cage, Contents, Manifest, Parcel, Source, is_overdue }
 import ./catalog { Sku }
 import ./clock
 import ./deadlines { Deadline, FreeTimes }
+import ./loans { Loan, Loans }
 import ./overrides { Override, Overrides, Station, Worker }
 import ./punctuality
 import ./queue { Outlook }
@@ -59,6 +60,7 @@ pub type Dock {
   pub readonly now: Int = 0,
   pub readonly forecast: Tally,
   pub readonly overrides: Overrides = Overrides(),
+  pub readonly loans: Loans = Loans(),
   pub readonly trust: Trust = Trust(),
   pub readonly cages: List<Cage>,
   pub readonly jobs: List<Job> = [],
@@ -98,7 +100,9 @@ pub spec fn Dock.has_work_for(self, worker: Worker) -> Bool {
 }
 
 pub spec fn Dock.keeps_everyone_busy(self) -> Bool {
-  every worker: Worker { @is_busy(worker) or not @has_work_for(worker) }
+  every worker: Worker {
+    @is_busy(worker) or @loans.is_away(worker) or not @has_work_for(worker)
+  }
 }
 
 // Oldest-first has no switch, and nothing stops its rush.
@@ -142,9 +146,10 @@ pub fn Dock.new(season: Season, policy: Policy) -> Dock {
 pub fn Dock.is_finished(self) -> Bool { @now >= clock.season_end }
 
 pub fn Dock.apply(edit self, override: Override) {
-  claim identical(self, Dock { ..old self, overrides: @overrides })
+  claim identical(self, Dock { ..old self, overrides: @overrides, loans: @loans })
 
   @overrides.apply(override)
+  if @policy == :console { @loans.apply(override, @now) }
 }
 
 pub fn Dock.step(edit self, season: Season) {
@@ -212,7 +217,11 @@ pub fn Dock.step(edit self, season: Season) {
     )
   }
 
-  if not @is_finished() { @assign_workers() }
+  if not @is_finished() {
+    @settle_loans()
+    @assign_workers()
+  }
+
   spec start = if @is_finished() { @now } else { @now + 5 }
   prove every due: Int {
     if punctuality.is_on_course(self, due, start) { punctuality.none_late(self, due) }
@@ -270,16 +279,17 @@ pub fn Dock.shortages(self) -> Shortages {
   Shortages(@now, @forecast, sku => @shelf.on_sale(sku) + @in_hand(sku))
 }
 
-// When this worker will be free, if one with no job begins at `start`.
+// When this worker will be free, if one who's on the dock with no job begins at `start`.
 pub spec fn Dock.free_at(self, worker: Worker, start: Int) -> Int {
-  @jobs.first_where(job => job.worker == worker)?.done_at else start
+  @jobs.first_where(job => job.worker == worker)?.done_at else @loans.back_at(worker) else start
 }
 
 pub spec fn Dock.free_from(self, start: Int) -> [Int] {
   Worker.all.map(worker => @free_at(worker, start))
 }
 
-// A worker with no job starts now if jobs are being handed out, and otherwise at the next step.
+// A worker with no job starts now if jobs are being handed out, and otherwise at the next step. One
+// who's at packing starts when they're due back.
 pub fn Dock.deadlines(self, is_handing_out: Bool = false) -> List<Deadline> {
   claim deadlines.are_true_of(
     result,
@@ -294,7 +304,7 @@ pub fn Dock.deadlines(self, is_handing_out: Bool = false) -> List<Deadline> {
       free_at[other] == if other < at { @free_at(Worker.all[other], start) } else { start }
     }
 
-    if @job_of(worker) is some(job) { free_at[at] = job.done_at }
+    free_at[at] = @job_of(worker)?.done_at else @loans.back_at(worker) else start
   }
 
   deadlines.project(@cages, free_at)
@@ -365,6 +375,13 @@ fn Dock.manifests(self) -> List<Manifest> {
   @cages.map(cage => cage.manifest())
 }
 
+// This comes before any job is handed out, so that the rush allows for those who leave.
+fn Dock.settle_loans(edit self) {
+  for worker in Worker.all {
+    if @loans.of(worker) == Loan.asked and @job_of(worker) is none { @loans.leave(worker, @now) }
+  }
+}
+
 // The plan is made afresh for each worker, since the one before may have filled a shortage, or
 // used up a deadline's spare time.
 fn Dock.assign_workers(edit self) {
@@ -402,7 +419,7 @@ fn Dock.assign_workers(edit self) {
       }
     }
 
-    if @job_of(worker) is none { @assign(worker) }
+    if @job_of(worker) is none and not @loans.is_away(worker) { @assign(worker) }
   }
 
   prove every due: Int {
@@ -581,7 +598,7 @@ fn Dock.take_parcel(edit self, wanted: Manifest, label: Sku) -> Opening? {
   opening
 }
 
-// Moves the clock on, and finishes the jobs that are done by then.
+// Moves the clock on, and finishes the jobs and the loans that are done by then.
 fn Dock.work_one_step(edit self) {
   claim @policy == old @policy and identical(@overrides, old @overrides)
   claim @now == old @now + 5 and @cages == old @cages and @shelf.new_stock == old @shelf.new_stock
@@ -598,6 +615,7 @@ fn Dock.work_one_step(edit self) {
   }
 
   @now += clock.step_minutes
+  @loans.pass_step(@now)
   done = @jobs.filter(job => job.done_at <= @now)
   now = @now
   @jobs.retain(job => job.done_at > now)

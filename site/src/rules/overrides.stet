@@ -26,6 +26,8 @@ pub type Override =
   | post(worker: Worker, station: Station?)
   | margin(hours: MarginHours)
   | protect(is_on: Bool)
+  | lend(worker: Worker)
+  | call_back(worker: Worker)
 
 // `picked` is in the order that she wants those cages opened. While `protects_refunds` is on, the
 // rush beats her picks, holds and posts.
@@ -100,6 +102,7 @@ pub fn Overrides.apply(edit self, override: Override) {
     :post(worker, none) => _ = @posts.swap_remove(worker)
     :margin(hours) => @margin_hours = hours
     :protect(is_on) => @protects_refunds = is_on
+    :lend(_) | :call_back(_) => {}  // A loan runs with the clock, so Loans keeps those.
   }
 }
 

@@ -109,8 +109,9 @@ pub fn open_in_turn(cages: [Cage], free_at: [Int]) -> List<Deadline> {
 }
 
 pub fn deadlines(dock: Dock, is_handing_out: Bool) -> List<Deadline> {
-  idle = List.filled(4 - dock.jobs.size, if is_handing_out { dock.now } else { dock.now + 5 })
-  open_in_turn(dock.cages, dock.jobs.map(job => job.done_at) + idle)
+  taken = dock.jobs.map(job => job.done_at) + Worker.all.filter_map(worker => dock.loans.back_at(worker))
+  idle = List.filled(4 - taken.size, if is_handing_out { dock.now } else { dock.now + 5 })
+  open_in_turn(dock.cages, taken + idle)
 }
 
 // `tight` has the minute of each deadline that's tight.
