@@ -170,8 +170,8 @@ break two of the rules above: that overdue cages come first, and that time to sp
 - While the switch is on, a worker doesn't leave if a deadline is tight, or if their hour away would
   put a parcel at risk. They work on as usual, and leave when they're next free and can be spared. A
   line under the workers says who's being kept.
-- While the switch is on, a parcel at risk brings workers back, but only as many as it needs. That
-  can happen only when she turns the switch on or a flood arrives. A deadline that's merely tight
+- While the switch is on, workers are brought back one by one for as long as a parcel is at risk.
+  That can happen when she turns the switch on, or a flood arrives. A deadline that's merely tight
   brings nobody back.
 - Workers are taken in the order of their lanes, before any job is handed out. One who's brought
   back is free in that same step, and the rest of the hour is dropped.

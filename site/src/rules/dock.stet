@@ -4,7 +4,7 @@ import ./cages { Cage, Contents, Manifest, Parcel, Source, is_overdue }
 import ./catalog { Sku }
 import ./clock
 import ./deadlines { Deadline, FreeTimes }
-import ./loans { Loan, Loans }
+import ./loans { Loans, loan_minutes }
 import ./overrides { Override, Overrides, Station, Worker }
 import ./punctuality
 import ./queue { Outlook }
@@ -298,6 +298,10 @@ pub fn Dock.deadlines(self, is_handing_out: Bool = false) -> List<Deadline> {
   )
 
   start = if is_handing_out { @now } else { @now + clock.step_minutes }
+  deadlines.project(@cages, @free_times(start))
+}
+
+fn Dock.free_times(self, start: Int) -> FreeTimes {
   var free_at: FreeTimes = [start; 4]
   for at, worker in Worker.all {
     invariant every other in 0..4 {
@@ -307,7 +311,7 @@ pub fn Dock.deadlines(self, is_handing_out: Bool = false) -> List<Deadline> {
     free_at[at] = @job_of(worker)?.done_at else @loans.back_at(worker) else start
   }
 
-  deadlines.project(@cages, free_at)
+  free_at
 }
 
 fn Dock.outlook(self, is_handing_out: Bool) -> Outlook {
@@ -378,8 +382,33 @@ fn Dock.manifests(self) -> List<Manifest> {
 // This comes before any job is handed out, so that the rush allows for those who leave.
 fn Dock.settle_loans(edit self) {
   for worker in Worker.all {
-    if @loans.of(worker) == Loan.asked and @job_of(worker) is none { @loans.leave(worker, @now) }
+    if @loans.of(worker) is not none and @job_of(worker) is none { @settle_loan(worker) }
   }
+}
+
+// A rush keeps a free worker on the dock, but isn't enough to cut anyone's hour short.
+fn Dock.settle_loan(edit self, worker: Worker) {
+  if @loans.back_at(worker) is some(minute) {
+    if not @can_spare(worker, minute) { @loans.end(worker) }
+  } else if not @is_rushing() and @can_spare(worker, @now + loan_minutes) {
+    @loans.leave(worker, @now)
+  } else {
+    @loans.put_off(worker)
+  }
+}
+
+// Whether the rush has first call on every free worker.
+fn Dock.is_rushing(self) -> Bool {
+  @overrides.protects_refunds and @outlook(true).last_tight is not none
+}
+
+// Whether refunds can do without this worker until that minute.
+fn Dock.can_spare(self, worker: Worker, until: Int) -> Bool {
+  if @cages.any(cage => is_overdue(cage.arrived, @now)) { return false }
+  if not @overrides.protects_refunds { return true }
+  var free_at = @free_times(@now)
+  free_at[Int(worker)] = until
+  deadlines.project(@cages, free_at).all(deadline => deadline.at_risk == 0)
 }
 
 // The plan is made afresh for each worker, since the one before may have filled a shortage, or

@@ -1,4 +1,5 @@
 import ./catalog { skus }
+import ./loans { Loan }
 import ./overrides { MarginHours }
 import ./plain { Errand }
 import ./season { Order, SeasonNumber }
@@ -164,6 +165,8 @@ type Whim =
   | post(Worker, Station?)
   | margin(MarginHours)
   | protect(Bool)
+  | lend(Worker)
+  | call_back(Worker)
 
 // She releases and moves the cages that she has marked and can still see, as she would on the page.
 fn override_for(whim: Whim, dock: Dock) -> Override {
@@ -178,6 +181,8 @@ fn override_for(whim: Whim, dock: Dock) -> Override {
     :post(worker, station) => :post(worker, station)
     :margin(hours) => :margin(hours)
     :protect(is_on) => :protect(is_on)
+    :lend(worker) => :lend(worker)
+    :call_back(worker) => :call_back(worker)
   }
 }
 
@@ -335,6 +340,15 @@ fn expect_openings_recorded(dock: Dock, before: Dock, season: Season) {
   expect dock.books.refund_waits == waits and dock.trust == trust and dock.surprises.size == wrong
 }
 
+// Nobody who's away has a job, and only the steps that they're away for count as lent.
+fn expect_loans_kept(dock: Dock, before: Dock, season: Season) {
+  arrivals = season.cages.filter(cage => cage.arrived == dock.now)
+  expect Worker.all.map(worker => dock.loans.of(worker)) == plain.loans_after_step(before, arrivals)
+  expect dock.jobs.all(job => not dock.loans.is_away(job.worker))
+  away = Worker.all.count(worker => before.loans.of(worker) is some(:away(_)))
+  expect dock.loans.minutes == before.loans.minutes + 5 * away
+}
+
 fn expect_cages_as_sent(dock: Dock, season: Season) {
   for cage in dock.cages {
     sent = season.cages.first_where(other => other.id == cage.id) else panic("it was sent")
@@ -390,6 +404,7 @@ fn play(season: Season, policy: Policy, whims: [Whim], until: Int, pause: Int) {
     expect_promises_kept(dock, edit promised)
     expect_orders_served(dock, before, season)
     expect_openings_recorded(dock, before, season)
+    expect_loans_kept(dock, before, season)
     expect_overdue_first(dock)
     if dock.now % (4 * pause) == 0 { expect_every_shoe_accounted_for(dock, season) }
   }
@@ -416,6 +431,89 @@ test "the rules hold all season, as she picks, reorders, holds and releases cage
     clock.season_end,
     clock.hour,
   )
+}
+
+test "the rules hold all season, as she lends every worker again and again" {
+  set_time_limit(120s)
+  play(
+    Season(each(1, 16)),
+    :console,
+    [
+      :lend(:ana), :lend(:ben), :protect(each(true, false)), :lend(:chi), :lend(:dev),
+      :protect(true), :call_back(:ben),
+    ],
+    clock.season_end,
+    clock.hour,
+  )
+}
+
+// Four workers begin on these parcels at 0, and are all lent. The rest are due at `due`.
+fn lend_everyone(parcels: Size, due: Int, is_protected: Bool) -> (Dock, Season) {
+  var season = one_cage(List.filled(4 + parcels, Parcel { label: boot, contents: pair_of(boot) }))
+  season.cages[0].arrived = due - 1440
+  var dock = Dock(season, :console)
+  dock.apply(:protect(is_protected))
+  for worker in Worker.all { dock.apply(:lend(worker)) }
+
+  while dock.now < 15 { dock.step(season) }
+
+  (dock, season)
+}
+
+fn loans_of(dock: Dock) -> List<Loan?> { Worker.all.map(worker => dock.loans.of(worker)) }
+
+test "the last worker stays if an hour away would make a refund late, though nothing is tight" {
+  // Dev alone would finish the parcel at 30. If Dev left too, it would be finished at 90.
+  (in_time, _) = lend_everyone(1, 90, true)
+  expect loans_of(in_time) == List.filled(4, some(Loan.away(75)))
+
+  var (dock, season) = lend_everyone(1, 85, true)
+  expect loans_of(dock) == [Loan.away(75), Loan.away(75), Loan.away(75), Loan.put_off]
+  while dock.now < 30 { dock.step(season) }
+
+  expect loans_of(dock) == [Loan.away(75), Loan.away(75), Loan.away(75), Loan.away(90)]
+}
+
+test "a rush keeps a lent worker on the dock, but cuts nobody's hour short" {
+  // There are 40 minutes to spare, and each hour that's lent takes 15 of them.
+  var (dock, season) = lend_everyone(24, 145, true)
+  while dock.now < 75 {
+    expect loans_of(dock) == [Loan.away(75), Loan.away(75), Loan.put_off, Loan.put_off]
+    expect dock.jobs.map(job => job.reason) == [:rushed, :rushed]
+    dock.step(season)
+  }
+
+  while dock.now < 300 { dock.step(season) }
+
+  expect dock.loans.minutes == 240 and dock.books.refund_waits.max() == 1430
+}
+
+test "with the switch off they all leave, and turning it on brings back enough of them" {
+  var (dock, season) = lend_everyone(24, 145, false)
+  expect dock.jobs.is_empty() and dock.deadlines()[0].at_risk == 8
+  dock.apply(:protect(true))
+  dock.step(season)
+  expect loans_of(dock) == [none, none, Loan.away(75), Loan.away(75)]
+  expect dock.deadlines()[0].at_risk == 0
+}
+
+test "an overdue cage brings everyone back, and keeps them, even with the switch off" {
+  var (dock, season) = lend_everyone(6, 30, false)
+  while dock.now < 30 { dock.step(season) }
+
+  expect dock.jobs.is_empty()
+  dock.step(season)
+  expect dock.jobs.map(job => job.reason) == List.filled(4, Reason.overdue)
+  expect loans_of(dock).all(loan => loan is none) and dock.loans.minutes == 4 * 20
+
+  // Two overdue parcels are left at 50, and none at 65.
+  dock.apply(:lend(:ana))
+  while dock.now < 50 { dock.step(season) }
+
+  expect dock.loans.of(:ana) == Loan.put_off and dock.job_of(:ana)?.reason == Reason.overdue
+  while dock.now < 65 { dock.step(season) }
+
+  expect dock.loans.of(:ana) == Loan.away(125)
 }
 
 // A made-up season never has these: a pile that starts overdue, any two shoes in one parcel, or

@@ -4,8 +4,9 @@ import ./overrides { Override, Worker }
 
 pub const loan_minutes = clock.hour
 
-// A worker who's been asked leaves once they have no job in hand.
-pub type Loan = asked | away(back_at: Int)
+// A worker who's been asked leaves once they have no job in hand, unless refunds can't spare them.
+// Then the loan is put off until they can.
+pub type Loan = asked | put_off | away(back_at: Int)
 
 // `minutes` adds up the time that the workers have been away so far.
 pub type Loans { by_worker: Map<Worker, Loan> = Map(), pub readonly minutes: Int = 0 }
@@ -34,7 +35,9 @@ pub fn Loans.leave(edit self, worker: Worker, now: Int) {
   @by_worker[worker] = :away(now + loan_minutes)
 }
 
-fn Loans.end(edit self, worker: Worker) { _ = @by_worker.swap_remove(worker) }
+pub fn Loans.put_off(edit self, worker: Worker) { @by_worker[worker] = :put_off }
+
+pub fn Loans.end(edit self, worker: Worker) { _ = @by_worker.swap_remove(worker) }
 
 // Counts the step that ends at `now`, and brings back those whose time is up.
 pub fn Loans.pass_step(edit self, now: Int) {

@@ -4,6 +4,7 @@ import ./cages { Cage }
 import ./catalog { Sku, Style }
 import ./deadlines { Deadline }
 import ./dock { Dock }
+import ./loans { Loan }
 import ./overrides { Station, Worker }
 import ./queue { Lane }
 import ./shoes { Shoe, Side }
@@ -112,6 +113,43 @@ pub fn deadlines(dock: Dock, is_handing_out: Bool) -> List<Deadline> {
   taken = dock.jobs.map(job => job.done_at) + Worker.all.filter_map(worker => dock.loans.back_at(worker))
   idle = List.filled(4 - taken.size, if is_handing_out { dock.now } else { dock.now + 5 })
   open_in_turn(dock.cages, taken + idle)
+}
+
+// Each worker's loan once this dock has taken a step, in which `arrivals` come.
+pub fn loans_after_step(dock: Dock, arrivals: List<Cage>) -> List<Loan?> {
+  (now, cages) = (dock.now + 5, dock.cages + arrivals)
+  var free_at = Worker.all.map(worker => dock.job_of(worker)?.done_at else dock.loans.back_at(worker) else now)
+  var loans = Worker.all.map(worker => dock.loans.of(worker))
+  for edit loan in loans {
+    if loan == Loan.away(now) { loan = none }
+  }
+
+  if now == 4800 { return loans }
+  is_overdue = cages.any(cage => now - cage.arrived > 1440)
+  is_on = dock.overrides.protects_refunds
+  needed = 60 * dock.overrides.margin_hours + 20
+  for at in 0..4 {
+    if loans[at] is some(:away(_)) {
+      if is_overdue or (is_on and is_any_at_risk(cages, free_at)) {
+        loans[at] = none
+        free_at[at] = now
+      }
+    } else if loans[at] is not none and free_at[at] == now {
+      is_tight = open_in_turn(cages, free_at).any(row => row.spare < needed)
+      free_at[at] = now + 60
+      loans[at] = :away(now + 60)
+      if is_overdue or (is_on and (is_tight or is_any_at_risk(cages, free_at))) {
+        loans[at] = :put_off
+        free_at[at] = now
+      }
+    }
+  }
+
+  loans
+}
+
+fn is_any_at_risk(cages: [Cage], free_at: [Int]) -> Bool {
+  open_in_turn(cages, free_at).any(row => row.at_risk > 0)
 }
 
 // `tight` has the minute of each deadline that's tight.
