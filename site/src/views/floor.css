@@ -7,21 +7,26 @@
 h3 { margin: 0; font-size: 0.9rem }
 small { color: var(--muted-foreground); font-size: 0.78rem }
 small.danger { color: var(--destructive); font-weight: 650 }
+small.leaving { color: var(--foreground); font-weight: 650 }
 
 .worker { display: grid; grid-template-columns: var(--names) minmax(0, 1fr); align-items: center }
-label { display: flex; align-items: center; justify-content: space-between; gap: 0.25rem; padding-right: 0.375rem }
-select { width: 6rem; min-height: 0; height: 1.9rem; padding-block: 0; padding-left: 0.5rem; font-size: 0.85rem }
+.controls { display: grid; gap: 2px; padding: 0.3rem 0.375rem 0.3rem 0 }
+label { display: flex; align-items: center; justify-content: space-between; gap: 0.25rem }
+select, button { width: 6rem; min-height: 0; height: 1.6rem; padding-block: 0; font-size: 0.85rem }
+select { padding-left: 0.5rem }
+button { justify-self: end }
 
 /* The stripes carry each station's column down behind the workers. */
 .track {
   position: relative;
-  height: 2.9rem;
+  align-self: stretch;
+  min-height: 2.9rem;
   background: linear-gradient(90deg, transparent 2px, var(--secondary) 0 calc(100% - 2px), transparent 0) 0 / calc(100% / 3);
 }
 
 .token {
   position: absolute;
-  inset-block: 2px;
+  inset-block: calc(50% - 1.45rem + 2px);
   display: flex;
   align-items: center;
   gap: 0.375rem;
@@ -39,6 +44,10 @@ select { width: 6rem; min-height: 0; height: 1.9rem; padding-block: 0; padding-l
 
 .token :global(.avatar) { width: 1.5rem; height: 1.5rem; font-size: 0.7rem }
 .idle { border-style: dashed; background: none; box-shadow: none }
+/* It cuts across the stripes, since packing is none of the stations. */
+.away { display: grid; place-items: center; height: calc(2.9rem - 4px); margin: 2px; border: 1px dashed var(--muted-foreground); border-radius: 6px }
+.away small { color: var(--foreground); font-size: 0.85rem }
+.put-off p { margin: 0.5rem 0 0; font-size: 0.85rem }
 .in-hand { --shoe-width: 1.25rem; display: grid; line-height: 1.25 }
 .in-hand b { display: flex; align-items: center; gap: 0.25rem; font-size: 0.82rem }
 .progress { position: absolute; bottom: 0; left: 0; height: 2px; background: var(--chart-1); transition: width 0.2s }
@@ -53,7 +62,9 @@ select { width: 6rem; min-height: 0; height: 1.9rem; padding-block: 0; padding-l
 @container (width < 30rem) {
   .stations, .benches { margin-left: 0 }
   .worker { grid-template-columns: minmax(0, 1fr) }
-  label { justify-content: start; gap: 0.5rem; padding: 0.25rem 0 }
+  .controls { display: flex; gap: 0.5rem; padding: 0.25rem 0 }
+  label b { width: 2rem }
+  select, button { height: 1.9rem }
   .token { width: calc(100% / 3 - 4px); margin-left: 2px; padding-inline: 0.25rem }
   .in-hand :global(.shoe) { display: none }
   .in-hand b { font-size: 0.78rem }

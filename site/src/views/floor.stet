@@ -1,6 +1,8 @@
 // The three stations, the workers who move among them, and the work that's waiting at each.
 import avatar { Avatar }
+import ../rules/clock
 import ../rules/dock { Job }
+import ../rules/loans { Loan }
 import ../rules/overrides { Station, Worker }
 import ../rules/steering { Waiting }
 import ../session
@@ -32,6 +34,7 @@ pub view Floor() {
       <Bench station={:cleaning} pairs={session.plan.cleaning}/>
       <Bench station={:pairing} pairs={session.plan.pairing}/>
     </div>
+    <PutOff/>
   </section>
 }
 
@@ -39,37 +42,86 @@ view WorkerLane(worker: Worker) {
   live job = session.dock.job_of(worker)
   live post: Station? = session.dock.overrides.posts.get(worker)
   live station = @job?.work.station() else @post else Station.opening
+  live is_lent = session.dock.loans.of(worker) is not none
 
   <div class="worker" data-worker={worker.name}>
-    <label>
-      <b>{worker.title}</b>
-      <select
-        aria-label="Post {worker.title}"
+    <div class="controls">
+      <label>
+        <b>{worker.title}</b>
+        <select
+          aria-label="Post {worker.title}"
+          disabled={session.trial.is_finished()}
+          value={@post}
+          on.change={session.override(:post(worker, value))}
+        >
+          <option value="">"Auto"</option>
+          for choice in Station.all { <option value={choice.name}>{choice.title}</option> }
+        </select>
+      </label>
+      // It's one button for both, so that it keeps the focus.
+      <button
+        class="small"
+        aria-label={
+          if @is_lent { "Call {worker.title} back" } else { "Lend {worker.title} for an hour" }
+        }
         disabled={session.trial.is_finished()}
-        value={@post}
-        on.change={session.override(:post(worker, value))}
+        on.click={session.override(if @is_lent { :call_back(worker) } else { :lend(worker) })}
       >
-        <option value="">"Auto"</option>
-        for choice in Station.all { <option value={choice.name}>{choice.title}</option> }
-      </select>
-    </label>
-    <div class="track">
-      <div class="token" class.idle={@job is none} style.left="{F64(Int(@station)) * 100.0 / 3.0}%">
-        <Avatar name={worker.title} aria-hidden="true"/>
-        if @job is some(job) { <InHand job={job}/> } else { <small>"Nothing to do"</small> }
-      </div>
+        if @is_lent { "Call back" } else { "Lend 1h" }
+      </button>
     </div>
+    if session.dock.loans.back_at(worker) is some(minute) {
+      <div class="away">
+        <small>"At packing, back in {clock.span(minute - session.now)}"</small>
+      </div>
+    } else {
+      <div class="track">
+        <div
+          class="token"
+          class.idle={@job is none}
+          style.left="{F64(Int(@station)) * 100.0 / 3.0}%"
+        >
+          <Avatar name={worker.title} aria-hidden="true"/>
+          if @job is some(job) {
+            <InHand job={job} is_lent={@is_lent}/>
+          } else if @is_lent {
+            <PackingNext/>
+          } else {
+            <small>"Nothing to do"</small>
+          }
+        </div>
+      </div>
+    }
   </div>
 }
 
-view InHand(job: Job) {
+view PackingNext() { <small class="leaving">"Packing next"</small> }
+
+// This is always drawn, so that a screen reader hears why a worker hasn't left.
+view PutOff() {
+  live names = Worker.all
+    .filter(worker => session.dock.loans.of(worker) == Loan.put_off)
+    .map(worker => "{worker.title}")
+
+  <div class="put-off" role="status">
+    if not @names.is_empty() and not session.trial.is_finished() {
+      <p>"{words.listed(@names)} will go to packing once refunds can spare them."</p>
+    }
+  </div>
+}
+
+view InHand(job: Job, is_lent: Bool) {
   live sku = job.work.sku()
   live minutes = job.work.station().minutes
 
   <div class="in-hand">
     <span class="sr-only">"{job.work.station().title} "</span>
     <b><ShoePicture style={@sku.style}/>{@sku.title()}</b>
-    <small class.danger={job.reason == :overdue}>{job.reason.title}</small>
+    if is_lent {
+      <PackingNext/>
+    } else {
+      <small class.danger={job.reason == :overdue}>{job.reason.title}</small>
+    }
   </div>
   <div class="progress" style.width="{100 - 100 * (job.done_at - session.now) / @minutes}%"></div>
 }

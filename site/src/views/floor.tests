@@ -1,7 +1,8 @@
-import test_tabs { css, open_tab, role, wait }
+import test_tabs { BrowserTab, css, open_tab, role, wait }
 import ../rules/catalog { skus }
 import ../rules/clock
 import ../rules/trial { Trial }
+import ./pages { open_on_day, play_for }
 
 with test_tabs
 
@@ -69,7 +70,7 @@ test "the keyboard can find out which pairs are waiting at a bench" {
   trial.run_until(clock.day)
   dirty = trial.dock(:yours).dirty.map(pair => pair.sku())
 
-  tab.press_in("Post Dev", "tab")
+  tab.press_in("Lend Dev for an hour", "tab")
   wait(1s)
   tip = tab.texts(role(:tooltip)).join("")
   expect dirty.size > 1 and skus.all(sku => tip.contains(sku.title()) == dirty.has(sku))
@@ -88,4 +89,95 @@ test "a worker's job and reason aren't cut off on a phone" {
 
   expect tab.texts(css(".in-hand small")).has("Bench backed up")
   expect not tab.overflows_horizontally(css(".token"))
+}
+
+// Such as "Sandal 40 | Best value".
+fn lane(tab: BrowserTab, worker: Worker) -> Text {
+  tab.texts(css("[data-worker={worker.name}] :is(.in-hand b, small)")).join(" | ")
+}
+
+test "a lent worker's lane says where they are, through a reload, until the hour is up" {
+  tab = open_tab("/")
+  tab.click("Lend Dev for an hour")
+  expect lane(tab, :dev) == "Sandal 40 | Packing next"
+    and lane(tab, :chi) == "Sandal 41 | Best value"
+  play_for(tab, 15)
+  expect lane(tab, :dev) == "At packing, back in 1h"
+  expect tab.count(css(".token")) == 3 and tab.count(css("[data-worker=dev] .track")) == 0
+  play_for(tab, 30)
+  expect lane(tab, :dev) == "At packing, back in 30m"
+  tab.reload()
+  expect lane(tab, :dev) == "At packing, back in 30m" and tab.is_visible("Call Dev back")
+  play_for(tab, 30)
+  expect lane(tab, :dev) == "Boot 37 | Best value" and tab.is_visible("Lend Dev for an hour")
+}
+
+test "the button calls a worker back from the press until they're back, and keeps the focus" {
+  tab = open_tab("/")
+  tab.press_in("Lend Dev for an hour", "enter")
+  expect tab.texts(css(".worker button")) == ["Lend 1h", "Lend 1h", "Lend 1h", "Call back"]
+  expect tab.is_focused("Call Dev back")
+  tab.press("enter")
+  expect tab.is_focused("Lend Dev for an hour") and lane(tab, :dev) == "Sandal 40 | Best value"
+  tab.press("enter")
+  tab.press("p")
+  wait(3100ms)
+  expect lane(tab, :dev) == "At packing, back in 45m" and tab.is_focused("Call Dev back")
+  tab.press("enter")
+  expect lane(tab, :dev) == "At packing, back in 5m" and tab.is_focused("Call Dev back")
+  wait(500ms)
+  expect lane(tab, :dev) == "Sandal 40 | Best value" and tab.is_focused("Lend Dev for an hour")
+}
+
+test "an idle worker is packing next, and comes back to the post that she set meanwhile" {
+  tab = open_tab("/")
+  tab.type("Post Dev", "Pairing")
+  play_for(tab, 20)
+  expect lane(tab, :dev) == "Nothing to do"
+  tab.click("Lend Dev for an hour")
+  expect lane(tab, :dev) == "Packing next"
+  play_for(tab, 5)
+  tab.type("Post Dev", "Opening")
+  expect lane(tab, :dev) == "At packing, back in 1h"
+  play_for(tab, 60)
+  expect tab.has_text(css("[data-worker=dev] .token"), "Opening")
+  expect lane(tab, :dev).ends_with("Posted by you")
+}
+
+test "she's told who is kept for a rush, and they go if she turns the switch off" {
+  set_time_limit(120s)
+  tab = open_on_day(9)
+  for name in ["Ben", "Dev"] { tab.click("Lend {name} for an hour") }
+
+  expect tab.count(css(".put-off p")) == 0
+  play_for(tab, 20)
+  expect tab.texts(css(".put-off p"))
+    == ["Ben and Dev will go to packing once refunds can spare them."]
+  expect tab.count(css(".in-hand .leaving")) == 2 and tab.count(css(".away")) == 0
+  tab.click("Protect refunds")
+  play_for(tab, 15)
+  expect tab.count(css(".put-off p")) == 0 and tab.count(css(".away")) == 2
+}
+
+test "lending everyone during a rush makes no refund late, and nobody can be lent after the season" {
+  set_time_limit(120s)
+  tab = open_on_day(9)
+  for worker in Worker.all { tab.click("Lend {worker.title} for an hour") }
+
+  tab.click("Finish season")
+  expect tab.texts(css(".figure"))[3] == "0"
+  tab.click("Dock")
+  expect tab.count(css(".worker button:disabled")) == 4
+}
+
+test "the buttons and a lent worker's lane fit a phone" {
+  set_time_limit(120s)
+  tab = open_tab("/")
+  tab.resize(360, 740)
+  tab.click("Lend Dev for an hour")
+  play_for(tab, 20)
+  tab.click("Lend Ana for an hour")
+  for part in [css("html"), css(".worker"), css(".worker button"), css(".token"), css(".away")] {
+    expect not tab.overflows_horizontally(part)
+  }
 }

@@ -1,6 +1,6 @@
 // Helpers for the page's tests.
 import json
-import test_tabs { BrowserTab, css, open_tab }
+import test_tabs { BrowserTab, css, open_tab, wait }
 import ../rules/clock
 import ../rules/log { Log }
 
@@ -10,6 +10,13 @@ pub fn open_on_day(day: Int) -> BrowserTab {
   tab.store(:local, "season", json.encode(Log { minute: clock.start_of_day(day) }))
   tab.reload()
   tab
+}
+
+// Plays at 1×, which is five minutes every half second, and then pauses.
+pub fn play_for(tab: BrowserTab, minutes: Int) {
+  tab.click("Play")
+  wait(100ms * (minutes + 1))
+  tab.click("Pause")
 }
 
 // Each row of the refund outlook, such as "Day 9, 14:00 | 46 | 15m to spare".
