@@ -92,7 +92,7 @@ view MeasureTable(title: Str, heading: Str, measures: List<Measure>, children: v
 }
 
 fn totals() -> List<Measure> {
-  [
+  var rows: List<Measure> = [
     measure("Sales recovered", dock => words.dollars(Score(dock).recovered_dollars)),
     measure("Returned pairs sold", dock => "{Score(dock).pairs_resold}"),
     measure("Orders missed", dock => "{Score(dock).orders_missed}"),
@@ -101,6 +101,12 @@ fn totals() -> List<Measure> {
     measure("Longest refund wait", dock => clock.span(Score(dock).longest_wait)),
     measure("Late refunds", dock => "{Score(dock).late_refunds}"),
   ]
+
+  if session.trial.is_overridden() {
+    rows.push(measure("Time lent", dock => clock.span(dock.loans.minutes)))
+  }
+
+  rows
 }
 
 fn by_style() -> List<Measure> {

@@ -1,5 +1,8 @@
+import json
 import test_tabs { BrowserTab, css, open_tab, wait }
+import ../rules/log { Log }
 import ../rules/trial { Trial }
+import ./pages { play_for }
 
 test "a difference is put into words" {
   expect [against(1500, 400), against(400, 1500), against(7, 7)]
@@ -54,6 +57,7 @@ test "each column of the tables is its own dock's" with test_tabs {
         clock.span(score.average_wait),
         clock.span(score.longest_wait),
         "{score.late_refunds}",
+        "0m",
       ] + styles.map(words.dollars)
   }
 
@@ -92,4 +96,43 @@ test "a hold and a post make refunds late only if unprotected, and on her dock a
   yours = column_of(tab, 1)
   expect [yours[0], yours[5]] == if is_protected { ["$22,899", "0"] } else { ["$21,949", "114"] }
   expect column_of(tab, 2) == console_alone and column_of(tab, 3) == oldest_first
+}
+
+fn last_measure(tab: BrowserTab) -> List<Text> {
+  tab.texts(css(".comparison > :nth-last-child(2) tbody tr:last-child td"))
+}
+
+test "once she has overridden anything, the last row has the time lent so far" with test_tabs {
+  set_time_limit(120s)
+  tab = open_tab("/")
+  tab.click("Compare")
+  expect last_measure(tab) == ["Late refunds", "0", "0"]
+  tab.click("Dock")
+  tab.click("Lend Dev for an hour")
+  tab.click("Compare")
+  expect last_measure(tab) == ["Time lent", "0m", "0m", "0m"]
+  play_for(tab, 45)
+  expect last_measure(tab) == ["Time lent", "30m", "0m", "0m"]
+  tab.reload()
+  tab.click("Compare")
+  expect last_measure(tab) == ["Time lent", "30m", "0m", "0m"]
+  tab.click("Finish season")
+  expect last_measure(tab) == ["Time lent", "1h", "0m", "0m"]
+  yours = column_of(tab, 1)
+  expect [yours[0], yours[3]] == ["$24,904", "886"]
+  expect column_of(tab, 2) == console_alone and column_of(tab, 3) == oldest_first
+}
+
+test "a loan that outlasts the season counts until its end, and can't be called back"
+    with test_tabs {
+  set_time_limit(120s)
+  tab = open_tab("/")
+  tab.store(:local, "season", json.encode(Log { season: 3, minute: clock.season_end - 30 }))
+  tab.reload()
+  tab.click("Lend Ben for an hour")
+  tab.click("Finish season")
+  expect column_of(tab, 1)[0] == "$30,159" and last_measure(tab) == ["Time lent", "20m", "0m", "0m"]
+  tab.click("Dock")
+  expect tab.is_disabled("Call Ben back")
+  expect ["Ana", "Chi", "Dev"].all(name => tab.is_disabled("Lend {name} for an hour"))
 }

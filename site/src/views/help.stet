@@ -51,7 +51,7 @@ pub view Help() {
       "Cages from one truck share a deadline. Its spare time is how early its last parcel would be "
       "finished, if every worker ended the job in hand and then only opened parcels, oldest cage "
       "first. A parcel that would be finished late is at risk. Only cages on the dock count, so a "
-      "flood can arrive already at risk."
+      "flood can arrive already at risk. A worker who's at packing counts from when they're due back."
     </p>
     <p>
       "A deadline is tight if it has less to spare than your margin plus {longest_job} minutes, the "
@@ -66,6 +66,11 @@ pub view Help() {
       "While “Protect refunds” is on, the rush beats your picks, holds and posts, so a deadline with "
       "time to spare is always met. While it's off, they beat the rush. You're then warned when a "
       "deadline turns tight, and Play and Next day pause."
+    </p>
+    <p>
+      "“Lend 1h” sends a worker to packing for an hour, after the job in hand, and earns your dock "
+      "nothing. Refunds come first. Nobody is away while a cage is overdue. While refunds are "
+      "protected, nobody leaves during a rush, or is away while a parcel is at risk."
     </p>
     <h3>"How oldest-first is run"</h3>
     <p>

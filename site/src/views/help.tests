@@ -42,6 +42,14 @@ test "the help says when cages are rushed, and what the switch does" {
   }
 }
 
+test "the help says what lending does, and that refunds come first" {
+  tab = open_tab("/")
+  tab.click("How it works")
+  for words in ["“Lend 1h” sends a worker to packing", "Nobody is away while a cage is overdue"] {
+    expect tab.has_text(css("dialog"), words)
+  }
+}
+
 test "a letter typed in a worker's menu isn't a shortcut" {
   tab = open_tab("/")
   tab.press_in("Post Ana", "p")
