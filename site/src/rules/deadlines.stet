@@ -66,6 +66,13 @@ pub spec fn room(free_at: [Int], minute: Int) -> Int {
   free_at.sum(free => max(0, minute - free) / 15)
 }
 
+// These workers could finish every waiting parcel by its deadline.
+pub spec fn none_at_risk(cages: [Cage], free_at: [Int]) -> Bool {
+  every due: Int {
+    waiting_at(cages, due) == 0 or waiting_by(cages, due) <= room(free_at, due)
+  }
+}
+
 pub spec fn Deadline.is_true_of(self, cages: [Cage], free_at: [Int]) -> Bool {
   work = waiting_by(cages, @due)
   @parcels == waiting_at(cages, @due)

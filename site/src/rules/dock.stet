@@ -4,7 +4,7 @@ import ./cages { Cage, Contents, Manifest, Parcel, Source, is_overdue }
 import ./catalog { Sku }
 import ./clock
 import ./deadlines { Deadline, FreeTimes }
-import ./loans { Loans, loan_minutes }
+import ./loans { Loan, Loans, loan_minutes }
 import ./overrides { Override, Overrides, Station, Worker }
 import ./punctuality
 import ./queue { Outlook }
@@ -77,10 +77,24 @@ pub type Dock {
   // Every job ends at a step that's still to come, and every cage has arrived.
   claim every job in @jobs { job.done_at > @now and (job.done_at - @now) % 5 == 0 }
   claim every cage in @cages { cage.arrived <= @now }
+  // A worker who's away has no job, and is due back at a step within the hour.
+  claim every job in @jobs { not @loans.is_away(job.worker) }
+  claim every worker: Worker {
+    if @loans.back_at(worker) is some(minute) {
+      @now < minute <= @now + 60 and (minute - @now) % 5 == 0
+    }
+  }
+  // Oldest-first keeps its four workers.
+  claim @policy == :console or every worker: Worker { @loans.of(worker) is none }
 
 pub spec fn Dock.has_overdue(self) -> Bool { @cages.any(cage => is_overdue(cage.arrived, @now)) }
 
 pub spec fn Dock.is_busy(self, worker: Worker) -> Bool { @jobs.any(job => job.worker == worker) }
+
+// They can't be given a job now.
+pub spec fn Dock.is_taken(self, worker: Worker) -> Bool {
+  @is_busy(worker) or @loans.is_away(worker)
+}
 
 // While an overdue cage is left, nobody is idle, and every job that has just begun is an overdue
 // parcel that has waited as long as any in the cages.
@@ -100,9 +114,7 @@ pub spec fn Dock.has_work_for(self, worker: Worker) -> Bool {
 }
 
 pub spec fn Dock.keeps_everyone_busy(self) -> Bool {
-  every worker: Worker {
-    @is_busy(worker) or @loans.is_away(worker) or not @has_work_for(worker)
-  }
+  every worker: Worker { @is_taken(worker) or not @has_work_for(worker) }
 }
 
 // Oldest-first has no switch, and nothing stops its rush.
@@ -121,6 +133,7 @@ spec fn Dock.is_waiting(self, task: Task) -> Bool {
 pub fn Dock.new(season: Season, policy: Policy) -> Dock {
   claim result.puts_overdue_first() and result.keeps_everyone_busy()
 
+  claim result.loans.minutes == 0 and every worker: Worker { result.loans.of(worker) is none }
   claim result.forecast == season.forecast and result.shelf.new_stock == season.stock
   claim every cage in result.cages { cage.came_with(season.cages) }
 
@@ -147,6 +160,15 @@ pub fn Dock.is_finished(self) -> Bool { @now >= clock.season_end }
 
 pub fn Dock.apply(edit self, override: Override) {
   claim identical(self, Dock { ..old self, overrides: @overrides, loans: @loans })
+
+  // Workers leave and come back only at a step, and calling one back puts no deadline off course.
+  claim @loans.minutes == old @loans.minutes
+  claim every worker: Worker { @loans.is_away(worker) == old @loans.is_away(worker) }
+  claim every due: Int {
+    if punctuality.is_on_course(old self, due, @now + 5) {
+      punctuality.is_on_course(self, due, @now + 5)
+    }
+  }
 
   @overrides.apply(override)
   if @policy == :console { @loans.apply(override, @now) }
@@ -192,6 +214,23 @@ pub fn Dock.step(edit self, season: Season) {
         and punctuality.is_on_course(old self, due, old @now + 5) {
       punctuality.none_late(self, due)
         and (@is_finished() or punctuality.is_on_course(self, due, @now + 5))
+    }
+  }
+
+  // Time lent grows by five minutes for each worker who spent this step away.
+  claim if not old @is_finished() {
+    @loans.minutes
+      == old @loans.minutes + 5 * Worker.all.count(worker => old @loans.is_away(worker))
+  }
+
+  // Nobody goes who wasn't lent, or stays past their time.
+  claim every worker: Worker {
+    if old @loans.of(worker) is none { @loans.of(worker) is none }
+  }
+
+  claim every worker: Worker {
+    if old @loans.back_at(worker) is some(minute) {
+      @loans.of(worker) is none or @loans.back_at(worker) == minute
     }
   }
 
@@ -302,6 +341,8 @@ pub fn Dock.deadlines(self, is_handing_out: Bool = false) -> List<Deadline> {
 }
 
 fn Dock.free_times(self, start: Int) -> FreeTimes {
+  claim every at in 0..4 { result[at] == @free_at(Worker.all[at], start) }
+
   var free_at: FreeTimes = [start; 4]
   for at, worker in Worker.all {
     invariant every other in 0..4 {
@@ -379,15 +420,87 @@ fn Dock.manifests(self) -> List<Manifest> {
   @cages.map(cage => cage.manifest())
 }
 
+spec fn Dock.has_protected_rush(self) -> Bool {
+  @overrides.protects_refunds
+    and @deadlines(is_handing_out: true)
+      .any(deadline => deadline.spare < 60 * @overrides.margin_hours + 20)
+}
+
+// When each worker would be free, if this one were away until that minute.
+spec fn Dock.free_without(self, absent: Worker, until: Int) -> [Int] {
+  Worker.all.map(worker => if worker == absent { until } else { @free_at(worker, @now) })
+}
+
+// Whether the rules about refunds let the workers be kept from them until these times.
+spec fn Dock.refunds_allow(self, free_at: [Int]) -> Bool {
+  not @has_overdue()
+    and (not @overrides.protects_refunds or deadlines.none_at_risk(@cages, free_at))
+}
+
+// A loan begins once the job in hand is done, and lasts its hour, unless it gives way to refunds.
+spec fn Dock.has_settled(self, worker: Worker, before: Loans) -> Bool {
+  may_give_way = @has_overdue() or @overrides.protects_refunds
+  if before.of(worker) is none or @is_busy(worker) {
+    @loans.of(worker) == before.of(worker)
+  } else if before.is_away(worker) {
+    @loans.of(worker) == before.of(worker) or (may_give_way and @loans.of(worker) is none)
+  } else {
+    @loans.back_at(worker) == @now + 60 or (may_give_way and @loans.of(worker) == Loan.put_off)
+  }
+}
+
 // This comes before any job is handed out, so that the rush allows for those who leave.
 fn Dock.settle_loans(edit self) {
-  for worker in Worker.all {
+  claim identical(self, Dock { ..old self, loans: @loans }) and @loans.minutes == old @loans.minutes
+  claim every due: Int {
+    if @is_protected() and punctuality.is_on_course(old self, due, @now) {
+      punctuality.is_on_course(self, due, @now)
+    }
+  }
+
+  // Nobody is away while a refund is overdue or, if they're protected, while one is at risk.
+  claim every worker: Worker {
+    if @loans.is_away(worker) { @refunds_allow(@free_from(@now)) }
+  }
+
+  claim every worker: Worker { @has_settled(worker, old @loans) }
+
+  for at, worker in Worker.all {
+    invariant every other: Worker {
+      if Int(other) < at {
+        @has_settled(other, old @loans)
+      } else {
+        @loans.of(other) == old @loans.of(other)
+      }
+    }
+
+    invariant every earlier in Worker.all[..at] {
+      if @loans.is_away(earlier) { @refunds_allow(@free_from(@now)) }
+    }
+
     if @loans.of(worker) is not none and @job_of(worker) is none { @settle_loan(worker) }
   }
 }
 
 // A rush keeps a free worker on the dock, but isn't enough to cut anyone's hour short.
 fn Dock.settle_loan(edit self, worker: Worker) {
+  proved require @loans.of(worker) is not none and not @is_busy(worker)
+  claim identical(self, Dock { ..old self, loans: @loans }) and @loans.minutes == old @loans.minutes
+  claim every other: Worker { other == worker or @loans.of(other) == old @loans.of(other) }
+
+  // A loan gives way only where refunds need it to.
+  claim if old @loans.back_at(worker) is some(minute) {
+    if old @refunds_allow(@free_from(@now)) {
+      @loans.back_at(worker) == minute
+    } else {
+      @loans.of(worker) is none
+    }
+  } else if not old @has_protected_rush() and old @refunds_allow(@free_without(worker, @now + 60)) {
+    @loans.back_at(worker) == @now + 60
+  } else {
+    @loans.of(worker) == Loan.put_off
+  }
+
   if @loans.back_at(worker) is some(minute) {
     if not @can_spare(worker, minute) { @loans.end(worker) }
   } else if not @is_rushing() and @can_spare(worker, @now + loan_minutes) {
@@ -399,11 +512,15 @@ fn Dock.settle_loan(edit self, worker: Worker) {
 
 // Whether the rush has first call on every free worker.
 fn Dock.is_rushing(self) -> Bool {
+  claim result == @has_protected_rush()
+
   @overrides.protects_refunds and @outlook(true).last_tight is not none
 }
 
 // Whether refunds can do without this worker until that minute.
 fn Dock.can_spare(self, worker: Worker, until: Int) -> Bool {
+  claim result == @refunds_allow(@free_without(worker, until))
+
   if @cages.any(cage => is_overdue(cage.arrived, @now)) { return false }
   if not @overrides.protects_refunds { return true }
   var free_at = @free_times(@now)
@@ -415,6 +532,10 @@ fn Dock.can_spare(self, worker: Worker, until: Int) -> Bool {
 // used up a deadline's spare time.
 fn Dock.assign_workers(edit self) {
   proved require every job in @jobs { job.began() < @now }
+  proved require if @has_overdue() {
+    every worker: Worker { not @loans.is_away(worker) }
+  }
+
   claim every due: Int {
     if @is_protected() and punctuality.is_on_course(old self, due, @now) {
       punctuality.is_on_course(self, due, @now + 5)
@@ -432,7 +553,7 @@ fn Dock.assign_workers(edit self) {
   claim identical(self, Dock { ..old self, cages: @cages, jobs: @jobs, dirty: @dirty, rack: @rack })
 
   for at, worker in Worker.all {
-    invariant every earlier in Worker.all[..at] { @is_busy(earlier) or not @has_work_for(earlier) }
+    invariant every earlier in Worker.all[..at] { @is_taken(earlier) or not @has_work_for(earlier) }
     invariant if @has_overdue() {
       (every earlier in Worker.all[..at] { @is_busy(earlier) }) and every job in @jobs {
         if job.began() == @now { job.opens_overdue(@now) and job.opens_oldest(@cages) }
@@ -444,7 +565,7 @@ fn Dock.assign_workers(edit self) {
       if @is_protected() and punctuality.is_on_course(old self, due, @now) {
         punctuality.is_on_course(self, due, @now)
           and (punctuality.has_slack(self, due)
-            or every earlier in Worker.all[..at] { @is_busy(earlier) })
+            or every earlier in Worker.all[..at] { @is_taken(earlier) })
       }
     }
 
@@ -461,7 +582,7 @@ fn Dock.assign_workers(edit self) {
 }
 
 fn Dock.assign(edit self, worker: Worker) {
-  proved require not @is_busy(worker)
+  proved require not @is_taken(worker)
   claim every cage in @cages { cage.came_with(old @cages) }
   claim every shoe: Shoe {
     stocktake.on_dock(self, shoe) == stocktake.on_dock(old self, shoe)
@@ -632,6 +753,16 @@ fn Dock.work_one_step(edit self) {
   claim @policy == old @policy and identical(@overrides, old @overrides)
   claim @now == old @now + 5 and @cages == old @cages and @shelf.new_stock == old @shelf.new_stock
   claim @jobs == (old @jobs).filter(job => job.done_at > @now)
+  claim @loans.minutes
+    == old @loans.minutes + 5 * Worker.all.count(worker => old @loans.is_away(worker))
+  claim every worker: Worker {
+    if old @loans.back_at(worker) == @now {
+      @loans.of(worker) is none
+    } else {
+      @loans.of(worker) == old @loans.of(worker)
+    }
+  }
+
   claim every shoe: Shoe {
     stocktake.in_hands(@jobs, shoe) + stocktake.set_down(self, shoe)
       == stocktake.worked_on(old @jobs, @now, shoe) + stocktake.set_down(old self, shoe)

@@ -1,5 +1,4 @@
 import ./catalog { skus }
-import ./loans { Loan }
 import ./overrides { MarginHours }
 import ./plain { Errand }
 import ./season { Order, SeasonNumber }
@@ -265,8 +264,15 @@ fn expect_short_sizes_first(dock: Dock) {
 
 // Take away its shortages and her overrides, and the console would choose as oldest-first does.
 fn expect_same_job_unless_short(dock: Dock) {
-  console = Dock { ..dock, policy: :console, overrides: Overrides(), forecast: Tally() }
-  oldest = Dock { ..dock, policy: :oldest_first }
+  console = Dock {
+    ..dock,
+    policy: :console,
+    overrides: Overrides(),
+    loans: Loans(),
+    forecast: Tally(),
+  }
+
+  oldest = Dock { ..dock, policy: :oldest_first, loans: Loans() }
   for worker in Worker.all {
     expect console.choose_for(worker) == oldest.choose_for(worker)
   }

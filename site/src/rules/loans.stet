@@ -17,12 +17,25 @@ pub fn Loans.of(self, worker: Worker) -> Loan? { @by_worker.get(worker) }
 
 // It's none unless they're away.
 pub fn Loans.back_at(self, worker: Worker) -> Int? {
+  claim every minute: Int { (result == minute) == (@of(worker) == Loan.away(minute)) }
+
   if @of(worker) is some(:away(minute)) { minute } else { none }
 }
 
 pub fn Loans.is_away(self, worker: Worker) -> Bool { @back_at(worker) is not none }
 
 pub fn Loans.apply(edit self, override: Override, now: Int) {
+  claim @minutes == old @minutes
+  claim every worker: Worker {
+    if override == Override.lend(worker) and old @of(worker) is none {
+      @of(worker) == Loan.asked
+    } else if override == Override.call_back(worker) {
+      if old @is_away(worker) { @back_at(worker) == now + 5 } else { @of(worker) is none }
+    } else {
+      @of(worker) == old @of(worker)
+    }
+  }
+
   match override {
     :lend(worker) => if @of(worker) is none { @by_worker[worker] = :asked }
     :call_back(worker) if @is_away(worker) => @by_worker[worker] = :away(now + clock.step_minutes)
@@ -41,8 +54,25 @@ pub fn Loans.end(edit self, worker: Worker) { _ = @by_worker.swap_remove(worker)
 
 // Counts the step that ends at `now`, and brings back those whose time is up.
 pub fn Loans.pass_step(edit self, now: Int) {
+  claim @minutes == old @minutes + 5 * Worker.all.count(worker => old @is_away(worker))
+  claim every worker: Worker {
+    if old @back_at(worker) is some(minute) and minute <= now {
+      @of(worker) is none
+    } else {
+      @of(worker) == old @of(worker)
+    }
+  }
+
   @minutes += clock.step_minutes * Worker.all.count(worker => @is_away(worker))
-  for worker in Worker.all {
+  for at, worker in Worker.all {
+    invariant every other: Worker {
+      if Int(other) < at and old @back_at(other) is some(minute) and minute <= now {
+        @of(other) is none
+      } else {
+        @of(other) == old @of(other)
+      }
+    }
+
     if @back_at(worker) is some(minute) and minute <= now { @end(worker) }
   }
 }

@@ -110,7 +110,8 @@ pub fn open_in_turn(cages: [Cage], free_at: [Int]) -> List<Deadline> {
 }
 
 pub fn deadlines(dock: Dock, is_handing_out: Bool) -> List<Deadline> {
-  taken = dock.jobs.map(job => job.done_at) + Worker.all.filter_map(worker => dock.loans.back_at(worker))
+  taken =
+    dock.jobs.map(job => job.done_at) + Worker.all.filter_map(worker => dock.loans.back_at(worker))
   idle = List.filled(4 - taken.size, if is_handing_out { dock.now } else { dock.now + 5 })
   open_in_turn(dock.cages, taken + idle)
 }
@@ -118,7 +119,8 @@ pub fn deadlines(dock: Dock, is_handing_out: Bool) -> List<Deadline> {
 // Each worker's loan once this dock has taken a step, in which `arrivals` come.
 pub fn loans_after_step(dock: Dock, arrivals: List<Cage>) -> List<Loan?> {
   (now, cages) = (dock.now + 5, dock.cages + arrivals)
-  var free_at = Worker.all.map(worker => dock.job_of(worker)?.done_at else dock.loans.back_at(worker) else now)
+  var free_at =
+    Worker.all.map(worker => dock.job_of(worker)?.done_at else dock.loans.back_at(worker) else now)
   var loans = Worker.all.map(worker => dock.loans.of(worker))
   for edit loan in loans {
     if loan == Loan.away(now) { loan = none }

@@ -1,6 +1,7 @@
 // Says when a dock will meet a refund deadline, so that its claims can promise that it does.
 import ./deadlines { due_of, room, waiting_at, waiting_by }
 import ./dock { Dock }
+import ./overrides { Worker }
 
 part proofs/punctuality
 
@@ -12,10 +13,15 @@ pub spec fn is_on_course(dock: Dock, due: Int, start: Int) -> Bool {
       or waiting_by(dock.cages, due) <= room(dock.free_from(start), due))
 }
 
-// It would be met even if every worker first took 20 minutes over something else.
+// It would be met even if every worker on the dock first took 20 minutes over something else.
 pub spec fn has_slack(dock: Dock, due: Int) -> Bool {
   waiting_at(dock.cages, due) == 0
-    or waiting_by(dock.cages, due) <= 4 * (max(0, due - dock.now - 20) / 15)
+    or waiting_by(dock.cages, due) <= Worker.all.sum(worker => late_share(dock, worker, due))
+}
+
+// How many parcels this worker could finish by `due`, starting in 20 minutes or once they're back.
+spec fn late_share(dock: Dock, worker: Worker, due: Int) -> Int {
+  max(0, due - max(dock.now + 20, dock.loans.back_at(worker) else dock.now)) / 15
 }
 
 pub spec fn begun_in_time(dock: Dock, due: Int) -> Bool {

@@ -2,7 +2,6 @@ part of punctuality
 
 import ../cages { Cage }
 import ../dock { Job }
-import ../overrides { Worker }
 
 // How many parcels this worker could finish by that minute.
 spec fn share(dock: Dock, worker: Worker, start: Int, minute: Int) -> Int {
@@ -27,7 +26,8 @@ pub proof fn is_tight_without_slack(dock: Dock, due: Int) {
   prove dock.cages.any(cage => due_of(cage.arrived) == due and cage.parcels.size > 0)
   prove every minute: Int {
     if minute <= due - 20 {
-      room(dock.free_from(dock.now), minute) <= 4 * (max(0, due - dock.now - 20) / 15)
+      room(dock.free_from(dock.now), minute)
+        <= Worker.all.sum(worker => late_share(dock, worker, due))
     }
   } by {
     room_is_shared(dock, dock.now, minute)
@@ -42,7 +42,7 @@ pub proof fn slack_is_room(dock: Dock, due: Int, start: Int) {
 // A worker who's left idle starts a step later, which only slack can make up for.
 pub proof fn survives_the_wait(dock: Dock, due: Int) {
   require is_on_course(dock, due, dock.now)
-  require has_slack(dock, due) or every worker: Worker { dock.is_busy(worker) }
+  require has_slack(dock, due) or every worker: Worker { dock.is_taken(worker) }
   claim is_on_course(dock, due, dock.now + 5)
 
   if has_slack(dock, due) { slack_is_room(dock, due, dock.now + 5) }
@@ -51,7 +51,8 @@ pub proof fn survives_the_wait(dock: Dock, due: Int) {
 // Either there was slack for any job, or this one opens a parcel that the deadline was waiting for.
 pub proof fn survives_a_job(before: Dock, after: Dock, job: Job, due: Int) {
   require after.now == before.now and after.jobs == before.jobs + [job]
-  require not before.is_busy(job.worker) and job.began() == before.now
+  require identical(after.loans, before.loans)
+  require not before.is_taken(job.worker) and job.began() == before.now
   require if job.work is :opening(opening) {
     deadlines.lack_one_parcel(after.cages, before.cages, opening.arrived)
   } else {
@@ -83,6 +84,10 @@ pub proof fn survives_a_job(before: Dock, after: Dock, job: Job, due: Int) {
 pub proof fn survives_the_clock(before: Dock, after: Dock, arrivals: [Cage], due: Int) {
   require after.now == before.now + 5 and after.cages == before.cages + arrivals
   require after.jobs == before.jobs.filter(job => job.done_at > after.now)
+  require every worker: Worker {
+    (after.loans.back_at(worker) else after.now) == (before.loans.back_at(worker) else after.now)
+  }
+
   require every cage in arrivals { due_of(cage.arrived) > due }
   require is_on_course(before, due, after.now)
   claim is_on_course(after, due, after.now)
