@@ -64,8 +64,6 @@ pub proof fn survives_a_job(before: Dock, after: Dock, job: Job, due: Int) {
     or (job.work is :opening(opening) and due_of(opening.arrived) <= due)
   claim is_on_course(after, due, after.now)
 
-  prove 0 <= waiting_at(after.cages, due) <= waiting_by(after.cages, due)
-
   room_is_shared(before, before.now, due)
   prove if waiting_at(before.cages, due) > 0 { due >= before.now + 15 }
   if has_slack(before, due) {
