@@ -62,10 +62,11 @@ up. No rule rests on a check at run time.
 
 **Cages with overdue refunds come before any profitable choice.**
 - Proved: while any cage on the dock is overdue and the season isn't over, each free worker begins a
-  parcel from the oldest cage, whatever has been picked, held or posted, and with the switch on or
-  off. A job in hand ends within 20 minutes, and a cage keeps the time at which it came.
-- Proved: whenever jobs are handed out, nobody is left idle while there's work that their post
-  allows, and the job begun is the task that was chosen.
+  parcel from the oldest cage, whatever has been picked, held, posted or lent, and with the switch
+  on or off. Nobody is at packing then. A job in hand ends within 20 minutes, and a cage keeps the
+  time at which it came.
+- Proved: whenever jobs are handed out, nobody on the dock is left idle while there's work that
+  their post allows, and the job begun is the task that was chosen.
 - Proved: the queue has each of the dock's cages once, with the overdue ones first and the other
   lanes in the order given below, with the switch on or off. Her picks are in her order, and every
   other lane but the one by value has its oldest first. Picking, holding, releasing or moving a cage
@@ -76,10 +77,11 @@ up. No rule rests on a check at run time.
 
 **A deadline that shows time to spare is met, so long as the switch stays on.**
 - Proved: from then on, none of its parcels is left waiting past it, or is in a job that will end
-  after it, whatever she picks, holds or posts, and at any margin. That holds for oldest-first too.
-  No other override moves the switch.
+  after it, whatever she picks, holds or posts, whoever she lends or calls back, and at any margin.
+  That holds for oldest-first too. No other override moves the switch.
 - Proved: each deadline with parcels waiting is listed once, earliest first, with its parcels. Its
-  spare time and its parcels at risk go by how many the four workers could finish by each minute.
+  spare time and its parcels at risk go by how many the four workers could finish by each minute,
+  with one who's at packing starting when they're due back.
 - Proved: a cage is rushed exactly when it's due at or before a tight deadline, unless it's overdue,
   or the switch is off and she has picked or held it. While the switch is on and a deadline is
   tight, each free worker opens the oldest cage, wherever they're posted.
@@ -87,6 +89,19 @@ up. No rule rests on a check at run time.
   tight, and it's of the last one.
 - Only tested: that those figures match handing out the parcels one by one, the words and the bars
   that show them, the late refunds that are counted, and when the clock pauses.
+
+**A worker who's away does no work on the dock, and "Time lent" counts only their minutes away.**
+- Proved: nobody is both away and in a job, and a job stays in hand until it's done.
+- Proved: a dock's time lent starts at 0, and each step adds five minutes for each worker who was
+  away for it. No override changes it, or who's away. Oldest-first lends nobody.
+- Proved: nobody goes who wasn't lent, and nobody stays past their hour, or past the next step once
+  they're called back.
+- Proved: with no cage overdue and the switch off, a lent worker leaves as soon as they have no job,
+  for a whole hour. When a worker's loan is looked at, it's put off or cut short exactly as "How
+  workers are lent" says. As jobs are handed out with the switch on, nobody is away while a parcel
+  is at risk.
+- Only tested: that a season with nobody lent has the figures that it had before there were loans,
+  that loans are looked at in the order of the lanes, and the buttons and the words.
 
 **One shortage is never credited to several cages when the first would fill it.**
 - Proved: a size is short by two days of forecast orders, to the nearest one, less what's on the
@@ -119,12 +134,13 @@ It's also proved that the rack's shoes are listed with exactly one left and one 
 each pair that they could make.
 
 The tests play whole seasons, and small crowded docks, for a supervisor who picks, reorders, holds
-and releases cages, posts workers and changes the margin and the switch at random. They compare the
-deadlines, the shortages, the dollar values, the queue and each worker's next task with a plain
-version in plain.tests, which has to change whenever those rules do. They also check that, unless a
-pick or a refund is pressing, nobody opens a parcel of a size that isn't needed while one that is
-needed waits in a cage that isn't held. Page tests read back the figures, the queue, the outlook,
-the notice, the shelf, the workers, the rack and the charts, and cover saving.
+and releases cages, posts, lends and calls back workers, and changes the margin and the switch at
+random. They compare the deadlines, the shortages, the dollar values, the queue, the loans and each
+worker's next task with a plain version in plain.tests, which has to change whenever those rules do.
+They also check that, unless a pick or a refund is pressing, nobody opens a parcel of a size that
+isn't needed while one that is needed waits in a cage that isn't held. Page tests read back the
+figures, the queue, the outlook, the notice, the shelf, the workers, the rack and the charts, and
+cover saving.
 
 ## How refunds are rushed
 
@@ -154,9 +170,9 @@ the notice, the shelf, the workers, the rack and the charts, and cover saving.
 
 ## How workers are lent
 
-- **"Lend 1h"** is an override. The worker finishes the job in hand, reading "Packing next", and then
-  leaves instead of taking another, whatever their post or her picks. An idle worker goes at the
-  next step. Any number can be lent at once.
+- **"Lend 1h"** is an override. The worker finishes the job in hand, reading "Packing next", and
+  then leaves instead of taking another, whatever their post or her picks. An idle worker goes at
+  the next step. Any number can be lent at once.
 - The hour counts from when they leave, in working time. They're free again in the step that it
   ends, with their post as she last set it.
 - **"Call back"** cancels a loan that hasn't begun. Otherwise they're back at the next step, and the
@@ -164,9 +180,9 @@ the notice, the shelf, the workers, the rack and the charts, and cover saving.
 - "Time lent", on Compare, adds up the minutes that her workers have been away so far. Like every
   other length of time here, eight hours of it reads "1d". The other docks lend nobody.
 
-**Refunds come before a loan.** The ticket for lending doesn't say so, but a loan could otherwise
-break two of the rules above: that overdue cages come first, and that time to spare is kept.
-- While a cage is overdue, nobody leaves and anyone who's away comes back, with the switch on or off.
+**Refunds come before a loan.** Otherwise a loan could break two of the rules above: that overdue
+cages come first, and that a protected deadline is rushed by every free worker and met.
+- While a cage is overdue, nobody leaves and anyone away comes back, with the switch on or off.
 - While the switch is on, a worker doesn't leave if a deadline is tight, or if their hour away would
   put a parcel at risk. They work on as usual, and leave when they're next free and can be spared. A
   line under the workers says who's being kept.
@@ -236,6 +252,7 @@ her overrides reaches it, not even her margin.
   queue.stet and steering.stet, which keep the three rules. dock.stet runs them, and the claims on
   its `step`, `assign` and `plan` state them of a whole dock. stocktake.stet counts shoes for those.
   deadlines.stet works out the spare time, and punctuality.stet says when a deadline will be met.
+  loans.stet keeps who's lent, and the dock's `settle_loan` decides whether they can be spared.
   sections.stet puts the queue under its headings, and folds it.
 - site/src/session.stet has the page's state, and site/src/views has a file for each panel.
 
