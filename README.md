@@ -47,91 +47,91 @@ opens with "Protect refunds" on, and its margins count as hours to keep spare.
 
 ## The rules that it keeps
 
-The proofs are about the functions in site/src/rules, for calls that return. They hold for any cages
-and shoes, and for all three docks. None is about what the page draws, or about how a season is made
-up. No rule rests on a check at run time.
+The proofs cover the simulation in site/src/rules, for any cages and shoes, on all three docks. No
+rule rests on a check at run time, but the proofs don't rule out a crash. These are only tested, for
+every rule below:
+- what the page draws and saves, and how a season is made up;
+- that each override reaches the supervisor's dock just as she gave it, and reaches no other dock.
+
+Below, "the switch" is "Protect refunds", and a step is five minutes on the clock. A refund deadline
+is "tight" when it has less time to spare than her margin plus 20 minutes.
 
 **A pair goes on sale only after inspection finds a matching left and right.**
 - Proved: inspection makes a pair exactly when it's given a left and a right of one style and size,
   with neither ruined. Nothing else can make one, and the shelf takes only such a pair.
-- Proved: a pair goes on sale exactly when a job ends with both of its shoes clean. No shoe becomes
-  clean except by a cleaning job, and no sound shoe is lost, made up or shelved twice. New stock
-  never grows.
-- Proved: the pairing bench is offered every pair that the strays could make.
+- Proved: a pair goes on sale exactly when a job ends with both of its shoes clean. Only a cleaning
+  job makes a shoe clean. No sound shoe is lost, made up or shelved twice, and new stock never
+  grows.
+- Proved: the pairing bench is offered every pair that the strays could make. The rack marks one
+  left and one right for each.
 - Only tested: how long each job takes, and that each order is either met from the shelf or missed.
 
 **Cages with overdue refunds come before any profitable choice.**
-- Proved: while any cage on the dock is overdue and the season isn't over, each free worker begins a
-  parcel from the oldest cage, whatever has been picked, held, posted or lent, and with the switch
-  on or off. Nobody is at packing then. A job in hand ends within 20 minutes, and a cage keeps the
-  time at which it came.
-- Proved: whenever jobs are handed out, nobody on the dock is left idle while there's work that
-  their post allows, and the job begun is the task that was chosen.
-- Proved: the queue has each of the dock's cages once, with the overdue ones first and the other
-  lanes in the order given below, with the switch on or off. Her picks are in her order, and every
-  other lane but the one by value has its oldest first. Picking, holding, releasing or moving a cage
-  leaves the other picks and holds as they were.
-- Only tested: the order by value, which task the console chooses when nothing is overdue or rushed
-  but a size is short or she has overridden it, that her overrides reach her dock and no other, and
-  the refund waits that are recorded.
+- Proved: while a cage is overdue, each free worker opens a parcel from the oldest cage, and nobody
+  is at packing. That holds whatever she overrides, until the season is over.
+- Proved: a job in hand ends within 20 minutes, and a cage's arrival time never changes.
+- Proved: when jobs are handed out, nobody on the dock is left idle if their post allows any of the
+  waiting work. Each worker begins the job that was chosen for them.
+- Proved: the queue lists each cage once. Overdue cages come first, then rushed ones, her picks,
+  those ranked by value and those held back. With the switch off, picks come before rushed cages.
+- Proved: her picks are in her order, and overdue, rushed and held cages are oldest first. Picking,
+  holding, releasing or moving one cage leaves her other picks and holds as they were.
+- Only tested: the order by value, and the refund waits that are recorded. So is the console's
+  choice of job when nothing is overdue or rushed, but a size is short or she has overridden it.
 
 **A deadline that shows time to spare is met, so long as the switch stays on.**
-- Proved: from then on, none of its parcels is left waiting past it, or is in a job that will end
-  after it, whatever she picks, holds or posts, whoever she lends or calls back, and at any margin.
-  That holds for oldest-first too. No other override moves the switch.
-- Proved: each deadline with parcels waiting is listed once, earliest first, with its parcels. Its
-  spare time and its parcels at risk go by how many the four workers could finish by each minute,
-  with one who's at packing starting when they're due back.
+- Proved: every parcel with that deadline is opened in time, whatever else she overrides. That holds
+  for oldest-first too. It doesn't cover a truck that arrives with too little time, so refunds can
+  still be late with the switch on.
+- Proved: each deadline with parcels waiting is listed once, earliest first, with their number. Its
+  spare time and its parcels at risk come from how many the four workers could finish by each
+  minute. A worker at packing counts from when they're due back.
 - Proved: a cage is rushed exactly when it's due at or before a tight deadline, unless it's overdue,
-  or the switch is off and she has picked or held it. While the switch is on and a deadline is
-  tight, each free worker opens the oldest cage, wherever they're posted.
-- Proved: there's a warning exactly when the switch is off, the season isn't over and a deadline is
-  tight, and it's of the last one.
-- Only tested: that those figures match handing out the parcels one by one, the words and the bars
-  that show them, the late refunds that are counted, and when the clock pauses.
+  or the switch is off and she has picked or held it.
+- Proved: while the switch is on and a deadline is tight, each free worker opens the oldest cage,
+  wherever they're posted.
+- Proved: there's a warning exactly when the switch is off, a deadline is tight and the season isn't
+  over. It names the last tight deadline.
+- Only tested: that the switch stays on until she turns it off, that the figures match handing out
+  the parcels one by one, the count of late refunds, and when the clock pauses.
 
 **A worker who's away does no work on the dock, and "Time lent" counts only their minutes away.**
 - Proved: nobody is both away and in a job, and a job stays in hand until it's done.
-- Proved: a dock's time lent starts at 0, and each step adds five minutes for each worker who was
-  away for it. No override changes it, or who's away. Oldest-first lends nobody.
-- Proved: nobody goes who wasn't lent, and nobody stays past their hour, or past the next step once
-  they're called back.
-- Proved: with no cage overdue and the switch off, a lent worker leaves as soon as they have no job,
-  for a whole hour. When a worker's loan is looked at, it's put off or cut short exactly as "How
-  workers are lent" says. As jobs are handed out with the switch on, nobody is away while a parcel
-  is at risk.
-- Only tested: that a season with nobody lent has the figures that it had before there were loans,
-  that loans are looked at in the order of the lanes, and the buttons and the words.
+- Proved: time lent starts at 0, and each step adds five minutes for each worker who was away for
+  it. Nothing else changes it. Oldest-first lends nobody.
+- Proved: no step sends away a worker who wasn't lent, or keeps one past the time that they're due
+  back. A loan lasts an hour at most, and calling a worker back makes them due at the next step.
+- Proved: each decision on whether a lent worker leaves, waits or comes back early follows "How
+  workers are lent", below.
+- Only tested: that this decision is made at every step, for each lent worker with no job, from Ana
+  to Dev. So it's only tested that a lent worker really leaves, and comes back for a parcel at risk.
+- Only tested: that a season with nobody lent has the figures that it had before there were loans.
 
 **One shortage is never credited to several cages when the first would fill it.**
-- Proved: a size is short by two days of forecast orders, to the nearest one, less what's on the
-  dock's shelf or in its workers' hands. The look-ahead stops at the end of the season.
-- Proved: the cleaning bench, the pairing bench and then each cage in the queue is credited with as
-  many pairs as it has, of what those before it leave short. So nothing is credited twice, and a
-  cage behind one that would fill a shortage gets none of it.
-- Proved: a parcel is judged "Not short" exactly when the dock isn't short of its size. One that's
-  short but gets no credit names just the benches and cages that took that shortage.
+- Proved: a size's shortage is two days of forecast orders, rounded, less what's on the shelf or in
+  workers' hands. Orders after the season don't count.
+- Proved: a shortage goes first to pairs at the cleaning bench, then to the pairing bench, and then
+  to each cage in the queue's order. Each takes as much as it can of what's left, so nothing is
+  credited twice.
+- Proved: a parcel is "Not short" exactly when the dock isn't short of its size. If its size is
+  short but it gets no credit, it names just the benches and cages that took that shortage.
 - Only tested: what a pair or a cage is worth in dollars, the trust in each source, and the takings.
 
 **With no size short and nothing overridden, the console and oldest-first choose the same job.**
-- Proved: given the same cages, benches and deadlines, they then choose the same task for the same
+- Proved: given the same cages, benches and deadlines, they then choose the same job for the same
   reason.
-- Proved: oldest-first follows its list below, and takes the first parcel or pair at each station.
-  It's given no shortages, prices or overrides.
-- Only tested: that the margin starts at 0 and the switch on, and that a dock gives both the same
-  work.
+- Proved: oldest-first follows the list in "How oldest-first is run", below, and takes the first
+  parcel or pair at each station. It's given no shortages, prices or overrides.
+- Only tested: that the margin starts at 0 and the switch on, and that both are given the same work
+  to choose from.
 
 **Folding the queue changes only what's shown.**
-- Proved: a cage has "No shortage to fill" exactly when it's in the lane by value and has no credit.
+- Proved: a cage is under "No shortage to fill" exactly when it's ranked by value and has no credit.
   Each heading has just its own cages, in the queue's order and with their numbers.
-- Proved: folding leaves that heading, or "Rushed for refunds", its first five cages, those with the
-  size that she's finding and the one that the keyboard moved, and no others. It leaves every other
-  heading whole.
-- Only tested: the order of the headings, the buttons, the focus, that nothing is saved, and that
-  the cages with no shortage to fill are oldest first.
-
-It's also proved that the rack's shoes are listed with exactly one left and one right marked for
-each pair that they could make.
+- Proved: only that heading and "Rushed for refunds" fold. A folded list shows just its first five
+  cages, those with the size that she's finding, and the one that she moved by the keyboard.
+- Only tested: the order of the headings, the focus, that folding isn't saved, and that the cages
+  with no shortage to fill are oldest first.
 
 The tests play whole seasons, and small crowded docks, for a supervisor who picks, reorders, holds
 and releases cages, posts, lends and calls back workers, and changes the margin and the switch at
