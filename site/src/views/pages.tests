@@ -3,6 +3,7 @@ import json
 import test_tabs { BrowserTab, css, open_tab, wait }
 import ../rules/clock
 import ../rules/log { Log }
+import ../rules/overrides { Override }
 
 // Opens season 1 at 08:00 on this day, with no overrides.
 pub fn open_on_day(day: Int) -> BrowserTab {
@@ -23,4 +24,24 @@ pub fn play_for(tab: BrowserTab, minutes: Int) {
 pub fn outlook_rows(tab: BrowserTab) -> List<Text> {
   cells = tab.texts(css(".deadlines :is(td:not(:last-child), .standing)"))
   cells.chunks(3).map(row => row.join(" | "))
+}
+
+pub fn top_of(tab: BrowserTab, target: Str) -> F64 { tab.bounding_box(target).y }
+
+// Turns the wheel over the top bar, which is always in view and has nothing of its own to scroll.
+pub fn scroll_down(tab: BrowserTab, pixels: F64) {
+  tab.scroll_by(css("time"), 0.0, pixels)
+  wait(100ms)
+}
+
+// Presses whatever is under the pointer. A `click` would go and find its target.
+pub fn click_here(tab: BrowserTab) {
+  tab.pointer_down()
+  tab.pointer_up()
+}
+
+// The overrides that a reload would play back.
+pub fn saved_overrides(tab: BrowserTab) -> List<Override> {
+  log = json.decode<Log>(tab.stored(:local, "season") else "\{}")
+  log.entries.map(entry => entry.override)
 }

@@ -1,0 +1,59 @@
+// The page stays where she has scrolled it.
+import test_tabs { BrowserTab, css, open_tab, wait }
+import ./pages { click_here, saved_overrides, scroll_down, top_of }
+
+with test_tabs
+
+fn open_scrolled(pixels: F64) -> BrowserTab {
+  tab = open_tab("/")
+  tab.resize(1440, 900)
+  scroll_down(tab, pixels)
+  tab
+}
+
+test "a click lends the worker that the pointer was resting on" {
+  set_time_limit(120s)
+  tab = open_scrolled(400.0)
+  tab.hover("Lend Chi for an hour")
+  tab.press("p")
+  wait(1600ms)
+  expect tab.texts(css("time")) == ["Day 1, 08:15"]
+  click_here(tab)
+  expect saved_overrides(tab) == [:lend(:chi)]
+}
+
+fn expect_still_until_half_past_eleven(tab: BrowserTab, target: Str) {
+  top = top_of(tab, target)
+  tab.press("p")
+  wait(100ms)
+  for _ in 0..42 {
+    wait(500ms)
+    expect (top_of(tab, target) - top).abs() < 1.0
+  }
+
+  expect tab.texts(css("time")) == ["Day 1, 11:30"]
+}
+
+test "the shelf stays still while the clock runs" {
+  set_time_limit(120s)
+  expect_still_until_half_past_eleven(open_scrolled(900.0), css(".shelf"))
+}
+
+test "on a phone, the workers stay still while the clock runs" {
+  set_time_limit(120s)
+  tab = open_tab("/")
+  tab.resize(360, 740)
+  scroll_down(tab, top_of(tab, css("#floor-title")) - 120.0)
+  expect_still_until_half_past_eleven(tab, css("#floor-title"))
+}
+
+test "a second press on the same spot of the shelf stops finding that size" {
+  set_time_limit(120s)
+  tab = open_scrolled(900.0)
+  tab.hover(css("[data-sku=sandal-40]"))
+  click_here(tab)
+  expect tab.has_text(css(".search"), "labeled Sandal 40")
+  wait(1s)
+  click_here(tab)
+  expect tab.count(css(".search")) == 0
+}
