@@ -57,3 +57,50 @@ test "a second press on the same spot of the shelf stops finding that size" {
   click_here(tab)
   expect tab.count(css(".search")) == 0
 }
+
+type QueueChange = clock | next_day | other_window | finding | unfolding | keyboard
+
+// None of these goes to a control, since that would scroll the page.
+fn make_change(change: QueueChange, tab: BrowserTab, other: BrowserTab) {
+  match change {
+    :clock => {
+      tab.press("p")
+      wait(3100ms)
+      tab.press("p")
+    }
+    :next_day => tab.press("n")
+    :other_window => other.press_in(css(".lane-no_shortage li:first-child [id^=pick]"), "enter")
+    :finding => tab.fire_event(css("[data-sku=sandal-40]"), "click")
+    :unfolding => tab.fire_event(css(".fold"), "click")
+    :keyboard => tab.press("enter")
+  }
+
+  wait(100ms)
+}
+
+// The top bar covers this much of the window.
+const top_bar_height = 72.0
+
+test "no change in the queue moves the other panels, in any layout and wherever she has scrolled" {
+  set_time_limit(120s)
+  ((width, height), heading_top) = (each((1440, 900), (1000, 1400), (360, 740)), each(360, -450))
+  (other, tab) = (open_tab("/"), open_tab("/"))
+  tab.resize(width, height)
+  tab.focus("Hold back cage 2")
+  scroll_down(tab, top_of(tab, css("#floor-title")) - F64(heading_top))
+
+  // The last two panels grow, so those below the first that's in view may be pushed down.
+  panels = css(".beside > .panel")
+  before = tab.bounding_boxes(panels)
+  watched = before.find_where(box => box.y + box.height > top_bar_height) else panic("one shows")
+  changes: List<QueueChange> = [
+    :keyboard, :finding, :finding, :clock, :other_window, :next_day, :unfolding,
+  ]
+  for change in changes {
+    queue = tab.texts(css(".queue"))
+    make_change(change, tab, other)
+    expect tab.texts(css(".queue")) != queue
+    moved = tab.bounding_boxes(panels)[watched].y - before[watched].y
+    expect (change, moved.abs() < 1.0) == (change, true)
+  }
+}
