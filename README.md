@@ -14,6 +14,13 @@ only been tried in Chromium.
     stet prove          # proves the claims
     stet release        # writes the site to site/dist
 
+## Open question
+
+**Should the page scroll after a cage that she picks, holds or releases by the keyboard?** The queue
+must never move the panels beside it, so it doesn't, and the focus can go out of sight with the cage
+until she presses Tab. Where the panels are stacked, the queue's own list scrolls to the cage, and
+so may the page, while "Workers" is in the screen's lower half or below it.
+
 ## How it compares
 
 These are totals for seasons 1 to 30, with no overrides.
@@ -222,6 +229,11 @@ her overrides reaches it, not even her margin.
 - Each cage's row gives its source, and the trust in it.
 - The rack has a named shelf for each style. One left and one right are marked for each pair that
   can be made now.
+
+## What stays still under her hand
+
+- A change in the queue never moves the panels beside it, unless the page becomes too short to stay
+  where it is. Where the panels are stacked, the queue has a fixed height, however few its cages.
 
 ## Where the brief was silent
 

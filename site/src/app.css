@@ -12,6 +12,10 @@
 
 .beside { display: grid; grid-template-columns: minmax(0, 1fr); gap: 0.75rem }
 
+/* A browser scrolls to keep still something that's in view. Rows come and go and change places, so
+   that may be a whole panel, but nothing inside one. */
+.beside > :global(* > *) { overflow-anchor: none }
+
 @media (width < 80rem) {
   .hint { order: 1; flex-basis: 100%; text-align: start }
 }

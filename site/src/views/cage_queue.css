@@ -1,5 +1,8 @@
 .queue { container-type: inline-size }
 
+/* Otherwise the browser would scroll after a cage that changes place. */
+.queue, .lanes { overflow-anchor: none }
+
 ol, ul { margin: 0; padding: 0; list-style: none }
 li { margin: 0 }
 
@@ -20,7 +23,9 @@ li { margin: 0 }
 h3 { display: flex; flex-wrap: wrap; align-items: baseline; gap: 0 0.5rem; margin: 0 0 0.125rem; font-size: 0.9rem }
 h3 small { font-size: 0.8rem; font-weight: 400; letter-spacing: 0 }
 
-/* In one column, the whole queue would push the workers and the shelf out of reach. */
+/* In one column, the whole queue would push the workers and the shelf out of reach. Its height
+   is fixed, so that they don't move as it grows and shrinks. */
 @media (width < 70rem) {
-  .lanes { position: relative; max-height: 65vh; margin-top: 0.5rem; overflow-y: auto; border-block: 1px solid var(--border) }
+  .queue { display: flex; flex-direction: column; height: calc(65vh + 8rem) }
+  .lanes { position: relative; flex: 1; margin-top: 0.5rem; overflow-y: auto; border-block: 1px solid var(--border) }
 }

@@ -1,5 +1,6 @@
 // One cage in the queue.
 import icons { Icon }
+import ../focus
 import ../rules/cages { Manifest, is_overdue }
 import ../rules/clock
 import ../rules/overrides { Override }
@@ -51,11 +52,10 @@ view OverrideButtons(cage: Int, is_fixed: Bool) {
   fn give(change: Override, button: HtmlName, click: PointerEvent) {
     session.override(change)
 
-    // The keyboard's focus follows the row to its new lane. After a click, that would only scroll
-    // the page away from the pointer.
+    // The keyboard's focus follows the row to its new lane. A pointer has no use for that.
     is_by_keyboard = click.click_count == 0
     session.follow_cage(if is_by_keyboard { cage } else { none })
-    if is_by_keyboard { Window.focus(button) }
+    if is_by_keyboard { focus.move_to(button) }
   }
 
   <div class="buttons">
