@@ -234,6 +234,9 @@ her overrides reaches it, not even her margin.
 
 - A change in the queue never moves the panels beside it, unless the page becomes too short to stay
   where it is. Where the panels are stacked, the queue has a fixed height, however few its cages.
+- A press does what was under her hand when it began, by mouse, finger or space bar. While she holds
+  any button down, her window's clock waits, and the window doesn't show what another has played.
+  Both run on once she lets go. Sliding off the button first cancels the press.
 
 ## Where the brief was silent
 

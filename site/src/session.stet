@@ -1,5 +1,6 @@
 // The page's state: the season being played, and the clock that moves it on.
 import storage
+import ./press
 import ./rules/catalog { Sku }
 import ./rules/clock
 import ./rules/log { Log }
@@ -22,7 +23,7 @@ pub table Screen | title: Str {
 
 pub type Dialog = cage(id: Int) | season | help
 
-live saved = storage.slot("season", Log {}, on.outside_change: follow_other_tab())
+live saved = storage.slot("season", Log {}, on.outside_change: follow_after_press())
 
 pub var trial = Trial.replay(@saved.value)
 pub var speed = Speed.slow
@@ -52,11 +53,19 @@ task run_clock {
 
   loop {
     await sleep(@speed.pause)
+    await until not press.is_under_way
     play_until(@now + @speed.steps * clock.step_minutes)
   }
 }
 
 fn save() { @saved.set(@trial.log()) }
+
+action follow_after_press() {
+  skip if running
+
+  await until not press.is_under_way
+  follow_other_tab()
+}
 
 // Every tab shows the one season that's saved, or an older tab would save over a newer one's play.
 // The tab that moved has the clock.

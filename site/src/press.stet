@@ -1,0 +1,41 @@
+// Whether she's partway through pressing a button. A browser only clicks one that's still under her
+// hand as she lets go, so the dock has to wait until then.
+import browser
+
+// A select or a slider isn't among these, since its value says what she chose.
+const pressable = "button:enabled, label:has([role=switch])"
+
+// A finger's click comes a moment after it lifts, and goes to whatever is there by then.
+const longest_wait_for_click = 300ms
+
+pub var is_under_way = false
+
+task listen {
+  window.on_pointerdown(event => if event.button == 0 { begin(event) }, capture: true)
+  window.on_keydown(event => if event.key == " " { begin(event) }, capture: true)
+  window.on_pointerup(_ => end_unless_clicked(), capture: true)
+  window.on_keyup(event => if event.key == " " { end_unless_clicked() }, capture: true)
+
+  // The button has heard its click by now.
+  window.on_click(_ => end())
+
+  // After these, the page may never hear her let go.
+  window.on_pointercancel(_ => end(), capture: true)
+  window.on_contextmenu(_ => end(), capture: true)
+  window.on_blur(_ => end())
+}
+
+fn begin(event: Event) {
+  if event.target?.as<Element>()?.closest(pressable) is none { return }
+  end_unless_clicked.stop()
+  @is_under_way = true
+}
+
+action end_unless_clicked() {
+  restart if running
+
+  await sleep(longest_wait_for_click)
+  end()
+}
+
+fn end() { @is_under_way = false }
