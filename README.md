@@ -47,8 +47,13 @@ lead would be 7.6%. The store's numbers are made up, so this says nothing of a r
   third dock shows what the console would have done alone.
 
 A season's number decides its parcels and orders, so you can play one again and try to do better.
-The browser keeps one season, and every tab shows it. A tab pauses when another one moves. Browsers
-have no lock on this storage, so if two tabs move within a few milliseconds, one move can be lost.
+The browser keeps one season, and every window shows it. A window pauses when another one moves.
+An override wins over another window's running clock. It's saved once, at the minute that her window
+showed, and the other window goes back to that minute. Starting a season wins in the same way.
+Browsers have no lock on this storage, so **of two overrides made in two windows at nearly the same
+moment, one can be lost.** That moment lasts until the other window has heard, which takes longer on
+a busy machine, and starting a season counts as an override here.
+
 What's saved is her moves, so a season from an earlier version plays back under today's rules. It
 opens with "Protect refunds" on, and its margins count as hours to keep spare.
 
@@ -235,8 +240,8 @@ her overrides reaches it, not even her margin.
 - A change in the queue never moves the panels beside it, unless the page becomes too short to stay
   where it is. Where the panels are stacked, the queue has a fixed height, however few its cages.
 - A press does what was under her hand when it began, by mouse, finger or space bar. While she holds
-  any button down, her window's clock waits, and the window doesn't show what another has played.
-  Both run on once she lets go. Sliding off the button first cancels the press.
+  down any button outside a dialog, her window's clock waits, and the window doesn't show what
+  another has played. Both run on once she lets go. Sliding off the button first cancels the press.
 
 ## Where the brief was silent
 

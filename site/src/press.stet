@@ -2,8 +2,9 @@
 // hand as she lets go, so the dock has to wait until then.
 import browser
 
-// A select or a slider isn't among these, since its value says what she chose.
-const pressable = "button:enabled, label:has([role=switch])"
+// A select or a slider isn't among these, since its value says what she chose. Nor is a dialog's
+// button, which the dock never moves.
+const pressable = "button:enabled:not(dialog *), label:has([role=switch])"
 
 // A finger's click comes a moment after it lifts, and goes to whatever is there by then.
 const longest_wait_for_click = 300ms

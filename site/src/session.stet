@@ -1,10 +1,11 @@
 // The page's state: the season being played, and the clock that moves it on.
+import format { Flat }
 import storage
 import ./press
 import ./rules/catalog { Sku }
 import ./rules/clock
-import ./rules/log { Log }
 import ./rules/overrides { Override }
+import ./rules/saves { Save }
 import ./rules/score { Score }
 import ./rules/season { SeasonNumber }
 import ./rules/sections { Section }
@@ -23,9 +24,13 @@ pub table Screen | title: Str {
 
 pub type Dialog = cage(id: Int) | season | help
 
-live saved = storage.slot("season", Log {}, on.outside_change: follow_after_press())
+// Any window may write over `saved`, not having heard of a move in another. So the latest move has a
+// copy of its own, which no clock writes.
+live saved = storage.slot("season", Save {}, on.outside_change: sync_after_press())
+live last_move = storage.slot("last-move", Save {}, on.outside_change: sync_after_press())
 
-pub var trial = Trial.replay(@saved.value)
+var revision = newest_save(none).revision
+pub var trial = Trial.replay(newest_save(none).log.value)
 pub var speed = Speed.slow
 pub var screen = first_screen(@trial)
 pub var dialog: Dialog? = none
@@ -58,21 +63,49 @@ task run_clock {
   }
 }
 
-fn save() { @saved.set(@trial.log()) }
+// The window that made the last move may have closed before it could put the save right.
+task sync_on_opening {
+  if @saved.found is not none { sync() }
+}
 
-action follow_after_press() {
+fn shown_save() -> Save { Save { log: Flat(@trial.log()), revision: @revision } }
+
+fn newest_save(shown: Save?) -> Save {
+  saves.newest(@saved.found else shown else Save {}, @last_move.value, shown)
+}
+
+fn save_move() {
+  @revision = newest_save(shown_save()).revision + 1
+  @saved.set(shown_save())
+  if not @saved.has_failed { @last_move.set(shown_save()) }
+}
+
+// Brings the save up to this window, or this window up to the save, whichever is behind.
+fn sync() {
+  newest = newest_save(shown_save())
+  if @saved.found?.log != newest.log { @saved.set(newest) }
+  follow(newest)
+}
+
+action sync_after_press() {
   skip if running
 
   await until not press.is_under_way
-  follow_other_tab()
+
+  // A move is written to `saved` first, but this window may hear of its copy first.
+  @saved.read_again()
+
+  // Once the save has been cleared or spoiled, whichever window saves next has the season.
+  if @saved.found is none { @revision = 0 } else { sync() }
 }
 
-// Every tab shows the one season that's saved, or an older tab would save over a newer one's play.
-// The tab that moved has the clock.
-fn follow_other_tab() {
-  log = @saved.found else return
+// Every window shows the one season that's saved, and the one that moved has the clock.
+fn follow(save: Save) {
+  @revision = save.revision
+  log = save.log.value
+  if log == @trial.log() { return }
   was_finished = @trial.is_finished()
-  if not log.carries_on_from(@trial.log()) { fold_queue() }
+  if not log.is_same_run_as(@trial.log()) { fold_queue() }
   @trial.catch_up(log)
   @wants_to_play = false
   if @trial.is_finished() != was_finished { @screen = first_screen(@trial) }
@@ -89,13 +122,13 @@ fn play_until(minute: Int) {
 }
 
 fn save_progress() {
-  save()
   if @trial.is_finished() { @screen = :compare }
+  sync()
 }
 
 pub fn start_season(number: SeasonNumber) {
   @trial = Trial(number)
-  save()
+  save_move()
   @wants_to_play = false
   @screen = :dock
   @dialog = none
@@ -110,9 +143,17 @@ fn fold_queue() {
 
 pub fn show(wanted: Screen) { @screen = wanted }
 
+// It counts from the minute that she sees, even if another window's clock has run on from there.
 pub fn override(change: Override) {
+  // But a move that was made there during her press comes first.
+  (seen, newest) = (@trial.log(), newest_save(shown_save()))
+  if newest.revision > @revision {
+    follow(newest)
+    if not newest.log.value.is_same_run_as(seen) { return }
+  }
+
   @trial.apply(change)
-  save()
+  save_move()
 }
 
 pub fn toggle_sought(sku: Sku) {

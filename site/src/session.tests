@@ -1,5 +1,6 @@
 import json
 import test_tabs { BrowserTab, css, open_blank_tab, open_tab, wait }
+import ./rules/log { Log }
 import ./rules/overrides { Station }
 import ./views/words
 

@@ -109,3 +109,26 @@ test "a window that's taken back to the minute of her override keeps its list un
   hers.pointer_up()
   expect playing.texts(css("time")) == ["Day 1, 08:00"] and playing.is_visible("Show fewer")
 }
+
+test "once the browser's data is cleared, a window that was left open doesn't undo a new override" {
+  set_time_limit(120s)
+  left_open = open_tab("/")
+  Move.two_overrides.make(left_open)
+  for key in left_open.stored_keys(:local) { left_open.store(:local, key, none) }
+
+  fresh = open_tab("/")
+  fresh.click("Lend Dev for an hour")
+  expect saved_overrides(fresh) == [:lend(:dev)] and dock_in(left_open) == dock_in(fresh)
+}
+
+test "her overrides stay in her window while nothing more can be saved" {
+  tab = open_tab("/")
+  tab.click("Pick cage 2")
+  tab.set_storage_full(true)
+  tab.click("Lend Dev for an hour")
+  play_for(tab, 10)
+  expect tab.is_visible("Call Dev back") and tab.texts(css("time")) == ["Day 1, 08:10"]
+  tab.set_storage_full(false)
+  play_for(tab, 5)
+  expect saved_overrides(tab) == [:pick(2), :lend(:dev)]
+}

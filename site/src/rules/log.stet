@@ -17,3 +17,10 @@ pub fn Log.carries_on_from(self, earlier: Log) -> Bool {
     and @entries[..shared] == earlier.entries
     and @entries[shared..].all(entry => entry.minute >= earlier.minute)
 }
+
+// Whether this is `earlier` played on or overridden, rather than a fresh start. An override from
+// another window may have taken it back a little.
+pub fn Log.is_same_run_as(self, earlier: Log) -> Bool {
+  has_new_override = @entries.size > earlier.entries.size
+  @carries_on_from(if has_new_override { Log { ..earlier, minute: 0 } } else { earlier })
+}
