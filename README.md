@@ -141,9 +141,10 @@ is "tight" when it has less time to spare than her margin plus 20 minutes.
 - Proved: a cage is under "No shortage to fill" exactly when it's ranked by value and has no credit.
   Each heading has just its own cages, in the queue's order and with their numbers.
 - Proved: only that heading and "Rushed for refunds" fold. A folded list shows just its first five
-  cages, those with the size that she's finding, and the one that she moved by the keyboard.
-- Only tested: the order of the headings, the focus, that folding isn't saved, and that the cages
-  with no shortage to fill are oldest first.
+  cages, those with the size that she's finding, the one that she moved by the keyboard, and the one
+  that has the focus.
+- Only tested: which cages those last two are, the order of the headings, that folding isn't saved,
+  and that the cages with no shortage to fill are oldest first.
 
 The tests play whole seasons, and small crowded docks, for a supervisor who picks, reorders, holds
 and releases cages, posts, lends and calls back workers, and changes the margin and the switch at
@@ -230,6 +231,7 @@ her overrides reaches it, not even her margin.
   picked, held or released by the keyboard, which keeps the focus. That cage stays until she next
   picks, holds or releases one, or presses that list's button. The button counts only the cages that
   are hidden, and is absent if folding would hide none.
+- A folded list also shows the cage that has the keyboard's focus, until the focus leaves it.
 - Folding changes only what's shown. Each cage keeps its number, and hidden ones are counted.
 - Each cage's row gives its source, and the trust in it.
 - The rack has a named shelf for each style. One left and one right are marked for each pair that
@@ -242,6 +244,9 @@ her overrides reaches it, not even her margin.
 - A press does what was under her hand when it began, by mouse, finger or space bar. While she holds
   down any button outside a dialog, her window's clock waits, and the window doesn't show what
   another has played. Both run on once she lets go. Sliding off the button first cancels the press.
+- The focus stays on the same button of the same cage, whatever heading the clock moves it to, and
+  nothing scrolls after it. If the button goes, or is disabled because the cage is overdue, no other
+  cage's button gets the focus.
 
 ## Where the brief was silent
 

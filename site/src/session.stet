@@ -1,6 +1,7 @@
 // The page's state: the season being played, and the clock that moves it on.
 import format { Flat }
 import storage
+import ./focus
 import ./press
 import ./rules/catalog { Sku }
 import ./rules/clock
@@ -24,8 +25,8 @@ pub table Screen | title: Str {
 
 pub type Dialog = cage(id: Int) | season | help
 
-// Any window may write over `saved`, not having heard of a move in another. So the latest move has a
-// copy of its own, which no clock writes.
+// Any window may write over `saved`, not having heard of a move in another. So the latest move has
+// a copy of its own, which no clock writes.
 live saved = storage.slot("season", Save {}, on.outside_change: sync_after_press())
 live last_move = storage.slot("last-move", Save {}, on.outside_change: sync_after_press())
 
@@ -104,6 +105,7 @@ fn follow(save: Save) {
   @revision = save.revision
   log = save.log.value
   if log == @trial.log() { return }
+  focus.keep()
   was_finished = @trial.is_finished()
   if not log.is_same_run_as(@trial.log()) { fold_queue() }
   @trial.catch_up(log)
@@ -117,6 +119,7 @@ fn first_screen(shown: Trial) -> Screen {
 }
 
 fn play_until(minute: Int) {
+  focus.keep()
   if @trial.run_until_warned(minute) { @wants_to_play = false }
   save_progress()
 }
@@ -178,9 +181,15 @@ pub fn follow_cage(id: Int?) {
   }
 }
 
-pub fn open_dialog(wanted: Dialog) { @dialog = wanted }
+pub fn open_dialog(wanted: Dialog) {
+  focus.keep()
+  @dialog = wanted
+}
 
-pub fn close_dialog() { @dialog = none }
+pub fn close_dialog() {
+  focus.keep()
+  @dialog = none
+}
 
 pub fn toggle_playing() { @wants_to_play = not @is_playing }
 

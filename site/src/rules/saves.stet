@@ -19,7 +19,10 @@ fn Save.is_behind(self, other: Save) -> Bool {
 pub fn newest(saved: Save, last_move: Save, shown: Save?) -> Save {
   // A window that hasn't heard of her move can't undo it, however far its clock has run.
   claim if 0 < saved.revision < last_move.revision
-    and (shown?.revision else 0) < last_move.revision { result == last_move }
+      and (shown?.revision else 0) < last_move.revision {
+    result == last_move
+  }
+
   claim result.revision >= last_move.revision
 
   // What a window shows gives way only to a later move, or to the same one played at least as far.

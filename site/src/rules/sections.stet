@@ -47,9 +47,15 @@ pub fn cages_in(section: Section, lines: [Line]) -> List<Placed> {
 
 pub const folding: List<Section> = [:rushed, :no_shortage]
 
-// What's left of a section once it's folded. `sought` is the size that she's finding, and
-// `followed` is the cage that the keyboard's focus has gone with.
-pub fn fold(section: Section, cages: [Placed], sought: Sku?, followed: Int?) -> List<Placed> {
+// What's left of a section once it's folded. `sought` is the size that she's finding, `followed` is
+// the cage that she moved by the keyboard, and `focused` is the one that has the keyboard's focus.
+pub fn fold(
+  section: Section,
+  cages: [Placed],
+  sought: Sku?,
+  followed: Int?,
+  focused: Int?,
+) -> List<Placed> {
   spec folds = section == :rushed or section == :no_shortage
   claim if not folds { result == cages }
   claim every cage in result { cages.has(cage) }
@@ -60,12 +66,16 @@ pub fn fold(section: Section, cages: [Placed], sought: Sku?, followed: Int?) -> 
   }
 
   spec wanted = cages[min(5, cages.size)..].filter(
-    cage => followed == cage.id or cage.line.cage.labels.any(label => sought == label)
+    cage => followed == cage.id
+      or focused == cage.id
+      or cage.line.cage.labels.any(label => sought == label)
   )
   claim if folds { result[min(5, cages.size)..] == wanted }
 
   if not folding.has(section) or cages.size <= shown_when_folded { return cages }
   cages[..shown_when_folded] + cages[shown_when_folded..].filter(
-    cage => cage.id == followed or (sought is some(sku) and cage.line.cage.labels.has(sku))
+    cage => cage.id == followed
+      or cage.id == focused
+      or (sought is some(sku) and cage.line.cage.labels.has(sku))
   )
 }

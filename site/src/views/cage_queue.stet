@@ -1,5 +1,6 @@
 // The cages that are waiting, lane by lane, in the order that they'll be opened.
 import extra/sortable { Sortable }
+import ../focus
 import ../rules/catalog { Sku }
 import ../rules/sections { Placed, Section }
 import ../rules/shortages { Credit }
@@ -40,8 +41,10 @@ pub view CageQueue() {
 view LaneOfCages(section: Section, cages: List<Placed>) {
   live is_over = session.trial.is_finished()
   live words = heading(section, session.plan.protects_refunds)
-  live folded = sections.fold(section, cages, session.sought, session.followed.get(section))
   live is_unfolded = session.unfolded.has(section)
+  live focused = if @is_unfolded { none } else { focus.kept_cage }
+  live folded =
+    sections.fold(section, cages, session.sought, session.followed.get(section), @focused)
   live shown = if @is_unfolded { cages } else { @folded }
   live more = cages.size - @folded.size
 

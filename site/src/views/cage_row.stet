@@ -16,7 +16,7 @@ pub view CageRow(placed: Placed) {
   <div class="cage-row" data-cage={placed.id}>
     <span class="place">"{placed.place + 1}"</span>
     <div class="name">
-      <button class="link" on.click={session.open_dialog(:cage(placed.id))}>
+      <button id="name-{placed.id}" class="link" on.click={session.open_dialog(:cage(placed.id))}>
         <b>"Cage {placed.id}"</b>
       </button>
       <small class="deadline" class.danger={@line.lane == :overdue}>
