@@ -1,8 +1,21 @@
 #!/usr/bin/env node
-// Looks for words that are cut off. A page test's browser draws no scroll bar, which takes up room.
+// Looks for words that are cut off, at every width from 360 pixels up. It's a script because a page
+// test's browser draws no scroll bar, which takes up room.
 import { check, withFreshBrowser } from "./support/chromium.mjs"
 
-async function widthsThatCutOff(window, selector, widths) {
+// The page stops growing at 1536 pixels, and its scroll bar takes 15 more.
+const widths = Array.from({ length: 1200 }, (_, at) => 360 + at)
+
+// Each card is as wide at one station as at another, so this covers every job.
+const showLongestWords = `{
+  const reasons = ["Bench backed up", "Refunds overdue", "Posted by you", "Packing next"]
+  document.querySelectorAll(".in-hand").forEach((card, at) => {
+    card.querySelector("b").lastChild.data = "Espadrille 40"
+    card.querySelector("small").textContent = reasons[at]
+  })
+}`
+
+async function widthsThatCutOff(window, selector) {
   const faults = []
   for (const width of widths) {
     const size = { width, height: 900, deviceScaleFactor: 1, mobile: false }
@@ -20,8 +33,11 @@ async function widthsThatCutOff(window, selector, widths) {
 await check(() =>
   withFreshBrowser(async (openWindow) => {
     const window = await openWindow()
+    await window.read(showLongestWords)
+    const cards = await widthsThatCutOff(window, ".token")
     await window.click("[data-worker=dev] button")
     await window.click(".top-bar .ghost:last-child")
-    return await widthsThatCutOff(window, ".comparison .data-table", [961])
+    const tables = await widthsThatCutOff(window, ".comparison :is(.data-table, th, td)")
+    return [...cards, ...tables]
   }),
 )
