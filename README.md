@@ -7,7 +7,8 @@ among opening, cleaning and pairing strays. A second dock works through the same
 oldest-first.
 
 It's a web page with no server, written in Stet. Stet's pages are experimental, and this one has
-only been tried in Chromium.
+only been tried in Chromium. It needs a window at least 360 pixels wide. From there up, a worker's
+card shows all its words, and the tables on Compare fit.
 
     stet run --watch    # serves it at http://127.0.0.1:8080, and needs Node 22.15 or later
     stet test           # runs the tests

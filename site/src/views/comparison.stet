@@ -85,7 +85,7 @@ view MeasureTable(title: Str, heading: Str, measures: List<Measure>, children: v
     )
   live table = data_table.table(measures, measure => measure.title, @columns)
 
-  <section class="panel">
+  <section class="panel measures">
     <header><h2>{title}</h2><p>children()</p></header>
     <data_table.Table table={@table} label={title} cards={false}/>
   </section>

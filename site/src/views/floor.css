@@ -55,8 +55,18 @@ button { justify-self: end }
 .pairs { --shoe-width: 1.2rem; display: flex; flex-wrap: wrap; align-content: start; gap: 2px; height: calc(3 * 0.725rem + 4px); overflow: hidden; line-height: 0 }
 .not-short { --upper: light-dark(#b8a584, #6f6450); --sole: var(--upper); --stitching: transparent }
 
+/* A card gives up its spacing, its avatar and then its shoe, to leave room for its words. */
+@container (width < 42rem) {
+  .token { gap: 0.25rem; padding-inline: 0.25rem }
+}
+
 @container (width < 38rem) {
   .token :global(.avatar) { display: none }
+}
+
+@container (width < 35rem) {
+  .token { width: calc(100% / 3 - 4px); margin-left: 2px }
+  .in-hand :global(.shoe) { display: none }
 }
 
 @container (width < 30rem) {
@@ -65,8 +75,6 @@ button { justify-self: end }
   .controls { display: flex; gap: 0.5rem; padding: 0.25rem 0 }
   label b { width: 2rem }
   select, button { height: 1.9rem }
-  .token { width: calc(100% / 3 - 4px); margin-left: 2px; padding-inline: 0.25rem }
-  .in-hand :global(.shoe) { display: none }
   .in-hand b { font-size: 0.78rem }
   .in-hand small { font-size: 0.65rem }
 }
