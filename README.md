@@ -200,6 +200,8 @@ cages come first, and that a protected deadline is rushed by every free worker a
 - While the switch is on, a worker doesn't leave if a deadline is tight, or if their hour away would
   put a parcel at risk. They work on as usual, and leave when they're next free and can be spared. A
   line under the workers says who's being kept.
+- **A loan waits for a rush however long that lasts, which can be more than a working day.** In
+  season 75, lend Dev on day 8 at 08:00, and Dev leaves on day 9 at 13:55.
 - While the switch is on, workers are brought back one by one for as long as a parcel is at risk.
   That can happen when she turns the switch on, or a flood arrives. A deadline that's merely tight
   brings nobody back.

@@ -59,7 +59,33 @@ test "a flood can arrive already at risk, and only its refunds are late" {
   expect at_risk.map(deadline => (deadline.due, deadline.parcels, deadline.at_risk))
     == [(clock.start_of_day(9) + 6 * clock.hour, 75, 12)]
   trial.run_until(clock.season_end)
-  expect Score(trial.dock(:yours)).late_refunds == 12
+  score = Score(trial.dock(:yours))
+  expect score.late_refunds == 12 and score.recovered_dollars == 23_426
+}
+
+// The season as it stands when Dev leaves.
+fn lend_dev_at(minute: Int, season: SeasonNumber) -> Trial {
+  var trial = Trial(season)
+  trial.run_until(minute)
+  trial.apply(:lend(:dev))
+  while trial.dock(:yours).loans.back_at(:dev) is none and not trial.is_finished() {
+    trial.run_until(trial.now() + clock.step_minutes)
+  }
+
+  trial
+}
+
+test "a loan waits for a rush, even for more than a working day" {
+  set_time_limit(120s)
+  (day_8, day_9) = (clock.start_of_day(8), clock.start_of_day(9))
+  expect lend_dev_at(day_8, 75).now() == day_9 + 5 * clock.hour + 55
+
+  var trial = lend_dev_at(day_8 + 7 * clock.hour, 1)
+  expect trial.now() == day_9 + 5 * clock.hour + 35
+  trial.run_until(clock.season_end)
+  score = Score(trial.dock(:yours))
+  expect score.recovered_dollars == 24_954 and score.late_refunds == 0
+  expect trial.dock(:yours).loans.minutes == clock.hour
 }
 
 type Wait = Int where 0 <= it <= 90

@@ -182,20 +182,14 @@ test "the buttons and a lent worker's lane fit a phone" {
   }
 }
 
-// Chi has the longest size, and Ana the longest reason.
-fn open_with_longest_words() -> BrowserTab {
+test "a worker's card shows all its words at 560 pixels" {
+  set_time_limit(120s)
   tab = open_tab("/")
   tab.click("Lend Dev for an hour")
   for _ in 0..2 { tab.click("Next day") }
 
   expect lane(tab, :chi).starts_with("Espadrille 41")
     and lane(tab, :ana).ends_with("Bench backed up")
-  tab
-}
-
-test "a worker's card shows all its words at 560 pixels" {
-  set_time_limit(120s)
-  tab = open_with_longest_words()
   tab.resize(560, 900)
   expect not tab.overflows_horizontally(css(".token"))
 }
