@@ -11,7 +11,7 @@ only been tried in Chromium. It needs a window at least 360 pixels wide. From th
 card shows all its words, and the tables on Compare fit.
 
     stet run --watch    # serves it at http://127.0.0.1:8080, and needs Node 22.15 or later
-    stet test           # runs the tests
+    stet test --scripts # runs the tests, apart from the one in slow/
     stet prove          # proves the claims
     stet release        # writes the site to site/dist
 
@@ -147,6 +147,19 @@ is "tight" when it has less time to spare than her margin plus 20 minutes.
 - Only tested: which cages those last two are, the order of the headings, that folding isn't saved,
   and that the cages with no shortage to fill are oldest first.
 
+**Another window's clock never undoes an override.**
+- Proved: a save from before her latest override or new season never stands against the copy that
+  was kept of that, however far its clock has run. A save by an earlier version of the page isn't
+  covered, since it counts as a move of its own.
+- Proved: what a window shows gives way only to a later move, or to one with the same number that's
+  been played at least as far. What's saved stands unless the copy or the window is ahead of it.
+- Only tested: that each move is numbered and copied, that no clock writes the copy, and that every
+  window goes by this choice and pauses.
+
+**A press does what was under her hand when it began, and the queue never moves the other panels
+away from it.**
+- Only tested, like all of "What stays still under her hand", below.
+
 The tests play whole seasons, and small crowded docks, for a supervisor who picks, reorders, holds
 and releases cages, posts, lends and calls back workers, and changes the margin and the switch at
 random. They compare the deadlines, the shortages, the dollar values, the queue, the loans and each
@@ -154,7 +167,8 @@ worker's next task with a plain version in plain.tests, which has to change when
 They also check that, unless a pick or a refund is pressing, nobody opens a parcel of a size that
 isn't needed while one that is needed waits in a cage that isn't held. Page tests read back the
 figures, the queue, the outlook, the notice, the shelf, the workers, the rack and the charts, and
-cover saving.
+cover saving, scrolling, slow presses and the focus. Two scripts drive Chromium themselves:
+test/widths.mjs looks for cut-off words at each width, and slow/two_windows.mjs races two windows.
 
 ## How refunds are rushed
 
@@ -281,8 +295,10 @@ her overrides reaches it, not even her margin.
   its `step`, `assign` and `plan` state them of a whole dock. stocktake.stet counts shoes for those.
   deadlines.stet works out the spare time, and punctuality.stet says when a deadline will be met.
   loans.stet keeps who's lent, and the dock's `settle_loan` decides whether they can be spared.
-  sections.stet puts the queue under its headings, and folds it.
+  sections.stet puts the queue under its headings, and folds it. saves.stet chooses among what
+  several windows have saved.
 - site/src/session.stet has the page's state, and site/src/views has a file for each panel.
+  press.stet knows when a button is being held down, and focus.stet keeps the focus with its cage.
 
 The page uses Stet's look, data_table, sortable, dialog, tabs, tooltips, shortcuts, icons and
 avatar. The queue is a list and not a data_table, since its order is the console's answer and
