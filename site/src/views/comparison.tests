@@ -2,7 +2,7 @@ import json
 import test_tabs { BrowserTab, css, open_tab, wait }
 import ../rules/log { Log }
 import ../rules/trial { Trial }
-import ./pages { play_for }
+import ./pages { last_measure, play_for }
 
 test "a difference is put into words" {
   expect [against(1500, 400), against(400, 1500), against(7, 7)]
@@ -96,10 +96,6 @@ test "a hold and a post make refunds late only if unprotected, and on her dock a
   yours = column_of(tab, 1)
   expect [yours[0], yours[5]] == if is_protected { ["$22,899", "0"] } else { ["$21,949", "114"] }
   expect column_of(tab, 2) == console_alone and column_of(tab, 3) == oldest_first
-}
-
-fn last_measure(tab: BrowserTab) -> List<Text> {
-  tab.texts(css(".comparison > :nth-last-child(2) tbody tr:last-child td"))
 }
 
 test "once she has overridden anything, the last row has the time lent so far" with test_tabs {

@@ -2,7 +2,7 @@
 import json
 import test_tabs { BrowserTab, css, open_tab, wait }
 import ../rules/clock
-import ../rules/log { Log }
+import ../rules/log { Entry, Log }
 import ../rules/overrides { Override }
 
 // Opens season 1 at 08:00 on this day, with no overrides.
@@ -10,6 +10,15 @@ pub fn open_on_day(day: Int) -> BrowserTab {
   tab = open_tab("/")
   tab.store(:local, "season", json.encode(Log { minute: clock.start_of_day(day) }))
   tab.reload()
+  tab
+}
+
+// Opens season 1 with overrides that would make refunds late on day 2.
+pub fn open_unprotected() -> BrowserTab {
+  tab = open_tab("/")
+  tab.click("Hold back cage 1")
+  tab.type("Post Dev", "Cleaning")
+  tab.click("Protect refunds")
   tab
 }
 
@@ -24,6 +33,11 @@ pub fn play_for(tab: BrowserTab, minutes: Int) {
 pub fn outlook_rows(tab: BrowserTab) -> List<Text> {
   cells = tab.texts(css(".deadlines :is(td:not(:last-child), .standing)"))
   cells.chunks(3).map(row => row.join(" | "))
+}
+
+// The last row of the measures on Compare.
+pub fn last_measure(tab: BrowserTab) -> List<Text> {
+  tab.texts(css(".comparison > :nth-last-child(2) tbody tr:last-child td"))
 }
 
 pub fn top_of(tab: BrowserTab, target: Str) -> F64 { tab.bounding_box(target).y }
@@ -41,7 +55,10 @@ pub fn click_here(tab: BrowserTab) {
 }
 
 // The overrides that a reload would play back.
+pub fn saved_entries(tab: BrowserTab) -> List<Entry> {
+  json.decode<Log>(tab.stored(:local, "season") else "\{}").entries
+}
+
 pub fn saved_overrides(tab: BrowserTab) -> List<Override> {
-  log = json.decode<Log>(tab.stored(:local, "season") else "\{}")
-  log.entries.map(entry => entry.override)
+  saved_entries(tab).map(entry => entry.override)
 }

@@ -1,7 +1,11 @@
 // A press does what was under her hand when it began.
 import test_tabs { BrowserTab, css, open_tab, wait }
-import ../rules/overrides { Override }
-import ./pages { saved_overrides }
+import ../rules/clock
+import ../rules/log { Entry }
+import ../rules/overrides { Override, Worker }
+import ./pages {
+  last_measure, open_on_day, open_unprotected, outlook_rows, saved_entries, saved_overrides,
+}
 
 with test_tabs
 
@@ -120,4 +124,124 @@ test "the clock runs on after a press that ends with no click, whichever window 
   }
 
   expect clock_is_running(tab) and saved_overrides(tab).is_empty()
+}
+
+const switch = "Protect refunds"
+
+// The middle of the switch's label is on its words.
+const switch_words = css("label:has([role=switch])")
+
+// The switch is off, and the first deadline has ten minutes to spare.
+fn open_unprotected_on_day_two() -> BrowserTab {
+  tab = open_unprotected()
+  tab.resize(1440, 900)
+  for _ in 0..2 { tab.click("Next day") }
+
+  expect outlook_rows(tab)[0] == "Day 2, 09:00 | 10 | 10m to spare"
+  tab
+}
+
+fn protected_on_day_two(minutes_past_eight: Int) -> Entry {
+  Entry { minute: clock.start_of_day(2) + minutes_past_eight, override: :protect(true) }
+}
+
+fn press_switch_and_play_fast(tab: BrowserTab) {
+  tab.click("16×")
+  Hand.mouse.press(tab, switch)
+  tab.press("p")
+  wait(1s)
+  tab.pointer_up()
+}
+
+// The sales recovered and the late refunds.
+fn finish_season(tab: BrowserTab) -> (Text, Text) {
+  tab.click("Finish season")
+  figures = tab.texts(css(".figure"))
+  (figures[0], figures[3])
+}
+
+test "at 16×, the switch goes on at the minute that she sees, and the clock runs on" {
+  set_time_limit(120s)
+  tab = open_unprotected_on_day_two()
+  press_switch_and_play_fast(tab)
+  expect tab.is_checked(switch) and clock_is_running(tab)
+  expect saved_entries(tab)[3..] == [protected_on_day_two(0)]
+  expect finish_season(tab) == ("$22,899", "0")
+}
+
+test "with no minutes to spare, the switch is still in time, however she presses it" {
+  set_time_limit(120s)
+  (hand, target) = each((Hand.mouse, switch_words), (Hand.finger, switch), (Hand.space_bar, switch))
+  tab = open_unprotected_on_day_two()
+  tab.click("Play")
+  wait(1600ms)
+  hand.press(tab, target)
+  wait(1s)
+  expect tab.texts(css("time")) == ["Day 2, 08:15"]
+    and outlook_rows(tab)[0].ends_with("| 0m to spare")
+  hand.let_go(tab)
+  expect saved_entries(tab)[3..] == [protected_on_day_two(15)]
+  expect finish_season(tab) == ("$23,019", "0")
+}
+
+test "with a parcel at risk, the switch counts no earlier than she pressed it" {
+  set_time_limit(120s)
+  tab = open_unprotected_on_day_two()
+  tab.click("Play")
+  wait(2100ms)
+  Hand.mouse.press(tab, switch)
+  wait(1s)
+  expect tab.texts(css("time")) == ["Day 2, 08:20"]
+    and outlook_rows(tab)[0].ends_with("| 1 at risk")
+  tab.pointer_up()
+  expect saved_entries(tab)[3..] == [protected_on_day_two(20)]
+  expect finish_season(tab) == ("$23,019", "1")
+}
+
+test "the switch goes off at the minute that she sees, so the workers that she lent can leave" {
+  set_time_limit(120s)
+  tab = open_on_day(9)
+  tab.resize(1440, 900)
+  tab.click("Hold back cage 81")
+  for worker in Worker.all { tab.click("Lend {worker.title} for an hour") }
+
+  press_switch_and_play_fast(tab)
+  expect not tab.is_checked(switch)
+  expect saved_entries(tab)[5..]
+    == [Entry { minute: clock.start_of_day(9), override: :protect(false) }]
+  expect finish_season(tab) == ("$24,581", "12")
+  expect last_measure(tab) == ["Time lent", "4h", "0m", "0m"]
+}
+
+test "the switch takes a window that's playing back to the minute that hers showed" {
+  set_time_limit(120s)
+  (playing, hers) = (open_tab("/"), open_tab("/"))
+  for tab in [playing, hers] { tab.resize(1440, 900) }
+
+  Hand.mouse.press(hers, switch)
+  playing.click("16×")
+  playing.click("Play")
+  wait(1s)
+  hers.pointer_up()
+  wait(1s)
+  expect saved_entries(hers) == [Entry { minute: 0, override: :protect(false) }]
+  for is_reloaded in [false, true] {
+    for tab in [playing, hers] {
+      if is_reloaded { tab.reload() }
+      expect tab.texts(css("time, #play")) == ["Day 1, 08:00", "Play"]
+        and not tab.is_checked(switch)
+    }
+  }
+}
+
+test "sliding off the switch and its words cancels a press, and the clock runs on" {
+  set_time_limit(120s)
+  tab = open_tab("/")
+  tab.resize(1440, 900)
+  tab.click("Play")
+  Hand.mouse.press(tab, switch)
+  wait(1s)
+  tab.point_at(css("#outlook-title"), 5.0, 5.0)
+  tab.pointer_up()
+  expect clock_is_running(tab) and tab.is_checked(switch) and saved_overrides(tab).is_empty()
 }

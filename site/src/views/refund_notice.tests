@@ -1,17 +1,9 @@
-import test_tabs { BrowserTab, css, open_tab, wait }
-import ./pages { open_on_day, outlook_rows }
+import test_tabs { BrowserTab, css, wait }
+import ./pages { open_on_day, open_unprotected, outlook_rows }
 
 with test_tabs
 
 fn notices(tab: BrowserTab) -> List<Text> { tab.texts(css(".notice p")) }
-
-fn open_unprotected() -> BrowserTab {
-  tab = open_tab("/")
-  tab.click("Hold back cage 1")
-  tab.type("Post Dev", "Cleaning")
-  tab.click("Protect refunds")
-  tab
-}
 
 test "both screens name the last tight deadline, while the switch is off and the season goes on" {
   set_time_limit(120s)
