@@ -6,6 +6,7 @@ import ../rules/overrides { Override, Worker }
 import ./pages {
   last_measure, open_on_day, open_unprotected, outlook_rows, saved_entries, saved_overrides,
 }
+import ./words
 
 with test_tabs
 
@@ -53,7 +54,10 @@ fn Hand.press(self, tab: BrowserTab, button: Str) {
       tab.hover(button)
       tab.pointer_down()
     }
-    :finger => tab.finger_down(button, 5.0, 5.0)
+    :finger => {
+      box = tab.bounding_box(button)
+      tab.finger_down(button, box.width / 2.0, box.height / 2.0)
+    }
     :space_bar => {
       tab.focus(button)
       tab.key_down("space")
@@ -244,4 +248,74 @@ test "sliding off the switch and its words cancels a press, and the clock runs o
   tab.point_at(css("#outlook-title"), 5.0, 5.0)
   tab.pointer_up()
   expect clock_is_running(tab) and tab.is_checked(switch) and saved_overrides(tab).is_empty()
+}
+
+// Each override since the first `skipped`, with the time that it counts from.
+fn saved_since(tab: BrowserTab, skipped: Int) -> List<(Text, Override)> {
+  saved_entries(tab)[skipped..].map(entry => (words.moment(entry.minute), entry.override))
+}
+
+// Her window, once it has shown a few steps at 16×, and the one that has the clock.
+fn play_fast_beside(hers: BrowserTab, is_own_clock: Bool) -> BrowserTab {
+  playing = if is_own_clock { hers } else { open_tab("/") }
+  playing.click("16×")
+  playing.click("Play")
+  wait(130ms)
+  playing
+}
+
+test "any press counts once, from the minute that her window showed all through it" {
+  set_time_limit(120s)
+  (hand, is_own_clock) = (each(Hand.all), each(true, false))
+  (control, wanted) = each<(Text, Override)>(
+    ("Pick cage 2", :pick(2)),
+    ("Lend Dev for an hour", :lend(:dev)),
+    ("Protect them", :protect(true)),
+    (switch, :protect(true)),
+    (if hand == :space_bar { switch } else { switch_words }, :protect(true)),
+  )
+
+  // This brings up the notice.
+  tab = open_tab("/")
+  tab.resize(1440, 900)
+  tab.click(switch)
+  tab.type("Refund margin in hours", "8")
+
+  playing = play_fast_beside(tab, is_own_clock)
+  seen = tab.texts(css("time"))
+  hand.press(tab, control)
+  wait(260ms)
+  expect tab.texts(css("time")) == seen
+  hand.let_go(tab)
+  wait(130ms)
+  expect saved_since(tab, 2) == [(seen[0], wanted)]
+  for window in [tab, playing] {
+    expect window.is_visible(if is_own_clock { "Pause" } else { "Play" })
+    expect (window.texts(css("time")) == seen) == not is_own_clock
+  }
+}
+
+test "a drag counts once, from the minute that her window shows as the pick or the margin moves" {
+  set_time_limit(120s)
+  is_own_clock = each(true, false)
+  (slider, heading) = ("Refund margin in hours", css(".lane-picked h3"))
+  (grip, (target, x), wanted) = each<(Text, (Text, F64), Override)>(
+    ("Move Cage 10", (heading, 10.0), :move_pick(10, 9)),
+    (css("[data-cage='10'] .wire-cage"), (heading, 10.0), :move_pick(10, 9)),
+    (slider, (slider, 184.0), :margin(8)),
+  )
+
+  tab = open_tab("/")
+  tab.resize(1440, 900)
+  for cage in [9, 10] { tab.click("Pick cage {cage}") }
+
+  (if is_own_clock { tab } else { open_tab("/") }).click("Play")
+  tab.point_at(grip, 8.0, 12.0)
+  tab.pointer_down()
+  wait(1100ms)
+  seen = tab.texts(css("time"))
+  tab.point_at(target, x, 5.0)
+  tab.pointer_up()
+  wait(1s)
+  expect saved_since(tab, 2) == [(seen[0], wanted)]
 }
