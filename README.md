@@ -259,8 +259,13 @@ her overrides reaches it, not even her margin.
 - A change in the queue never moves the panels beside it, unless the page becomes too short to stay
   where it is. Where the panels are stacked, the queue has a fixed height, however few its cages.
 - A press does what was under her hand when it began, by mouse, finger or space bar. While she holds
-  down any button outside a dialog, her window's clock waits, and the window doesn't show what
-  another has played. Both run on once she lets go. Sliding off the button first cancels the press.
+  down the switch, its words or any button outside a dialog, her window's clock waits, and the
+  window doesn't show what another has played. Sliding off before she lets go cancels the press.
+- An override that she makes by a press counts once, from the minute that her window showed during
+  that press, unless another window overrides something meanwhile. Her own clock then runs on. If
+  another window has the clock, both go back to that minute and pause.
+- The clock doesn't wait while she chooses a post, moves the margin, or drags a pick by its row.
+  Each of those counts from the minute that her window shows as it changes.
 - The focus stays on the same button of the same cage, whatever heading the clock moves it to, and
   nothing scrolls after it. If the button goes, or is disabled because the cage is overdue, no other
   cage's button gets the focus.

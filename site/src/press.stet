@@ -1,5 +1,5 @@
-// Whether she's partway through pressing a button. A browser only clicks one that's still under her
-// hand as she lets go, so the dock has to wait until then.
+// Whether she's partway through pressing a button or the switch. A browser only clicks one that's
+// still under her hand as she lets go, so the dock has to wait until then.
 import browser
 
 // A select or a slider isn't among these, since its value says what she chose. Nor is a dialog's
@@ -14,11 +14,12 @@ pub var is_under_way = false
 task listen {
   window.on_pointerdown(event => if event.button == 0 { begin(event) }, capture: true)
   window.on_keydown(event => if event.key == " " { begin(event) }, capture: true)
-  window.on_pointerup(_ => end_unless_clicked(), capture: true)
-  window.on_keyup(event => if event.key == " " { end_unless_clicked() }, capture: true)
+  window.on_pointerup(_ => end_after(longest_wait_for_click), capture: true)
+  window.on_keyup(event => if event.key == " " { end_after(longest_wait_for_click) }, capture: true)
 
-  // The button has heard its click by now.
-  window.on_click(_ => end())
+  // A switch changes only after its click, so the press lasts until the browser has done all that
+  // the click sets off. No timer fires before then.
+  window.on_click(_ => end_after(0ms))
 
   // After these, the page may never hear her let go.
   window.on_pointercancel(_ => end(), capture: true)
@@ -28,14 +29,14 @@ task listen {
 
 fn begin(event: Event) {
   if event.target?.as<Element>()?.closest(pressable) is none { return }
-  end_unless_clicked.stop()
+  end_after.stop()
   @is_under_way = true
 }
 
-action end_unless_clicked() {
+action end_after(delay: Duration) {
   restart if running
 
-  await sleep(longest_wait_for_click)
+  await sleep(delay)
   end()
 }
 
