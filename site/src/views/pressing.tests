@@ -319,3 +319,14 @@ test "a drag counts once, from the minute that her window shows as the pick or t
   wait(1s)
   expect saved_since(tab, 2) == [(seen[0], wanted)]
 }
+
+test "a press on the switch's words counts, though the pointer slips across a letter" {
+  set_time_limit(120s)
+  tab = open_tab("/")
+  tab.resize(1440, 900)
+  tab.point_at(switch_words, 68.0, 10.0)
+  tab.pointer_down()
+  tab.point_at(switch_words, 76.0, 10.0)
+  tab.pointer_up()
+  expect saved_overrides(tab) == [:protect(false)]
+}
