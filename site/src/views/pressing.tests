@@ -330,3 +330,18 @@ test "a press on the switch's words counts, though the pointer slips across a le
   tab.pointer_up()
   expect saved_overrides(tab) == [:protect(false)]
 }
+
+test "a press does what a click does, so long as it stays on its control" {
+  set_time_limit(120s)
+  control = each<Text>(switch_words, "Lend Dev for an hour", "Pick cage 2", "Cage 2")
+  (from, to) = each((0.1, 0.9), (0.9, 0.1))
+  (clicked, tab) = (open_tab("/", browser: "another"), open_tab("/"))
+  clicked.click(control)
+  tab.resize(1440, 900)
+  box = tab.bounding_box(control)
+  tab.point_at(control, from * box.width, box.height / 2.0)
+  tab.pointer_down()
+  tab.point_at(control, to * box.width, box.height / 2.0)
+  tab.pointer_up()
+  expect outcome(tab) == outcome(clicked)
+}
