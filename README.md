@@ -261,6 +261,7 @@ her overrides reaches it, not even her margin.
 - A press does what was under her hand when it began, by mouse, finger or space bar. While she holds
   down the switch, its words or any button outside a dialog, her window's clock waits, and the
   window doesn't show what another has played. Sliding off before she lets go cancels the press.
+  Sliding across the switch and its words doesn't, so those words can't be selected.
 - An override that she makes by a press counts once, from the minute that her window showed during
   that press, unless another window overrides something meanwhile. Her own clock then runs on. If
   another window has the clock, both go back to that minute and pause.

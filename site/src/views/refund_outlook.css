@@ -2,6 +2,10 @@
 .outlook > p { margin: 0.5rem 0 0 }
 
 .settings { display: flex; flex-wrap: wrap; align-items: center; justify-content: space-between; gap: 0.5rem 1rem }
+
+/* A browser drops a press on a label if it selects any of the words. */
+.protection { user-select: none }
+
 .margin { flex: 0 1 11.75rem; gap: 0; color: var(--muted-foreground); font-size: 0.85rem; font-weight: 400 }
 .margin b { color: var(--foreground) }
 

@@ -33,7 +33,7 @@ pub view RefundOutlook() {
 }
 
 view Protection() {
-  <label>
+  <label class="protection">
     <input
       type="checkbox"
       role="switch"
