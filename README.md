@@ -15,13 +15,6 @@ card shows all its words, and the tables on Compare fit.
     stet prove          # proves the claims
     stet release        # writes the site to site/dist
 
-## Open question
-
-**Should the page scroll after a cage that she picks, holds or releases by the keyboard?** The queue
-must never move the panels beside it, so it doesn't, and the focus can go out of sight with the cage
-until she presses Tab. Where the panels are stacked, the queue's own list scrolls to the cage, and
-so may the page, while "Workers" is in the screen's lower half or below it.
-
 ## How it compares
 
 These are totals for seasons 1 to 30, with no overrides.
@@ -270,6 +263,10 @@ her overrides reaches it, not even her margin.
 - The focus stays on the same button of the same cage, whatever heading the clock moves it to, and
   nothing scrolls after it. If the button goes, or is disabled because the cage is overdue, no other
   cage's button gets the focus.
+- On a wide screen, the page doesn't scroll after a cage that she picks, holds or releases by the
+  keyboard, so the focus can go out of sight with the cage until she presses Tab. Where the panels
+  are stacked, the queue's own list scrolls to the cage, and so may the page, while "Workers" is in
+  the screen's lower half or below it.
 
 ## Where the brief was silent
 
