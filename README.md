@@ -87,8 +87,8 @@ is "tight" when it has less time to spare than her margin plus 20 minutes.
 
 **A deadline that shows time to spare is met, so long as the switch stays on.**
 - Proved: every parcel with that deadline is opened in time, whatever else she overrides. That holds
-  for oldest-first too. It doesn't cover a truck that arrives with too little time, so refunds can
-  still be late with the switch on.
+  even if she only turns the switch on at that minute, and for oldest-first too. It doesn't cover a
+  truck that arrives with too little time, so refunds can still be late with the switch on.
 - Proved: each deadline with parcels waiting is listed once, earliest first, with their number. Its
   spare time and its parcels at risk come from how many the four workers could finish by each
   minute. A worker at packing counts from when they're due back.
@@ -98,8 +98,9 @@ is "tight" when it has less time to spare than her margin plus 20 minutes.
   wherever they're posted.
 - Proved: there's a warning exactly when the switch is off, a deadline is tight and the season isn't
   over. It names the last tight deadline.
-- Only tested: that the switch stays on until she turns it off, that the figures match handing out
-  the parcels one by one, the count of late refunds, and when the clock pauses.
+- Only tested: that the switch moves at the minute that she sees, and stays on until she turns it
+  off. So are the count of late refunds, when the clock pauses, and that the figures match handing
+  out the parcels one by one.
 
 **A worker who's away does no work on the dock, and "Time lent" counts only their minutes away.**
 - Proved: nobody is both away and in a job, and a job stays in hand until it's done.
@@ -149,8 +150,8 @@ is "tight" when it has less time to spare than her margin plus 20 minutes.
 - Only tested: that each move is numbered and copied, that no clock writes the copy, and that every
   window goes by this choice and pauses.
 
-**A press does what was under her hand when it began, and the queue never moves the other panels
-away from it.**
+**A press does what was under her hand when it began, at the minute that her window showed, and the
+queue never moves the other panels away from it.**
 - Only tested, like all of "What stays still under her hand", below.
 
 The tests play whole seasons, and small crowded docks, for a supervisor who picks, reorders, holds
@@ -301,7 +302,7 @@ her overrides reaches it, not even her margin.
   sections.stet puts the queue under its headings, and folds it. saves.stet chooses among what
   several windows have saved.
 - site/src/session.stet has the page's state, and site/src/views has a file for each panel.
-  press.stet knows when a button is being held down, and focus.stet keeps the focus with its cage.
+  press.stet knows when a press is under way, and focus.stet keeps the focus with its cage.
 
 The page uses Stet's look, data_table, sortable, dialog, tabs, tooltips, shortcuts, icons and
 avatar. The queue is a list and not a data_table, since its order is the console's answer and
