@@ -2,6 +2,7 @@ import test_tabs { css, open_tab, wait }
 import ./rules/clock
 import ./rules/score { Score }
 import ./rules/trial { Trial }
+import ./views/pages { let_clock_run }
 
 with test_tabs
 
@@ -43,7 +44,7 @@ test "the timeline fills as the days go by" {
   tab = open_tab("/")
   tab.click("Next day")
   tab.click("Play")
-  wait(12_100ms)
+  let_clock_run(120)
   for day, filled in ["100%", "25%", "0%"] {
     bar = css(".timeline li:nth-child({day + 1}) .track div")
     expect (tab.attribute(bar, "style") else "").contains("width: {filled}")

@@ -1,9 +1,8 @@
-import json
 import test_tabs { BrowserTab, css, open_tab, wait }
 import ./rules/clock
 import ./rules/overrides { Override }
 import ./rules/trial { Trial }
-import ./views/pages { play_for, saved_overrides, scroll_down, top_of }
+import ./views/pages { let_clock_run, open_at, play_for, saved_overrides, scroll_down, top_of }
 import ./views/words
 
 with test_tabs
@@ -12,7 +11,7 @@ test "the focus stays on a cage that the clock moves to another heading" {
   set_time_limit(120s)
   tab = open_tab("/")
   tab.press_in("Pick cage 13", "p")
-  wait(1600ms)
+  let_clock_run(15)
   expect tab.texts(css("time")) == ["Day 1, 08:15"]
   expect tab.is_visible(css(".lane-by_value [data-cage='13']")) and tab.is_focused("Pick cage 13")
   tab.press("enter")
@@ -24,7 +23,7 @@ fn follow_cage_17_into_the_fold() -> BrowserTab {
   tab = open_tab("/")
   play_for(tab, 165)
   tab.press_in("Pick cage 17", "p")
-  wait(600ms)
+  let_clock_run(5)
   tab.press("p")
   expect tab.texts(css("time")) == ["Day 1, 10:50"]
   tab
@@ -56,8 +55,7 @@ test "a cage's button has the focus for as long as it lasts, and no other gets i
   overrides: List<Override> = [:protect(false), :hold(1), :pick(9), :pick(10)]
   for override in overrides { trial.apply(override) }
 
-  tab = open_tab("/")
-  tab.store(:local, "season", json.encode(trial.log()))
+  tab = open_at(trial.log())
   tab.resize(1440, 900)
   playing = if is_own_clock { tab } else { open_tab("/") }
   playing.click("16×")

@@ -1,7 +1,6 @@
-import json
-import test_tabs { BrowserTab, css, open_blank_tab, open_tab, wait }
-import ./rules/log { Log }
+import test_tabs { BrowserTab, css, open_tab, wait }
 import ./rules/overrides { Station }
+import ./views/pages { let_clock_run, open_with_save, play_for, saved_log }
 import ./views/words
 
 with test_tabs
@@ -11,7 +10,7 @@ test "a reload comes back to the same moment, paused, with her overrides" {
   tab.click("Hold back cage 17")
   tab.click("Next day")
   tab.click("Play")
-  wait(1100ms)
+  let_clock_run(10)
   tab.type("Post Dev", "Cleaning")
   (figures, queue) = (tab.texts(css(".figure")), tab.texts(css(".cage-row")))
   tab.reload()
@@ -32,30 +31,29 @@ test "a finished season reloads to its result, and a new one replaces it" {
 
 test "a season that was saved when the margin began at three hours plays back by today's rules" {
   set_time_limit(120s)
-  tab = open_tab("/")
-  tab.store(:local, "season", `{"season":1,"entries":[],"minute":4800}`)
-  tab.reload()
+  tab = open_with_save(`{"season":1,"entries":[],"minute":4800}`)
   expect tab.texts(css(".figure"))[0] == "$25,174"
   expect tab.texts(css(".versus b"))[0] == "$3,315 more"
 }
 
+test "an open tab shows what an earlier version of the page saves in another" {
+  tab = open_tab("/")
+  tab.click("Pick cage 2")
+  tab.store(:local, "season", `{"season":3,"entries":[],"minute":20}`)
+  expect tab.is_visible("Season 3") and tab.texts(css("time")) == ["Day 1, 08:20"]
+}
+
 test "a season that was saved before the switch opens with it on, and keeps its margin spare" {
   set_time_limit(120s)
-  tab = open_tab("/")
-  tab.store(
-    :local,
-    "season",
-    `{"season":1,"entries":[{"minute":2880,"override":{"margin":3}}],"minute":2880}`,
+  tab = open_with_save(
+    `{"season":1,"entries":[{"minute":2880,"override":{"margin":3}}],"minute":2880}`
   )
-  tab.reload()
   expect tab.is_checked("Protect refunds") and tab.has_text(css(".margin"), "Keep 3h to spare")
   expect tab.texts(css(".lane-rushed .name b")) == ["Cage 58", "Cage 59"]
 }
 
 test "a saved season that can't be read gives way to the first" {
-  tab = open_tab("/")
-  tab.store(:local, "season", each("nonsense", `{"season": 0, "minute": 60}`))
-  tab.reload()
+  tab = open_with_save(each("nonsense", `{"season": 0, "minute": 60}`))
   expect tab.is_visible("Season 1") and tab.texts(css("time")) == ["Day 1, 08:00"]
 }
 
@@ -77,7 +75,7 @@ test "a cage's sheet closes if another tab empties that cage, and the clock can 
   for _ in 0..2 { second.click("Next day") }
 
   first.click("Play")
-  wait(600ms)
+  let_clock_run(5)
   expect first.texts(css("time")) == ["Day 3, 08:05"]
 }
 
@@ -129,9 +127,7 @@ fn make_move(move: Move, tab: BrowserTab, edit alone: Trial) {
       alone.run_until((alone.now() / 480 + 1) * 480)
     }
     :play_ten_minutes => {
-      tab.click("Play")
-      wait(1100ms)
-      tab.click("Pause")
+      play_for(tab, 10)
       alone.run_until(alone.now() + 10)
     }
     :override => {
@@ -141,9 +137,7 @@ fn make_move(move: Move, tab: BrowserTab, edit alone: Trial) {
       alone.apply(:post(:ana, station))
     }
     :start(number) => {
-      tab.click("Season {alone.number}")
-      tab.type(css("dialog input"), "{number}")
-      tab.click("Start")
+      pages.start_season(tab, number)
       alone = Trial(number)
     }
     :reload => tab.reload()
@@ -158,10 +152,11 @@ test "any move in one tab, and then any in another, add up to one season" {
   for answer in moves {
     for at, move in [opener, answer] {
       make_move(move, tabs[at], edit alone)
-      expect json.decode<Log>(tabs[0].stored(:local, "season") else "\{}") == alone.log()
+      expect saved_log(tabs[0]) == alone.log()
       cages = alone.dock(:yours).plan().queue.map(line => "Cage {line.cage.id}")
       for tab in tabs {
         if tab.count(css(".fold[aria-expanded=false]")) > 0 { tab.press_in(css(".fold"), "enter") }
+        expect tab.is_visible("Season {alone.number}")
         expect tab.texts(css("time")) == [words.moment(alone.now())]
         expect tab.texts(css(".name b")) == cages
       }

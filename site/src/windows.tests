@@ -2,7 +2,7 @@
 // window that hasn't heard yet is one in another browser, and what it saves is copied over.
 import test_tabs { BrowserTab, css, open_blank_tab, open_tab, wait }
 import ./rules/overrides { Override }
-import ./views/pages { play_for, saved_overrides }
+import ./views/pages { let_clock_run, play_for, saved_overrides, start_season }
 
 with test_tabs
 
@@ -43,11 +43,8 @@ fn Move.make(self, tab: BrowserTab) {
       tab.type("Post Ana", "Pairing")
       tab.click("Protect refunds")
     }
-    :start_again | :start_another => {
-      tab.click("Season 1")
-      tab.type(css("dialog input"), if self == :start_again { "1" } else { "2" })
-      tab.click("Start")
-    }
+    :start_again => start_season(tab, 1)
+    :start_another => start_season(tab, 2)
     :next_day => tab.click("Next day")
   }
 }
@@ -104,7 +101,7 @@ test "a window that's taken back to the minute of her override keeps its list un
   playing.click("Play")
   hers.hover("Lend Dev for an hour")
   hers.pointer_down()
-  wait(1100ms)
+  let_clock_run(10)
   expect playing.texts(css("time")) == ["Day 1, 08:10"]
   hers.pointer_up()
   expect playing.texts(css("time")) == ["Day 1, 08:00"] and playing.is_visible("Show fewer")

@@ -1,8 +1,8 @@
-import test_tabs { BrowserTab, css, open_tab, wait }
+import test_tabs { BrowserTab, css, open_tab }
 import ../rules/catalog { skus }
 import ../rules/clock
 import ../rules/trial { Trial }
-import ./pages { open_on_day }
+import ./pages { finish_season, let_clock_run, open_on_day }
 
 with test_tabs
 
@@ -137,7 +137,7 @@ test "a folded cage can be found by its size, and keeps the focus when the keybo
 
   // It stays as the clock runs and while she reads its sheet, until she folds the list again.
   tab.press("p")
-  wait(600ms)
+  let_clock_run(5)
   tab.press("p")
   expect tab.is_focused(button)
   tab.press_in("Cage 90", "enter")
@@ -235,13 +235,13 @@ test "unprotected, a held cage waits at the back until it's overdue, and then be
   tab.click("Next day")
   expect tab.texts(css(".name b")).last() == "Cage 1"
   tab.click("Play")
-  wait(6100ms)
+  let_clock_run(60)
   expect tab.texts(css(".lane-held .deadline")) == ["Due now"]
   tab.click("Pause")
   tab.click(css(".fold"))
   tab.click("Pick cage 28")
   tab.click("Play")
-  wait(600ms)
+  let_clock_run(5)
   expect tab.texts(css(".lane-overdue .name > :not(.source)")) == ["Cage 1", "5m overdue"]
   expect tab.texts(css(".lane-picked .name b")) == ["Cage 28"]
   expect tab.texts(css(".name b"))[..2] == ["Cage 1", "Cage 28"]
@@ -255,7 +255,7 @@ test "the margin starts at nothing, and a wider one takes the workers off their 
   expect tab.has_text(css(".margin"), "Keep 8h to spare")
   expect cages_under(tab, :rushed)[..3] == [1, 2, 3]
   tab.click("Play")
-  wait(1600ms)
+  let_clock_run(15)
   expect tab.texts(css(".in-hand small")) == List.filled(4, "Rushed")
 }
 
@@ -267,10 +267,6 @@ fn pick_116_and_hold_81() -> BrowserTab {
   tab
 }
 
-fn sales_and_late_refunds(tab: BrowserTab) -> List<Text> {
-  tab.texts(css(".figures > :is(:first-child, :last-child) .figure"))
-}
-
 test "while refunds are protected, rushed cages come before her pick, even one that she holds" {
   set_time_limit(120s)
   tab = pick_116_and_hold_81()
@@ -278,8 +274,7 @@ test "while refunds are protected, rushed cages come before her pick, even one t
   expect tab.texts(css(".place"))[..6] == ["1", "2", "3", "4", "5", "16"]
   expect tab.attribute("Hold back cage 81", "aria-pressed") == "true"
   expect tab.is_focused("Hold back cage 81")
-  tab.click("Finish season")
-  expect sales_and_late_refunds(tab) == ["$24,626", "0"]
+  expect finish_season(tab) == ("$24,626", "0")
 }
 
 test "with the switch off, her pick and her hold beat the rush, and that's saved" {
@@ -292,8 +287,7 @@ test "with the switch off, her pick and her hold beat the rush, and that's saved
   expect names[..2] == ["Cage 116", "Cage 82"] and names.last() == "Cage 81"
   expect tab.texts(css(".place"))[..2] == ["1", "2"] and tab.texts(css(".place")).last() == "36"
   expect tab.is_visible("Opened last, unless their refunds become overdue.")
-  tab.click("Finish season")
-  expect sales_and_late_refunds(tab) == ["$24,626", "3"]
+  expect finish_season(tab) == ("$24,626", "3")
 }
 
 test "a rushed cage that the keyboard releases keeps the focus, though its list is folded" {

@@ -1,4 +1,5 @@
 import test_tabs { css, open_tab, wait }
+import ./pages { let_clock_run, start_season }
 
 with test_tabs
 
@@ -22,9 +23,7 @@ test "a parcel that gets no credit names the cages that do" {
 
 test "a cage that's second in the queue and fills a shortage by itself says so" {
   tab = open_tab("/")
-  tab.click("Season 1")
-  tab.type(css("dialog input"), "65")
-  tab.click("Start")
+  start_season(tab, 65)
   expect tab.count(css("[data-sku=runner-42].short")) == 1
   expect tab.count(css("[data-cage='13'] .covered[aria-label='Runner 42']")) == 1
   tab.click("Cage 13")
@@ -39,6 +38,6 @@ test "the clock waits while a sheet is open, so that its cage can't vanish" {
   wait(1m)
   tab.press("escape")
   expect tab.texts(css("time")) == ["Day 1, 08:00"]
-  wait(600ms)
+  let_clock_run(5)
   expect tab.texts(css("time")) == ["Day 1, 08:05"]
 }

@@ -1,8 +1,7 @@
-import json
 import test_tabs { BrowserTab, css, open_tab, wait }
 import ../rules/log { Log }
 import ../rules/trial { Trial }
-import ./pages { last_measure, play_for }
+import ./pages { last_measure, open_at, play_for }
 
 test "a difference is put into words" {
   expect [against(1500, 400), against(400, 1500), against(7, 7)]
@@ -122,9 +121,7 @@ test "once she has overridden anything, the last row has the time lent so far" w
 test "a loan that outlasts the season counts until its end, and can't be called back"
     with test_tabs {
   set_time_limit(120s)
-  tab = open_tab("/")
-  tab.store(:local, "season", json.encode(Log { season: 3, minute: clock.season_end - 30 }))
-  tab.reload()
+  tab = open_at(Log { season: 3, minute: clock.season_end - 30 })
   tab.click("Lend Ben for an hour")
   tab.click("Finish season")
   expect column_of(tab, 1)[0] == "$30,159" and last_measure(tab) == ["Time lent", "20m", "0m", "0m"]

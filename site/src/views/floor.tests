@@ -2,7 +2,7 @@ import test_tabs { BrowserTab, css, open_tab, role, wait }
 import ../rules/catalog { skus }
 import ../rules/clock
 import ../rules/trial { Trial }
-import ./pages { open_on_day, play_for }
+import ./pages { finish_season, let_clock_run, open_on_day, play_for }
 
 with test_tabs
 
@@ -22,11 +22,11 @@ test "a posted worker finishes the parcel in hand, and then waits at the station
   expect tab.has_text(css("[data-worker=ben] .token"), "Opening")
   expect (tab.attribute(css("[data-worker=ben] .token"), "style") else "").contains("left: 0%")
   tab.click("Play")
-  wait(1600ms)
+  let_clock_run(15)
   expect tab.texts(css("[data-worker=ben] small")) == ["Nothing to do"]
   expect (tab.attribute(css("[data-worker=ben] .token"), "style") else "").contains("left: 66.6")
   tab.type("Post Ben", "Auto")
-  wait(500ms)
+  let_clock_run(5)
   expect tab.count(css(".idle")) == 0
 }
 
@@ -40,7 +40,7 @@ test "overdue refunds take every worker from their post, even with refunds unpro
 
   expect tab.count(css(".idle")) == 4
   tab.click("Play")
-  wait(6600ms)
+  let_clock_run(65)
   expect tab.texts(css(".in-hand small")) == List.filled(4, "Refunds overdue")
 }
 
@@ -121,11 +121,11 @@ test "the button calls a worker back from the press until they're back, and keep
   expect tab.is_focused("Lend Dev for an hour") and lane(tab, :dev) == "Sandal 40 | Best value"
   tab.press("enter")
   tab.press("p")
-  wait(3100ms)
+  let_clock_run(30)
   expect lane(tab, :dev) == "At packing, back in 45m" and tab.is_focused("Call Dev back")
   tab.press("enter")
   expect lane(tab, :dev) == "At packing, back in 5m" and tab.is_focused("Call Dev back")
-  wait(500ms)
+  let_clock_run(5)
   expect lane(tab, :dev) == "Sandal 40 | Best value" and tab.is_focused("Lend Dev for an hour")
 }
 
@@ -164,8 +164,8 @@ test "lending everyone during a rush makes no refund late, and nobody can be len
   tab = open_on_day(9)
   for worker in Worker.all { tab.click("Lend {worker.title} for an hour") }
 
-  tab.click("Finish season")
-  expect tab.texts(css(".figure"))[3] == "0"
+  (_, late_refunds) = finish_season(tab)
+  expect late_refunds == "0"
   tab.click("Dock")
   expect tab.count(css(".worker button:disabled")) == 4
 }

@@ -1,4 +1,5 @@
 import test_tabs { css, open_tab, wait }
+import ./pages { let_clock_run }
 
 with test_tabs
 
@@ -6,7 +7,7 @@ test "the keys that the help lists do what it says" {
   tab = open_tab("/")
   tab.press("n")
   tab.press("p")
-  wait(600ms)
+  let_clock_run(5)
   tab.press("p")
   wait(5s)
   expect tab.texts(css("time")) == ["Day 2, 08:05"]

@@ -5,13 +5,18 @@ import ../rules/clock
 import ../rules/log { Entry, Log }
 import ../rules/overrides { Override }
 
-// Opens season 1 at 08:00 on this day, with no overrides.
-pub fn open_on_day(day: Int) -> BrowserTab {
+// Opens the page with this text saved as its season.
+pub fn open_with_save(text: Str) -> BrowserTab {
   tab = open_tab("/")
-  tab.store(:local, "season", json.encode(Log { minute: clock.start_of_day(day) }))
+  tab.store(:local, "season", text)
   tab.reload()
   tab
 }
+
+pub fn open_at(log: Log) -> BrowserTab { open_with_save(json.encode(log)) }
+
+// Opens season 1 at 08:00 on this day, with no overrides.
+pub fn open_on_day(day: Int) -> BrowserTab { open_at(Log { minute: clock.start_of_day(day) }) }
 
 // Opens season 1 with overrides that would make refunds late on day 2.
 pub fn open_unprotected() -> BrowserTab {
@@ -22,11 +27,28 @@ pub fn open_unprotected() -> BrowserTab {
   tab
 }
 
-// Plays at 1×, which is five minutes every half second, and then pauses.
+// Waits until just after a clock that's running at 1× has gone on by this much. That's five minutes
+// every half second.
+pub fn let_clock_run(minutes: Int) { wait(100ms * (minutes + 1)) }
+
+// Plays at 1×, and then pauses.
 pub fn play_for(tab: BrowserTab, minutes: Int) {
   tab.click("Play")
-  wait(100ms * (minutes + 1))
+  let_clock_run(minutes)
   tab.click("Pause")
+}
+
+pub fn start_season(tab: BrowserTab, number: Int) {
+  tab.click(css(".tab-row > button:last-child"))
+  tab.type(css("dialog input"), "{number}")
+  tab.click("Start")
+}
+
+// Presses "Finish season", and returns her sales recovered and her late refunds.
+pub fn finish_season(tab: BrowserTab) -> (Text, Text) {
+  tab.click("Finish season")
+  figures = tab.texts(css(".figure"))
+  (figures[0], figures[3])
 }
 
 // Each row of the refund outlook, such as "Day 9, 14:00 | 46 | 15m to spare".
@@ -54,10 +76,12 @@ pub fn click_here(tab: BrowserTab) {
   tab.pointer_up()
 }
 
-// The overrides that a reload would play back.
-pub fn saved_entries(tab: BrowserTab) -> List<Entry> {
-  json.decode<Log>(tab.stored(:local, "season") else "\{}").entries
+// What a reload would play back.
+pub fn saved_log(tab: BrowserTab) -> Log {
+  json.decode<Log>(tab.stored(:local, "season") else "\{}")
 }
+
+pub fn saved_entries(tab: BrowserTab) -> List<Entry> { saved_log(tab).entries }
 
 pub fn saved_overrides(tab: BrowserTab) -> List<Override> {
   saved_entries(tab).map(entry => entry.override)

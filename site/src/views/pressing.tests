@@ -4,7 +4,8 @@ import ../rules/clock
 import ../rules/log { Entry }
 import ../rules/overrides { Override, Worker }
 import ./pages {
-  last_measure, open_on_day, open_unprotected, outlook_rows, saved_entries, saved_overrides,
+  finish_season, last_measure, let_clock_run, open_on_day, open_unprotected, outlook_rows,
+  saved_entries, saved_overrides,
 }
 import ./words
 
@@ -15,7 +16,7 @@ fn press_from_ten_past_eight(button: Str) -> BrowserTab {
   tab = open_tab("/")
   tab.resize(1440, 900)
   tab.click("Play")
-  wait(1100ms)
+  let_clock_run(10)
   expect tab.texts(css("time")) == ["Day 1, 08:10"]
   tab.hover(button)
   tab.pointer_down()
@@ -157,13 +158,6 @@ fn press_switch_and_play_fast(tab: BrowserTab) {
   tab.pointer_up()
 }
 
-// The sales recovered and the late refunds.
-fn finish_season(tab: BrowserTab) -> (Text, Text) {
-  tab.click("Finish season")
-  figures = tab.texts(css(".figure"))
-  (figures[0], figures[3])
-}
-
 test "at 16×, the switch goes on at the minute that she sees, and the clock runs on" {
   set_time_limit(120s)
   tab = open_unprotected_on_day_two()
@@ -178,7 +172,7 @@ test "with no minutes to spare, the switch is still in time, however she presses
   (hand, target) = each((Hand.mouse, switch_words), (Hand.finger, switch), (Hand.space_bar, switch))
   tab = open_unprotected_on_day_two()
   tab.click("Play")
-  wait(1600ms)
+  let_clock_run(15)
   hand.press(tab, target)
   wait(1s)
   expect tab.texts(css("time")) == ["Day 2, 08:15"]
@@ -192,7 +186,7 @@ test "with a parcel at risk, the switch counts no earlier than she pressed it" {
   set_time_limit(120s)
   tab = open_unprotected_on_day_two()
   tab.click("Play")
-  wait(2100ms)
+  let_clock_run(20)
   Hand.mouse.press(tab, switch)
   wait(1s)
   expect tab.texts(css("time")) == ["Day 2, 08:20"]
@@ -312,7 +306,7 @@ test "a drag counts once, from the minute that her window shows as the pick or t
   (if is_own_clock { tab } else { open_tab("/") }).click("Play")
   tab.point_at(grip, 8.0, 12.0)
   tab.pointer_down()
-  wait(1100ms)
+  let_clock_run(10)
   seen = tab.texts(css("time"))
   tab.point_at(target, x, 5.0)
   tab.pointer_up()

@@ -1,5 +1,5 @@
 import test_tabs { BrowserTab, css, wait }
-import ./pages { open_on_day, open_unprotected, outlook_rows }
+import ./pages { finish_season, let_clock_run, open_on_day, open_unprotected, outlook_rows }
 
 with test_tabs
 
@@ -47,9 +47,7 @@ test "protecting them at the pause is in time" {
   tab.press_in("Protect them", "enter")
   expect tab.is_checked("Protect refunds") and notices(tab).is_empty() and tab.is_focused("Play")
   expect tab.texts(css(".lane-rushed .name b")) == ["Cage 1", "Cage 2", "Cage 3"]
-  tab.click("Finish season")
-  figures = tab.texts(css(".figure"))
-  expect figures[0] == "$22,899" and figures[3] == "0"
+  expect finish_season(tab) == ("$22,899", "0")
 }
 
 test "if she plays on, the parcels come to be at risk and then overdue, with no second pause" {
@@ -60,10 +58,10 @@ test "if she plays on, the parcels come to be at risk and then overdue, with no 
   expect tab.texts(css("time")) == ["Day 2, 08:00"]
   expect outlook_rows(tab)[0] == "Day 2, 09:00 | 10 | 10m to spare"
   tab.click("Play")
-  wait(3100ms)
+  let_clock_run(30)
   expect tab.texts(css("time")) == ["Day 2, 08:30"]
   expect outlook_rows(tab)[0] == "Day 2, 09:00 | 8 | 4 at risk"
-  wait(3500ms)
+  let_clock_run(35)
   expect tab.texts(css("time")) == ["Day 2, 09:05"]
   expect outlook_rows(tab)[0] == "Day 2, 09:00 | 6 | Overdue"
   expect tab.texts(css(".name b"))[0] == "Cage 1"

@@ -1,6 +1,6 @@
 // The page stays where she has scrolled it.
 import test_tabs { BrowserTab, css, open_tab, wait }
-import ./pages { click_here, saved_overrides, scroll_down, top_of }
+import ./pages { click_here, let_clock_run, saved_overrides, scroll_down, top_of }
 
 with test_tabs
 
@@ -16,7 +16,7 @@ test "a click lends the worker that the pointer was resting on" {
   tab = open_scrolled(400.0)
   tab.hover("Lend Chi for an hour")
   tab.press("p")
-  wait(1600ms)
+  let_clock_run(15)
   expect tab.texts(css("time")) == ["Day 1, 08:15"]
   click_here(tab)
   expect saved_overrides(tab) == [:lend(:chi)]
@@ -65,7 +65,7 @@ fn make_change(change: QueueChange, tab: BrowserTab, other: BrowserTab) {
   match change {
     :clock => {
       tab.press("p")
-      wait(3100ms)
+      let_clock_run(30)
       tab.press("p")
     }
     :next_day => tab.press("n")
