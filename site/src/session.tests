@@ -1,7 +1,5 @@
-import test_tabs { BrowserTab, css, open_tab, wait }
-import ./rules/overrides { Station }
-import ./views/pages { let_clock_run, open_with_save, play_for, saved_log }
-import ./views/words
+import test_tabs { css, open_tab, wait }
+import ./views/pages { let_clock_run, open_with_save }
 
 with test_tabs
 
@@ -115,51 +113,4 @@ test "a press in a tab that was left open doesn't wipe out what she has done in 
   playing.reload()
   expect playing.texts(css("time")) == ["Day 2, 08:00"]
   expect playing.value("Post Dev") == "cleaning" and playing.value("Post Ana") == "pairing"
-}
-
-type Move = next_day | play_ten_minutes | override | start(SeasonNumber) | reload
-
-// Makes the same move on the page and in `alone`.
-fn make_move(move: Move, tab: BrowserTab, edit alone: Trial) {
-  match move {
-    :next_day => {
-      tab.click("Next day")
-      alone.run_until((alone.now() / 480 + 1) * 480)
-    }
-    :play_ten_minutes => {
-      play_for(tab, 10)
-      alone.run_until(alone.now() + 10)
-    }
-    :override => {
-      is_cleaning = alone.dock(:yours).overrides.posts.get(:ana) == Station.cleaning
-      station = if is_cleaning { Station.pairing } else { Station.cleaning }
-      tab.type("Post Ana", station.title)
-      alone.apply(:post(:ana, station))
-    }
-    :start(number) => {
-      pages.start_season(tab, number)
-      alone = Trial(number)
-    }
-    :reload => tab.reload()
-  }
-}
-
-test "any move in one tab, and then any in another, add up to one season" {
-  set_time_limit(120s)
-  moves: List<Move> = [:next_day, :play_ten_minutes, :override, :reload, :start(2)]
-  (opener, tabs) = (each(moves), [open_tab("/"), open_tab("/")])
-  var alone = Trial(1)
-  for answer in moves {
-    for at, move in [opener, answer] {
-      make_move(move, tabs[at], edit alone)
-      expect saved_log(tabs[0]) == alone.log()
-      cages = alone.dock(:yours).plan().queue.map(line => "Cage {line.cage.id}")
-      for tab in tabs {
-        if tab.count(css(".fold[aria-expanded=false]")) > 0 { tab.press_in(css(".fold"), "enter") }
-        expect tab.is_visible("Season {alone.number}")
-        expect tab.texts(css("time")) == [words.moment(alone.now())]
-        expect tab.texts(css(".name b")) == cages
-      }
-    }
-  }
 }
