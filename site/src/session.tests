@@ -1,5 +1,5 @@
-import test_tabs { css, open_tab, wait }
-import ./views/pages { let_clock_run, open_with_save }
+import test_tabs { css, open_blank_tab, open_tab, wait }
+import ./views/pages { finish_season, let_clock_run, open_with_save }
 
 with test_tabs
 
@@ -15,6 +15,38 @@ test "a reload comes back to the same moment, paused, with her overrides" {
   wait(5s)
   expect tab.texts(css("time")) == ["Day 2, 08:10"] and tab.value("Post Dev") == "cleaning"
   expect tab.texts(css(".figure")) == figures and tab.texts(css(".cage-row")) == queue
+}
+
+test "her moves are saved under both keys, and her speed, search and folds are not" {
+  tab = open_tab("/")
+  for control in [css("[data-sku=sandal-40]"), "16×", "Show 1 more", "Pick cage 2"] {
+    tab.click(control)
+  }
+
+  for key in ["season", "last-move"] {
+    expect tab.stored(:local, key)
+      == `{"season":1,"entries":[{"minute":0,"override":{"pick":2}}],"minute":0,"revision":2}`
+  }
+
+  expect tab.count(css(".search")) == 1 and tab.is_visible("Show fewer")
+  tab.reload()
+  expect tab.texts(css(".lane-picked .name b")) == ["Cage 2"]
+  expect tab.texts(css(".segmented [aria-pressed=true]")) == ["1×"]
+  expect tab.count(css(".search")) == 0 and tab.is_visible("Show 1 more")
+}
+
+test "the page opens at her last move, if an earlier revision's clock was saved over it" {
+  set_time_limit(120s)
+  tab = open_blank_tab()
+  tab.store(:local, "season", `{"season":1,"entries":[],"minute":60,"revision":1}`)
+  tab.store(
+    :local,
+    "last-move",
+    `{"season":1,"entries":[{"minute":0,"override":{"lend":"dev"}}],"minute":0,"revision":2}`,
+  )
+  tab.visit("/")
+  expect tab.texts(css("time")) == ["Day 1, 08:00"] and tab.is_visible("Call Dev back")
+  expect finish_season(tab) == ("$24,904", "0")
 }
 
 test "a finished season reloads to its result, and a new one replaces it" {

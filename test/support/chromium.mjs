@@ -58,16 +58,21 @@ async function openWindow(browserContextId) {
     return reply.result.value
   }
 
-  async function click(selector) {
+  async function pressOn(selector, button) {
     const box = await read(`document.querySelector("${selector}").getBoundingClientRect().toJSON()`)
-    const press = { x: box.x + 8, y: box.y + 8, button: "left", clickCount: 1 }
-    for (const type of ["mousePressed", "mouseReleased"]) {
-      await command("Input.dispatchMouseEvent", { type, ...press })
-    }
+    const press = { x: box.x + 8, y: box.y + 8, button, clickCount: 1 }
+    const dispatch = (type) => command("Input.dispatchMouseEvent", { type, ...press })
+    await dispatch("mousePressed")
+    return { letGo: () => dispatch("mouseReleased") }
+  }
+
+  async function click(selector) {
+    const press = await pressOn(selector, "left")
+    await press.letGo()
   }
 
   while (!(await read(`!!document.querySelector("#play")`))) await sleep(50)
-  return { command, read, click }
+  return { command, read, pressOn, click }
 }
 
 // Gives `work` a way to open windows on the page, with nothing saved yet.

@@ -56,6 +56,17 @@ test "on day 7, nothing is short, and a wider margin rushes more cages" {
   expect cages_under(tab, :rushed) == List.filled_by(38, at => 58 + at)
 }
 
+test "a rushed pick returns to its place among her picks once the rush ends" {
+  set_time_limit(120s)
+  tab = open_on_day(7)
+  for cage in [61, 58, 60] { tab.press_in("Pick cage {cage}", "enter") }
+
+  tab.type("Refund margin in hours", "3")
+  expect cages_under(tab, :rushed) == [58, 59] and cages_under(tab, :picked) == [61, 60]
+  tab.type("Refund margin in hours", "0")
+  expect cages_under(tab, :rushed).is_empty() and cages_under(tab, :picked) == [61, 58, 60]
+}
+
 test "the rushed cages fold separately from those with no shortage to fill" {
   set_time_limit(120s)
   tab = open_on_day(9)

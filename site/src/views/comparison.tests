@@ -1,7 +1,8 @@
 import test_tabs { BrowserTab, css, open_tab, wait }
 import ../rules/log { Log }
+import ../rules/overrides { Worker }
 import ../rules/trial { Trial }
-import ./pages { last_measure, open_at, play_for }
+import ./pages { finish_season, last_measure, open_at, play_for }
 
 test "a difference is put into words" {
   expect [against(1500, 400), against(400, 1500), against(7, 7)]
@@ -116,6 +117,18 @@ test "once she has overridden anything, the last row has the time lent so far" w
   yours = column_of(tab, 1)
   expect [yours[0], yours[3]] == ["$24,904", "886"]
   expect column_of(tab, 2) == console_alone and column_of(tab, 3) == oldest_first
+}
+
+test "eight hours of time lent read as a day" with test_tabs {
+  set_time_limit(120s)
+  tab = open_tab("/")
+  for worker in Worker.all { tab.click("Lend {worker.title} for an hour") }
+
+  tab.click("Next day")
+  for worker in Worker.all { tab.click("Lend {worker.title} for an hour") }
+
+  expect finish_season(tab) == ("$23,840", "0")
+  expect last_measure(tab) == ["Time lent", "1d", "0m", "0m"]
 }
 
 test "a loan that outlasts the season counts until its end, and can't be called back"

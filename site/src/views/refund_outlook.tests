@@ -1,5 +1,5 @@
 import test_tabs { BrowserTab, css, open_tab }
-import ./pages { open_on_day, outlook_rows }
+import ./pages { finish_season, open_on_day, outlook_rows }
 
 with test_tabs
 
@@ -44,6 +44,19 @@ test "on day 9, one deadline is tight, and those after the season count too" {
   tab.click("Finish season")
   tab.click("Dock")
   expect tab.is_visible("Refund outlook") and outlook_rows(tab).is_empty()
+}
+
+test "moving the margin leaves the switch as it was" {
+  set_time_limit(120s)
+  (is_on, tab) = (each(true, false), open_tab("/"))
+  if not is_on { tab.click("Protect refunds") }
+  for hours in [1, 2, 3, 4, 5, 6, 7, 8, 0, 7] {
+    tab.type("Refund margin in hours", "{hours}")
+    expect tab.has_text(css(".margin"), "Keep {hours}h to spare")
+    expect tab.is_checked("Protect refunds") == is_on
+  }
+
+  expect finish_season(tab) == ("$22,911", "0")
 }
 
 test "the outlook fits a phone, with its longest words" {

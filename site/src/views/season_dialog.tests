@@ -1,4 +1,5 @@
 import test_tabs { css, open_tab, wait }
+import ./pages { start_season }
 
 with test_tabs
 
@@ -40,4 +41,14 @@ test "a finished season can be played again, or followed by the next" {
   tab.click("Finish season")
   tab.click("Next season")
   expect tab.is_visible("Season 2") and tab.texts(css("time")) == ["Day 1, 08:00"]
+}
+
+test "the last season is followed by the first" {
+  set_time_limit(120s)
+  tab = open_tab("/")
+  start_season(tab, 9999)
+  tab.click("Finish season")
+  expect tab.texts(css("td"))[..3] == ["Sales recovered", "$31,279", "$27,791"]
+  tab.click("Next season")
+  expect tab.is_visible("Season 1") and tab.texts(css("time")) == ["Day 1, 08:00"]
 }
