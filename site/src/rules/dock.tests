@@ -1,23 +1,9 @@
 import ./catalog { skus }
 import ./overrides { MarginHours }
 import ./plain { Errand }
+import ./samples { boot, one_cage, pair_of, sandal }
 import ./season { Order, SeasonNumber }
 import ./shoes { Condition, Side }
-
-const sandal = Sku { style: :sandal, size: 39 }
-const boot = Sku { style: :boot, size: 39 }
-
-fn pair_of(sku: Sku, condition: Condition = :clean) -> Contents {
-  :two(Shoe { sku, side: :left, condition }, Shoe { sku, side: :right, condition })
-}
-
-// The shelf is empty, and the sandals are in demand.
-fn one_cage(parcels: List<Parcel>, orders: List<Order> = []) -> Season {
-  var forecast = Tally()
-  forecast.add(sandal, 50)
-  cage = Cage { id: 1, source: :post, arrived: -100, parcels }
-  Season { stock: Tally(), forecast, strays: [], cages: [cage], orders }
-}
 
 fn run_until(season: Season, minute: Int) -> Dock {
   var dock = Dock(season, :console)
@@ -451,75 +437,6 @@ test "the rules hold all season, as she lends every worker again and again" {
     clock.season_end,
     clock.hour,
   )
-}
-
-// Four workers begin on these parcels at 0, and are all lent. The rest are due at `due`.
-fn lend_everyone(parcels: Size, due: Int, is_protected: Bool) -> (Dock, Season) {
-  var season = one_cage(List.filled(4 + parcels, Parcel { label: boot, contents: pair_of(boot) }))
-  season.cages[0].arrived = due - 1440
-  var dock = Dock(season, :console)
-  dock.apply(:protect(is_protected))
-  for worker in Worker.all { dock.apply(:lend(worker)) }
-
-  while dock.now < 15 { dock.step(season) }
-
-  (dock, season)
-}
-
-fn loans_of(dock: Dock) -> List<Loan?> { Worker.all.map(worker => dock.loans.of(worker)) }
-
-test "the last worker stays if an hour away would make a refund late, though nothing is tight" {
-  // Dev alone would finish the parcel at 30. If Dev left too, it would be finished at 90.
-  (in_time, _) = lend_everyone(1, 90, true)
-  expect loans_of(in_time) == List.filled(4, some(Loan.away(75)))
-
-  var (dock, season) = lend_everyone(1, 85, true)
-  expect loans_of(dock) == [Loan.away(75), Loan.away(75), Loan.away(75), Loan.put_off]
-  while dock.now < 30 { dock.step(season) }
-
-  expect loans_of(dock) == [Loan.away(75), Loan.away(75), Loan.away(75), Loan.away(90)]
-}
-
-test "a rush keeps a lent worker on the dock, but cuts nobody's hour short" {
-  // There are 40 minutes to spare, and each hour that's lent takes 15 of them.
-  var (dock, season) = lend_everyone(24, 145, true)
-  while dock.now < 75 {
-    expect loans_of(dock) == [Loan.away(75), Loan.away(75), Loan.put_off, Loan.put_off]
-    expect dock.jobs.map(job => job.reason) == [:rushed, :rushed]
-    dock.step(season)
-  }
-
-  while dock.now < 300 { dock.step(season) }
-
-  expect dock.loans.minutes == 240 and dock.books.refund_waits.max() == 1430
-}
-
-test "with the switch off they all leave, and turning it on brings back enough of them" {
-  var (dock, season) = lend_everyone(24, 145, false)
-  expect dock.jobs.is_empty() and dock.deadlines()[0].at_risk == 8
-  dock.apply(:protect(true))
-  dock.step(season)
-  expect loans_of(dock) == [none, none, Loan.away(75), Loan.away(75)]
-  expect dock.deadlines()[0].at_risk == 0
-}
-
-test "an overdue cage brings everyone back, and keeps them, even with the switch off" {
-  var (dock, season) = lend_everyone(6, 30, false)
-  while dock.now < 30 { dock.step(season) }
-
-  expect dock.jobs.is_empty()
-  dock.step(season)
-  expect dock.jobs.map(job => job.reason) == List.filled(4, Reason.overdue)
-  expect loans_of(dock).all(loan => loan is none) and dock.loans.minutes == 4 * 20
-
-  // Two overdue parcels are left at 50, and none at 65.
-  dock.apply(:lend(:ana))
-  while dock.now < 50 { dock.step(season) }
-
-  expect dock.loans.of(:ana) == Loan.put_off and dock.job_of(:ana)?.reason == Reason.overdue
-  while dock.now < 65 { dock.step(season) }
-
-  expect dock.loans.of(:ana) == Loan.away(125)
 }
 
 // A made-up season never has these: a pile that starts overdue, any two shoes in one parcel, or

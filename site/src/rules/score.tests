@@ -1,17 +1,10 @@
-import ./cages { Cage, Parcel }
-import ./catalog { Sku, Style }
+import ./cages { Cage }
+import ./samples { cage_of_strays }
 import ./season { Season }
-import ./shoes { Shoe }
 import ./tally { Tally }
 
 fn season_of(cages: List<Cage>) -> Season {
   Season { stock: Tally(), forecast: Tally(), strays: [], cages, orders: [] }
-}
-
-fn cage(id: Int, arrived: Int, parcels: Int) -> Cage {
-  sku = Sku { style: Style.boot, size: 39 }
-  parcel = Parcel { label: sku, contents: :one(Shoe { sku, side: :left }) }
-  Cage { id, source: :post, arrived, parcels: List.filled(parcels, parcel) }
 }
 
 test "a dock with no refunds has no waits" {
@@ -20,7 +13,11 @@ test "a dock with no refunds has no waits" {
 }
 
 test "refunds count whether they're paid, in hand or still caged" {
-  season = season_of([cage(1, -1430, 3), cage(2, -1425, 2), cage(3, -225, 5)])
+  season = season_of([
+    cage_of_strays(-1430, 3, id: 1),
+    cage_of_strays(-1425, 2, id: 2),
+    cage_of_strays(-225, 5, id: 3),
+  ])
   var dock = Dock(season, :oldest_first)
   for _ in 0..3 { dock.step(season) }
 
