@@ -19,7 +19,7 @@ const server = createServer((request, response) => {
   }
 }).listen(0, "127.0.0.1")
 
-const profile = mkdtempSync(join(tmpdir(), "two-windows-"))
+const profile = mkdtempSync(join(tmpdir(), "chromium-profile-"))
 const chromium = spawn(
   process.env.CHROME_PATH ?? "chromium",
   ["--headless", "--no-sandbox", "--remote-debugging-pipe", `--user-data-dir=${profile}`],

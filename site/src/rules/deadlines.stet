@@ -44,20 +44,21 @@ spec fn are_in_order(found: [Deadline]) -> Bool {
 
 pub spec fn due_of(arrived: Int) -> Int { arrived + 3 * 480 }
 
-pub spec fn waiting_at(cages: [Cage], due: Int) -> Int {
+pub spec fn parcels_due_at(cages: [Cage], due: Int) -> Int {
   cages.sum(cage => if due_of(cage.arrived) == due { cage.parcels.size } else { 0 })
 }
 
-pub spec fn waiting_by(cages: [Cage], due: Int) -> Int {
+pub spec fn parcels_due_by(cages: [Cage], due: Int) -> Int {
   cages.sum(cage => if due_of(cage.arrived) <= due { cage.parcels.size } else { 0 })
 }
 
 // Whether `after` has one parcel fewer than `before`, from the truck that came at `arrived`.
 pub spec fn lack_one_parcel(after: [Cage], before: [Cage], arrived: Int) -> Bool {
   every due: Int {
-    waiting_at(after, due) == waiting_at(before, due) - (if due_of(arrived) == due { 1 } else { 0 })
-      and waiting_by(after, due)
-        == waiting_by(before, due) - (if due_of(arrived) <= due { 1 } else { 0 })
+    parcels_due_at(after, due)
+        == parcels_due_at(before, due) - (if due_of(arrived) == due { 1 } else { 0 })
+      and parcels_due_by(after, due)
+        == parcels_due_by(before, due) - (if due_of(arrived) <= due { 1 } else { 0 })
   }
 }
 
@@ -69,13 +70,13 @@ pub spec fn room(free_at: [Int], minute: Int) -> Int {
 // These workers could finish every waiting parcel by its deadline.
 pub spec fn none_at_risk(cages: [Cage], free_at: [Int]) -> Bool {
   every due: Int {
-    waiting_at(cages, due) == 0 or waiting_by(cages, due) <= room(free_at, due)
+    parcels_due_at(cages, due) == 0 or parcels_due_by(cages, due) <= room(free_at, due)
   }
 }
 
 pub spec fn Deadline.is_true_of(self, cages: [Cage], free_at: [Int]) -> Bool {
-  work = waiting_by(cages, @due)
-  @parcels == waiting_at(cages, @due)
+  work = parcels_due_by(cages, @due)
+  @parcels == parcels_due_at(cages, @due)
     and @parcels > 0
     and cages.any(cage => due_of(cage.arrived) == @due)
     and room(free_at, @due - @spare - 1) < work <= room(free_at, @due - @spare)
@@ -100,7 +101,8 @@ pub fn project(cages: [Cage], free_at: FreeTimes) -> List<Deadline> {
     invariant are_in_order(found)
     invariant every deadline in found { at > 0 and deadline.due <= due_of(arrivals[at - 1]) }
     invariant every done in arrivals[..at] {
-      waiting_at(cages, due_of(done)) == 0 or found.any(deadline => deadline.due == due_of(done))
+      parcels_due_at(cages, due_of(done)) == 0
+        or found.any(deadline => deadline.due == due_of(done))
     }
 
     if found.last()?.due == arrived + refund_promise { continue }
@@ -115,7 +117,7 @@ fn deadline_of(arrived: Int, cages: [Cage], free_at: FreeTimes) -> Deadline? {
   claim if result is some(deadline) {
     deadline.due == due_of(arrived) and deadline.is_true_of(cages, free_at)
   } else {
-    waiting_at(cages, due_of(arrived)) == 0
+    parcels_due_at(cages, due_of(arrived)) == 0
   }
 
   parcels = cages.sum(cage => if cage.arrived == arrived { cage.parcels.size } else { 0 })

@@ -7,7 +7,7 @@ import ./deadlines { Deadline, FreeTimes }
 import ./loans { Loan, Loans, loan_minutes }
 import ./overrides { Override, Overrides, Station, Worker }
 import ./punctuality
-import ./queue { Outlook }
+import ./queue { Criteria }
 import ./season { Season }
 import ./shelf { Shelf }
 import ./shoes { Pair, Shoe, inspect }
@@ -355,7 +355,7 @@ fn Dock.free_times(self, start: Int) -> FreeTimes {
   free_at
 }
 
-fn Dock.outlook(self, is_handing_out: Bool) -> Outlook {
+fn Dock.criteria(self, is_handing_out: Bool) -> Criteria {
   claim (result.now, result.overrides) == (@now, @overrides)
   claim every due: Int {
     (result.last_tight is some(last) and due <= last) == deadlines.is_rushed(
@@ -367,7 +367,7 @@ fn Dock.outlook(self, is_handing_out: Bool) -> Outlook {
 
   found = @deadlines(is_handing_out: is_handing_out)
   last_tight = deadlines.last_tight(found, @overrides.margin_hours)
-  Outlook { now: @now, overrides: @overrides, trust: @trust, last_tight }
+  Criteria { now: @now, overrides: @overrides, trust: @trust, last_tight }
 }
 
 // The last tight deadline, if she has to be told of it because nothing is protecting its refunds.
@@ -388,13 +388,13 @@ pub fn Dock.plan(self, is_handing_out: Bool = false) -> Plan {
   claim is_permutation(result.queue.map(line => line.cage), @manifests())
   claim result.cleaning.map(pair => pair.sku) == @dirty.map(pair => pair.left.sku)
   claim every sku: Sku {
-    steering.waiting_at(result.pairing, sku) == @rack.pairs_of(sku)
+    steering.pairs_waiting(result.pairing, sku) == @rack.pairs_of(sku)
   }
 
   claim queue.has_overdue_first(result.queue.map(line => line.cage), @now)
-  spec told = @outlook(is_handing_out)
-  claim queue.is_in_lanes(result.queue.map(line => line.cage), told)
-  claim every line in result.queue { line.lane == queue.lane_for(line.cage, told) }
+  spec ranked_by = @criteria(is_handing_out)
+  claim queue.is_in_lanes(result.queue.map(line => line.cage), ranked_by)
+  claim every line in result.queue { line.lane == queue.lane_for(line.cage, ranked_by) }
   claim every sku: Sku { result.shares_out(sku, @short_by(sku)) }
   claim every sku: Sku { result.promises(sku) <= @short_by(sku) }
 
@@ -409,8 +409,8 @@ pub fn Dock.plan(self, is_handing_out: Bool = false) -> Plan {
     }
   }
 
-  outlook = @outlook(is_handing_out)
-  Plan(@manifests(), @dirty.map(pair => pair.sku()), @rack.matched(), @shortages(), outlook)
+  criteria = @criteria(is_handing_out)
+  Plan(@manifests(), @dirty.map(pair => pair.sku()), @rack.matched(), @shortages(), criteria)
 }
 
 fn Dock.manifests(self) -> List<Manifest> {
@@ -514,7 +514,7 @@ fn Dock.settle_loan(edit self, worker: Worker) {
 fn Dock.is_rushing(self) -> Bool {
   claim result == @has_protected_rush()
 
-  @overrides.protects_refunds and @outlook(true).last_tight is not none
+  @overrides.protects_refunds and @criteria(true).last_tight is not none
 }
 
 // Whether refunds can do without this worker until that minute.

@@ -1,5 +1,5 @@
 // Says when a dock will meet a refund deadline, so that its claims can promise that it does.
-import ./deadlines { due_of, room, waiting_at, waiting_by }
+import ./deadlines { due_of, room, parcels_due_at, parcels_due_by }
 import ./dock { Dock }
 import ./overrides { Worker }
 
@@ -9,14 +9,14 @@ part proofs/punctuality
 // protected. `start` is when a worker with no job begins.
 pub spec fn is_on_course(dock: Dock, due: Int, start: Int) -> Bool {
   begun_in_time(dock, due)
-    and (waiting_at(dock.cages, due) == 0
-      or waiting_by(dock.cages, due) <= room(dock.free_from(start), due))
+    and (parcels_due_at(dock.cages, due) == 0
+      or parcels_due_by(dock.cages, due) <= room(dock.free_from(start), due))
 }
 
 // It would be met even if every worker on the dock first took 20 minutes over something else.
 pub spec fn has_slack(dock: Dock, due: Int) -> Bool {
-  waiting_at(dock.cages, due) == 0
-    or waiting_by(dock.cages, due) <= Worker.all.sum(worker => late_share(dock, worker, due))
+  parcels_due_at(dock.cages, due) == 0
+    or parcels_due_by(dock.cages, due) <= Worker.all.sum(worker => late_share(dock, worker, due))
 }
 
 // How many parcels this worker could finish by `due`, starting in 20 minutes or once they're back.

@@ -5,6 +5,7 @@ import ./overrides { Overrides }
 import ./shortages { Credit, Shortages }
 import ./trust { Trust }
 
+// A part of the ranking. The page's headings are the sections in sections.stet.
 pub type Lane = overdue | rushed | picked | by_value | held
 
 // Every cage in one lane comes before every cage in a lane with a higher number.
@@ -25,7 +26,7 @@ pub spec fn comes_before(lane: Lane, other: Lane, protects_refunds: Bool) -> Boo
 
 // What the ranking goes by, apart from the shortages, which it uses up as it goes. `last_tight` is
 // the last refund deadline that's tight, if any is.
-pub data Outlook { now: Int, overrides: Overrides, trust: Trust, last_tight: Int? = none }
+pub data Criteria { now: Int, overrides: Overrides, trust: Trust, last_tight: Int? = none }
 
 pub data Line { cage: Manifest, lane: Lane, credits: List<Credit>, trust_percent: Int }
 
@@ -43,27 +44,27 @@ pub spec fn credited(line: Line, sku: Sku) -> Int {
   line.credits.count(credit => credit.sku == sku)
 }
 
-pub fn rank(cages: [Manifest], shortages: Shortages, outlook: Outlook) -> List<Line> {
+pub fn rank(cages: [Manifest], shortages: Shortages, criteria: Criteria) -> List<Line> {
   claim is_permutation(result.map(line => line.cage), cages)
-  claim has_overdue_first(result.map(line => line.cage), outlook.now)
-  claim is_in_lanes(result.map(line => line.cage), outlook)
-  claim every line in result { line.lane == lane_for(line.cage, outlook) }
+  claim has_overdue_first(result.map(line => line.cage), criteria.now)
+  claim is_in_lanes(result.map(line => line.cage), criteria)
+  claim every line in result { line.lane == lane_for(line.cage, criteria) }
   claim is_credited_in_turn(result, shortages)
-  claim if goes_by_age(shortages, outlook) {
+  claim if goes_by_age(shortages, criteria) {
     result.first()?.cage == cages.min_by(cage => (cage.arrived, cage.id))
   }
 
   // The queue never promises more pairs of a size than are short.
   claim every sku: Sku { result.sum(line => credited(line, sku)) <= shortages.of(sku) }
 
-  credit_in_turn(in_order(cages, shortages, outlook), shortages, outlook)
+  credit_in_turn(in_order(cages, shortages, criteria), shortages, criteria)
 }
 
 // Nothing is short, picked or held, so there's only the cages' age to go by.
-pub spec fn goes_by_age(shortages: Shortages, outlook: Outlook) -> Bool {
+pub spec fn goes_by_age(shortages: Shortages, criteria: Criteria) -> Bool {
   (every sku: Sku { shortages.of(sku) == 0 })
-    and outlook.overrides.picked.is_empty()
-    and outlook.overrides.held.is_empty()
+    and criteria.overrides.picked.is_empty()
+    and criteria.overrides.held.is_empty()
 }
 
 // No cage is ahead of an overdue one, unless it's overdue too.
@@ -75,21 +76,21 @@ pub spec fn has_overdue_first(cages: [Manifest], now: Int) -> Bool {
   }
 }
 
-pub spec fn is_in_lanes(cages: [Manifest], outlook: Outlook) -> Bool {
+pub spec fn is_in_lanes(cages: [Manifest], criteria: Criteria) -> Bool {
   every later in 0..cages.size {
-    every earlier in 0..later { may_precede(cages[earlier], cages[later], outlook) }
+    every earlier in 0..later { may_precede(cages[earlier], cages[later], criteria) }
   }
 }
 
 // Her picks are in her order, and the other lanes have the oldest first. This says nothing of the
 // order by value.
-pub spec fn may_precede(one: Manifest, other: Manifest, outlook: Outlook) -> Bool {
-  (lane, other_lane) = (lane_for(one, outlook), lane_for(other, outlook))
+pub spec fn may_precede(one: Manifest, other: Manifest, criteria: Criteria) -> Bool {
+  (lane, other_lane) = (lane_for(one, criteria), lane_for(other, criteria))
   if lane != other_lane {
-    return comes_before(lane, other_lane, outlook.overrides.protects_refunds)
+    return comes_before(lane, other_lane, criteria.overrides.protects_refunds)
   }
 
-  picks = outlook.overrides.picked
+  picks = criteria.overrides.picked
   match lane {
     :picked => (picks.find(one.id) else 0) <= (picks.find(other.id) else 0)
     :by_value => true
@@ -97,13 +98,13 @@ pub spec fn may_precede(one: Manifest, other: Manifest, outlook: Outlook) -> Boo
   }
 }
 
-pub spec fn lane_for(cage: Manifest, outlook: Outlook) -> Lane {
+pub spec fn lane_for(cage: Manifest, criteria: Criteria) -> Lane {
   due = cage.arrived + 3 * 480
-  is_rushed = outlook.last_tight is some(tight) and due <= tight
-  if due < outlook.now { return :overdue }
-  if is_rushed and outlook.overrides.protects_refunds { return :rushed }
-  if outlook.overrides.picked.has(cage.id) { return :picked }
-  if outlook.overrides.held.has(cage.id) { return :held }
+  is_rushed = criteria.last_tight is some(tight) and due <= tight
+  if due < criteria.now { return :overdue }
+  if is_rushed and criteria.overrides.protects_refunds { return :rushed }
+  if criteria.overrides.picked.has(cage.id) { return :picked }
+  if criteria.overrides.held.has(cage.id) { return :held }
   if is_rushed { :rushed } else { :by_value }
 }
 
@@ -130,9 +131,9 @@ spec fn left_short(ahead: [Line], shortages: Shortages, sku: Sku) -> Int {
   max(0, shortages.of(sku) - ahead.sum(line => declared(line, sku)))
 }
 
-fn credit_in_turn(cages: [Manifest], shortages: Shortages, outlook: Outlook) -> List<Line> {
+fn credit_in_turn(cages: [Manifest], shortages: Shortages, criteria: Criteria) -> List<Line> {
   claim result.map(line => line.cage) == cages
-  claim every line in result { line.lane == lane_for(line.cage, outlook) }
+  claim every line in result { line.lane == lane_for(line.cage, criteria) }
   claim is_credited_in_turn(result, shortages)
   claim every sku: Sku { result.sum(line => credited(line, sku)) <= shortages.of(sku) }
 
@@ -143,18 +144,18 @@ fn credit_in_turn(cages: [Manifest], shortages: Shortages, outlook: Outlook) -> 
       lines.sum(line => credited(line, sku)) + unfilled.of(sku) == shortages.of(sku)
     }
 
-    lines.push(credit(cage, edit unfilled, outlook))
+    lines.push(credit(cage, edit unfilled, criteria))
   }
 
   lines
 }
 
 // A cage's value depends on what's left short by those ahead of it, so they're chosen one by one.
-fn in_order(cages: [Manifest], shortages: Shortages, outlook: Outlook) -> List<Manifest> {
+fn in_order(cages: [Manifest], shortages: Shortages, criteria: Criteria) -> List<Manifest> {
   claim is_permutation(result, cages)
-  claim has_overdue_first(result, outlook.now)
-  claim is_in_lanes(result, outlook)
-  claim if goes_by_age(shortages, outlook) {
+  claim has_overdue_first(result, criteria.now)
+  claim is_in_lanes(result, criteria)
+  claim if goes_by_age(shortages, criteria) {
     result.first() == cages.min_by(cage => (cage.arrived, cage.id))
   }
 
@@ -163,18 +164,18 @@ fn in_order(cages: [Manifest], shortages: Shortages, outlook: Outlook) -> List<M
   while not waiting.is_empty() {
     invariant is_permutation(ordered + waiting, cages)
     invariant every done in ordered {
-      every other in waiting { may_precede(done, other, outlook) }
+      every other in waiting { may_precede(done, other, criteria) }
     }
 
-    invariant none_overdue(waiting, outlook.now)
-      or ordered.all(cage => is_overdue(cage.arrived, outlook.now))
+    invariant none_overdue(waiting, criteria.now)
+      or ordered.all(cage => is_overdue(cage.arrived, criteria.now))
 
-    invariant if goes_by_age(shortages, outlook) {
-      goes_by_age(unfilled, outlook)
+    invariant if goes_by_age(shortages, criteria) {
+      goes_by_age(unfilled, criteria)
         and (ordered + waiting).first() == cages.min_by(cage => (cage.arrived, cage.id))
     }
 
-    cage = waiting.remove(next_position(waiting, unfilled, outlook))
+    cage = waiting.remove(next_position(waiting, unfilled, criteria))
     _ = unfilled.fill_each(cage.labels)
     ordered.push(cage)
   }
@@ -183,21 +184,21 @@ fn in_order(cages: [Manifest], shortages: Shortages, outlook: Outlook) -> List<M
 }
 
 // A tie goes to the cage that's first in `waiting`, which is the oldest.
-fn next_position(waiting: [Manifest], unfilled: Shortages, outlook: Outlook) -> Int {
+fn next_position(waiting: [Manifest], unfilled: Shortages, criteria: Criteria) -> Int {
   proved require is_oldest_first(waiting)
   claim 0 <= result < waiting.size
-  claim every other in waiting { may_precede(waiting[result], other, outlook) }
-  claim is_overdue(waiting[result].arrived, outlook.now) or none_overdue(waiting, outlook.now)
-  claim if goes_by_age(unfilled, outlook) { result == 0 }
+  claim every other in waiting { may_precede(waiting[result], other, criteria) }
+  claim is_overdue(waiting[result].arrived, criteria.now) or none_overdue(waiting, criteria.now)
+  claim if goes_by_age(unfilled, criteria) { result == 0 }
 
-  var best = 0, best_place = place(waiting[0], unfilled, outlook)
+  var best = 0, best_place = place(waiting[0], unfilled, criteria)
   for at in 1..waiting.size {
-    invariant 0 <= best < at and is_place_of(best_place, waiting[best], outlook)
-    invariant every other in waiting[..at] { may_precede(waiting[best], other, outlook) }
-    invariant (best_place.0 == 0) == is_overdue(waiting[best].arrived, outlook.now)
-    invariant if goes_by_age(unfilled, outlook) { best == 0 and best_place.1 == 0 }
+    invariant 0 <= best < at and is_place_of(best_place, waiting[best], criteria)
+    invariant every other in waiting[..at] { may_precede(waiting[best], other, criteria) }
+    invariant (best_place.0 == 0) == is_overdue(waiting[best].arrived, criteria.now)
+    invariant if goes_by_age(unfilled, criteria) { best == 0 and best_place.1 == 0 }
 
-    candidate = place(waiting[at], unfilled, outlook)
+    candidate = place(waiting[at], unfilled, criteria)
     if candidate < best_place { (best, best_place) = (at, candidate) }
   }
 
@@ -206,45 +207,46 @@ fn next_position(waiting: [Manifest], unfilled: Shortages, outlook: Outlook) -> 
 
 // The number of a cage's lane, which is 0 if it's overdue, and then where it stands in that lane.
 // Lower comes first.
-fn place(cage: Manifest, unfilled: Shortages, outlook: Outlook) -> (Size, Int) {
-  claim (result.0 == 0) == is_overdue(cage.arrived, outlook.now)
-  claim is_place_of(result, cage, outlook)
-  claim if goes_by_age(unfilled, outlook) { result.1 == 0 }
+fn place(cage: Manifest, unfilled: Shortages, criteria: Criteria) -> (Size, Int) {
+  claim (result.0 == 0) == is_overdue(cage.arrived, criteria.now)
+  claim is_place_of(result, cage, criteria)
+  claim if goes_by_age(unfilled, criteria) { result.1 == 0 }
 
-  lane = lane_of(cage, outlook)
-  number = lane_number(lane, outlook.overrides.protects_refunds)
+  lane = lane_of(cage, criteria)
+  number = lane_number(lane, criteria.overrides.protects_refunds)
   match lane {
-    :picked => (number, outlook.overrides.picked.find(cage.id) else panic("it was picked"))
+    :picked => (number, criteria.overrides.picked.find(cage.id) else panic("it was picked"))
     :by_value => {
-      var trial = copy unfilled
-      (number, -credit(cage, edit trial, outlook).cents_per_parcel())
+      // It's only being valued, so it mustn't use up the shortages yet.
+      var left_over = copy unfilled
+      (number, -credit(cage, edit left_over, criteria).cents_per_parcel())
     }
     else => (number, 0)
   }
 }
 
-spec fn is_place_of(found: (Size, Int), cage: Manifest, outlook: Outlook) -> Bool {
-  lane = lane_for(cage, outlook)
-  found.0 == lane_number(lane, outlook.overrides.protects_refunds) and match lane {
-    :picked => outlook.overrides.picked.find(cage.id) == found.1
+spec fn is_place_of(found: (Size, Int), cage: Manifest, criteria: Criteria) -> Bool {
+  lane = lane_for(cage, criteria)
+  found.0 == lane_number(lane, criteria.overrides.protects_refunds) and match lane {
+    :picked => criteria.overrides.picked.find(cage.id) == found.1
     :by_value => true
     else => found.1 == 0
   }
 }
 
-fn lane_of(cage: Manifest, outlook: Outlook) -> Lane {
-  claim result == lane_for(cage, outlook)
+fn lane_of(cage: Manifest, criteria: Criteria) -> Lane {
+  claim result == lane_for(cage, criteria)
 
-  is_rushed = outlook.last_tight is some(tight) and cage.refunds_due() <= tight
-  if is_overdue(cage.arrived, outlook.now) { return :overdue }
-  if is_rushed and outlook.overrides.protects_refunds { return :rushed }
-  if outlook.overrides.picked.has(cage.id) { return :picked }
-  if outlook.overrides.held.has(cage.id) { return :held }
+  is_rushed = criteria.last_tight is some(tight) and cage.refunds_due() <= tight
+  if is_overdue(cage.arrived, criteria.now) { return :overdue }
+  if is_rushed and criteria.overrides.protects_refunds { return :rushed }
+  if criteria.overrides.picked.has(cage.id) { return :picked }
+  if criteria.overrides.held.has(cage.id) { return :held }
   if is_rushed { :rushed } else { :by_value }
 }
 
-fn credit(cage: Manifest, edit unfilled: Shortages, outlook: Outlook) -> Line {
-  claim result.cage == cage and result.lane == lane_for(cage, outlook)
+fn credit(cage: Manifest, edit unfilled: Shortages, criteria: Criteria) -> Line {
+  claim result.cage == cage and result.lane == lane_for(cage, criteria)
   claim every sku: Sku {
     credited(result, sku) == min(declared(result, sku), old unfilled.of(sku))
   }
@@ -255,8 +257,8 @@ fn credit(cage: Manifest, edit unfilled: Shortages, outlook: Outlook) -> Line {
 
   Line {
     cage,
-    lane: lane_of(cage, outlook),
+    lane: lane_of(cage, criteria),
     credits: unfilled.fill_each(cage.labels),
-    trust_percent: outlook.trust.percent(cage.source),
+    trust_percent: criteria.trust.percent(cage.source),
   }
 }

@@ -21,7 +21,7 @@ fn ranked(
   forecast.add(loafer, 10)
   for override in given { overrides.apply(override) }
 
-  rank(cages, Shortages(0, forecast, _ => 0), Outlook { now: 0, overrides, trust, last_tight })
+  rank(cages, Shortages(0, forecast, _ => 0), Criteria { now: 0, overrides, trust, last_tight })
 }
 
 fn ids(lines: [Line]) -> List<Int> { lines.map(line => line.cage.id) }

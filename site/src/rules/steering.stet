@@ -3,7 +3,7 @@ import ./cages { Manifest, is_overdue }
 import ./catalog { Sku }
 import ./deadlines { Deadline }
 import ./overrides { Station }
-import ./queue { Line, Outlook }
+import ./queue { Line, Criteria }
 import ./shortages { Shortages }
 
 part proofs/steering
@@ -49,18 +49,19 @@ pub fn Plan.new(
   dirty: [Sku],
   matched: [Sku],
   shortages: Shortages,
-  outlook: Outlook,
+  criteria: Criteria,
 ) -> Plan {
-  claim result.now == outlook.now and result.protects_refunds == outlook.overrides.protects_refunds
+  claim result.now == criteria.now
+    and result.protects_refunds == criteria.overrides.protects_refunds
   claim if result.queue.first() is some(first)
-      and cages.any(cage => is_overdue(cage.arrived, outlook.now)) {
-    is_overdue(first.cage.arrived, outlook.now)
+      and cages.any(cage => is_overdue(cage.arrived, criteria.now)) {
+    is_overdue(first.cage.arrived, criteria.now)
   }
 
   claim is_permutation(result.queue.map(line => line.cage), cages)
-  claim queue.has_overdue_first(result.queue.map(line => line.cage), outlook.now)
-  claim queue.is_in_lanes(result.queue.map(line => line.cage), outlook)
-  claim every line in result.queue { line.lane == queue.lane_for(line.cage, outlook) }
+  claim queue.has_overdue_first(result.queue.map(line => line.cage), criteria.now)
+  claim queue.is_in_lanes(result.queue.map(line => line.cage), criteria)
+  claim every line in result.queue { line.lane == queue.lane_for(line.cage, criteria) }
   claim result.cleaning.map(pair => pair.sku) == dirty
   claim result.pairing.map(pair => pair.sku) == matched
   claim every sku: Sku { result.shares_out(sku, shortages.of(sku)) }
@@ -73,18 +74,18 @@ pub fn Plan.new(
   cleaning = credit_bench(dirty, edit unfilled)
   pairing = credit_bench(matched, edit unfilled)
   Plan {
-    now: outlook.now,
-    protects_refunds: outlook.overrides.protects_refunds,
+    now: criteria.now,
+    protects_refunds: criteria.overrides.protects_refunds,
     cleaning,
     pairing,
-    queue: queue.rank(cages, unfilled, outlook),
+    queue: queue.rank(cages, unfilled, criteria),
   }
 }
 
 // The cleaning bench, the pairing bench and then each cage in turn is credited with as many pairs
 // as it has, of what those before it leave short.
 pub spec fn Plan.shares_out(self, sku: Sku, short: Int) -> Bool {
-  (dirty, matched) = (waiting_at(@cleaning, sku), waiting_at(@pairing, sku))
+  (dirty, matched) = (pairs_waiting(@cleaning, sku), pairs_waiting(@pairing, sku))
   (@cleaning + @pairing).all(waiting => waiting.worth >= 0)
     and promised(@cleaning, sku) == min(dirty, short)
     and promised(@pairing, sku) == min(matched, max(0, short - dirty))
@@ -100,7 +101,7 @@ pub spec fn Plan.promises(self, sku: Sku) -> Int {
   promised(@cleaning, sku) + promised(@pairing, sku) + @queue.sum(line => queue.credited(line, sku))
 }
 
-pub spec fn waiting_at(bench: [Waiting], sku: Sku) -> Int {
+pub spec fn pairs_waiting(bench: [Waiting], sku: Sku) -> Int {
   bench.count(waiting => waiting.sku == sku)
 }
 
@@ -110,7 +111,7 @@ pub spec fn promised(bench: [Waiting], sku: Sku) -> Int {
 
 fn credit_bench(pairs: [Sku], edit unfilled: Shortages) -> List<Waiting> {
   claim every sku: Sku {
-    promised(result, sku) == min(waiting_at(result, sku), old unfilled.of(sku))
+    promised(result, sku) == min(pairs_waiting(result, sku), old unfilled.of(sku))
       and promised(result, sku) + unfilled.of(sku) == old unfilled.of(sku)
   }
 
@@ -138,8 +139,8 @@ pub spec fn Plan.offers(self, task: Task) -> Bool {
     :open(cage, label) => @queue.first() is some(line)
       and line.cage == cage
       and (queue.declared(line, label) > 0 or queue.credited(line, label) > 0)
-    :clean(sku) => waiting_at(@cleaning, sku) > 0
-    :pair(sku) => waiting_at(@pairing, sku) > 0
+    :clean(sku) => pairs_waiting(@cleaning, sku) > 0
+    :pair(sku) => pairs_waiting(@pairing, sku) > 0
   }
 }
 

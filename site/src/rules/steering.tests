@@ -21,8 +21,8 @@ fn plan(
   forecast.add(boot, 5)
   for override in given { overrides.apply(override) }
 
-  outlook = Outlook { now: 0, overrides, trust: Trust(), last_tight }
-  Plan(cages, dirty, matched, Shortages(0, forecast, _ => 0), outlook)
+  criteria = Criteria { now: 0, overrides, trust: Trust(), last_tight }
+  Plan(cages, dirty, matched, Shortages(0, forecast, _ => 0), criteria)
 }
 
 test "the best parcel of the best cage is opened first" {

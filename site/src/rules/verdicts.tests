@@ -1,6 +1,6 @@
 import ./cages { Manifest }
 import ./overrides { Overrides }
-import ./queue { Outlook }
+import ./queue { Criteria }
 import ./shortages { Shortages }
 import ./tally { Tally }
 import ./trust { Trust }
@@ -13,8 +13,8 @@ test "a parcel is credited, covered by what's ahead of it, or not short" {
     Manifest { id: 7, source: :store, arrived: 0, labels: [plentiful, boot, boot] },
     Manifest { id: 8, source: :store, arrived: 0, labels: [plentiful, plentiful, plentiful, boot] },
   ]
-  outlook = Outlook { now: 0, overrides: Overrides(), trust: Trust() }
-  plan = Plan(cages, [boot], [], Shortages(0, forecast, _ => 0), outlook)
+  criteria = Criteria { now: 0, overrides: Overrides(), trust: Trust() }
+  plan = Plan(cages, [boot], [], Shortages(0, forecast, _ => 0), criteria)
 
   expect judge_parcels(plan, 0) == [
     Judged { label: boot, verdict: :credited(Credit { sku: boot, sale: 160, markdown: 0 }) },
@@ -38,7 +38,7 @@ test "a cage's own parcels can fill a shortage, wherever it is in the queue" {
     labels: if id == place { [boot, boot] } else { [plentiful] },
   })
 
-  plan = Plan(cages, [], [], Shortages(0, forecast, _ => 0), Outlook {
+  plan = Plan(cages, [], [], Shortages(0, forecast, _ => 0), Criteria {
     now: 0,
     overrides,
     trust: Trust(),

@@ -65,7 +65,7 @@ pub proof fn survives_a_job(before: Dock, after: Dock, job: Job, due: Int) {
   claim is_on_course(after, due, after.now)
 
   room_is_shared(before, before.now, due)
-  prove if waiting_at(before.cages, due) > 0 { due >= before.now + 15 }
+  prove if parcels_due_at(before.cages, due) > 0 { due >= before.now + 15 }
   if has_slack(before, due) {
     slack_is_room(after, due, after.now)
   } else {
@@ -90,7 +90,7 @@ pub proof fn survives_the_clock(before: Dock, after: Dock, arrivals: [Cage], due
   require is_on_course(before, due, after.now)
   claim is_on_course(after, due, after.now)
 
-  prove waiting_at(arrivals, due) == 0 and waiting_by(arrivals, due) == 0
+  prove parcels_due_at(arrivals, due) == 0 and parcels_due_by(arrivals, due) == 0
   prove every worker: Worker {
     after.free_at(worker, after.now) == before.free_at(worker, after.now)
   }

@@ -7,21 +7,21 @@ pub proof fn agrees_with_oldest_first(
   matched: [Sku],
   refunds: [Deadline],
   shortages: Shortages,
-  outlook: Outlook,
+  criteria: Criteria,
 ) {
-  require queue.goes_by_age(shortages, outlook)
-  require outlook.last_tight == deadlines.last_tight(refunds, 0)
+  require queue.goes_by_age(shortages, criteria)
+  require criteria.last_tight == deadlines.last_tight(refunds, 0)
   require every deadline in refunds {
     cages.any(cage => deadlines.due_of(cage.arrived) == deadline.due)
   }
 
-  claim if Plan(cages, dirty, matched, shortages, outlook) returns plan
+  claim if Plan(cages, dirty, matched, shortages, criteria) returns plan
       and plan.choose(none) returns console
-      and oldest_first(cages, dirty, matched, refunds, outlook.now) returns oldest {
+      and oldest_first(cages, dirty, matched, refunds, criteria.now) returns oldest {
     console == oldest
   }
 
-  if Plan(cages, dirty, matched, shortages, outlook) returns plan {
+  if Plan(cages, dirty, matched, shortages, criteria) returns plan {
     prove plan.queue.first()?.cage == cages.min_by(cage => (cage.arrived, cage.id))
     prove every pair in plan.cleaning { pair.worth == 0 }
     prove every pair in plan.pairing { pair.worth == 0 }
