@@ -213,7 +213,7 @@ cages come first, and that a protected deadline is rushed by every free worker a
 - While the switch is on, workers are brought back one by one for as long as a parcel is at risk.
   That can happen when she turns the switch on, or a flood arrives. A deadline that's merely tight
   brings nobody back.
-- Workers are taken in the order of their lanes, before any job is handed out. One who's brought
+- Workers are taken in the order of their rows, before any job is handed out. One who's brought
   back is free in that same step, and the rest of the hour is dropped.
 
 ## How oldest-first is run
@@ -236,7 +236,7 @@ her overrides reaches it, not even her margin.
 
 - The cages of "By value" that are credited with nothing are under "No shortage to fill", before
   "Held back". It shows its first five until she asks for more. "Rushed for refunds" folds in the
-  same way, but separately, and no other lane folds. Her choices last for the season, and aren't
+  same way, but separately, and no other section folds. Her choices last for the season, and aren't
   saved.
 - A folded list also shows every cage with the size that she's finding, and a cage that she has
   picked, held or released by the keyboard, which keeps the focus. That cage stays until she next

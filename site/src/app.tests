@@ -98,8 +98,8 @@ test "both screens fit a phone" {
   tab.resize(360, 740)
   tab.click("Pick cage 14")
   expect not tab.overflows_horizontally(css("html"))
-  expect not tab.overflows_horizontally(css(".lanes"))
-  expect not tab.overflows_horizontally(css(".lane-picked .name"))
+  expect not tab.overflows_horizontally(css(".sections"))
+  expect not tab.overflows_horizontally(css(".section-picked .name"))
   tab.click("Finish season")
   expect not tab.overflows_horizontally(css("html"))
   last_column = tab.bounding_box(css(".comparison > :last-child th:last-child"))

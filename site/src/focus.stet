@@ -17,7 +17,7 @@ pub action keep() {
   skip if running
 
   if session.dialog is none { @kept = focused_spot() }
-  if @kept is none and not page.exists(".lanes :focus") { return }
+  if @kept is none and not page.exists(".sections :focus") { return }
   view = scrolled_now()
   await next_draw()
   if @kept is some(spot) and session.dialog is none {
@@ -55,7 +55,7 @@ fn focused_spot() -> Spot? {
 data Scrolled { page_top: F64, list: Element, list_top: F64, panel: Element, panel_top: F64 }
 
 fn scrolled_now() -> Scrolled? {
-  list = try document.query_selector(".lanes")
+  list = try document.query_selector(".sections")
   var panel = try document.query_selector(".beside > .panel")
   while panel.get_bounding_client_rect().bottom < 0.0 {
     panel = panel.next_element_sibling else break

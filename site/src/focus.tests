@@ -13,7 +13,8 @@ test "the focus stays on a cage that the clock moves to another heading" {
   tab.press_in("Pick cage 13", "p")
   let_clock_run(15)
   expect tab.texts(css("time")) == ["Day 1, 08:15"]
-  expect tab.is_visible(css(".lane-by_value [data-cage='13']")) and tab.is_focused("Pick cage 13")
+  expect tab.is_visible(css(".section-by_value [data-cage='13']"))
+    and tab.is_focused("Pick cage 13")
   tab.press("enter")
   expect saved_overrides(tab) == [:pick(13)]
 }
@@ -32,7 +33,7 @@ fn follow_cage_17_into_the_fold() -> BrowserTab {
 test "a folded list shows the cage that has the focus" {
   set_time_limit(120s)
   tab = follow_cage_17_into_the_fold()
-  expect tab.texts(css(".lane-no_shortage .name b"))[5..] == ["Cage 17"]
+  expect tab.texts(css(".section-no_shortage .name b"))[5..] == ["Cage 17"]
   expect tab.is_focused("Pick cage 17")
 }
 
@@ -49,7 +50,7 @@ test "a cage's button has the focus for as long as it lasts, and no other gets i
     (1, "Cage 1"),
     (1, "Pick cage 1"),
     (9, "Pick cage 9"),
-    (9, css(".lane-picked li:has([data-cage='9']) button:not(.cage-row *)")),
+    (9, css(".section-picked li:has([data-cage='9']) button:not(.cage-row *)")),
   )
   var trial = Trial(1)
   overrides: List<Override> = [:protect(false), :hold(1), :pick(9), :pick(10)]
@@ -73,7 +74,7 @@ test "a cage's button has the focus for as long as it lasts, and no other gets i
 
     line = trial.dock(:yours).plan().queue.first_where(line => line.cage.id == cage)
     has_button = line is some(found) and (found.lane != :overdue or button == "Cage {cage}")
-    expect if has_button { tab.is_focused(button) } else { tab.count(css(".lanes :focus")) == 0 }
+    expect if has_button { tab.is_focused(button) } else { tab.count(css(".sections :focus")) == 0 }
     expect (place_on_page(tab) - place).abs() < 1.0
   }
 }

@@ -30,7 +30,7 @@ test "her moves are saved under both keys, and her speed, search and folds are n
 
   expect tab.count(css(".search")) == 1 and tab.is_visible("Show fewer")
   tab.reload()
-  expect tab.texts(css(".lane-picked .name b")) == ["Cage 2"]
+  expect tab.texts(css(".section-picked .name b")) == ["Cage 2"]
   expect tab.texts(css(".segmented [aria-pressed=true]")) == ["1×"]
   expect tab.count(css(".search")) == 0 and tab.is_visible("Show 1 more")
 }
@@ -79,7 +79,7 @@ test "a season that was saved before the switch opens with it on, and keeps its 
     `{"season":1,"entries":[{"minute":2880,"override":{"margin":3}}],"minute":2880}`
   )
   expect tab.is_checked("Protect refunds") and tab.has_text(css(".margin"), "Keep 3h to spare")
-  expect tab.texts(css(".lane-rushed .name b")) == ["Cage 58", "Cage 59"]
+  expect tab.texts(css(".section-rushed .name b")) == ["Cage 58", "Cage 59"]
 }
 
 test "a saved season that can't be read gives way to the first" {

@@ -1,4 +1,4 @@
-// The cages that are waiting, lane by lane, in the order that they'll be opened.
+// The cages that are waiting, section by section, in the order that they'll be opened.
 import extra/sortable { Sortable }
 import ../focus
 import ../rules/catalog { Sku }
@@ -30,15 +30,15 @@ pub view CageQueue() {
     <Legend/>
     if session.sought is some(sku) { <Search sku={sku}/> }
     if @lines.is_empty() { <p class="empty">"Every cage has been opened."</p> }
-    <div class="lanes">
+    <div class="sections">
       for section in sections.in_order(session.plan.protects_refunds) {
-        <LaneOfCages section={section} cages={sections.cages_in(section, @lines)}/>
+        <QueueSection section={section} cages={sections.cages_in(section, @lines)}/>
       }
     </div>
   </section>
 }
 
-view LaneOfCages(section: Section, cages: List<Placed>) {
+view QueueSection(section: Section, cages: List<Placed>) {
   live is_over = session.trial.is_finished()
   live words = heading(section, session.plan.protects_refunds)
   live is_unfolded = session.unfolded.has(section)
@@ -49,7 +49,7 @@ view LaneOfCages(section: Section, cages: List<Placed>) {
   live more = cages.size - @folded.size
 
   if not cages.is_empty() {
-    <div class="lane lane-{section.name}">
+    <div class="section section-{section.name}">
       <h3>
         {@words.0}
         if not @is_over { <small>{@words.1}</small> }

@@ -10,12 +10,13 @@ test "the queue lists every cage, by value" {
   tab = open_tab("/")
   tab.click("Show 1 more")
   expect tab.is_visible("149 parcels in 18 cages") and tab.count(css(".wire-cage .parcel")) == 149
-  expect tab.texts(css(".lane-by_value .name b"))[..4] == ["Cage 2", "Cage 17", "Cage 10", "Cage 9"]
+  expect tab.texts(css(".section-by_value .name b"))[..4]
+    == ["Cage 2", "Cage 17", "Cage 10", "Cage 9"]
   expect tab.texts(css(".place")) == List.filled_by(18, at => "{at + 1}")
 }
 
 fn cages_under(tab: BrowserTab, section: Section) -> List<Int> {
-  names = tab.texts(css(".lane-{section.name} .name b"))
+  names = tab.texts(css(".section-{section.name} .name b"))
   names.map(name => name.replace("Cage ", "").to_int() else panic("it's a number"))
 }
 
@@ -24,18 +25,18 @@ test "cages with no shortage to fill come after those by value, and before those
   expect cages_under(tab, :by_value).size == 12
   expect cages_under(tab, :no_shortage) == [1, 3, 8, 13, 15]
   tab.click("Hold back cage 3")
-  expect tab.texts(css(".lane h3 small")) == [
+  expect tab.texts(css(".section h3 small")) == [
     "Most dollars for each parcel first.",
     "Opened oldest first, for their refunds.",
     "Opened last, unless they're rushed for their refunds.",
   ]
 
   for cage in [1, 8, 13, 15, 16] {
-    expect tab.has_text(css(".lanes"), "No shortage to fill")
+    expect tab.has_text(css(".sections"), "No shortage to fill")
     tab.press_in("Hold back cage {cage}", "enter")
   }
 
-  expect not tab.has_text(css(".lanes"), "No shortage to fill")
+  expect not tab.has_text(css(".sections"), "No shortage to fill")
 }
 
 test "on day 7, nothing is short, and a wider margin rushes more cages" {
@@ -47,8 +48,9 @@ test "on day 7, nothing is short, and a wider margin rushes more cages" {
   tab.type("Refund margin in hours", "2")
   expect cages_under(tab, :rushed).is_empty()
   tab.type("Refund margin in hours", "3")
-  expect cages_under(tab, :rushed) == [58, 59] and tab.has_text(css(".lanes"), "Rushed for refunds")
-  expect tab.texts(css(".lane-rushed .value")) == ["$0", "$0"]
+  expect cages_under(tab, :rushed) == [58, 59]
+    and tab.has_text(css(".sections"), "Rushed for refunds")
+  expect tab.texts(css(".section-rushed .value")) == ["$0", "$0"]
   tab.type("Refund margin in hours", "8")
   expect cages_under(tab, :rushed) == [58, 59, 60, 61, 62]
   expect cages_under(tab, :no_shortage).is_empty()
@@ -75,7 +77,7 @@ test "the rushed cages fold separately from those with no shortage to fill" {
   expect cages_under(tab, :rushed) == List.filled_by(15, at => 81 + at)
   expect tab.texts(css(".fold")) == ["Show fewer", "Show 16 more"]
   tab.press_in("Show 16 more", "enter")
-  tab.press_in(css(".lane-rushed .fold"), "enter")
+  tab.press_in(css(".section-rushed .fold"), "enter")
   expect tab.texts(css(".fold")) == ["Show 10 more", "Show fewer"]
 
   // The cage that has the keyboard's focus stays, until its own list's button is pressed.
@@ -167,9 +169,9 @@ test "a cage that the keyboard releases is scrolled into view on a phone" {
   tab.press_in("Pick cage 90", "enter")
   tab.click("Show fewer")
   tab.press_in("Pick cage 90", "enter")
-  (button, lanes) = (tab.bounding_box("Pick cage 90"), tab.bounding_box(css(".lanes")))
-  expect max(0.0, lanes.y) <= button.y
-  expect button.y + button.height <= min(740.0, lanes.y + lanes.height)
+  (button, list) = (tab.bounding_box("Pick cage 90"), tab.bounding_box(css(".sections")))
+  expect max(0.0, list.y) <= button.y
+  expect button.y + button.height <= min(740.0, list.y + list.height)
 }
 
 test "finding a size shows every parcel with that label, however the list is folded" {
@@ -226,7 +228,7 @@ test "a picked cage moves to the front and takes its shortages with it, until it
   expect tab.texts(css("[data-cage='12'] .value")) == ["$0"]
 
   tab.click("Pick cage 13")
-  expect tab.count(css(".lane-picked")) == 0
+  expect tab.count(css(".section-picked")) == 0
   expect tab.texts(css("[data-cage='12'] .value")) == ["$56"]
 }
 
@@ -234,9 +236,9 @@ test "her picks can be dragged into another order" {
   tab = open_tab("/")
   tab.click("Pick cage 9")
   tab.click("Pick cage 10")
-  expect tab.texts(css(".lane-picked .name b")) == ["Cage 9", "Cage 10"]
-  tab.drag(css("[data-cage='10'] .wire-cage"), css(".lane-picked h3"))
-  expect tab.texts(css(".lane-picked .name b")) == ["Cage 10", "Cage 9"]
+  expect tab.texts(css(".section-picked .name b")) == ["Cage 9", "Cage 10"]
+  tab.drag(css("[data-cage='10'] .wire-cage"), css(".section-picked h3"))
+  expect tab.texts(css(".section-picked .name b")) == ["Cage 10", "Cage 9"]
 }
 
 test "unprotected, a held cage waits at the back until it's overdue, and then beats her pick" {
@@ -247,21 +249,21 @@ test "unprotected, a held cage waits at the back until it's overdue, and then be
   expect tab.texts(css(".name b")).last() == "Cage 1"
   tab.click("Play")
   let_clock_run(60)
-  expect tab.texts(css(".lane-held .deadline")) == ["Due now"]
+  expect tab.texts(css(".section-held .deadline")) == ["Due now"]
   tab.click("Pause")
   tab.click(css(".fold"))
   tab.click("Pick cage 28")
   tab.click("Play")
   let_clock_run(5)
-  expect tab.texts(css(".lane-overdue .name > :not(.source)")) == ["Cage 1", "5m overdue"]
-  expect tab.texts(css(".lane-picked .name b")) == ["Cage 28"]
+  expect tab.texts(css(".section-overdue .name > :not(.source)")) == ["Cage 1", "5m overdue"]
+  expect tab.texts(css(".section-picked .name b")) == ["Cage 28"]
   expect tab.texts(css(".name b"))[..2] == ["Cage 1", "Cage 28"]
     and tab.is_disabled("Hold back cage 1")
 }
 
 test "the margin starts at nothing, and a wider one takes the workers off their best parcels" {
   tab = open_tab("/")
-  expect tab.has_text(css(".margin"), "Keep 0h to spare") and tab.count(css(".lane-rushed")) == 0
+  expect tab.has_text(css(".margin"), "Keep 0h to spare") and tab.count(css(".section-rushed")) == 0
   tab.type("Refund margin in hours", "8")
   expect tab.has_text(css(".margin"), "Keep 8h to spare")
   expect cages_under(tab, :rushed)[..3] == [1, 2, 3]
@@ -318,7 +320,7 @@ test "a double click holds back one cage, and the page stays where it is" {
   tab.resize(1400, 900)
   top = tab.bounding_box(css(".timeline")).y
   tab.double_click("Hold back cage 17")
-  expect tab.texts(css(".lane-held .name b")) == ["Cage 17"]
+  expect tab.texts(css(".section-held .name b")) == ["Cage 17"]
   expect tab.bounding_box(css(".timeline")).y == top
 }
 
@@ -336,7 +338,7 @@ test "once the season is over, nothing offers to override it" {
   expect tab.count(overriders) > 0
   tab.click("Finish season")
   tab.click("Dock")
-  expect tab.texts(css(".lane-picked .name b")) == ["Cage 125"]
+  expect tab.texts(css(".section-picked .name b")) == ["Cage 125"]
   expect tab.count(overriders) == 0
 
   // She can still read every cage that's left.

@@ -52,7 +52,7 @@ view OverrideButtons(cage: Int, is_fixed: Bool) {
   fn give(change: Override, button: HtmlName, click: PointerEvent) {
     session.override(change)
 
-    // The keyboard's focus follows the row to its new lane. A pointer has no use for that.
+    // The keyboard's focus follows the row to its new heading. A pointer has no use for that.
     is_by_keyboard = click.click_count == 0
     session.follow_cage(if is_by_keyboard { cage } else { none })
     if is_by_keyboard { focus.move_to(button) }

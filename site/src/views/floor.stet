@@ -28,7 +28,7 @@ pub view Floor() {
         </div>
       }
     </div>
-    for worker in Worker.all { <WorkerLane worker={worker}/> }
+    for worker in Worker.all { <WorkerRow worker={worker}/> }
     <div class="benches">
       <NextCage/>
       <Bench station={:cleaning} pairs={session.plan.cleaning}/>
@@ -38,7 +38,7 @@ pub view Floor() {
   </section>
 }
 
-view WorkerLane(worker: Worker) {
+view WorkerRow(worker: Worker) {
   live job = session.dock.job_of(worker)
   live post: Station? = session.dock.overrides.posts.get(worker)
   live station = @job?.work.station() else @post else Station.opening

@@ -92,24 +92,24 @@ test "a worker's job and reason aren't cut off on a phone" {
 }
 
 // Such as "Sandal 40 | Best value".
-fn lane(tab: BrowserTab, worker: Worker) -> Text {
+fn row_of(tab: BrowserTab, worker: Worker) -> Text {
   tab.texts(css("[data-worker={worker.name}] :is(.in-hand b, small)")).join(" | ")
 }
 
-test "a lent worker's lane says where they are, through a reload, until the hour is up" {
+test "a lent worker's row says where they are, through a reload, until the hour is up" {
   tab = open_tab("/")
   tab.click("Lend Dev for an hour")
-  expect lane(tab, :dev) == "Sandal 40 | Packing next"
-    and lane(tab, :chi) == "Sandal 41 | Best value"
+  expect row_of(tab, :dev) == "Sandal 40 | Packing next"
+    and row_of(tab, :chi) == "Sandal 41 | Best value"
   play_for(tab, 15)
-  expect lane(tab, :dev) == "At packing, back in 1h"
+  expect row_of(tab, :dev) == "At packing, back in 1h"
   expect tab.count(css(".token")) == 3 and tab.count(css("[data-worker=dev] .track")) == 0
   play_for(tab, 30)
-  expect lane(tab, :dev) == "At packing, back in 30m"
+  expect row_of(tab, :dev) == "At packing, back in 30m"
   tab.reload()
-  expect lane(tab, :dev) == "At packing, back in 30m" and tab.is_visible("Call Dev back")
+  expect row_of(tab, :dev) == "At packing, back in 30m" and tab.is_visible("Call Dev back")
   play_for(tab, 30)
-  expect lane(tab, :dev) == "Boot 37 | Best value" and tab.is_visible("Lend Dev for an hour")
+  expect row_of(tab, :dev) == "Boot 37 | Best value" and tab.is_visible("Lend Dev for an hour")
 }
 
 test "the button calls a worker back from the press until they're back, and keeps the focus" {
@@ -118,30 +118,30 @@ test "the button calls a worker back from the press until they're back, and keep
   expect tab.texts(css(".worker button")) == ["Lend 1h", "Lend 1h", "Lend 1h", "Call back"]
   expect tab.is_focused("Call Dev back")
   tab.press("enter")
-  expect tab.is_focused("Lend Dev for an hour") and lane(tab, :dev) == "Sandal 40 | Best value"
+  expect tab.is_focused("Lend Dev for an hour") and row_of(tab, :dev) == "Sandal 40 | Best value"
   tab.press("enter")
   tab.press("p")
   let_clock_run(30)
-  expect lane(tab, :dev) == "At packing, back in 45m" and tab.is_focused("Call Dev back")
+  expect row_of(tab, :dev) == "At packing, back in 45m" and tab.is_focused("Call Dev back")
   tab.press("enter")
-  expect lane(tab, :dev) == "At packing, back in 5m" and tab.is_focused("Call Dev back")
+  expect row_of(tab, :dev) == "At packing, back in 5m" and tab.is_focused("Call Dev back")
   let_clock_run(5)
-  expect lane(tab, :dev) == "Sandal 40 | Best value" and tab.is_focused("Lend Dev for an hour")
+  expect row_of(tab, :dev) == "Sandal 40 | Best value" and tab.is_focused("Lend Dev for an hour")
 }
 
 test "an idle worker is packing next, and comes back to the post that she set meanwhile" {
   tab = open_tab("/")
   tab.type("Post Dev", "Pairing")
   play_for(tab, 20)
-  expect lane(tab, :dev) == "Nothing to do"
+  expect row_of(tab, :dev) == "Nothing to do"
   tab.click("Lend Dev for an hour")
-  expect lane(tab, :dev) == "Packing next"
+  expect row_of(tab, :dev) == "Packing next"
   play_for(tab, 5)
   tab.type("Post Dev", "Opening")
-  expect lane(tab, :dev) == "At packing, back in 1h"
+  expect row_of(tab, :dev) == "At packing, back in 1h"
   play_for(tab, 60)
   expect tab.has_text(css("[data-worker=dev] .token"), "Opening")
-  expect lane(tab, :dev).ends_with("Posted by you")
+  expect row_of(tab, :dev).ends_with("Posted by you")
 }
 
 test "she's told who is kept for a rush, and they go if she turns the switch off" {
@@ -170,7 +170,7 @@ test "lending everyone during a rush makes no refund late, and nobody can be len
   expect tab.count(css(".worker button:disabled")) == 4
 }
 
-test "the buttons and a lent worker's lane fit a phone" {
+test "the buttons and a lent worker's row fit a phone" {
   set_time_limit(120s)
   tab = open_tab("/")
   tab.resize(360, 740)
@@ -188,8 +188,8 @@ test "a worker's card shows all its words at 560 pixels" {
   tab.click("Lend Dev for an hour")
   for _ in 0..2 { tab.click("Next day") }
 
-  expect lane(tab, :chi).starts_with("Espadrille 41")
-    and lane(tab, :ana).ends_with("Bench backed up")
+  expect row_of(tab, :chi).starts_with("Espadrille 41")
+    and row_of(tab, :ana).ends_with("Bench backed up")
   tab.resize(560, 900)
   expect not tab.overflows_horizontally(css(".token"))
 }

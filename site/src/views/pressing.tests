@@ -292,7 +292,7 @@ test "any press counts once, from the minute that her window showed all through 
 test "a drag counts once, from the minute that her window shows as the pick or the margin moves" {
   set_time_limit(120s)
   is_own_clock = each(true, false)
-  (slider, heading) = ("Refund margin in hours", css(".lane-picked h3"))
+  (slider, heading) = ("Refund margin in hours", css(".section-picked h3"))
   (grip, (target, x), wanted) = each<(Text, (Text, F64), Override)>(
     ("Move Cage 10", (heading, 10.0), :move_pick(10, 9)),
     (css("[data-cage='10'] .wire-cage"), (heading, 10.0), :move_pick(10, 9)),

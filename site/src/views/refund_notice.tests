@@ -46,7 +46,7 @@ test "protecting them at the pause is in time" {
   tab.click("Next day")
   tab.press_in("Protect them", "enter")
   expect tab.is_checked("Protect refunds") and notices(tab).is_empty() and tab.is_focused("Play")
-  expect tab.texts(css(".lane-rushed .name b")) == ["Cage 1", "Cage 2", "Cage 3"]
+  expect tab.texts(css(".section-rushed .name b")) == ["Cage 1", "Cage 2", "Cage 3"]
   expect finish_season(tab) == ("$22,899", "0")
 }
 

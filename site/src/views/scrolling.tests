@@ -69,7 +69,7 @@ fn make_change(change: QueueChange, tab: BrowserTab, other: BrowserTab) {
       tab.press("p")
     }
     :next_day => tab.press("n")
-    :other_window => other.press_in(css(".lane-no_shortage li:first-child [id^=pick]"), "enter")
+    :other_window => other.press_in(css(".section-no_shortage li:first-child [id^=pick]"), "enter")
     :finding => tab.fire_event(css("[data-sku=sandal-40]"), "click")
     :unfolding => tab.fire_event(css(".fold"), "click")
     :keyboard => tab.press("enter")
