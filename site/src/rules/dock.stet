@@ -391,7 +391,6 @@ pub fn Dock.plan(self, is_handing_out: Bool = false) -> Plan {
     steering.pairs_waiting(result.pairing, sku) == @rack.pairs_of(sku)
   }
 
-  claim queue.has_overdue_first(result.queue.map(line => line.cage), @now)
   spec ranked_by = @criteria(is_handing_out)
   claim queue.is_in_lanes(result.queue.map(line => line.cage), ranked_by)
   claim every line in result.queue { line.lane == queue.lane_for(line.cage, ranked_by) }

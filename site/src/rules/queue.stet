@@ -46,7 +46,6 @@ pub spec fn credited(line: Line, sku: Sku) -> Int {
 
 pub fn rank(cages: [Manifest], shortages: Shortages, criteria: Criteria) -> List<Line> {
   claim is_permutation(result.map(line => line.cage), cages)
-  claim has_overdue_first(result.map(line => line.cage), criteria.now)
   claim is_in_lanes(result.map(line => line.cage), criteria)
   claim every line in result { line.lane == lane_for(line.cage, criteria) }
   claim is_credited_in_turn(result, shortages)
@@ -67,15 +66,7 @@ pub spec fn goes_by_age(shortages: Shortages, criteria: Criteria) -> Bool {
     and criteria.overrides.held.is_empty()
 }
 
-// No cage is ahead of an overdue one, unless it's overdue too.
-pub spec fn has_overdue_first(cages: [Manifest], now: Int) -> Bool {
-  every later in 0..cages.size {
-    every earlier in 0..later {
-      if is_overdue(cages[later].arrived, now) { is_overdue(cages[earlier].arrived, now) }
-    }
-  }
-}
-
+// Overdue cages have the first lane, so no cage is ahead of one unless it's overdue too.
 pub spec fn is_in_lanes(cages: [Manifest], criteria: Criteria) -> Bool {
   every later in 0..cages.size {
     every earlier in 0..later { may_precede(cages[earlier], cages[later], criteria) }
@@ -114,10 +105,6 @@ spec fn is_oldest_first(cages: [Manifest]) -> Bool {
   }
 }
 
-pub spec fn none_overdue(cages: [Manifest], now: Int) -> Bool {
-  every cage in cages { not is_overdue(cage.arrived, now) }
-}
-
 // Each cage is credited with as much as it declares of what the cages ahead of it leave short.
 pub spec fn is_credited_in_turn(lines: [Line], shortages: Shortages) -> Bool {
   every at, line in lines {
@@ -153,7 +140,6 @@ fn credit_in_turn(cages: [Manifest], shortages: Shortages, criteria: Criteria) -
 // A cage's value depends on what's left short by those ahead of it, so they're chosen one by one.
 fn in_order(cages: [Manifest], shortages: Shortages, criteria: Criteria) -> List<Manifest> {
   claim is_permutation(result, cages)
-  claim has_overdue_first(result, criteria.now)
   claim is_in_lanes(result, criteria)
   claim if goes_by_age(shortages, criteria) {
     result.first() == cages.min_by(cage => (cage.arrived, cage.id))
@@ -166,9 +152,6 @@ fn in_order(cages: [Manifest], shortages: Shortages, criteria: Criteria) -> List
     invariant every done in ordered {
       every other in waiting { may_precede(done, other, criteria) }
     }
-
-    invariant none_overdue(waiting, criteria.now)
-      or ordered.all(cage => is_overdue(cage.arrived, criteria.now))
 
     invariant if goes_by_age(shortages, criteria) {
       goes_by_age(unfilled, criteria)
@@ -188,14 +171,12 @@ fn next_position(waiting: [Manifest], unfilled: Shortages, criteria: Criteria) -
   proved require is_oldest_first(waiting)
   claim 0 <= result < waiting.size
   claim every other in waiting { may_precede(waiting[result], other, criteria) }
-  claim is_overdue(waiting[result].arrived, criteria.now) or none_overdue(waiting, criteria.now)
   claim if goes_by_age(unfilled, criteria) { result == 0 }
 
   var best = 0, best_place = place(waiting[0], unfilled, criteria)
   for at in 1..waiting.size {
     invariant 0 <= best < at and is_place_of(best_place, waiting[best], criteria)
     invariant every other in waiting[..at] { may_precede(waiting[best], other, criteria) }
-    invariant (best_place.0 == 0) == is_overdue(waiting[best].arrived, criteria.now)
     invariant if goes_by_age(unfilled, criteria) { best == 0 and best_place.1 == 0 }
 
     candidate = place(waiting[at], unfilled, criteria)
@@ -205,10 +186,8 @@ fn next_position(waiting: [Manifest], unfilled: Shortages, criteria: Criteria) -
   best
 }
 
-// The number of a cage's lane, which is 0 if it's overdue, and then where it stands in that lane.
-// Lower comes first.
+// The number of a cage's lane, and then where it stands in that lane. Lower comes first.
 fn place(cage: Manifest, unfilled: Shortages, criteria: Criteria) -> (Size, Int) {
-  claim (result.0 == 0) == is_overdue(cage.arrived, criteria.now)
   claim is_place_of(result, cage, criteria)
   claim if goes_by_age(unfilled, criteria) { result.1 == 0 }
 

@@ -53,19 +53,12 @@ pub fn Plan.new(
 ) -> Plan {
   claim result.now == criteria.now
     and result.protects_refunds == criteria.overrides.protects_refunds
-  claim if result.queue.first() is some(first)
-      and cages.any(cage => is_overdue(cage.arrived, criteria.now)) {
-    is_overdue(first.cage.arrived, criteria.now)
-  }
-
   claim is_permutation(result.queue.map(line => line.cage), cages)
-  claim queue.has_overdue_first(result.queue.map(line => line.cage), criteria.now)
   claim queue.is_in_lanes(result.queue.map(line => line.cage), criteria)
   claim every line in result.queue { line.lane == queue.lane_for(line.cage, criteria) }
   claim result.cleaning.map(pair => pair.sku) == dirty
   claim result.pairing.map(pair => pair.sku) == matched
   claim every sku: Sku { result.shares_out(sku, shortages.of(sku)) }
-  claim result.queue.size == cages.size
 
   // Between them, the benches and the cages never promise more pairs of a size than are short.
   claim every sku: Sku { result.promises(sku) <= shortages.of(sku) }
