@@ -158,6 +158,8 @@ pub fn Dock.new(season: Season, policy: Policy) -> Dock {
 
 pub fn Dock.is_finished(self) -> Bool { @now >= clock.season_end }
 
+fn Dock.next_step(self) -> Int { @now + clock.step_minutes }
+
 pub fn Dock.apply(edit self, override: Override) {
   claim identical(self, Dock { ..old self, overrides: @overrides, loans: @loans })
 
@@ -327,16 +329,17 @@ pub spec fn Dock.free_from(self, start: Int) -> [Int] {
   Worker.all.map(worker => @free_at(worker, start))
 }
 
-// A worker with no job starts now if jobs are being handed out, and otherwise at the next step. One
-// who's at packing starts when they're due back.
-pub fn Dock.deadlines(self, is_handing_out: Bool = false) -> List<Deadline> {
-  claim deadlines.are_true_of(
-    result,
-    @cages,
-    @free_from(if is_handing_out { @now } else { @now + 5 }),
-  )
+// The deadlines between steps, when a worker with no job has to wait for the next one.
+pub fn Dock.deadlines(self) -> List<Deadline> {
+  claim deadlines.are_true_of(result, @cages, @free_from(@now + 5))
 
-  start = if is_handing_out { @now } else { @now + clock.step_minutes }
+  @deadlines_from(@next_step())
+}
+
+// A worker with no job begins at `start`, and one who's at packing when they're due back.
+pub fn Dock.deadlines_from(self, start: Int) -> List<Deadline> {
+  claim deadlines.are_true_of(result, @cages, @free_from(start))
+
   deadlines.project(@cages, @free_times(start))
 }
 
@@ -355,19 +358,14 @@ fn Dock.free_times(self, start: Int) -> FreeTimes {
   free_at
 }
 
-fn Dock.criteria(self, is_handing_out: Bool) -> Criteria {
-  claim (result.now, result.overrides) == (@now, @overrides)
+// The last deadline that's tight at her margin, if a worker with no job begins at `start`.
+fn Dock.last_tight(self, start: Int) -> Int? {
   claim every due: Int {
-    (result.last_tight is some(last) and due <= last) == deadlines.is_rushed(
-      due,
-      @deadlines(is_handing_out: is_handing_out),
-      @overrides.margin_hours,
-    )
+    (result is some(last) and due <= last)
+      == deadlines.is_rushed(due, @deadlines_from(start), @overrides.margin_hours)
   }
 
-  found = @deadlines(is_handing_out: is_handing_out)
-  last_tight = deadlines.last_tight(found, @overrides.margin_hours)
-  Criteria { now: @now, overrides: @overrides, trust: @trust, last_tight }
+  deadlines.last_tight(@deadlines_from(start), @overrides.margin_hours)
 }
 
 // The last tight deadline, if she has to be told of it because nothing is protecting its refunds.
@@ -379,10 +377,18 @@ pub fn Dock.warning(self) -> Int? {
   }
 
   if @overrides.protects_refunds or @is_finished() { return none }
-  deadlines.last_tight(@deadlines(), @overrides.margin_hours)
+  @last_tight(@next_step())
 }
 
-pub fn Dock.plan(self, is_handing_out: Bool = false) -> Plan {
+// The plan between steps, which is the one that the page shows.
+pub fn Dock.plan(self) -> Plan {
+  claim result == @plan_from(@now + 5)
+
+  @plan_from(@next_step())
+}
+
+// `start` is when a worker with no job begins, which decides what's rushed.
+fn Dock.plan_from(self, start: Int) -> Plan {
   // The plan has all the work that's waiting on this dock, and nothing else.
   claim result.now == @now and result.protects_refunds == @overrides.protects_refunds
   claim is_permutation(result.queue.map(line => line.cage), @manifests())
@@ -391,7 +397,7 @@ pub fn Dock.plan(self, is_handing_out: Bool = false) -> Plan {
     steering.pairs_waiting(result.pairing, sku) == @rack.pairs_of(sku)
   }
 
-  spec ranked_by = @criteria(is_handing_out)
+  spec ranked_by = @criteria(start)
   claim queue.is_in_lanes(result.queue.map(line => line.cage), ranked_by)
   claim every line in result.queue { line.lane == queue.lane_for(line.cage, ranked_by) }
   claim every sku: Sku { result.shares_out(sku, @short_by(sku)) }
@@ -408,8 +414,15 @@ pub fn Dock.plan(self, is_handing_out: Bool = false) -> Plan {
     }
   }
 
-  criteria = @criteria(is_handing_out)
+  criteria = @criteria(start)
   Plan(@manifests(), @dirty.map(pair => pair.sku()), @rack.matched(), @shortages(), criteria)
+}
+
+fn Dock.criteria(self, start: Int) -> Criteria {
+  claim (result.now, result.overrides) == (@now, @overrides)
+  claim result.last_tight == @last_tight(start)
+
+  Criteria { now: @now, overrides: @overrides, trust: @trust, last_tight: @last_tight(start) }
 }
 
 fn Dock.manifests(self) -> List<Manifest> {
@@ -421,8 +434,7 @@ fn Dock.manifests(self) -> List<Manifest> {
 
 spec fn Dock.has_protected_rush(self) -> Bool {
   @overrides.protects_refunds
-    and @deadlines(is_handing_out: true)
-      .any(deadline => deadline.spare < 60 * @overrides.margin_hours + 20)
+    and @deadlines_from(@now).any(deadline => deadline.spare < 60 * @overrides.margin_hours + 20)
 }
 
 // When each worker would be free, if this one were away until that minute.
@@ -513,7 +525,7 @@ fn Dock.settle_loan(edit self, worker: Worker) {
 fn Dock.is_rushing(self) -> Bool {
   claim result == @has_protected_rush()
 
-  @overrides.protects_refunds and @criteria(true).last_tight is not none
+  @overrides.protects_refunds and @last_tight(@now) is not none
 }
 
 // Whether refunds can do without this worker until that minute.
@@ -646,7 +658,7 @@ fn Dock.choose_for(self, worker: Worker) -> Choice? {
   // While refunds are protected, any tight deadline sends every free worker to the oldest cage.
   spec margin = if @policy == :console { @overrides.margin_hours } else { 0 }
   claim if @is_protected()
-      and @deadlines(is_handing_out: true).any(deadline => deadline.spare < 60 * margin + 20) {
+      and @deadlines_from(@now).any(deadline => deadline.spare < 60 * margin + 20) {
     result is some(choice)
       and choice.task is :open(chosen, _)
       and every cage in @cages { chosen.arrived <= cage.arrived }
@@ -665,21 +677,19 @@ fn Dock.choose_for(self, worker: Worker) -> Choice? {
   prove every due: Int {
     if not punctuality.has_slack(self, due) {
       @cages.any(cage => deadlines.due_of(cage.arrived) == due)
-        and if @deadlines(is_handing_out: true) returns found {
-          found.any(deadline => deadline.spare < 20)
-        }
+        and if @deadlines_from(@now) returns found { found.any(deadline => deadline.spare < 20) }
     }
   } by {
     punctuality.is_tight_without_slack(self, due)
   }
 
   match @policy {
-    :console => @plan(is_handing_out: true).choose(@overrides.posts.get(worker))
+    :console => @plan_from(@now).choose(@overrides.posts.get(worker))
     :oldest_first => steering.oldest_first(
       @manifests(),
       @dirty.map(pair => pair.sku()),
       @rack.matched(),
-      @deadlines(is_handing_out: true),
+      @deadlines_from(@now),
       @now,
     )
   }

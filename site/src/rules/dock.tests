@@ -105,7 +105,7 @@ test "an idle worker counts from now while jobs are handed out, and otherwise fr
   dock.cages = season.cages
 
   // The cage is due at 1,340, and two workers are idle.
-  expect dock.deadlines(is_handing_out: true).map(deadline => deadline.spare) == [1325]
+  expect dock.deadlines_from(dock.now).map(deadline => deadline.spare) == [1325]
   expect dock.deadlines().map(deadline => deadline.spare) == [1320]
 }
 
@@ -232,7 +232,7 @@ fn expect_no_order_promised_twice(dock: Dock) {
 // one that it needs is in a cage that she hasn't held back. This goes by labels, and not by lanes.
 fn expect_short_sizes_first(dock: Dock) {
   is_pressed = dock.cages.any(cage => dock.overrides.picked.has(cage.id))
-    or plain.deadlines(dock, true).any(row => row.spare < 60 * dock.overrides.margin_hours + 20)
+    or plain.deadlines(dock, dock.now).any(row => row.spare < 60 * dock.overrides.margin_hours + 20)
   if dock.policy != :console or is_pressed { return }
 
   at_benches = dock.dirty.map(pair => pair.sku()) + dock.rack.matched()
@@ -274,11 +274,10 @@ fn errand_of(choice: Choice) -> Errand {
 }
 
 fn expect_plain_answers(dock: Dock) {
-  for is_handing_out in [false, true] {
-    expect dock.deadlines(is_handing_out: is_handing_out) == plain.deadlines(dock, is_handing_out)
-  }
+  expect dock.deadlines() == plain.deadlines(dock, dock.now + 5)
+  expect dock.deadlines_from(dock.now) == plain.deadlines(dock, dock.now)
 
-  (plan, sheet) = (dock.plan(), plain.sheet(dock, false))
+  (plan, sheet) = (dock.plan(), plain.sheet(dock, dock.now + 5))
   expect plan.cleaning.map(pair => (pair.sku, pair.worth)) == sheet.cleaning
   expect plan.pairing.map(pair => (pair.sku, pair.worth)) == sheet.pairing
   expect plan.queue.map(line => (line.cage.id, line.lane, line.value()))
@@ -286,7 +285,7 @@ fn expect_plain_answers(dock: Dock) {
   expect plan.queue.map(line => line.credits.map(credit => credit.worth()))
     == sheet.queue.map(line => line.worths.filter(worth => worth > 0))
 
-  handed_out = plain.sheet(dock, true)
+  handed_out = plain.sheet(dock, dock.now)
   for worker in Worker.all {
     expect dock.choose_for(worker).map(errand_of) == match dock.policy {
       :console =>

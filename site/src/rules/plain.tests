@@ -109,10 +109,11 @@ pub fn open_in_turn(cages: [Cage], free_at: [Int]) -> List<Deadline> {
   rows.values()
 }
 
-pub fn deadlines(dock: Dock, is_handing_out: Bool) -> List<Deadline> {
+// A worker with no job begins at `start`.
+pub fn deadlines(dock: Dock, start: Int) -> List<Deadline> {
   taken =
     dock.jobs.map(job => job.done_at) + Worker.all.filter_map(worker => dock.loans.back_at(worker))
-  idle = List.filled(4 - taken.size, if is_handing_out { dock.now } else { dock.now + 5 })
+  idle = List.filled(4 - taken.size, start)
   open_in_turn(dock.cages, taken + idle)
 }
 
@@ -185,9 +186,9 @@ fn standing(line: Ranked, dock: Dock) -> (Int, Int, Int, Int) {
   (lane_number, within, line.cage.arrived, line.cage.id)
 }
 
-pub fn sheet(dock: Dock, is_handing_out: Bool) -> Sheet {
+pub fn sheet(dock: Dock, start: Int) -> Sheet {
   needed = 60 * dock.overrides.margin_hours + 20
-  tight = deadlines(dock, is_handing_out).filter(row => row.spare < needed).map(row => row.due)
+  tight = deadlines(dock, start).filter(row => row.spare < needed).map(row => row.due)
   (dirty, strays) = (dock.dirty.map(pair => pair.right.sku), matched(dock.rack.shoes))
   var ahead = dirty + strays, waiting = copy dock.cages, lines = List<Ranked>()
   while waiting.map(cage => ranked(cage, ahead, tight, dock)).min_by(line => standing(line, dock))
@@ -243,7 +244,7 @@ pub fn oldest_errand(dock: Dock) -> Errand? {
   (dirty, strays) = (dock.dirty.map(pair => pair.right.sku), matched(dock.rack.shoes))
   rules: List<(Bool, Station, Reason)> = [
     (waited > 1440, :opening, :overdue),
-    (deadlines(dock, true).any(row => row.spare < 20), :opening, :rushed),
+    (deadlines(dock, dock.now).any(row => row.spare < 20), :opening, :rushed),
     (dirty.size >= 16, :cleaning, :backed_up),
     (strays.size >= 4, :pairing, :backed_up),
     (oldest is not none, :opening, :next_in_line),

@@ -19,7 +19,7 @@ proof fn room_is_shared(dock: Dock, start: Int, minute: Int) {
 pub proof fn is_tight_without_slack(dock: Dock, due: Int) {
   require not has_slack(dock, due)
   claim dock.cages.any(cage => due_of(cage.arrived) == due)
-  claim if dock.deadlines(is_handing_out: true) returns found {
+  claim if dock.deadlines_from(dock.now) returns found {
     found.any(deadline => deadline.spare < 20)
   }
 
