@@ -241,10 +241,13 @@ pub fn Dock.step(edit self, season: Season) {
   claim if old @is_finished() { identical(self, old self) } else { @now == old @now + 5 }
 
   if @is_finished() { return }
-  @work_one_step()
-  now = @now
+  now = @next_step()
+  @now = now
+  @loans.pass_step(now)
+  done = take_done(edit @jobs, now)
+  @finish_jobs(done)
   @cages.append(season.cages.filter(cage => cage.arrived == now))
-  @serve_orders(season.orders_at(@now))
+  @serve_orders(season.orders_at(now))
   prove every due: Int {
     if due <= deadlines.due_of(old @now) and punctuality.is_on_course(old self, due, @now) {
       punctuality.is_on_course(self, due, @now)
@@ -757,37 +760,34 @@ fn Dock.take_parcel(edit self, wanted: Manifest, label: Sku) -> Opening? {
   opening
 }
 
-// Moves the clock on, and finishes the jobs and the loans that are done by then.
-fn Dock.work_one_step(edit self) {
-  claim @policy == old @policy and identical(@overrides, old @overrides)
-  claim @now == old @now + 5 and @cages == old @cages and @shelf.new_stock == old @shelf.new_stock
-  claim @jobs == (old @jobs).filter(job => job.done_at > @now)
-  claim @loans.minutes
-    == old @loans.minutes + 5 * Worker.all.count(worker => old @loans.is_away(worker))
-  claim every worker: Worker {
-    if old @loans.back_at(worker) == @now {
-      @loans.of(worker) is none
-    } else {
-      @loans.of(worker) == old @loans.of(worker)
-    }
+// Takes the jobs that are done by `now` out of the workers' hands.
+fn take_done(edit jobs: List<Job>, now: Int) -> List<Job> {
+  claim result == (old jobs).filter(job => job.done_at <= now)
+  claim jobs == (old jobs).filter(job => job.done_at > now)
+  claim every shoe: Shoe {
+    stocktake.in_hands(jobs, shoe) + result.sum(job => stocktake.after_work(job.work, shoe))
+      == stocktake.worked_on(old jobs, now, shoe)
   }
 
+  done = jobs.filter(job => job.done_at <= now)
+  jobs.retain(job => job.done_at > now)
+  done
+}
+
+fn Dock.finish_jobs(edit self, done: [Job]) {
+  claim @policy == old @policy and identical(@overrides, old @overrides)
+  claim @now == old @now and @cages == old @cages and @shelf.new_stock == old @shelf.new_stock
+  claim @jobs == old @jobs and identical(@loans, old @loans)
   claim every shoe: Shoe {
-    stocktake.in_hands(@jobs, shoe) + stocktake.set_down(self, shoe)
-      == stocktake.worked_on(old @jobs, @now, shoe) + stocktake.set_down(old self, shoe)
+    stocktake.set_down(self, shoe)
+      == stocktake.set_down(old self, shoe) + done.sum(job => stocktake.after_work(job.work, shoe))
   }
 
   claim every sku: Sku {
     stocktake.gone_on_sale(self, sku)
-      == stocktake.gone_on_sale(old self, sku)
-        + (old @jobs).count(job => job.done_at <= @now and stocktake.readies(job.work, sku))
+      == stocktake.gone_on_sale(old self, sku) + done.count(job => stocktake.readies(job.work, sku))
   }
 
-  @now += clock.step_minutes
-  @loans.pass_step(@now)
-  done = @jobs.filter(job => job.done_at <= @now)
-  now = @now
-  @jobs.retain(job => job.done_at > now)
   for at, job in done {
     invariant every shoe: Shoe {
       stocktake.set_down(self, shoe)
