@@ -4,6 +4,7 @@ import ./cages { Cage, Contents, Manifest, Parcel, Source, is_overdue }
 import ./catalog { Sku }
 import ./clock
 import ./deadlines { Deadline, FreeTimes }
+import ./jobs { Job, Opening, Work }
 import ./loans { Loan, Loans, loan_minutes }
 import ./overrides { Override, Overrides, Station, Worker }
 import ./punctuality
@@ -12,45 +13,15 @@ import ./season { Season }
 import ./shelf { Shelf }
 import ./shoes { Pair, Shoe, inspect }
 import ./shortages { Shortages, expected_orders }
-import ./steering { Choice, Plan, Reason, Task }
+import ./steering { Choice, Plan, Task }
 import ./stocktake
 import ./strays { Rack }
 import ./tally { Tally }
 import ./trust { Trust }
 
+part dock/handing_out, dock/finishing
+
 pub type Policy = console | oldest_first
-
-pub data Opening { cage: Int, source: Source, arrived: Int, parcel: Parcel }
-
-spec fn Opening.is_from(self, cage: Manifest) -> Bool {
-  (@cage, @source, @arrived) == (cage.id, cage.source, cage.arrived)
-}
-
-pub type Work = opening(Opening) | cleaning(Pair) | pairing(left: Shoe, right: Shoe)
-
-spec fn Work.does(self, task: Task) -> Bool {
-  match task {
-    :open(cage, label) =>
-      self is :opening(opening) and opening.is_from(cage) and opening.parcel.label == label
-    :clean(sku) => self is :cleaning(pair) and pair.left.sku == sku
-    :pair(sku) => self is :pairing(left, right)
-      and left.sku == sku
-      and right.sku == sku
-      and left.side != right.side
-  }
-}
-
-pub data Job { worker: Worker, work: Work, reason: Reason, done_at: Int }
-
-pub spec fn Job.began(self) -> Int { @done_at - @work.station().minutes }
-
-pub spec fn Job.opens_overdue(self, now: Int) -> Bool {
-  @work is :opening(opening) and is_overdue(opening.arrived, now)
-}
-
-pub spec fn Job.opens_oldest(self, cages: [Cage]) -> Bool {
-  @work is :opening(opening) and every cage in cages { opening.arrived <= cage.arrived }
-}
 
 // A parcel that didn't hold a sound pair of what its label said.
 pub data Surprise { minute: Int, cage: Int, parcel: Parcel }
@@ -120,14 +91,6 @@ pub spec fn Dock.keeps_everyone_busy(self) -> Bool {
 // Oldest-first has no switch, and nothing stops its rush.
 pub spec fn Dock.is_protected(self) -> Bool {
   @policy == :oldest_first or @overrides.protects_refunds
-}
-
-spec fn Dock.is_waiting(self, task: Task) -> Bool {
-  match task {
-    :open(wanted, label) => @cages.any(cage => wanted.describes(cage)) and wanted.labels.has(label)
-    :clean(sku) => @dirty.any(pair => pair.left.sku == sku)
-    :pair(sku) => @rack.pairs_of(sku) > 0
-  }
 }
 
 pub fn Dock.new(season: Season, policy: Policy) -> Dock {
@@ -285,23 +248,6 @@ fn Dock.serve_orders(edit self, orders: [Sku]) {
 }
 
 pub fn Dock.job_of(self, worker: Worker) -> Job? { @jobs.first_where(job => job.worker == worker) }
-
-pub fn Work.station(self) -> Station {
-  match self {
-    :opening(_) => :opening
-    :cleaning(_) => :cleaning
-    :pairing(_, _) => :pairing
-  }
-}
-
-// A parcel that's being opened is still known only by its label.
-pub fn Work.sku(self) -> Sku {
-  match self {
-    :opening(opening) => opening.parcel.label
-    :cleaning(pair) => pair.sku()
-    :pairing(left, _) => left.sku
-  }
-}
 
 pub fn Dock.in_hand(self, sku: Sku) -> Int { @jobs.count(job => job.work.sku() == sku) }
 
@@ -540,323 +486,4 @@ fn Dock.can_spare(self, worker: Worker, until: Int) -> Bool {
   var free_at = @free_times(@now)
   free_at[Int(worker)] = until
   deadlines.project(@cages, free_at).all(deadline => deadline.at_risk == 0)
-}
-
-// The plan is made afresh for each worker, since the one before may have filled a shortage, or
-// used up a deadline's spare time.
-fn Dock.assign_workers(edit self) {
-  proved require every job in @jobs { job.began() < @now }
-  proved require if @has_overdue() {
-    every worker: Worker { not @loans.is_away(worker) }
-  }
-
-  claim every due: Int {
-    if @is_protected() and punctuality.is_on_course(old self, due, @now) {
-      punctuality.is_on_course(self, due, @now + 5)
-    }
-  }
-
-  claim @puts_overdue_first() and @keeps_everyone_busy()
-  claim every cage in @cages { cage.came_with(old @cages) }
-  claim every job in old @jobs { @jobs.has(job) }
-  claim every job in @jobs { (old @jobs).has(job) or job.began() == @now }
-  claim every shoe: Shoe {
-    stocktake.on_dock(self, shoe) == stocktake.on_dock(old self, shoe)
-  }
-
-  claim identical(self, Dock { ..old self, cages: @cages, jobs: @jobs, dirty: @dirty, rack: @rack })
-
-  for at, worker in Worker.all {
-    invariant every earlier in Worker.all[..at] { @is_taken(earlier) or not @has_work_for(earlier) }
-    invariant if @has_overdue() {
-      (every earlier in Worker.all[..at] { @is_busy(earlier) }) and every job in @jobs {
-        if job.began() == @now { job.opens_overdue(@now) and job.opens_oldest(@cages) }
-      }
-    }
-
-    // Once there's slack, it no longer matters what the rest of them do.
-    invariant every due: Int {
-      if @is_protected() and punctuality.is_on_course(old self, due, @now) {
-        punctuality.is_on_course(self, due, @now)
-          and (punctuality.has_slack(self, due)
-            or every earlier in Worker.all[..at] { @is_taken(earlier) })
-      }
-    }
-
-    if @job_of(worker) is none and not @loans.is_away(worker) { @assign(worker) }
-  }
-
-  prove every due: Int {
-    if @is_protected() and punctuality.is_on_course(old self, due, @now) {
-      punctuality.is_on_course(self, due, @now + 5)
-    }
-  } by {
-    punctuality.survives_the_wait(self, due)
-  }
-}
-
-fn Dock.assign(edit self, worker: Worker) {
-  proved require not @is_taken(worker)
-  claim every cage in @cages { cage.came_with(old @cages) }
-  claim every shoe: Shoe {
-    stocktake.on_dock(self, shoe) == stocktake.on_dock(old self, shoe)
-  }
-
-  claim identical(self, Dock { ..old self, cages: @cages, jobs: @jobs, dirty: @dirty, rack: @rack })
-  claim if @has_overdue() { old @has_overdue() }
-  claim every other: Worker {
-    if @has_work_for(other) { old @has_work_for(other) }
-  }
-
-  claim @jobs == old @jobs
-    or (@jobs.last() is some(job) and @jobs == old @jobs + [job] and job.began() == @now)
-
-  claim @is_busy(worker) or not @has_work_for(worker)
-  claim if (old self).choose_for(worker) returns some(chosen) {
-    @jobs.last() is some(job)
-      and job.worker == worker
-      and job.work.does(chosen.task)
-      and job.reason == chosen.reason
-  }
-
-  // While any refund is overdue, a free worker opens the oldest cage, whatever has been overridden.
-  claim if old @has_overdue() {
-    @jobs.last() is some(job)
-      and @jobs == old @jobs + [job]
-      and job.worker == worker
-      and job.opens_overdue(@now)
-      and job.opens_oldest(old @cages)
-  }
-
-  claim every due: Int {
-    if punctuality.has_slack(old self, due) { punctuality.has_slack(self, due) }
-  }
-
-  claim every due: Int {
-    if @is_protected() and punctuality.is_on_course(old self, due, @now) {
-      punctuality.is_on_course(self, due, @now)
-        and (punctuality.has_slack(self, due) or @is_busy(worker))
-    }
-  }
-
-  choice = @choose_for(worker) else return
-  work = @take_work(choice.task) else panic("a task is only chosen from work that's waiting")
-  job = Job { worker, work, reason: choice.reason, done_at: @now + work.station().minutes }
-  @jobs.push(job)
-  prove every due: Int {
-    if @is_protected() and punctuality.is_on_course(old self, due, @now) {
-      punctuality.is_on_course(self, due, @now)
-    }
-  } by {
-    punctuality.survives_a_job(old self, self, job, due)
-  }
-}
-
-fn Dock.choose_for(self, worker: Worker) -> Choice? {
-  claim if @has_overdue() { steering.opens_overdue(result, @now) }
-  claim if @has_overdue() and result is some(choice) and choice.task is :open(chosen, _) {
-    every cage in @cages { chosen.arrived <= cage.arrived }
-  }
-
-  // While refunds are protected, any tight deadline sends every free worker to the oldest cage.
-  spec margin = if @policy == :console { @overrides.margin_hours } else { 0 }
-  claim if @is_protected()
-      and @deadlines_from(@now).any(deadline => deadline.spare < 60 * margin + 20) {
-    result is some(choice)
-      and choice.task is :open(chosen, _)
-      and every cage in @cages { chosen.arrived <= cage.arrived }
-  }
-
-  claim if result is some(choice) { @is_waiting(choice.task) } else { not @has_work_for(worker) }
-
-  claim every due: Int {
-    if @is_protected() and not punctuality.has_slack(self, due) {
-      result is some(choice)
-        and choice.task is :open(chosen, _)
-        and deadlines.due_of(chosen.arrived) <= due
-    }
-  }
-
-  prove every due: Int {
-    if not punctuality.has_slack(self, due) {
-      @cages.any(cage => deadlines.due_of(cage.arrived) == due)
-        and if @deadlines_from(@now) returns found { found.any(deadline => deadline.spare < 20) }
-    }
-  } by {
-    punctuality.is_tight_without_slack(self, due)
-  }
-
-  match @policy {
-    :console => @plan_from(@now).choose(@overrides.posts.get(worker))
-    :oldest_first => steering.oldest_first(
-      @manifests(),
-      @dirty.map(pair => pair.sku()),
-      @rack.matched(),
-      @deadlines_from(@now),
-      @now,
-    )
-  }
-}
-
-fn Dock.take_work(edit self, task: Task) -> Work? {
-  proved require @is_waiting(task)
-  claim result is not none
-  claim every cage in @cages { cage.came_with(old @cages) }
-  claim every worker: Worker {
-    if @has_work_for(worker) { old @has_work_for(worker) }
-  }
-
-  claim if result is some(work) { work.does(task) }
-  claim if task is :open(cage, _) {
-    deadlines.lack_one_parcel(@cages, old @cages, cage.arrived)
-  } else {
-    @cages == old @cages
-  }
-
-  claim if @has_overdue() { old @has_overdue() }
-  claim if result is some(work) {
-    every shoe: Shoe {
-      stocktake.on_dock(self, shoe) + stocktake.in_work(work, shoe)
-        == stocktake.on_dock(old self, shoe)
-    }
-  }
-
-  claim identical(self, Dock { ..old self, cages: @cages, dirty: @dirty, rack: @rack })
-
-  match task {
-    :open(cage, label) => :opening(try @take_parcel(cage, label))
-    :clean(sku) => :cleaning(@dirty.remove(try @dirty.find_where(pair => pair.sku() == sku)))
-    :pair(sku) => :pairing(try @rack.take_shoe(sku, :left), try @rack.take_shoe(sku, :right))
-  }
-}
-
-fn Dock.take_parcel(edit self, wanted: Manifest, label: Sku) -> Opening? {
-  claim if old @is_waiting(:open(wanted, label)) { result is not none }
-  claim if result is not none {
-    deadlines.lack_one_parcel(@cages, old @cages, wanted.arrived)
-  }
-
-  claim if result is some(opening) {
-    opening.is_from(wanted)
-      and opening.parcel.label == label
-      and (old @cages).any(cage => wanted.describes(cage) and cage.parcels.has(opening.parcel))
-  }
-
-  claim every cage in @cages { cage.came_with(old @cages) }
-  claim if result is some(opening) {
-    every shoe: Shoe {
-      stocktake.in_cages(@cages, shoe) + stocktake.in_contents(opening.parcel.contents, shoe)
-        == stocktake.in_cages(old @cages, shoe)
-    }
-  }
-
-  claim identical(self, Dock { ..old self, cages: @cages })
-
-  at = try @cages.find_where(cage => cage.id == wanted.id and cage.manifest() == wanted)
-  edit cage = @cages[at]
-  parcel = cage.parcels.remove(try cage.parcels.find_where(parcel => parcel.label == label))
-  opening = Opening { cage: cage.id, source: cage.source, arrived: cage.arrived, parcel }
-  if cage.parcels.is_empty() { _ = @cages.remove(at) }
-  opening
-}
-
-// Takes the jobs that are done by `now` out of the workers' hands.
-fn take_done(edit jobs: List<Job>, now: Int) -> List<Job> {
-  claim result == (old jobs).filter(job => job.done_at <= now)
-  claim jobs == (old jobs).filter(job => job.done_at > now)
-  claim every shoe: Shoe {
-    stocktake.in_hands(jobs, shoe) + result.sum(job => stocktake.after_work(job.work, shoe))
-      == stocktake.worked_on(old jobs, now, shoe)
-  }
-
-  done = jobs.filter(job => job.done_at <= now)
-  jobs.retain(job => job.done_at > now)
-  done
-}
-
-fn Dock.finish_jobs(edit self, done: [Job]) {
-  claim @policy == old @policy and identical(@overrides, old @overrides)
-  claim @now == old @now and @cages == old @cages and @shelf.new_stock == old @shelf.new_stock
-  claim @jobs == old @jobs and identical(@loans, old @loans)
-  claim every shoe: Shoe {
-    stocktake.set_down(self, shoe)
-      == stocktake.set_down(old self, shoe) + done.sum(job => stocktake.after_work(job.work, shoe))
-  }
-
-  claim every sku: Sku {
-    stocktake.gone_on_sale(self, sku)
-      == stocktake.gone_on_sale(old self, sku) + done.count(job => stocktake.readies(job.work, sku))
-  }
-
-  for at, job in done {
-    invariant every shoe: Shoe {
-      stocktake.set_down(self, shoe)
-        == stocktake.set_down(old self, shoe)
-          + done[..at].sum(other => stocktake.after_work(other.work, shoe))
-    }
-
-    invariant every sku: Sku {
-      stocktake.gone_on_sale(self, sku)
-        == stocktake.gone_on_sale(old self, sku)
-          + done[..at].count(other => stocktake.readies(other.work, sku))
-    }
-
-    @finish(job.work)
-  }
-}
-
-fn Dock.finish(edit self, work: Work) {
-  claim @now == old @now and @cages == old @cages and @jobs == old @jobs
-  claim every shoe: Shoe {
-    stocktake.set_down(self, shoe)
-      == stocktake.set_down(old self, shoe) + stocktake.after_work(work, shoe)
-  }
-
-  claim every sku: Sku {
-    stocktake.gone_on_sale(self, sku)
-      == stocktake.gone_on_sale(old self, sku) + (if stocktake.readies(work, sku) { 1 } else { 0 })
-  }
-
-  match work {
-    :opening(opening) => @finish_opening(opening)
-    :cleaning(pair) => @shelf.put(pair.cleaned())
-    :pairing(left, right) => _ = @sort_out(:two(left, right))
-  }
-}
-
-// The customer is refunded whatever was inside.
-fn Dock.finish_opening(edit self, opening: Opening) {
-  @books.record_refund(@now - opening.arrived)
-  was_right = @sort_out(opening.parcel.contents) == opening.parcel.label
-  @trust.learn(opening.source, was_right)
-  if not was_right {
-    @surprises.push(Surprise { minute: @now, cage: opening.cage, parcel: opening.parcel })
-  }
-}
-
-// Inspects the shoes and sends them on. If they were a pair, it returns their style and size.
-fn Dock.sort_out(edit self, contents: Contents) -> Sku? {
-  claim every shoe: Shoe {
-    stocktake.set_down(self, shoe)
-      == stocktake.set_down(old self, shoe) + stocktake.in_contents(contents, shoe)
-  }
-
-  claim identical(self, Dock {
-    ..old self,
-    shelf: @shelf,
-    dirty: @dirty,
-    rack: @rack,
-    ruined_shoes: @ruined_shoes,
-  })
-
-  if contents is :two(one, other) and inspect(one, other) is some(pair) {
-    if pair.is_clean() { @shelf.put(pair) } else { @dirty.push(pair) }
-    return pair.sku()
-  }
-
-  for shoe in contents.shoes() {
-    if shoe.condition == :ruined { @ruined_shoes += 1 } else { @rack.shoes.push(shoe) }
-  }
-
-  none
 }

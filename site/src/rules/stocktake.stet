@@ -2,7 +2,8 @@
 // A Shoe stands for all that are like it: of its style, size, side and condition.
 import ./cages { Cage, Contents }
 import ./catalog { Sku }
-import ./dock { Dock, Job, Work }
+import ./dock { Dock }
+import ./jobs { Job, Work }
 import ./shoes { Pair, Shoe }
 
 // Every shoe like this one that the dock has, or has sold. Those that went on sale count as clean.

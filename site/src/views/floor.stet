@@ -1,7 +1,7 @@
 // The three stations, the workers who move among them, and the work that's waiting at each.
 import avatar { Avatar }
 import ../rules/clock
-import ../rules/dock { Job }
+import ../rules/jobs { Job }
 import ../rules/loans { Loan }
 import ../rules/overrides { Station, Worker }
 import ../rules/steering { Waiting }

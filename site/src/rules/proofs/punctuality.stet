@@ -1,7 +1,7 @@
 part of punctuality
 
 import ../cages { Cage }
-import ../dock { Job }
+import ../jobs { Job }
 
 // How many parcels this worker could finish by that minute.
 spec fn share(dock: Dock, worker: Worker, start: Int, minute: Int) -> Int {
