@@ -1,7 +1,9 @@
+// Tests of a dock as a whole. The parts in dock/ have tests of their own, which share `run_until`,
+// and loans.tests covers lending.
 import ./catalog { skus }
 import ./overrides { MarginHours }
 import ./plain { Errand }
-import ./samples { boot, one_cage, pair_of, sandal }
+import ./samples { one_cage, pair_of, sandal }
 import ./season { Order, SeasonNumber }
 import ./shoes { Condition, Side }
 
@@ -18,95 +20,6 @@ test "a returned pair rescues one order, at the price of that day" {
   expect dock.books.recovered_dollars() == 84
   expect (dock.books.resold.total(), dock.books.missed.total()) == (1, 2)
   expect dock.books.refund_waits == [115]
-}
-
-test "a dirty pair goes on sale only once it has been cleaned" {
-  season = one_cage([Parcel { label: sandal, contents: pair_of(sandal, :dirty) }])
-  expect [15, 30, 35].map(minute => run_until(season, minute).shelf.on_sale(sandal)) == [0, 0, 1]
-}
-
-test "what's in a parcel goes on sale, and not what its label says" {
-  dock = run_until(one_cage([Parcel { label: sandal, contents: pair_of(boot) }]), 15)
-  expect (dock.shelf.on_sale(sandal), dock.shelf.on_sale(boot)) == (0, 1)
-  expect dock.surprises.size == 1 and dock.trust.percent(:post) == 72
-}
-
-test "a wrong label opens the shortage again" {
-  season = one_cage([Parcel { label: sandal, contents: pair_of(boot) }])
-  expect [10, 15].map(minute => run_until(season, minute).shortages().of(sandal)) == [9, 10]
-}
-
-test "strays from two parcels go on sale together, after pairing" {
-  (left, right) = (Shoe { sku: sandal, side: :left }, Shoe { sku: sandal, side: :right })
-  ruined = Shoe { ..left, condition: :ruined }
-  season = one_cage([
-    Parcel { label: sandal, contents: :two(left, left) },
-    Parcel { label: sandal, contents: :two(ruined, right) },
-  ])
-  expect [20, 25].map(minute => run_until(season, minute).shelf.on_sale(sandal)) == [0, 1]
-  later = run_until(season, 100)
-  expect later.rack.shoes == [left] and later.ruined_shoes == 1 and later.jobs.is_empty()
-}
-
-test "strays are cleaned after pairing if either is dirty, and go on sale only then" {
-  (left, right) = each(
-    (Condition.dirty, Condition.clean),
-    (Condition.clean, Condition.dirty),
-    (Condition.dirty, Condition.dirty),
-  )
-  var season = one_cage([Parcel { label: boot, contents: pair_of(boot) }])
-  season.strays = [
-    Shoe { sku: sandal, side: :left, condition: left },
-    Shoe { sku: sandal, side: :right, condition: right },
-  ]
-  expect [10, 25, 30].map(minute => run_until(season, minute).shelf.on_sale(sandal)) == [0, 0, 1]
-  expect run_until(season, 10).job_of(:ana)?.work.station() == Station.cleaning
-}
-
-test "four workers who are free at once don't chase the same order" {
-  var season = one_cage(List.filled(4, Parcel { label: sandal, contents: pair_of(sandal) }))
-  season.stock.add(sandal, 9)
-  expect Dock(season, :console).jobs.map(job => job.reason)
-    == [:best_value, :next_in_line, :next_in_line, :next_in_line]
-}
-
-test "a sold-out size in another cage comes before the rest of a cage that's been started" {
-  labels: List<Sku> = [sandal, boot, boot, boot, boot]
-  var season = one_cage(labels.map(label => Parcel { label, contents: pair_of(label) }))
-  season.cages.push(Cage { ..season.cages[0], id: 2 })
-  expect Dock(season, :console).jobs.map(job => job.work.sku()) == [sandal, sandal, boot, boot]
-}
-
-test "matched strays of every size take their shortage before a cage does" {
-  for sku in skus {
-    var season = one_cage(List.filled(6, Parcel { label: sku, contents: pair_of(sku) }))
-    season.forecast = Tally()
-    season.forecast.add(sku, 30)
-    var dock = Dock(season, :console)
-    dock.rack.shoes = pair_of(sku).shoes()
-
-    // Of six orders, four are in the workers' hands. That leaves one for the strays and one for the
-    // cage.
-    plan = dock.plan()
-    expect plan.pairing.size == 1 and plan.pairing[0].sku == sku and plan.pairing[0].worth > 0
-    expect (plan.queue[0].cage.labels.size, plan.queue[0].credits.size) == (2, 1)
-  }
-}
-
-test "a cage is worked on from the minute that it arrives" {
-  var season = one_cage([Parcel { label: sandal, contents: pair_of(sandal) }])
-  season.cages[0].arrived = 60
-  expect [55, 60].map(minute => run_until(season, minute).jobs.size) == [0, 1]
-}
-
-test "an idle worker counts from now while jobs are handed out, and otherwise from the next step" {
-  season = one_cage(List.filled(2, Parcel { label: sandal, contents: pair_of(sandal) }))
-  var dock = Dock(season, :console)
-  dock.cages = season.cages
-
-  // The cage is due at 1,340, and two workers are idle.
-  expect dock.deadlines_from(dock.now).map(deadline => deadline.spare) == [1325]
-  expect dock.deadlines().map(deadline => deadline.spare) == [1320]
 }
 
 test "a finished season stands still" {
