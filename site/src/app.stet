@@ -3,6 +3,7 @@ import site
 import widgets/shortcuts
 import widgets/tabs
 import widgets/tooltips
+import ./dialogs
 import ./session { Screen }
 import ./views/cage_queue { CageQueue }
 import ./views/cage_sheet { CageSheet }
@@ -42,7 +43,7 @@ view Page() {
         }
       </tabs.Panel>
     </main>
-    match session.dialog {
+    match dialogs.shown {
       some(:cage(id)) => <CageSheet cage={id}/>
       some(:season) => <SeasonDialog/>
       some(:help) => <Help/>

@@ -2,25 +2,25 @@
 // afresh, so its buttons are found again by their ids.
 import browser
 import page
+import ./dialogs
 import ./press
-import ./session
 
 data Spot { cage: Int, button: Text }
 
 var kept: Spot? = none
 
-// A folded list has to show this cage, or there would be no button to give the focus to.
-pub live kept_cage = @kept?.cage
+// The cage whose focus is being kept. If it were folded away, there would be no button to focus.
+pub live cage_id = @kept?.cage
 
 // Call this just before the clock moves, or a dialog takes the focus or gives it back.
 pub action keep() {
   skip if running
 
-  if session.dialog is none { @kept = focused_spot() }
+  if not dialogs.is_any_open { @kept = focused_spot() }
   if @kept is none and not page.exists(".sections :focus") { return }
   view = scrolled_now()
   await next_draw()
-  if @kept is some(spot) and session.dialog is none {
+  if @kept is some(spot) and not dialogs.is_any_open {
     document.get_element_by_id(spot.button)?.focus(prevent_scroll: true)
   }
 
@@ -31,11 +31,11 @@ pub action keep() {
 // The cage may then fold away, which mustn't move a button that she's pressing.
 task forget_once_left {
   run while @kept is not none
-    and session.dialog is none
+    and not dialogs.is_any_open
     and not keep.running
     and not press.is_under_way
 
-  while focused_spot()?.cage == @kept_cage {
+  while focused_spot()?.cage == @cage_id {
     await Window.wait_for(["focusout"])
 
     // Nothing has the focus while it's on its way to the next button.

@@ -1,7 +1,9 @@
 // The page's state: the season being played, and the clock that moves it on.
 import format { Flat }
 import storage
+import ./dialogs { Dialog }
 import ./focus
+import ./folding
 import ./press
 import ./rules/catalog { Sku }
 import ./rules/clock
@@ -9,7 +11,6 @@ import ./rules/overrides { Override }
 import ./rules/saves { Save }
 import ./rules/score { Score }
 import ./rules/season { SeasonNumber }
-import ./rules/sections { Section }
 import ./rules/trial { Trial }
 
 pub table Speed | title: Str | pause: Duration | steps: Int {
@@ -23,8 +24,6 @@ pub table Screen | title: Str {
   compare        | "Compare"
 }
 
-pub type Dialog = cage(id: Int) | season | help
-
 // Any window may write over `saved`, not having heard of a move in another. So the latest move has
 // a copy of its own, which no clock writes.
 live saved = storage.slot("season", Save {}, on.outside_change: sync_after_press())
@@ -34,16 +33,10 @@ var revision = newest_save(none).revision
 pub var trial = Trial.replay(newest_save(none).log.value)
 pub var speed = Speed.slow
 pub var screen = first_screen(@trial)
-pub var dialog: Dialog? = none
 var wants_to_play = false
 
 // The size that she's looking for in the cages.
 pub var sought: Sku? = none
-
-// The sections whose cages she has asked to see all of. A folded one shows its `followed` cage
-// anyway, since the keyboard's focus has gone with that.
-pub var unfolded = Set<Section>()
-pub var followed = Map<Section, Int>()
 
 pub live is_playing = @wants_to_play and not @trial.is_finished()
 pub live dock = @trial.dock(:yours)
@@ -54,7 +47,7 @@ pub live score = Score(@dock)
 pub live oldest_first_score = Score(@trial.dock(:oldest_first))
 
 task run_clock {
-  run while @is_playing and @dialog is none
+  run while @is_playing and not dialogs.is_any_open
   restart on @speed
 
   loop {
@@ -107,11 +100,13 @@ fn follow(save: Save) {
   if log == @trial.log() { return }
   focus.keep()
   was_finished = @trial.is_finished()
-  if not log.is_same_run_as(@trial.log()) { fold_queue() }
+  if not log.is_same_run_as(@trial.log()) { folding.reset() }
   @trial.catch_up(log)
   @wants_to_play = false
   if @trial.is_finished() != was_finished { @screen = first_screen(@trial) }
-  if @dialog is some(:cage(id)) and not @dock.cages.any(cage => cage.id == id) { @dialog = none }
+  if dialogs.shown is some(:cage(id)) and not @dock.cages.any(cage => cage.id == id) {
+    dialogs.show(none)
+  }
 }
 
 fn first_screen(shown: Trial) -> Screen {
@@ -134,14 +129,9 @@ pub fn start_season(number: SeasonNumber) {
   save_move()
   @wants_to_play = false
   @screen = :dock
-  @dialog = none
+  dialogs.show(none)
   @sought = none
-  fold_queue()
-}
-
-fn fold_queue() {
-  @unfolded = Set()
-  @followed = Map()
+  folding.reset()
 }
 
 pub fn show(wanted: Screen) { @screen = wanted }
@@ -163,32 +153,14 @@ pub fn toggle_sought(sku: Sku) {
   @sought = if @sought == sku { none } else { sku }
 }
 
-pub fn toggle_fold(section: Section) {
-  if @unfolded.has(section) {
-    _ = @unfolded.swap_remove(section)
-  } else {
-    _ = @unfolded.add(section)
-  }
-
-  _ = @followed.swap_remove(section)
-}
-
-pub fn follow_cage(id: Int?) {
-  @followed = Map()
-  cage = id else return
-  for section in sections.folding {
-    if not @unfolded.has(section) { @followed[section] = cage }
-  }
-}
-
 pub fn open_dialog(wanted: Dialog) {
   focus.keep()
-  @dialog = wanted
+  dialogs.show(wanted)
 }
 
 pub fn close_dialog() {
   focus.keep()
-  @dialog = none
+  dialogs.show(none)
 }
 
 pub fn toggle_playing() { @wants_to_play = not @is_playing }

@@ -45,17 +45,11 @@ pub fn cages_in(section: Section, lines: [Line]) -> List<Placed> {
   cages
 }
 
-pub const folding: List<Section> = [:rushed, :no_shortage]
+pub const foldable: List<Section> = [:rushed, :no_shortage]
 
-// What's left of a section once it's folded. `sought` is the size that she's finding, `followed` is
-// the cage that she moved by the keyboard, and `focused` is the one that has the keyboard's focus.
-pub fn fold(
-  section: Section,
-  cages: [Placed],
-  sought: Sku?,
-  followed: Int?,
-  focused: Int?,
-) -> List<Placed> {
+// What's left of a section once it's folded. `sought` is the size that she's finding, and `kept`
+// has the ids of other cages that have to stay in view.
+pub fn fold(section: Section, cages: [Placed], sought: Sku?, kept: [Int]) -> List<Placed> {
   spec folds = section == :rushed or section == :no_shortage
   claim if not folds { result == cages }
   claim every cage in result { cages.has(cage) }
@@ -66,16 +60,12 @@ pub fn fold(
   }
 
   spec wanted = cages[min(5, cages.size)..].filter(
-    cage => followed == cage.id
-      or focused == cage.id
-      or cage.line.cage.labels.any(label => sought == label)
+    cage => kept.has(cage.id) or cage.line.cage.labels.any(label => sought == label)
   )
   claim if folds { result[min(5, cages.size)..] == wanted }
 
-  if not folding.has(section) or cages.size <= shown_when_folded { return cages }
+  if not foldable.has(section) or cages.size <= shown_when_folded { return cages }
   cages[..shown_when_folded] + cages[shown_when_folded..].filter(
-    cage => cage.id == followed
-      or cage.id == focused
-      or (sought is some(sku) and cage.line.cage.labels.has(sku))
+    cage => kept.has(cage.id) or (sought is some(sku) and cage.line.cage.labels.has(sku))
   )
 }

@@ -25,15 +25,9 @@ test "a cage has no shortage to fill if it's in the lane by value, and is credit
     == [[(0, 11)], [(1, 12)], [(2, 13)], [(3, 14), (4, 15)], [(5, 16)], [(6, 17)]]
 }
 
-fn folded(
-  section: Section,
-  size: Size,
-  sought: Sku? = none,
-  followed: Int? = none,
-  focused: Int? = none,
-) -> List<Int> {
+fn folded(section: Section, size: Size, sought: Sku? = none, kept: [Int] = []) -> List<Int> {
   lines = List.filled_by(size, at => uncredited(at + 1))
-  fold(section, cages_in(:no_shortage, lines), sought, followed, focused).map(cage => cage.id)
+  fold(section, cages_in(:no_shortage, lines), sought, kept).map(cage => cage.id)
 }
 
 test "only rushed cages and those with no shortage to fill are folded, to their first five" {
@@ -42,10 +36,10 @@ test "only rushed cages and those with no shortage to fill are folded, to their 
 }
 
 test "a cage that she wants is shown once, and as well as the first five" {
-  expect folded(:no_shortage, 8, followed: 7) == [1, 2, 3, 4, 5, 7]
-  expect folded(:no_shortage, 9, followed: 9, focused: 7) == [1, 2, 3, 4, 5, 7, 9]
-  expect folded(:no_shortage, 8, followed: 7, focused: 7) == [1, 2, 3, 4, 5, 7]
-  expect folded(:no_shortage, 8, followed: 2) == [1, 2, 3, 4, 5]
-  expect folded(:no_shortage, 7, sought: boot, followed: 7) == [1, 2, 3, 4, 5, 6, 7]
+  expect folded(:no_shortage, 8, kept: [7]) == [1, 2, 3, 4, 5, 7]
+  expect folded(:no_shortage, 9, kept: [9, 7]) == [1, 2, 3, 4, 5, 7, 9]
+  expect folded(:no_shortage, 8, kept: [7, 7]) == [1, 2, 3, 4, 5, 7]
+  expect folded(:no_shortage, 8, kept: [2]) == [1, 2, 3, 4, 5]
+  expect folded(:no_shortage, 7, sought: boot, kept: [7]) == [1, 2, 3, 4, 5, 6, 7]
   expect folded(:no_shortage, 7, sought: Sku { ..boot, size: 40 }) == [1, 2, 3, 4, 5]
 }

@@ -1,6 +1,6 @@
 // The cages that are waiting, section by section, in the order that they'll be opened.
 import extra/sortable { Sortable }
-import ../focus
+import ../folding
 import ../rules/catalog { Sku }
 import ../rules/sections { Placed, Section }
 import ../rules/shortages { Credit }
@@ -41,10 +41,8 @@ pub view CageQueue() {
 view QueueSection(section: Section, cages: List<Placed>) {
   live is_over = session.trial.is_finished()
   live words = heading(section, session.plan.protects_refunds)
-  live is_unfolded = session.unfolded.has(section)
-  live focused = if @is_unfolded { none } else { focus.kept_cage }
-  live folded =
-    sections.fold(section, cages, session.sought, session.followed.get(section), @focused)
+  live is_unfolded = folding.is_unfolded(section)
+  live folded = sections.fold(section, cages, session.sought, folding.kept_in(section))
   live shown = if @is_unfolded { cages } else { @folded }
   live more = cages.size - @folded.size
 
@@ -70,11 +68,7 @@ view QueueSection(section: Section, cages: List<Placed>) {
         </ol>
       }
       if @more > 0 {
-        <button
-          class="small fold"
-          aria-expanded={@is_unfolded}
-          on.click={session.toggle_fold(section)}
-        >
+        <button class="small fold" aria-expanded={@is_unfolded} on.click={folding.toggle(section)}>
           if @is_unfolded { "Show fewer" } else { "Show {@more} more" }
         </button>
       }

@@ -1,6 +1,7 @@
 // One cage in the queue.
 import icons { Icon }
 import ../focus
+import ../folding
 import ../rules/cages { Manifest, is_overdue }
 import ../rules/clock
 import ../rules/overrides { Override }
@@ -54,7 +55,7 @@ view OverrideButtons(cage: Int, is_fixed: Bool) {
 
     // The keyboard's focus follows the row to its new heading. A pointer has no use for that.
     is_by_keyboard = click.click_count == 0
-    session.follow_cage(if is_by_keyboard { cage } else { none })
+    folding.keep_moved(if is_by_keyboard { cage } else { none })
     if is_by_keyboard { focus.move_to(button) }
   }
 
