@@ -1,17 +1,16 @@
 // The page's state: the season being played, and the clock that moves it on.
-import format { Flat }
-import storage
 import ./dialogs { Dialog }
 import ./focus
 import ./folding
 import ./press
 import ./rules/catalog { Sku }
 import ./rules/clock
+import ./rules/log { Log }
 import ./rules/overrides { Override }
-import ./rules/saves { Save }
 import ./rules/score { Score }
 import ./rules/season { SeasonNumber }
 import ./rules/trial { Trial }
+import ./saving
 
 pub table Speed | title: Str | pause: Duration | steps: Int {
   slow          | "1×"       | 500ms           | 1
@@ -24,13 +23,9 @@ pub table Screen | title: Str {
   compare        | "Compare"
 }
 
-// Any window may write over `saved`, not having heard of a move in another. So the latest move has
-// a copy of its own, which no clock writes.
-live saved = storage.slot("season", Save {}, on.outside_change: sync_after_press())
-live last_move = storage.slot("last-move", Save {}, on.outside_change: sync_after_press())
+live saver = saving.saver(on.outside_change: sync())
 
-var revision = newest_save(none).revision
-pub var trial = Trial.replay(newest_save(none).log.value)
+pub var trial = Trial.replay(@saver.season_on_opening())
 pub var speed = Speed.slow
 pub var screen = first_screen(@trial)
 var wants_to_play = false
@@ -57,46 +52,10 @@ task run_clock {
   }
 }
 
-// The window that made the last move may have closed before it could put the save right.
-task sync_on_opening {
-  if @saved.found is not none { sync() }
-}
-
-fn shown_save() -> Save { Save { log: Flat(@trial.log()), revision: @revision } }
-
-fn newest_save(shown: Save?) -> Save {
-  saves.newest(@saved.found else shown else Save {}, @last_move.value, shown)
-}
-
-fn save_move() {
-  @revision = newest_save(shown_save()).revision + 1
-  @saved.set(shown_save())
-  if not @saved.has_failed { @last_move.set(shown_save()) }
-}
-
-// Brings the save up to this window, or this window up to the save, whichever is behind.
-fn sync() {
-  newest = newest_save(shown_save())
-  if @saved.found?.log != newest.log { @saved.set(newest) }
-  follow(newest)
-}
-
-action sync_after_press() {
-  skip if running
-
-  await until not press.is_under_way
-
-  // A move is written to `saved` first, but this window may hear of its copy first.
-  @saved.read_again()
-
-  // Once the save has been cleared or spoiled, whichever window saves next has the season.
-  if @saved.found is none { @revision = 0 } else { sync() }
-}
+fn sync() { catch_up(@saver.sync(@trial.log())) }
 
 // Every window shows the one season that's saved, and the one that moved has the clock.
-fn follow(save: Save) {
-  @revision = save.revision
-  log = save.log.value
+fn catch_up(log: Log) {
   if log == @trial.log() { return }
   focus.keep()
   was_finished = @trial.is_finished()
@@ -126,7 +85,7 @@ fn save_progress() {
 
 pub fn start_season(number: SeasonNumber) {
   @trial = Trial(number)
-  save_move()
+  @saver.save_move(@trial.log())
   @wants_to_play = false
   @screen = :dock
   dialogs.show(none)
@@ -139,14 +98,14 @@ pub fn show(wanted: Screen) { @screen = wanted }
 // It counts from the minute that she sees, even if another window's clock has run on from there.
 pub fn override(change: Override) {
   // But a move that was made there during her press comes first.
-  (seen, newest) = (@trial.log(), newest_save(shown_save()))
-  if newest.revision > @revision {
-    follow(newest)
-    if not newest.log.value.is_same_run_as(seen) { return }
+  seen = @trial.log()
+  if @saver.adopt_later_move(seen) is some(later) {
+    catch_up(later)
+    if not later.is_same_run_as(seen) { return }
   }
 
   @trial.apply(change)
-  save_move()
+  @saver.save_move(@trial.log())
 }
 
 pub fn toggle_sought(sku: Sku) {

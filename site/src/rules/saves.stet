@@ -37,6 +37,9 @@ pub fn newest(saved: Save, last_move: Save, shown: Save?) -> Save {
     result.log == saved.log
   }
 
+  // A save with no revision is an earlier version's, or the fresh start that stands in for one that
+  // was cleared or spoiled. Every move writes a revision into the save before it's copied, so this
+  // came after the last move, and counts as the next. Otherwise that move's copy would undo it.
   var best = saved
   if best.revision == 0 { best.revision = last_move.revision + 1 }
   if best.is_behind(last_move) { best = last_move }
