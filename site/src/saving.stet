@@ -66,6 +66,6 @@ pub helper saver(on.outside_change) {
     @saved.read_again()
 
     // Once the save has been cleared or spoiled, whichever window saves next has the season.
-    if @saved.found is none { @revision = 0 } else { await on.outside_change() }
+    if @saved.found is none { @revision = 0 } else { on.outside_change() }
   }
 }

@@ -15,7 +15,7 @@ pub const commands = [
 
 pub fn run(command: Command) {
   match command {
-    :play => session.toggle_playing()
+    :play => session.player.toggle()
     :next_day => session.skip_to_next_day()
     :help => session.open_dialog(:help)
   }

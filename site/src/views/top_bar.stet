@@ -1,6 +1,7 @@
 // The page's name, the clock and the buttons that move it.
 import icons { Icon }
-import ../session { Speed }
+import ../playback { Speed }
+import ../session
 import ./shoe { ShoePicture }
 import ./words
 
@@ -12,7 +13,10 @@ pub view TopBar() {
       <PlayButton/>
       <div class="segmented" role="group" aria-label="Speed">
         for speed in Speed.all {
-          <button aria-pressed={speed == session.speed} on.click={session.set_speed(speed)}>
+          <button
+            aria-pressed={speed == session.player.speed}
+            on.click={session.player.set_speed(speed)}
+          >
             {speed.title}
           </button>
         }
@@ -36,9 +40,9 @@ view PlayButton() {
     id="play"
     class="primary play"
     disabled={session.trial.is_finished()}
-    on.click={session.toggle_playing()}
+    on.click={session.player.toggle()}
   >
-    if session.is_playing {
+    if session.player.is_playing {
       <Icon name={icons.pause}/><span class="words">"Pause"</span>
     } else {
       <Icon name={icons.play}/><span class="words">"Play"</span>
