@@ -80,6 +80,26 @@ test "the figures are her dock's, measured against oldest-first" {
   ]
 }
 
+test "the README's example runs as it's shown" {
+  set_time_limit(120s)
+  tab = open_tab("/")
+  tab.click("Lend Dev for an hour")
+  tab.click("Play")
+  let_clock_run(15)
+  expect tab.texts(css("time")) == ["Day 1, 08:15"] and tab.is_visible("At packing, back in 1h")
+  tab.click("Finish season")
+  expect tab.texts(css("th"))[..4] == ["Measure", "Your dock", "Console alone", "Oldest first"]
+  rows = tab.texts(css("td")).chunks(4).map(cells => cells.join(" | "))
+  expect [rows[0], rows[4], rows[6], rows[7]] == [
+    "Sales recovered | $24,904 | $25,174 | $21,859",
+    "Average refund wait | 1d 6h 17m | 1d 6h 5m | 1d 6h 1m",
+    "Late refunds | 0 | 0 | 0",
+    "Time lent | 1h | 0m | 0m",
+  ]
+  expect ["$270 less", "$3,045 more"].all(words => tab.has_text(css(".verdict"), words))
+  expect tab.is_visible("Play it again")
+}
+
 test "everything that has a tooltip takes the keyboard's focus" {
   tab = open_tab("/")
   tab.click("Next day")
