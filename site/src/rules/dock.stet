@@ -2,7 +2,7 @@
 // step. The parts in dock/ have what a step calls: finishing jobs, lending workers and handing out
 // jobs, and the plan and the spare time that those go by.
 import ./books { Books }
-import ./cages { Cage, Contents, Manifest, Parcel, Source, is_overdue }
+import ./cages { Cage, Contents, Manifest, Parcel, is_overdue }
 import ./catalog { Sku }
 import ./clock
 import ./deadlines { Deadline, FreeTimes }

@@ -1,5 +1,6 @@
 // Tests of a dock as a whole. The parts in dock/ have tests of their own, which share `run_until`,
 // and loans.tests covers lending.
+import ./cages { Source }
 import ./catalog { skus }
 import ./overrides { MarginHours }
 import ./plain { Errand }
